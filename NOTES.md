@@ -1,0 +1,35 @@
+# Notes
+
+## Open questions
+- **Should totals be held back when very few people answer?** The brief wants both private limits and a shortfall for every break. If one person answers, the totals show which two breaks their limit lies between, though never who they are. We show the designer the totals however few answered.
+- **May members see every break's total?** The brief gives the shortfalls to the designer, so we keep them from everyone else, who sees only the winning run.
+- **What are "the units wanted at that price or higher"?** We take them to be those of everyone whose limit is that price or more. A limit that equals the price counts.
+
+## Rules that always hold
+
+### Counting
+- Nobody is counted at a price above their limit. Everyone else is counted for all the units they asked for.
+- A price break succeeds exactly when the units counted at its price reach its minimum.
+- The winning price is the lowest that succeeds, even if a smaller, dearer run fell short.
+- I'm in exactly when a price wins and it's within my limit. Everyone who's in gets that same price.
+
+### Privacy
+- Nobody else sees my answer, or that I gave one. That includes the designer, staff and admins.
+- Before closing, nobody sees any total, not even how many have answered.
+- After closing, only the designer sees each break's total and how many answered.
+- Only its designer sees a draft.
+
+### Fair play
+- Only I can give, change or withdraw my answer, and only until the closing time. I have one answer to each interest check.
+- Nobody asks for more than the designer's limit per person, and a designer can't answer their own interest check.
+- Once an interest check opens, its keyboard and its prices never change, and it can't be deleted.
+- Only its designer edits, opens, extends or cancels an interest check, or closes it early.
+- An interest check is counted once, and its results never change. A canceled one is never counted.
+
+### Who may do what
+| Who | May |
+|-|-|
+| A visitor | Read interest checks that have opened, their winning prices and their discussions |
+| A member | Also answer, post in a discussion, remove their own posts, and propose a keyboard, which makes them its designer |
+| Staff | Also hide an interest check, remove anyone's post, and invite or disable members |
+| An admin | Also give roles |

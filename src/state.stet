@@ -1,22 +1,44 @@
 // What the server saves, and the rules that it follows. Rows are held in memory, and each change is
 // synced to a log on disk before the reply is sent.
+import calls
 import server/members
 import server/saved_state
 import server/store
 import ../share/proposal { Proposal }
 import ./roles { Role }
+import ./rules
 
 // A form shows the message that follows each `where`.
 pub type UserName = Text
   where not it.is_blank() and it.char_count() <= 100, "Enter a name of up to 100 characters."
 
+pub type Stage = draft | open(closes_at: Moment) | canceled
+
 // An interest check. The code calls it a survey, since `check` is one of Stet's own words.
-pub data Survey { designer_id: Text, proposal: Proposal }
+pub data Survey { designer_id: Text, proposal: Proposal, stage: Stage = :draft }
+
+// Refuses, and says why, unless it's taking answers.
+pub fn Survey.check_open(self, now: Moment) {
+  claim succeeds == (@stage is :open(deadline) and now < deadline)
+
+  match @stage {
+    :open(closes_at) if now < closes_at => {}
+    :open(_) => fail calls.invalid("This interest check has closed.")
+    :draft => fail calls.invalid("This interest check hasn't opened yet.")
+    :canceled => fail calls.invalid("The designer has canceled this interest check.")
+  }
+}
+
+pub data SurveyIndexes { designer: store.Index<Text> }
+
+pub SurveyIndexes is store.Indexes<Text, Survey> {
+  fn add_keys(edit self, _id: Text, survey: Survey) { @designer.add(survey.designer_id) }
+}
 
 pub type State {
   // By user id. Show these to others, and not email addresses.
   pub names: store.Table<Text, UserName> = store.Table(),
-  pub surveys: store.Table<Text, Survey> = store.Table(),  // by id
+  pub surveys: store.Table<Text, Survey, store.InMemory, SurveyIndexes> = store.Table(),  // by id
 }
 
 pub State is store.Tables
@@ -51,10 +73,25 @@ pub State is saved_state.Stored {
       only_own_name or tx.role >= Role.staff.rank(),
     )
 
-    only_own_surveys =
-      surveys.all_new_values(before.surveys, it => it.designer_id, id => id == tx.user_id)
-    kept_designers =
-      tx.keeps_rule("nobody proposes a keyboard in someone else's name", only_own_surveys)
-    proved require kept_designers
+    has_designer = surveys.all_changes(before.surveys, (_, was, next) => {
+      rules.keeps_designer(was, next, tx.user_id)
+    })
+
+    kept_designer = tx.keeps_rule("a survey starts as its designer's own draft", has_designer)
+    proved require kept_designer
+
+    is_fixed = surveys.all_changes(before.surveys, (_, was, next) => {
+      rules.keeps_proposal(was, next, tx.user_id)
+    })
+
+    kept_proposal = tx.keeps_rule("only a draft is edited or deleted, by its designer", is_fixed)
+    proved require kept_proposal
+
+    is_in_order = surveys.all_changes(before.surveys, (_, was, next) => {
+      rules.moves_in_order(was, next, tx.user_id, tx.now)
+    })
+
+    kept_order = tx.keeps_rule("only its designer or the clock moves a survey on", is_in_order)
+    proved require kept_order
   }
 }

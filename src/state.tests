@@ -1,24 +1,65 @@
 // These tests break each rule in `State.rules` on purpose. The mutations never do, so nothing else
 // would notice if a rule were weakened or removed.
-import ./samples { board }
+import ./samples { board, march }
 
-// Returns whether the rules let `user_id` make this edit to an empty State.
-fn is_allowed(user_id: Str, role: Int = 0, make_edit: fn(edit State)) -> Bool {
-  before = State {}
-  var after = copy before, tx = saved_state.fake_tx(user_id, Moment.epoch(), role)
+// Dee has an interest check at each stage, whose id is that stage's name.
+fn sample_state() -> State {
+  var sample = State {}
+  sample.surveys.insert("draft", dees(:draft))
+  sample.surveys.insert("open", dees(:open(march(10))))
+  sample.surveys.insert("canceled", dees(:canceled))
+  sample
+}
+
+fn dees(stage: Stage) -> Survey { Survey { designer_id: "dee", proposal: board(), stage } }
+
+// Returns whether the rules let `user_id` make this edit on that day of March.
+fn is_allowed(user_id: Str, role: Role = :member, day: Int = 5, make_edit: fn(edit State)) -> Bool {
+  before = sample_state()
+  var after = copy before, tx = saved_state.fake_tx(user_id, march(day), role.rank())
   make_edit(edit after)
   saved_state.run_rules(before, after, edit tx)
-  tx.broken_rule is none  // It's an Error, whose text() is the rule's message, or else its name.
+  tx.broken_rule is none
+}
+
+fn may_move(user_id: Str, id: Str, stage: Stage, day: Int = 5) -> Bool {
+  is_allowed(user_id, day: day, db => db.surveys.put(id, dees(stage)))
 }
 
 test "only staff can set someone else's name" {
-  expect is_allowed("ann", current => current.names.put("ann", "Ann"))
-  expect not is_allowed("bo", current => current.names.put("ann", "Ann"))
-  expect is_allowed("bo", Role.staff.rank(), current => current.names.put("ann", "Ann"))
+  expect is_allowed("ann", db => db.names.put("ann", "Ann"))
+  expect not is_allowed("bo", db => db.names.put("ann", "Ann"))
+  expect is_allowed("bo", :staff, db => db.names.put("ann", "Ann"))
 }
 
-test "nobody proposes a keyboard in someone else's name" {
-  dees = Survey { designer_id: "dee", proposal: board() }
-  expect is_allowed("dee", current => current.surveys.put("new", dees))
-  expect not is_allowed("bo", current => current.surveys.put("new", dees))
+test "an interest check starts as its designer's own draft, and stays theirs" {
+  expect may_move("dee", "new", :draft)
+  expect not may_move("bo", "new", :draft)
+  expect not may_move("dee", "new", :open(march(10)))
+  bos = Survey { ..dees(:draft), designer_id: "bo" }
+  expect not is_allowed(each("bo", "dee"), db => db.surveys.put("draft", bos))
+}
+
+test "only a draft is edited or deleted, and only by its designer" {
+  (user_id, id) = (each("dee", "bo"), each("draft", "open", "canceled"))
+  is_own_draft = user_id == "dee" and id == "draft"
+  expect is_allowed(user_id, :admin, db => db.surveys.remove(id)) == is_own_draft
+  may_edit = is_allowed(user_id, :admin, db => {
+    _ = db.surveys.update(id, survey => { survey.proposal = board("Wren") })
+  })
+
+  expect may_edit == is_own_draft
+}
+
+test "only its designer opens, extends or cancels it, and only in time" {
+  (user_id, day) = (each("dee", "bo", ""), each(9, 10))
+  is_fair = user_id == "dee" and day == 9
+  expect may_move(user_id, "draft", :open(march(10)), day) == is_fair
+  expect may_move(user_id, "open", :open(march(20)), day) == is_fair
+  expect may_move(user_id, "open", :canceled, day) == is_fair
+}
+
+test "an interest check never goes backward" {
+  expect not may_move("dee", "open", each(Stage.draft, Stage.open(march(9))))
+  expect not may_move("dee", "canceled", each(Stage.draft, Stage.open(march(20))))
 }

@@ -1,0 +1,29 @@
+// The tests that `State.rules` puts each changed row to. A row is none before it's added, and after
+// it's removed.
+import ./state { Survey }
+
+pub fn keeps_designer(before: Survey?, after: Survey?, user_id: Str) -> Bool {
+  match (before, after) {
+    (none, some(added)) => added.designer_id == user_id and added.stage is :draft
+    (some(was), some(next)) => next.designer_id == was.designer_id
+    (_, none) => true
+  }
+}
+
+pub fn keeps_proposal(before: Survey?, after: Survey?, user_id: Str) -> Bool {
+  was = before else return true
+  (was.stage is :draft and was.designer_id == user_id) or after?.proposal == was.proposal
+}
+
+pub fn moves_in_order(before: Survey?, after: Survey?, user_id: Str, now: Moment) -> Bool {
+  (some(was), some(next)) = (before, after) else return true
+  if next.stage == was.stage { return true }
+
+  is_designer = was.designer_id == user_id
+  match (was.stage, next.stage) {
+    (:draft, :open(closes_at)) => is_designer and now < closes_at
+    (:open(closes_at), :open(later)) => is_designer and now < closes_at < later
+    (:open(closes_at), :canceled) => is_designer and now < closes_at
+    else => false
+  }
+}

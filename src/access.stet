@@ -2,22 +2,26 @@
 // test the user themselves. A user of none is a visitor.
 import calls
 import server/backend { User }
+import server/private_rows
+import ../share/tally { Answer }
 import ./state { State, Survey }
+
+// ## Interest checks
 
 pub fn is_designer(user: User?, saved: Survey) -> Bool {
   user is some(member) and member.id == saved.designer_id
 }
 
-fn may_see(user: User?, saved: Survey) -> Bool {
-  saved.stage is not :draft or is_designer(user, saved)
+pub fn visible_survey(db: State, user: User?, id: Str) -> Survey? {
+  claim if result is some(shown) and shown.stage is :draft { user?.id == shown.designer_id }
+
+  saved = try db.surveys.get(id)
+  if saved.stage is not :draft or is_designer(user, saved) { saved } else { none }
 }
 
 // One that the user may not see is refused just as if it didn't exist.
 pub fn survey(db: State, user: User?, id: Str) -> Survey {
-  claim if succeeds and result.stage is :draft { user?.id == result.designer_id }
-
-  if db.surveys.get(id) is some(saved) and may_see(user, saved) { return saved }
-  fail calls.not_found("We can't find that interest check.")
+  visible_survey(db, user, id) else fail calls.not_found("We can't find that interest check.")
 }
 
 pub fn own_survey(db: State, user: User, id: Str) -> Survey {
@@ -29,4 +33,23 @@ pub fn own_survey(db: State, user: User, id: Str) -> Survey {
 // Newest first, each with its id.
 pub fn own_surveys(db: State, user: User) -> List<(Text, Survey)> {
   db.surveys.all_with_key(it => it.designer, user.id).reversed().to_list()
+}
+
+// ## Answers
+
+pub fn survey_to_answer(db: State, user: User, id: Str) -> Survey {
+  saved = survey(db, user, id)
+  if is_designer(user, saved) {
+    fail calls.forbidden("You can't answer your own interest check.")
+  }
+
+  saved
+}
+
+// This is the only way to read a single answer.
+pub fn own_answer(db: State, user: User, survey_id: Str) -> Answer? {
+  claim if result is not none { db.answers.get((survey_id, user.id))?.owner == user.id }
+
+  stored = try db.answers.get((survey_id, user.id))
+  stored.read(private_rows.read_as(user.id))?.answer
 }

@@ -4,7 +4,7 @@ import server/two_worlds
 import ./account { joined, signed_in }
 import ./main { play }
 import ./people { invited }
-import ./samples { board, march, opened }
+import ./samples { answering, board, march, opened }
 import ./designs
 
 // This fails if a user can see or change what's another's, or use what's only for staff. It finds
@@ -14,7 +14,8 @@ test "each route keeps users apart" with scenarios {
   access_test.run(play, set_up_users, [
     :shared("/_calls/account/join"),
     :shared("/_calls/reset/*"),
-    :shared("/_calls/surveys/*"),  // Once an interest check opens, anyone may read it.
+    :shared("/_calls/surveys/*"),              // Once an interest check opens, anyone may read it.
+    :shared_input("/_calls/answers/*", "id"),  // Anyone may give their own answer to it, too.
   ])
 }
 
@@ -60,6 +61,9 @@ fn set_up_users(name: Str) -> Customer {
     (invited("clerk-{name}", :staff), invited("left-{name}", :staff))
   _ = user.send(Server.designs.add(board("{name}'s draft")))
   user.send(Server.designs.extend(opened(user, board("{name}'s board")), march(20)))
+  answered = opened(clerk)
+  _ = user.send(answering(answered, 2, 320))
+  _ = leaver.send(answering(answered, 1, 400))
   Customer {
     people: [user],
     staff: [copy admin, copy clerk],  // They may see every user's data.

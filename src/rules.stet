@@ -27,3 +27,8 @@ pub fn moves_in_order(before: Survey?, after: Survey?, user_id: Str, now: Moment
     else => false
   }
 }
+
+pub fn takes_answer(found: Survey?, member_id: Str, now: Moment) -> Bool {
+  survey = found else return false
+  survey.designer_id != member_id and survey.stage is :open(closes_at) and now < closes_at
+}

@@ -1,9 +1,11 @@
 // The keyboard that most tests use, and short ways to get an interest check to each stage.
-import calls { Seen }
+import calls { Edit, ExportCall, Seen }
 import time
 import server/scenarios { TestClient }
-import ../share/pricing { breaks_of }
+import ../share/pricing { Price, Quantity, breaks_of }
 import ../share/proposal { BoardName, Proposal }
+import ../share/tally { Answer }
+import ./answers
 import ./designs
 
 pub fn board(name: BoardName = "Heron") -> Proposal {
@@ -20,4 +22,9 @@ pub fn opened(designer: TestClient, offered: Proposal = board(), closing_day: In
   id = designer.send(Server.designs.add(offered))
   designer.send(Server.designs.open(id, Seen.of(offered), march(closing_day)))
   id
+}
+
+// The call that gives someone's first answer.
+pub fn answering(id: Str, quantity: Quantity, limit: Price) -> ExportCall<Answer?> {
+  Server.answers.give(id, Edit.of(none, some(Answer { quantity, limit })))
 }

@@ -2,9 +2,11 @@
 // synced to a log on disk before the reply is sent.
 import calls
 import server/members
+import server/private_rows { Private }
 import server/saved_state
 import server/store
 import ../share/proposal { Proposal }
+import ../share/tally { Answer }
 import ./roles { Role }
 import ./rules
 
@@ -35,10 +37,16 @@ pub SurveyIndexes is store.Indexes<Text, Survey> {
   fn add_keys(edit self, _id: Text, survey: Survey) { @designer.add(survey.designer_id) }
 }
 
+// The page sends and receives an Answer, so anything that only the server should set goes here.
+pub data SavedAnswer { answer: Answer }
+
 pub type State {
   // By user id. Show these to others, and not email addresses.
   pub names: store.Table<Text, UserName> = store.Table(),
   pub surveys: store.Table<Text, Survey, store.InMemory, SurveyIndexes> = store.Table(),  // by id
+
+  // By survey and then member, so nobody has two answers to one survey.
+  pub answers: store.Table<(Text, Text), Private<SavedAnswer>> = store.Table(),
 }
 
 pub State is store.Tables
@@ -65,7 +73,7 @@ pub State is saved_state.Stored {
   // nothing is saved. state.tests breaks each one on purpose.
   fn rules(before: State, after: State, edit tx: saved_state.Tx) {
     // A new table won't compile until it's listed here. Give it a rule, or write `name: _`.
-    State { names, surveys } = after
+    State { names, surveys, answers } = after
 
     only_own_name = names.all_changes(before.names, (member_id, _, _) => member_id == tx.user_id)
     tx.guard_rule(
@@ -93,5 +101,23 @@ pub State is saved_state.Stored {
 
     kept_order = tx.keeps_rule("only its designer or the clock moves a survey on", is_in_order)
     proved require kept_order
+
+    only_own_answers = answers.all_changes(before.answers, ((survey_id, member_id), _, _) => {
+      member_id == tx.user_id
+        and rules.takes_answer(before.surveys.get(survey_id), member_id, tx.now)
+    })
+
+    kept_answers =
+      tx.keeps_rule("a member changes only their own answer, in time", only_own_answers)
+    proved require kept_answers
+
+    are_within_limit = answers.all_changes(before.answers, ((survey_id, member_id), _, next) => {
+      stored = next else return true
+      answer = stored.read(private_rows.read_as(member_id))?.answer else return false
+      surveys.get(survey_id) is some(survey) and answer.quantity <= survey.proposal.max_per_person
+    })
+
+    kept_limit = tx.keeps_rule("nobody asks for more than the limit per person", are_within_limit)
+    proved require kept_limit
   }
 }

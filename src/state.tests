@@ -2,16 +2,23 @@
 // would notice if a rule were weakened or removed.
 import ./samples { board, march }
 
-// Dee has an interest check at each stage, whose id is that stage's name.
+// Dee has an interest check at each stage, whose id is that stage's name. Ann has answered the open
+// one.
 fn sample_state() -> State {
   var sample = State {}
   sample.surveys.insert("draft", dees(:draft))
   sample.surveys.insert("open", dees(:open(march(10))))
   sample.surveys.insert("canceled", dees(:canceled))
+  put_answer(edit sample, "open", "ann", 2)
   sample
 }
 
 fn dees(stage: Stage) -> Survey { Survey { designer_id: "dee", proposal: board(), stage } }
+
+fn put_answer(edit db: State, survey_id: Str, member_id: Str, quantity: Int = 1) {
+  saved = SavedAnswer { answer: Answer { quantity, limit: 320 } }
+  db.answers.put((survey_id, member_id), Private(member_id, saved))
+}
 
 // Returns whether the rules let `user_id` make this edit on that day of March.
 fn is_allowed(user_id: Str, role: Role = :member, day: Int = 5, make_edit: fn(edit State)) -> Bool {
@@ -62,4 +69,21 @@ test "only its designer opens, extends or cancels it, and only in time" {
 test "an interest check never goes backward" {
   expect not may_move("dee", "open", each(Stage.draft, Stage.open(march(9))))
   expect not may_move("dee", "canceled", each(Stage.draft, Stage.open(march(20))))
+}
+
+test "a member changes only their own answer, and only before the closing time" {
+  (user_id, day) = (each("ann", "bo", "dee", ""), each(9, 10))
+  is_fair = user_id == "ann" and day == 9
+  expect is_allowed(user_id, :admin, day, db => put_answer(edit db, "open", "ann")) == is_fair
+  expect is_allowed(user_id, :admin, day, db => db.answers.remove(("open", "ann"))) == is_fair
+}
+
+test "an answer is to someone else's open interest check" {
+  expect not is_allowed("bo", db => put_answer(edit db, each("draft", "canceled", "missing"), "bo"))
+  expect not is_allowed("dee", db => put_answer(edit db, "open", "dee"))
+}
+
+test "nobody asks for more than the limit per person" {
+  expect is_allowed("bo", db => put_answer(edit db, "open", "bo", 5))
+  expect not is_allowed("bo", db => put_answer(edit db, "open", "bo", 6))
 }

@@ -3,8 +3,9 @@
 import calls
 import server/backend { User }
 import server/private_rows
+import ../share/pricing { PriceBreak }
 import ../share/tally { Answer }
-import ./state { State, Survey }
+import ./state { Results, State, Survey }
 
 // ## Interest checks
 
@@ -52,4 +53,25 @@ pub fn own_answer(db: State, user: User, survey_id: Str) -> Answer? {
 
   stored = try db.answers.get((survey_id, user.id))
   stored.read(private_rows.read_as(user.id))?.answer
+}
+
+// ## Totals
+
+// Reads everyone's answers, and gives only their totals. main.stet says what may call this.
+pub fn count_answers(db: State, survey_id: Str, breaks: [PriceBreak]) -> Results {
+  answers = db.answers.all().under(survey_id).values().map(stored => {
+    stored.read(private_rows.read_as(stored.owner))?.answer else panic("its owner can read it")
+  })
+
+  Results { answer_count: answers.size, totals: tally.count(breaks, answers) }
+}
+
+pub fn full_results(db: State, user: User?, id: Str) -> Results? {
+  claim (result is not none)
+    == (db.surveys.get(id) is some(row)
+      and row.stage is :closed(_, _)
+      and user?.id == row.designer_id)
+
+  saved = try db.surveys.get(id)
+  if saved.stage is :closed(_, results) and is_designer(user, saved) { results } else { none }
 }

@@ -13,12 +13,20 @@ import server/http
 import server/private_rows
 import server/saved_state
 import ./access
+import ./closing
 import ./people
 import ./routes
 import ./state { database }
 
 // No other code can look inside a saved answer.
-claim never uses private_rows.read_as except [access.own_answer, state.State.rules]
+claim never uses private_rows.read_as except [
+  access.own_answer,
+  access.count_answers,
+  state.State.rules,
+]
+
+// Answers are only added up as their interest check closes, so there's no earlier total to leak.
+claim never uses access.count_answers except [closing.close, state.State.rules]
 
 fn main() {
   system.private_file_modes()  // so that this machine's other users can't read what it saves

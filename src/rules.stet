@@ -24,6 +24,7 @@ pub fn moves_in_order(before: Survey?, after: Survey?, user_id: Str, now: Moment
     (:draft, :open(closes_at)) => is_designer and now < closes_at
     (:open(closes_at), :open(later)) => is_designer and now < closes_at < later
     (:open(closes_at), :canceled) => is_designer and now < closes_at
+    (:open(closes_at), :closed(_, _)) => is_designer or closes_at <= now
     else => false
   }
 }

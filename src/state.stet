@@ -6,7 +6,8 @@ import server/private_rows { Private }
 import server/saved_state
 import server/store
 import ../share/proposal { Proposal }
-import ../share/tally { Answer }
+import ../share/tally { Answer, BreakTotal }
+import ./access
 import ./roles { Role }
 import ./rules
 
@@ -14,7 +15,9 @@ import ./rules
 pub type UserName = Text
   where not it.is_blank() and it.char_count() <= 100, "Enter a name of up to 100 characters."
 
-pub type Stage = draft | open(closes_at: Moment) | canceled
+pub data Results { answer_count: Size, totals: List<BreakTotal> }
+
+pub type Stage = draft | open(closes_at: Moment) | closed(at: Moment, results: Results) | canceled
 
 // An interest check. The code calls it a survey, since `check` is one of Stet's own words.
 pub data Survey { designer_id: Text, proposal: Proposal, stage: Stage = :draft }
@@ -25,16 +28,19 @@ pub fn Survey.check_open(self, now: Moment) {
 
   match @stage {
     :open(closes_at) if now < closes_at => {}
-    :open(_) => fail calls.invalid("This interest check has closed.")
+    :open(_) | :closed(_, _) => fail calls.invalid("This interest check has closed.")
     :draft => fail calls.invalid("This interest check hasn't opened yet.")
     :canceled => fail calls.invalid("The designer has canceled this interest check.")
   }
 }
 
-pub data SurveyIndexes { designer: store.Index<Text> }
+pub data SurveyIndexes { designer: store.Index<Text>, closes: store.Due }
 
 pub SurveyIndexes is store.Indexes<Text, Survey> {
-  fn add_keys(edit self, _id: Text, survey: Survey) { @designer.add(survey.designer_id) }
+  fn add_keys(edit self, _id: Text, survey: Survey) {
+    @designer.add(survey.designer_id)
+    if survey.stage is :open(closes_at) { @closes.add(closes_at) }
+  }
 }
 
 // The page sends and receives an Answer, so anything that only the server should set goes here.
@@ -119,5 +125,15 @@ pub State is saved_state.Stored {
 
     kept_limit = tx.keeps_rule("nobody asks for more than the limit per person", are_within_limit)
     proved require kept_limit
+
+    are_true_counts = surveys.all_changes(before.surveys, (id, was, next) => {
+      survey = next else return true
+      :closed(_, results) = survey.stage else return true
+      was?.stage == survey.stage
+        or results == access.count_answers(before, id, survey.proposal.breaks)
+    })
+
+    kept_counts = tx.keeps_rule("the saved results are the count of the answers", are_true_counts)
+    proved require kept_counts
   }
 }

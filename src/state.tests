@@ -9,11 +9,21 @@ fn sample_state() -> State {
   sample.surveys.insert("draft", dees(:draft))
   sample.surveys.insert("open", dees(:open(march(10))))
   sample.surveys.insert("canceled", dees(:canceled))
+  sample.surveys.insert("closed", dees(closed_with(0, [0, 0, 0])))
   put_answer(edit sample, "open", "ann", 2)
   sample
 }
 
 fn dees(stage: Stage) -> Survey { Survey { designer_id: "dee", proposal: board(), stage } }
+
+fn closed_with(answer_count: Size, wanted: [Size]) -> Stage {
+  totals = List.filled_by(wanted.size, i => {
+    offer = board().breaks[i]
+    BreakTotal { minimum: offer.minimum, price: offer.price, wanted: wanted[i] }
+  })
+
+  :closed(march(4), Results { answer_count, totals })
+}
 
 fn put_answer(edit db: State, survey_id: Str, member_id: Str, quantity: Int = 1) {
   saved = SavedAnswer { answer: Answer { quantity, limit: 320 } }
@@ -48,7 +58,7 @@ test "an interest check starts as its designer's own draft, and stays theirs" {
 }
 
 test "only a draft is edited or deleted, and only by its designer" {
-  (user_id, id) = (each("dee", "bo"), each("draft", "open", "canceled"))
+  (user_id, id) = (each("dee", "bo"), each("draft", "open", "closed", "canceled"))
   is_own_draft = user_id == "dee" and id == "draft"
   expect is_allowed(user_id, :admin, db => db.surveys.remove(id)) == is_own_draft
   may_edit = is_allowed(user_id, :admin, db => {
@@ -79,11 +89,29 @@ test "a member changes only their own answer, and only before the closing time" 
 }
 
 test "an answer is to someone else's open interest check" {
-  expect not is_allowed("bo", db => put_answer(edit db, each("draft", "canceled", "missing"), "bo"))
+  expect not is_allowed(
+    "bo",
+    db => put_answer(edit db, each("draft", "closed", "canceled", "missing"), "bo"),
+  )
   expect not is_allowed("dee", db => put_answer(edit db, "open", "dee"))
 }
 
 test "nobody asks for more than the limit per person" {
   expect is_allowed("bo", db => put_answer(edit db, "open", "bo", 5))
   expect not is_allowed("bo", db => put_answer(edit db, "open", "bo", 6))
+}
+
+test "until its closing time, only its designer closes it" {
+  (user_id, day) = (each("dee", "bo", ""), each(9, 10))
+  expect may_move(user_id, "open", closed_with(1, [0, 2, 2]), day)
+    == (user_id == "dee" or day == 10)
+}
+
+test "the saved results are the count of the answers, and never change" {
+  expect not may_move("dee", "open", closed_with(1, [2, 2, 2]))
+  expect not may_move("dee", "open", closed_with(0, [0, 2, 2]))
+  expect not may_move("dee", "canceled", closed_with(0, [0, 0, 0]))
+  expect not may_move("dee", "closed", each(Stage.open(march(20)), Stage.canceled, closed_with(1, [
+    1, 1, 1,
+  ])))
 }

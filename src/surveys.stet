@@ -1,12 +1,17 @@
 // Reading interest checks.
 import server/backend { User }
+import ../share/pricing { Price }
 import ../share/proposal { Proposal }
+import ../share/tally
 import ./access
 import ./account
-import ./state { State, Survey }
+import ./state { Results, State, Survey }
+
+// The price break that won, and how many units are wanted at its price.
+pub data Run { minimum: Int, price: Price, units: Int }
 
 // As much of a saved stage as everyone may know.
-pub type Phase = draft | open(closes_at: Moment) | canceled
+pub type Phase = draft | open(closes_at: Moment) | closed(at: Moment, run: Run?) | canceled
 
 pub data Listing { key id: Text, designer: Text, is_mine: Bool, proposal: Proposal, phase: Phase }
 
@@ -19,9 +24,15 @@ pub fn listing(db: State, user: User?, id: Str, saved: Survey) -> Listing {
     phase: match saved.stage {
       :draft => :draft
       :open(closes_at) => :open(closes_at)
+      :closed(at, results) => :closed(at, winning_run(results))
       :canceled => :canceled
     },
   }
+}
+
+fn winning_run(results: Results) -> Run? {
+  won = try tally.winner(results.totals)
+  Run { minimum: won.minimum, price: won.price, units: won.wanted }
 }
 
 export query one(user: User?, db: State, id: Text) -> Listing by anyone {

@@ -1,0 +1,39 @@
+// Closing an interest check, which is the one time that its answers are counted.
+import server/backend { Tx, User }
+import server/jobs
+import ./access
+import ./state { database, State, Survey }
+import ../share/tally { BreakTotal }
+
+// What the designer learns, and nobody else does.
+pub data Report { answer_count: Int, totals: List<BreakTotal> }
+
+// This is none until it has closed, and for anyone but its designer.
+export query report(user: User?, db: State, id: Text) -> Report? by anyone {
+  results = try access.full_results(db, user, id)
+  Report { answer_count: results.answer_count, totals: results.totals }
+}
+
+export mutation close_early(user: User, edit db: State, edit tx: Tx, id: Text) {
+  saved = access.own_survey(db, user, id)
+  saved.check_open(tx.now)
+  close(edit db, id, saved, tx.now)
+}
+
+// Closes each one when its time comes, until the server stops.
+pub fn close_each_when_due() {
+  jobs.when_due(database, db => db.surveys.times(it => it.closes), close_if_due)
+}
+
+// This runs late if the server was down, but no answer has been taken since the closing time.
+fn close_if_due(edit db: State, edit tx: Tx, id: Str) {
+  saved = db.surveys.get(id) else panic("a survey that's due exists")
+  if saved.stage is :open(closes_at) and closes_at <= tx.now {
+    close(edit db, id, saved, closes_at)
+  }
+}
+
+fn close(edit db: State, id: Str, saved: Survey, at: Moment) {
+  results = access.count_answers(db, id, saved.proposal.breaks)
+  db.surveys.put(id, Survey { ..saved, stage: :closed(at, results) })
+}

@@ -1,0 +1,78 @@
+// Proves that no query gives away someone else's answer. Nothing calls this code, and main.stet
+// imports it only so that it's proved.
+import calls { CallError }
+import error
+import server/backend { User }
+import server/private_rows { Private }
+import ../share/proposal { Proposal }
+import ../share/tally { Answer }
+import ./answers { Answered }
+import ./closing { Report }
+import ./designs
+import ./state { SavedAnswer, State }
+import ./surveys { Listing }
+
+// Every query about interest checks, with its arguments. Add a case for each new one.
+pub type Query =
+  | one_survey(id: Text)
+  | my_designs
+  | my_draft(id: Text)
+  | my_answer(id: Text)
+  | my_answers
+  | report(id: Text)
+
+type Reply =
+  | listing(Listing)
+  | listings(List<Listing>)
+  | proposal(Proposal)
+  | answer(Answer?)
+  | answered(List<Answered>)
+  | report(Report?)
+  | refused(CallError)
+  | failed(error.Error)
+
+fn member(user: User?) -> User { user else fail calls.refusal(:signed_out) }
+
+fn run(db: State, user: User?, asked: Query) -> Reply {
+  match asked {
+    :one_survey(id) => :listing(surveys.one(user, db, id))
+    :my_designs => :listings(designs.mine(member(user), db))
+    :my_draft(id) => :proposal(designs.draft(member(user), db, id))
+    :my_answer(id) => :answer(answers.mine(user, db, id))
+    :my_answers => :answered(answers.all_mine(member(user), db))
+    :report(id) => :report(closing.report(user, db, id))
+  }
+}
+
+fn reply_to(db: State, user: User?, asked: Query) -> Reply {
+  run(db, user, asked) catch failure {
+    match failure {
+      CallError(refusal) => :refused(refusal)
+      error.Error(fault) => :failed(fault)
+    }
+  }
+}
+
+// Giving, changing or withdrawing an answer makes no difference to any reply that someone else
+// gets. So an answer only ever shows through the totals that are saved at closing.
+pub fn an_answer_changes_no_one_elses_reply(
+  edit db: State,
+  viewer: User?,
+  asked: Query,
+  survey_id: Str,
+  member_id: Str,
+  new_answer: SavedAnswer?,
+) -> ProofOnly<Bool> fails nothing {
+  claim result
+
+  if viewer?.id == member_id { return proof_only(true) }
+
+  before = reply_to(db, viewer, asked)
+  match new_answer {
+    some(saved) => db.answers.put((survey_id, member_id), Private(member_id, saved))
+    none => db.answers.remove((survey_id, member_id))
+  }
+
+  after = reply_to(db, viewer, asked)
+  proof_only(identical(before, after))
+}

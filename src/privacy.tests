@@ -1,0 +1,45 @@
+// These play a scene twice on the whole server, changing only Ann's answer, and fail if any route
+// then sends an outsider something different. Unlike the proof, they also try every mutation.
+import server/scenarios { anonymous }
+import server/two_worlds
+import ./account { joined, signed_in }
+import ./main { play }
+import ./samples { answering, opened }
+
+with scenarios
+
+// Closing is meant to reveal the totals, so that's left to the next test.
+test "before closing, nobody can tell that Ann has answered" {
+  set_time_limit(5m)
+  two_worlds.run(
+    play,
+    worlds => {
+      (dee, ann, bo) = (joined("dee"), joined("ann"), joined("bo"))
+      id = opened(dee)
+      outsiders = [dee, bo, signed_in("admin"), anonymous()]
+      _ = worlds.secretly(
+        owner: ann,
+        outsiders: outsiders,
+        () => ann.post_call(answering(id, 3, 400)),
+      )
+      _ = bo.send(answering(id, 1, 320))
+    },
+    except: ["POST /_calls/closing/close_early"],
+  )
+}
+
+test "after closing, the designer can't tell where Ann's limit lies between two breaks" {
+  set_time_limit(5m)
+  two_worlds.run(play, worlds => {
+    (dee, ann) = (joined("dee"), joined("ann"))
+    id = opened(dee)
+    _ = worlds.secretly_either(
+      owner: ann,
+      outsiders: [dee, signed_in("admin"), anonymous()],
+      () => ann.post_call(answering(id, 3, 320)),
+      () => ann.post_call(answering(id, 3, 399.99)),
+    )
+
+    dee.send(Server.closing.close_early(id))
+  })
+}

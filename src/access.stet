@@ -5,7 +5,10 @@ import server/backend { User }
 import server/private_rows
 import ../share/pricing { PriceBreak }
 import ../share/tally { Answer }
+import ./roles { Role }
 import ./state { Results, State, Survey }
+
+pub fn is_staff(user: User?) -> Bool { user is some(member) and member.role >= Role.staff.rank() }
 
 // ## Interest checks
 

@@ -1,18 +1,68 @@
 // What the screens share.
-import ./sign_in { SignInAgain }
+import avatar { Avatar }
+import icons { Icon }
+import router
+import widgets/dialog
+import widgets/menus
+import widgets/toasts
+import ../../src/account { Me }
+import ./sign_in { SignInAgain, SignInButton }
 
-// Goes around every screen.
-pub view Layout(children: view()) {
+// Goes around every screen, including the error page, and so can't await a query.
+pub view Frame(children: view()) {
   <title>"Keyboard Interest Check"</title>
   if Server.session_ended { <SignInAgain/> }
 
-  // Put any header in here too. An invisible screen keeps its typing and its scroll position.
-  <div class.signed-out={Server.session_ended}>
-    <main class="flow narrow">children()</main>
-  </div>
+  // An invisible screen keeps its typing and its scroll position.
+  <div class.signed-out={Server.session_ended}>children()</div>
+  <dialog.ConfirmDialog/>
+  <toasts.ToastList/>
 
   // The last title wins, and the screen's may be private.
   if Server.session_ended { <title>"Sign in again"</title> }
+}
+
+pub view Layout(children: view()) in Frame {
+  live me = await Server.account.me()
+
+  // This brings in the results as soon as an interest check closes.
+  task live { await Server.follow_changes() }
+
+  <div class="shell">
+    <header>
+      <Brand/>
+      <nav>
+        <a href="/" aria-current={if router.segments().is_empty() { "page" }}>
+          <Icon name={icons.layout_grid}/>
+          "Browse"
+        </a>
+      </nav>
+      <div class="row">
+        if @me is some(me) {
+          <AccountMenu me={me}/>
+        } else {
+          <SignInButton>"Sign in or join"</SignInButton>
+        }
+      </div>
+    </header>
+    <main class="flow">children()</main>
+  </div>
+}
+
+pub view Brand() {
+  <a class="brand" href="/"><span class="keycap" aria-hidden="true">"IC"</span>"Interest Check"</a>
+}
+
+view AccountMenu(me: Me) {
+  <menus.Menu aria-label="Account menu" class="ghost">
+    view label() {
+      <Avatar name={me.name}/>
+      <span class="wide-only">{me.name}</span>
+    }
+    <menus.MenuLink href="/account">"Your account"</menus.MenuLink>
+    if me.is_staff { <menus.MenuLink href="/people">"People"</menus.MenuLink> }
+    <menus.MenuItem on.click={Server.sign_out("/")}>"Sign out"</menus.MenuItem>
+  </menus.Menu>
 }
 
 // An input and its label. If what's typed is refused, Stet puts the reason after the label, inside

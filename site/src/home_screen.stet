@@ -1,8 +1,11 @@
 // The first screen.
+import ../../share/proposal { Colorway }
+import ./keyboard { Keyboard }
 import ./layout { Layout }
 
 view HomeScreen() at "/" in Layout {
   <Introduction/>
+  <Keyboard form_factor={:sixty_five} colorway={Colorway {}}/>
 }
 
 view Introduction() {

@@ -16,11 +16,13 @@ pub fn is_designer(user: User?, saved: Survey) -> Bool {
   user is some(member) and member.id == saved.designer_id
 }
 
+pub fn is_public(saved: Survey) -> Bool { saved.stage is not :draft }
+
 pub fn visible_survey(db: State, user: User?, id: Str) -> Survey? {
   claim if result is some(shown) and shown.stage is :draft { user?.id == shown.designer_id }
 
   saved = try db.surveys.get(id)
-  if saved.stage is not :draft or is_designer(user, saved) { saved } else { none }
+  if is_public(saved) or is_designer(user, saved) { saved } else { none }
 }
 
 // One that the user may not see is refused just as if it didn't exist.

@@ -22,7 +22,7 @@ export mutation close_early(user: User, edit db: State, edit tx: Tx, id: Text) {
 
 // Closes each one when its time comes, until the server stops.
 pub fn close_each_when_due() {
-  jobs.when_due(database, db => db.surveys.times(it => it.closes), close_if_due)
+  jobs.when_due(database, db => db.surveys.times(it => it.due), close_if_due)
 }
 
 // This runs late if the server was down, but no answer has been taken since the closing time.

@@ -7,6 +7,7 @@ import server/private_rows { Private }
 import ../share/proposal { Proposal }
 import ../share/tally { Answer }
 import ./answers { Answered }
+import ./catalog { CatalogPage, Search, Shelf }
 import ./closing { Report }
 import ./designs
 import ./state { SavedAnswer, State }
@@ -14,6 +15,7 @@ import ./surveys { Listing }
 
 // Every query about interest checks, with its arguments. Add a case for each new one.
 pub type Query =
+  | browse(shelf: Shelf, search: Search, cursor: Text)
   | one_survey(id: Text)
   | my_designs
   | my_draft(id: Text)
@@ -22,6 +24,7 @@ pub type Query =
   | report(id: Text)
 
 type Reply =
+  | page(CatalogPage)
   | listing(Listing)
   | listings(List<Listing>)
   | proposal(Proposal)
@@ -35,6 +38,7 @@ fn member(user: User?) -> User { user else fail calls.refusal(:signed_out) }
 
 fn run(db: State, user: User?, asked: Query) -> Reply {
   match asked {
+    :browse(shelf, search, cursor) => :page(catalog.browse(user, db, shelf, search, cursor))
     :one_survey(id) => :listing(surveys.one(user, db, id))
     :my_designs => :listings(designs.mine(member(user), db))
     :my_draft(id) => :proposal(designs.draft(member(user), db, id))

@@ -34,12 +34,19 @@ pub fn Survey.check_open(self, now: Moment) {
   }
 }
 
-pub data SurveyIndexes { designer: store.Index<Text>, closes: store.Due }
+pub data SurveyIndexes { designer: store.Index<Text>, open_until: store.Index<Moment>, closed_at: store.Index<Moment>, due: store.Due }
 
 pub SurveyIndexes is store.Indexes<Text, Survey> {
   fn add_keys(edit self, _id: Text, survey: Survey) {
     @designer.add(survey.designer_id)
-    if survey.stage is :open(closes_at) { @closes.add(closes_at) }
+    match survey.stage {
+      :open(closes_at) => {
+        @open_until.add(closes_at)
+        @due.add(closes_at)
+      }
+      :closed(at, _) => @closed_at.add(at)
+      :draft | :canceled => {}
+    }
   }
 }
 

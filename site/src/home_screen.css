@@ -10,3 +10,6 @@
 .introduction hgroup p { margin-top: 0.75rem; font-size: 1.1rem }
 .introduction ol { display: grid; gap: 1rem; margin: 0; padding: 0 }
 .introduction li { display: flex; gap: 0.9rem; align-items: center; margin: 0 }
+
+.toolbar { justify-content: space-between }
+.toolbar input { flex: 0 1 20rem }

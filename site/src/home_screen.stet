@@ -1,11 +1,44 @@
-// The first screen.
-import ../../share/proposal { Colorway }
-import ./keyboard { Keyboard }
+// The first screen lists the interest checks that anyone may see.
+import widgets/tabs
+import ../../src/catalog { Search, Shelf }
 import ./layout { Layout }
+import ./survey_cards { SurveyCards }
 
-view HomeScreen() at "/" in Layout {
+view HomeScreen(edit shelf: Shelf = :open, edit search: Search = "", edit after: Text = "") at "/" in Layout {
+  live found = await Server.catalog.browse(@shelf, @search, @after)
+
   <Introduction/>
-  <Keyboard form_factor={:sixty_five} colorway={Colorway {}}/>
+  <h2 class="sr-only">"Interest checks"</h2>
+  <div class="row toolbar">
+    <tabs.Tabs id="shelves" aria-label="Interest checks" items={Shelf.all} selected={@shelf} on.select={(@shelf, @after) = (value, "")}>
+      view label(choice) { if choice is :open { "Open now" } else { "Results" } }
+    </tabs.Tabs>
+    <input type="search" aria-label="Search" placeholder="Search by name, layout or designer" maxlength="100" value={edit @search} on.input={@after = ""}/>
+  </div>
+  <tabs.Panel id="shelves" class="stack">
+    if @found.listings.is_empty() { <NothingFound shelf={@shelf} search={@search}/> }
+    <SurveyCards listings={@found.listings}/>
+    <nav class="row" aria-label="Pages">
+      if not @after.is_empty() {
+        <a class="button" href="/?shelf={@shelf.name}&search={@search}">"First page"</a>
+      }
+      if @found.next is some(next) {
+        <a class="button end" href="/?shelf={@shelf.name}&search={@search}&after={next}">"Next page"</a>
+      }
+    </nav>
+  </tabs.Panel>
+}
+
+view NothingFound(shelf: Shelf, search: Str) {
+  <p class="empty">
+    if not search.is_blank() {
+      "Nothing here matches “{search}”."
+    } else if shelf is :open {
+      "Nothing is open just now."
+    } else {
+      "No interest check has closed yet."
+    }
+  </p>
 }
 
 view Introduction() {

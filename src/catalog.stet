@@ -1,0 +1,36 @@
+// The public lists of interest checks.
+import text_search
+import server/backend { User }
+import ./access
+import ./account
+import ./state { State, Survey }
+import ./surveys { Listing }
+
+pub type Shelf = open | closed
+pub type Search = Text where it.char_count() <= 100, "Keep a search to 100 characters."
+
+// `next` is what to pass as `cursor` for the following page, if there is one.
+pub data CatalogPage { listings: List<Listing>, next: Text? }
+
+const page_size = 24
+
+// Open ones come with the soonest to close first, and closed ones with the latest first.
+export query browse(user: User?, db: State, shelf: Shelf, search: Search, cursor: Text) -> CatalogPage by anyone {
+  in_order = match shelf {
+    :open => db.surveys.all_by(it => it.open_until)
+    :closed => db.surveys.all_by(it => it.closed_at).reversed()
+  }
+
+  page = in_order.page(cursor, page_size, (id, saved) => {
+    if access.is_public(saved) and matches(db, saved, search) { surveys.listing(db, user, id, saved) } else { none }
+  })
+
+  CatalogPage { listings: page.items, next: page.next }
+}
+
+fn matches(db: State, saved: Survey, search: Str) -> Bool {
+  board = saved.proposal
+  designer = account.name_of(db, saved.designer_id)
+  about = "{board.name} {board.pitch} {board.form_factor.label} {board.material.label} {board.mount.label} {designer}"
+  search.split(' ').list().all(word => word.is_empty() or text_search.contains(about, word))
+}

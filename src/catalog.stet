@@ -15,14 +15,24 @@ pub data CatalogPage { listings: List<Listing>, next: Text? }
 const page_size = 24
 
 // Open ones come with the soonest to close first, and closed ones with the latest first.
-export query browse(user: User?, db: State, shelf: Shelf, search: Search, cursor: Text) -> CatalogPage by anyone {
+export query browse(
+  user: User?,
+  db: State,
+  shelf: Shelf,
+  search: Search,
+  cursor: Text,
+) -> CatalogPage by anyone {
   in_order = match shelf {
     :open => db.surveys.all_by(it => it.open_until)
     :closed => db.surveys.all_by(it => it.closed_at).reversed()
   }
 
   page = in_order.page(cursor, page_size, (id, saved) => {
-    if access.is_public(saved) and matches(db, saved, search) { surveys.listing(db, user, id, saved) } else { none }
+    if access.is_public(saved) and matches(db, saved, search) {
+      surveys.listing(db, user, id, saved)
+    } else {
+      none
+    }
   })
 
   CatalogPage { listings: page.items, next: page.next }

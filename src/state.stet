@@ -34,7 +34,12 @@ pub fn Survey.check_open(self, now: Moment) {
   }
 }
 
-pub data SurveyIndexes { designer: store.Index<Text>, open_until: store.Index<Moment>, closed_at: store.Index<Moment>, due: store.Due }
+pub data SurveyIndexes {
+  designer: store.Index<Text>,
+  open_until: store.Index<Moment>,
+  closed_at: store.Index<Moment>,
+  due: store.Due,
+}
 
 pub SurveyIndexes is store.Indexes<Text, Survey> {
   fn add_keys(edit self, _id: Text, survey: Survey) {

@@ -4,16 +4,35 @@ import ../../src/catalog { Search, Shelf }
 import ./layout { Layout }
 import ./survey_cards { SurveyCards }
 
-view HomeScreen(edit shelf: Shelf = :open, edit search: Search = "", edit after: Text = "") at "/" in Layout {
+view HomeScreen(
+  edit shelf: Shelf = :open,
+  edit search: Search = "",
+  edit after: Text = "",
+) at "/" in Layout {
   live found = await Server.catalog.browse(@shelf, @search, @after)
 
   <Introduction/>
   <h2 class="sr-only">"Interest checks"</h2>
   <div class="row toolbar">
-    <tabs.Tabs id="shelves" aria-label="Interest checks" items={Shelf.all} selected={@shelf} on.select={(@shelf, @after) = (value, "")}>
-      view label(choice) { if choice is :open { "Open now" } else { "Results" } }
+    <tabs.Tabs
+      id="shelves"
+      aria-label="Interest checks"
+      items={Shelf.all}
+      selected={@shelf}
+      on.select={(@shelf, @after) = (value, "")}
+    >
+      view label(choice) {
+        if choice is :open { "Open now" } else { "Results" }
+      }
     </tabs.Tabs>
-    <input type="search" aria-label="Search" placeholder="Search by name, layout or designer" maxlength="100" value={edit @search} on.input={@after = ""}/>
+    <input
+      type="search"
+      aria-label="Search"
+      placeholder="Search by name, layout or designer"
+      maxlength="100"
+      value={edit @search}
+      on.input={@after = ""}
+    />
   </div>
   <tabs.Panel id="shelves" class="stack">
     if @found.listings.is_empty() { <NothingFound shelf={@shelf} search={@search}/> }
@@ -23,7 +42,9 @@ view HomeScreen(edit shelf: Shelf = :open, edit search: Search = "", edit after:
         <a class="button" href="/?shelf={@shelf.name}&search={@search}">"First page"</a>
       }
       if @found.next is some(next) {
-        <a class="button end" href="/?shelf={@shelf.name}&search={@search}&after={next}">"Next page"</a>
+        <a class="button end" href="/?shelf={@shelf.name}&search={@search}&after={next}">
+          "Next page"
+        </a>
       }
     </nav>
   </tabs.Panel>

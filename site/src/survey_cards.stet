@@ -17,7 +17,9 @@ view SurveyCard(listing: Listing) {
     <Keyboard form_factor={board.form_factor} colorway={board.colorway} has_legends={false}/>
     <div class="summary">
       <h3><a href="/ic/{listing.id}">{board.name}</a></h3>
-      <small class="muted">"{board.form_factor.label} · {board.material.label} · by {listing.designer}"</small>
+      <small class="muted">
+        "{board.form_factor.label} · {board.material.label} · by {listing.designer}"
+      </small>
       <p>{board.pitch}</p>
     </div>
     <div class="row">
@@ -36,7 +38,9 @@ view SurveyCard(listing: Listing) {
 pub view PhaseBadge(phase: Phase) {
   match phase {
     :draft => <span class="badge warning">"Draft"</span>
-    :open(closes_at) => <span class="badge primary"><span>"Closes " <RelativeTime at={closes_at}/></span></span>
+    :open(closes_at) => <span class="badge primary">
+      <span>"Closes " <RelativeTime at={closes_at}/></span>
+    </span>
     :closed(_, some(_)) => <span class="badge success">"Run found"</span>
     :closed(_, none) => <span class="badge">"Fell short"</span>
     :canceled => <span class="badge">"Canceled"</span>

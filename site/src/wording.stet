@@ -1,6 +1,7 @@
 // How amounts are written.
 import locale
 import ../../share/pricing { Currency, Money, PriceBreaks }
+import ../../share/tally { Answer }
 
 // Whole amounts leave out the cents.
 pub fn money(amount: Money, currency: Currency) -> Text {
@@ -15,4 +16,9 @@ pub fn price_range(breaks: PriceBreaks, currency: Currency) -> Text {
   highest = money(breaks[0].price, currency)
   if breaks.size == 1 { return highest }
   "{money(breaks[breaks.size - 1].price, currency)} – {highest}"
+}
+
+pub fn describe_answer(answer: Answer, currency: Currency) -> Text {
+  ending = if answer.quantity > 1 { " each" } else { "" }
+  "{units(answer.quantity)} at up to {money(answer.limit, currency)}{ending}"
 }

@@ -1,0 +1,37 @@
+// The factory's price breaks, marked with the winner and with how each suits the viewer's limit.
+import ../../share/pricing { PriceBreak }
+import ../../share/tally { Answer }
+import ../../src/surveys { Listing }
+import ./wording { money, units }
+
+pub view PriceLadder(listing: Listing, answer: Answer?) {
+  <section class="card stack">
+    <h2>"The factory's price breaks"</h2>
+    <ol class="ladder">
+      for offer in listing.proposal.breaks key offer.minimum {
+        <Rung listing={listing} offer={offer} answer={answer}/>
+      }
+    </ol>
+  </section>
+}
+
+view Rung(listing: Listing, offer: PriceBreak, answer: Answer?) {
+  is_winner = listing.phase is :closed(_, some(run)) and run.minimum == offer.minimum
+
+  <li class.winner={is_winner}>
+    <div>
+      <strong>{money(offer.price, listing.proposal.currency)}</strong>
+      <small class="muted">"each, from {units(offer.minimum)}"</small>
+    </div>
+    <div class="marks">
+      if is_winner { <span class="badge success">"Winning price"</span> }
+      if answer is some(mine) {
+        if mine.accepts(offer.price) {
+          <small class="status success fit">"Within your limit"</small>
+        } else {
+          <small class="muted fit">"Above your limit"</small>
+        }
+      }
+    </div>
+  </li>
+}

@@ -1,0 +1,69 @@
+// One interest check. What's beside the keyboard depends on its phase, and on who is looking.
+import avatar { Avatar }
+import locale
+import ../../share/tally { Answer }
+import ../../src/account
+import ../../src/answers
+import ../../src/surveys { Listing, Phase }
+import ./answer_panel { AnswerPanel, InvitationToAnswer }
+import ./keyboard { Keyboard }
+import ./layout { Layout }
+import ./price_ladder { PriceLadder }
+import ./survey_cards { PhaseBadge }
+
+view SurveyScreen(id: Text) at "/ic/{id}" in Layout {
+  live listing = await Server.surveys.one(id)
+  live answer = await Server.answers.mine(id)
+  live me = await Server.account.me()
+  live board = @listing.proposal
+
+  <title>"{@board.name} · Interest check"</title>
+  <header>
+    <hgroup><h1>{@board.name}</h1><p>{@board.pitch}</p></hgroup>
+  </header>
+  <div class="row">
+    <PhaseBadge phase={@listing.phase}/>
+    <ClosingTime phase={@listing.phase}/>
+  </div>
+  <div class="survey">
+    <div class="stack showcase">
+      <Keyboard form_factor={@board.form_factor} colorway={@board.colorway}/>
+    </div>
+    <aside class="stack">
+      <PriceLadder listing={@listing} answer={@answer}/>
+      if @listing.phase is :open(_) and not @listing.is_mine {
+        if @me is none {
+          <InvitationToAnswer/>
+        } else {
+          <AnswerPanel listing={@listing} answer={@answer}/>
+        }
+      }
+    </aside>
+    <div class="stack details"><About listing={@listing}/></div>
+  </div>
+}
+
+view ClosingTime(phase: Phase) {
+  <small class="muted">
+    match phase {
+      :draft => "Only you can see this."
+      :open(closes_at) => "Open until {locale.date_time(closes_at)}"
+      :closed(at, _) => "Closed {locale.date_time(at)}"
+      :canceled => "The designer called this off, so its answers were never counted."
+    }
+  </small>
+}
+
+view About(listing: Listing) {
+  board = listing.proposal
+
+  <dl class="specs">
+    <div>
+      <dt>"Designer"</dt><dd><Avatar name={listing.designer}/><span>{listing.designer}</span></dd>
+    </div>
+    <div><dt>"Layout"</dt><dd>{board.form_factor.label}</dd></div>
+    <div><dt>"Case"</dt><dd>{board.material.label}</dd></div>
+    <div><dt>"Mounting"</dt><dd>{board.mount.label}</dd></div>
+  </dl>
+  if not board.story.is_blank() { <p class="story">{board.story.trim()}</p> }
+}

@@ -1,0 +1,110 @@
+// Reading an open interest check, and answering it.
+import test_tabs { BrowserTab, css, open_tab }
+import server/scenarios { becomes_true, wait }
+import ../../share/tally { Answer }
+import ../account { join_by_form, joined }
+import ../answers
+import ../closing
+import ../main { play }
+import ../samples { answering, opened }
+
+with scenarios, test_tabs
+
+const limit_field = "Most you'd pay each (USD)"
+
+fn save_limit(tab: BrowserTab, limit: Str) {
+  tab.type(limit_field, limit)
+  tab.click("Save my answer")
+}
+
+test "a visitor reads the prices, joins on the spot, and answers" {
+  play(() => {
+    _ = opened(joined("dee"))
+    tab = open_tab("/")
+    tab.click("Heron")
+    expect tab.is_visible("Open until Mar 2, 2027, 12:00 PM")
+    expect tab.texts(css(".ladder strong")) == ["$400", "$320", "$250"]
+    expect tab.texts(css(".ladder small")) == [3, 6, 12].map(size => "each, from {size} units")
+
+    tab.click("Sign in to answer")
+    join_by_form(tab, "ann")
+    tab.type("How many", "2")
+    save_limit(tab, "320")
+    expect tab.is_visible("2 units at up to $320 each")
+    expect tab.texts(css(".fit")) == ["Above your limit", "Within your limit", "Within your limit"]
+  })
+}
+
+test "the form says which prices a limit covers, as it's typed" {
+  play(() => {
+    tab = joined("ann").open_tab("/ic/{opened(joined("dee"))}")
+    tab.type(limit_field, "399.99")
+    expect tab.is_visible("You'd be counted at $320 and $250.")
+    tab.type(limit_field, "249.99")
+    expect tab.has_text(css(".forecast"), "below every price break")
+  })
+}
+
+test "a member changes their answer, and then withdraws it" {
+  play(() => {
+    (id, ann) = (opened(joined("dee")), joined("ann"))
+    tab = ann.open_tab("/ic/{id}")
+    save_limit(tab, "260")
+    tab.click("Change my answer")
+    save_limit(tab, "410.50")
+    expect tab.is_visible("1 unit at up to $410.50")
+
+    tab.click("Withdraw")
+    tab.click("Withdraw it")
+    expect tab.is_visible("Would you buy one?") and ann.send(Server.answers.mine(id)) is none
+  })
+}
+
+test "a mistake is explained, and nothing is saved" {
+  play(() => {
+    (id, ann) = (opened(joined("dee")), joined("ann"))
+    tab = ann.open_tab("/ic/{id}")
+    save_limit(tab, "0")
+    expect tab.is_visible("Enter a price from 0.01 to 100,000.")
+    tab.type("How many", "6")
+    save_limit(tab, "300")
+    expect tab.has_text(css(".field-error"), "5") and ann.send(Server.answers.mine(id)) is none
+  })
+}
+
+test "an answer is saved, whatever the network does" {
+  play(() => {
+    tab = joined("ann").open_tab("/ic/{opened(joined("dee"))}")
+    tab.set_network(each(:lost_request(1), :lost_reply(1), :repeat(5s)))
+    save_limit(tab, "320")
+    wait(45s)
+    expect tab.is_visible("1 unit at up to $320") and tab.count(css(".form-error")) == 0
+  })
+}
+
+test "a change from a second device doesn't overwrite the first's unasked" {
+  play(() => {
+    (id, ann) = (opened(joined("dee")), joined("ann"))
+    _ = ann.send(answering(id, 1, 300))
+    (laptop, phone) = (ann.open_tab("/ic/{id}"), ann.open_tab("/ic/{id}", browser: "phone"))
+    for tab in [laptop, phone] { tab.click("Change my answer") }
+    phone.type(limit_field, "450")
+    save_limit(laptop, "260")
+    phone.click("Save my answer")
+    expect phone.has_text(css("aside"), "while you were editing")
+    expect ann.send(Server.answers.mine(id)) == Answer { quantity: 1, limit: 260 }
+  })
+}
+
+test "someone whose answer arrives just after closing is told so" {
+  play(() => {
+    dee = joined("dee")
+    id = opened(dee)
+    tab = joined("ann").open_tab("/ic/{id}")
+    tab.set_network(:late_request(2s))
+    save_limit(tab, "400")
+    dee.send(Server.closing.close_early(id))
+    expect becomes_true(5s, () => tab.has_text(css("body"), "This interest check has closed."))
+    expect dee.send(Server.closing.report(id))?.answer_count == 0
+  })
+}

@@ -4,16 +4,20 @@ import locale
 import ../../share/tally { Answer }
 import ../../src/account
 import ../../src/answers
+import ../../src/closing
 import ../../src/surveys { Listing, Phase }
 import ./answer_panel { AnswerPanel, InvitationToAnswer }
 import ./keyboard { Keyboard }
 import ./layout { Layout }
+import ./outcome { Outcome }
 import ./price_ladder { PriceLadder }
+import ./report { DesignerReport }
 import ./survey_cards { PhaseBadge }
 
 view SurveyScreen(id: Text) at "/ic/{id}" in Layout {
   live listing = await Server.surveys.one(id)
   live answer = await Server.answers.mine(id)
+  live report = await Server.closing.report(id)
   live me = await Server.account.me()
   live board = @listing.proposal
 
@@ -25,6 +29,12 @@ view SurveyScreen(id: Text) at "/ic/{id}" in Layout {
     <PhaseBadge phase={@listing.phase}/>
     <ClosingTime phase={@listing.phase}/>
   </div>
+  if @listing.phase is :closed(_, run) {
+    <Outcome run={run} answer={@answer} currency={@board.currency}/>
+  }
+  if @report is some(report) {
+    <DesignerReport report={report} currency={@board.currency}/>
+  }
   <div class="survey">
     <div class="stack showcase">
       <Keyboard form_factor={@board.form_factor} colorway={@board.colorway}/>

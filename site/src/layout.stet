@@ -1,5 +1,6 @@
 // What the screens share.
 import avatar { Avatar }
+import drafts
 import icons { Icon }
 import router
 import widgets/dialog
@@ -32,9 +33,11 @@ pub view Layout(children: view()) in Frame {
     <header>
       <Brand/>
       <nav>
-        <a href="/" aria-current={if router.segments().is_empty() { "page" }}>
-          <Icon name={icons.layout_grid}/>
-          "Browse"
+        <a href="/" aria-current={if is_in_section("") { "page" }}>
+          <Icon name={icons.layout_grid}/>"Browse"
+        </a>
+        <a href="/designs" aria-current={if is_in_section("designs") { "page" }}>
+          <Icon name={icons.keyboard}/>"My designs"
         </a>
       </nav>
       <div class="row">
@@ -45,9 +48,14 @@ pub view Layout(children: view()) in Frame {
         }
       </div>
     </header>
-    <main class="flow">children()</main>
+    <main class="flow">
+      children()
+      <drafts.UnsavedDrafts/>
+    </main>
   </div>
 }
+
+fn is_in_section(name: Str) -> Bool { (router.segments().first() else "") == name }
 
 pub view Brand() {
   <a class="brand" href="/"><span class="keycap" aria-hidden="true">"IC"</span>"Interest Check"</a>

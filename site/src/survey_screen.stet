@@ -7,6 +7,7 @@ import ../../src/answers
 import ../../src/closing
 import ../../src/surveys { Listing, Phase }
 import ./answer_panel { AnswerPanel, InvitationToAnswer }
+import ./designer_panel { DesignerPanel }
 import ./keyboard { Keyboard }
 import ./layout { Layout }
 import ./outcome { Outcome }
@@ -41,7 +42,9 @@ view SurveyScreen(id: Text) at "/ic/{id}" in Layout {
     </div>
     <aside class="stack">
       <PriceLadder listing={@listing} answer={@answer}/>
-      if @listing.phase is :open(_) and not @listing.is_mine {
+      if @listing.is_mine {
+        <DesignerPanel listing={@listing}/>
+      } else if @listing.phase is :open(_) {
         if @me is none {
           <InvitationToAnswer/>
         } else {

@@ -1,0 +1,131 @@
+// What a designer can do next with their own interest check.
+import calls
+import icons { Icon }
+import locale
+import router
+import widgets/dialog
+import widgets/toasts
+import ../../src/closing
+import ../../src/designs
+import ../../src/surveys { Listing }
+
+pub view DesignerPanel(listing: Listing) {
+  <section class="card stack" tabindex="-1">
+    match listing.phase {
+      :draft => <DraftControls listing={listing}/>
+      :open(closes_at) => <OpenControls id={listing.id} closes_at={closes_at}/>
+      :closed(_, _) | :canceled => <AnotherRound listing={listing}/>
+    }
+  </section>
+}
+
+view DraftControls(listing: Listing) {
+  live decision = calls.deciding_on(listing.proposal)
+  var in_two_weeks = (Clock.now() + 24h * 14).round_up(1h)
+
+  action open(closes_at: Moment) {
+    skip if running
+
+    detail = "It will take answers until {locale.date_time(closes_at)}. You won't be able to change the keyboard or its prices."
+    if await dialog.confirm("Open it to everyone?", detail: detail, accept: "Open it") {
+      await Server.designs.open(listing.id, @decision.seen, closes_at)
+    }
+  }
+
+  <h2>"Ready to ask?"</h2>
+  <form on.submit={open(form)}>
+    <ClosingField label="Closing time" suggested={@in_two_weeks}/>
+    <button class="primary">"Open for answers"</button>
+  </form>
+  <div class="row">
+    <a class="button" href="/designs/{listing.id}/edit"><Icon name={icons.pencil}/>"Edit draft"</a>
+    <button
+      class="ghost"
+      on.click={
+        if await dialog.confirm("Delete this draft?", accept: "Delete it", is_destructive: true) {
+          await Server.designs.delete(listing.id, @decision.seen)
+          router.replace("/designs")
+        }
+      }
+    >
+      "Delete draft"
+    </button>
+  </div>
+}
+
+view OpenControls(id: Text, closes_at: Moment) {
+  var is_extending = false
+
+  <h2>"The answers are sealed"</h2>
+  <p class="muted">
+    "You'll see the totals when it closes. Until then, share this page with anyone who might want one."
+  </p>
+  <div class="row">
+    <button on.click={@is_extending = true}>"Extend"</button>
+    <button on.click={await close_early(id)}>"Close now"</button>
+    <button class="ghost" on.click={await cancel(id)}>"Call it off"</button>
+  </div>
+  if @is_extending {
+    <ExtendDialog id={id} closes_at={closes_at} on.close={@is_extending = false}/>
+  }
+}
+
+fn close_early(id: Text) {
+  detail = "The answers so far will be counted. It can't be opened again."
+  if await dialog.confirm("Close it now?", detail: detail, accept: "Close and count") {
+    await Server.closing.close_early(id)
+  }
+}
+
+fn cancel(id: Text) {
+  is_sure = await dialog.confirm(
+    "Call off this interest check?",
+    detail: "Its answers will never be counted. This can't be undone.",
+    accept: "Yes, call it off",
+    decline: "Keep it open",
+    is_destructive: true,
+  )
+
+  if is_sure { await Server.designs.cancel(id) }
+}
+
+view ExtendDialog(id: Text, closes_at: Moment, on.close) {
+  <dialog.Dialog aria-label="Give people more time" on.close={on.close()}>
+    // allow(unchecked-edit): The server only moves the time later, so this can't undo a change.
+    <form
+      on.submit={
+        await Server.designs.extend(id, form)
+        toasts.show("The closing time has been moved.", kind: :success)
+        on.close()
+      }
+    >
+      <h2>"Give people more time"</h2>
+      <ClosingField label="New closing time" suggested={closes_at + 24h * 7}/>
+      <footer>
+        <button type="button" on.click={on.close()}>"Cancel"</button>
+        <button class="primary">"Extend it"</button>
+      </footer>
+    </form>
+  </dialog.Dialog>
+}
+
+view ClosingField(label: Str, suggested: Moment) {
+  <div>
+    <label>
+      {label} <input name="closes_at" type="datetime-local" value={suggested} required/>
+    </label>
+  </div>
+}
+
+view AnotherRound(listing: Listing) {
+  <h2>"Have a new quote?"</h2>
+  <p class="muted">"Another round starts as a copy of this one, with no answers."</p>
+  <button
+    on.click={
+      id = await Server.designs.add(listing.proposal)
+      router.push("/designs/{id}/edit")
+    }
+  >
+    "Draft another round"
+  </button>
+}

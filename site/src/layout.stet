@@ -36,6 +36,9 @@ pub view Layout(children: view()) in Frame {
         <a href="/" aria-current={if is_in_section("") { "page" }}>
           <Icon name={icons.layout_grid}/>"Browse"
         </a>
+        <a href="/answers" aria-current={if is_in_section("answers") { "page" }}>
+          <Icon name={icons.list_checks}/>"My answers"
+        </a>
         <a href="/designs" aria-current={if is_in_section("designs") { "page" }}>
           <Icon name={icons.keyboard}/>"My designs"
         </a>

@@ -3,8 +3,9 @@ import test_tabs { css, open_tab }
 import server/scenarios { TestClient, becomes_true, wait }
 import ../account { joined, signed_in }
 import ../closing
+import ../designs
 import ../main { play }
-import ../samples { answering, opened }
+import ../samples { answering, board, opened }
 
 with scenarios, test_tabs
 
@@ -79,5 +80,30 @@ test "screens that are left open get the results at the closing time, even if no
     expect becomes_true(5s, () => designers.is_visible("No run this time"))
     expect designers.texts(css(".report .badge"))
       == ["1 unit short", "4 units short", "10 units short"]
+  })
+}
+
+test "a member's list has each of their answers, and how it turned out" {
+  play(() => {
+    (dee, ann, bo) = (joined("dee"), joined("ann"), joined("bo"))
+    tab = ann.open_tab("/answers")
+    expect tab.is_visible("You haven't answered an interest check yet.")
+
+    ids = ["Auk", "Brant", "Crane", "Dodo", "Egret"].map(name => opened(dee, board(name)))
+    for id in ids { _ = ann.send(answering(id, 1, 330)) }
+    _ = bo.send(answering(ids[0], 5, 320))
+    _ = bo.send(answering(ids[1], 3, 400))
+    _ = bo.send(answering(opened(dee, board("Finch")), 1, 400))
+    for id in ids[..3] { dee.send(Server.closing.close_early(id)) }
+    dee.send(Server.designs.cancel(ids[3]))
+
+    tab.reload()
+    expect tab.texts(css("tbody td")).chunks(5).map(cells => cells.join(" | ")) == [
+      "Egret | 1 unit at up to $330 | Mar 2, 2027, 12:00 PM |  | Still open",
+      "Dodo | 1 unit at up to $330 |  |  | Canceled",
+      "Crane | 1 unit at up to $330 | Mar 1, 2027, 9:00 AM |  | No run",
+      "Brant | 1 unit at up to $330 | Mar 1, 2027, 9:00 AM | $400 | Above your limit",
+      "Auk | 1 unit at up to $330 | Mar 1, 2027, 9:00 AM | $320 | You'd be in",
+    ]
   })
 }

@@ -27,7 +27,10 @@ button.primary:active, .button.primary:active { box-shadow: none; translate: 0 1
 
 .brand .keycap { width: 2rem; height: 2rem; border: 0; background: var(--primary); color: var(--primary-foreground) }
 
-.short-form { max-width: 28rem }
+.wide-form { max-width: none; margin-top: 1.75rem }
+
+/* A card spaces its own headings and paragraphs. */
+.card :where(h2, h3, p) { margin-block: 0 }
 
 .sign-in { width: 100%; max-width: 24rem; margin-inline: auto }
 .sign-in-dialog { width: 24rem; padding: 0; border: 0 }

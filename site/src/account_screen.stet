@@ -12,7 +12,7 @@ view AccountScreen() at "/account" in Layout {
     <p>"You sign in as {@email}, which only staff can see."</p>
   </hgroup>
   <form
-    class="card short-form"
+    class="card"
     on.submit={
       @is_changed = false
       await Server.account.change_password(form)

@@ -35,6 +35,7 @@ view NewDesign() at "/designs/new" in Layout {
     <h1>"Propose a keyboard"</h1><p>"You'll get to look it over before anyone else sees it."</p>
   </hgroup>
   <form
+    class="wide-form"
     edits={edit @draft}
     key={1}
     on.submit={
@@ -58,6 +59,7 @@ view DesignEditor(id: Text) at "/designs/{id}/edit" in Layout {
   <title>"Edit {@saved.name}"</title>
   <h1>"Edit {@saved.name}"</h1>
   <form
+    class="wide-form"
     edits={edit @draft}
     key={id}
     on.submit={

@@ -13,3 +13,4 @@
 
 .toolbar { justify-content: space-between }
 .toolbar input { flex: 0 1 20rem }
+@media (max-width: 36rem) { .toolbar input { flex-grow: 1 } }

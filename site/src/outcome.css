@@ -14,3 +14,4 @@ h2 { color: var(--muted-foreground); font-size: 0.8rem; letter-spacing: 0.06em; 
 strong { font-size: 1.7rem; line-height: 1.25; letter-spacing: -0.02em }
 .included { border-color: var(--success); background: color-mix(in oklab, var(--success) 9%, var(--card)) }
 .included strong { color: var(--success) }
+section > * { margin: 0 }

@@ -17,11 +17,12 @@ pub view PriceLadder(listing: Listing, answer: Answer?) {
 
 view Rung(listing: Listing, offer: PriceBreak, answer: Answer?) {
   is_winner = listing.phase is :closed(_, some(run)) and run.minimum == offer.minimum
+  saving = listing.proposal.breaks[0].price - offer.price
 
   <li class.winner={is_winner}>
     <div>
       <strong>{money(offer.price, listing.proposal.currency)}</strong>
-      <small class="muted">"each, from {units(offer.minimum)}"</small>
+      <small class="muted minimum">"each, from {units(offer.minimum)}"</small>
     </div>
     <div class="marks">
       if is_winner { <span class="badge success">"Winning price"</span> }
@@ -31,6 +32,8 @@ view Rung(listing: Listing, offer: PriceBreak, answer: Answer?) {
         } else {
           <small class="muted fit">"Above your limit"</small>
         }
+      } else if saving > 0 and not is_winner {
+        <small class="muted saving">"{money(saving, listing.proposal.currency)} off"</small>
       }
     </div>
   </li>

@@ -9,7 +9,7 @@ view ForgotPassword() at "/forgot-password" in Layout {
   <title>"Forgot your password?"</title>
   <h1>"Forgot your password?"</h1>
   <form
-    class="card short-form"
+    class="card"
     on.submit={
       @is_sent = false
       await Server.reset.send_link(form)
@@ -41,7 +41,7 @@ view ChoosePassword() at "/reset" in Layout {
     </button>
   } else {
     <form
-      class="card short-form"
+      class="card"
       on.submit={
         await Server.reset.set_password(router.fragment(), form)
         @is_set = true

@@ -24,7 +24,8 @@ test "a visitor reads the prices, joins on the spot, and answers" {
     tab.click("Heron")
     expect tab.is_visible("Open until Mar 2, 2027, 12:00 PM")
     expect tab.texts(css(".ladder strong")) == ["$400", "$320", "$250"]
-    expect tab.texts(css(".ladder small")) == [3, 6, 12].map(size => "each, from {size} units")
+    expect tab.texts(css(".minimum")) == [3, 6, 12].map(size => "each, from {size} units")
+    expect tab.texts(css(".saving")) == ["$80 off", "$150 off"]
 
     tab.click("Sign in to answer")
     join_by_form(tab, "ann")

@@ -6,7 +6,7 @@ import server/private_rows
 import ../share/pricing { PriceBreak }
 import ../share/tally { Answer }
 import ./roles { Role }
-import ./state { Results, State, Survey }
+import ./state { Post, Results, State, Survey }
 
 pub fn is_staff(user: User?) -> Bool { user is some(member) and member.role >= Role.staff.rank() }
 
@@ -79,4 +79,11 @@ pub fn full_results(db: State, user: User?, id: Str) -> Results? {
 
   saved = try db.surveys.get(id)
   if saved.stage is :closed(_, results) and is_designer(user, saved) { results } else { none }
+}
+
+// ## Posts
+
+// A designer can't remove criticism of their own keyboard.
+pub fn may_remove_post(user: User?, post: Post) -> Bool {
+  user?.id == post.author_id or is_staff(user)
 }

@@ -6,6 +6,7 @@ import ./main { play }
 import ./people { invited }
 import ./samples { answering, board, march, opened }
 import ./designs
+import ./discussion
 
 // This fails if a user can see or change what's another's, or use what's only for staff. It finds
 // each export by itself. What the app is meant to share is listed here.
@@ -14,8 +15,10 @@ test "each route keeps users apart" with scenarios {
   access_test.run(play, set_up_users, [
     :shared("/_calls/account/join"),
     :shared("/_calls/reset/*"),
-    :shared("/_calls/surveys/*"),              // Once an interest check opens, anyone may read it.
-    :shared_input("/_calls/answers/*", "id"),  // Anyone may give their own answer to it, too.
+
+    // Once an interest check opens, anyone may read it, and add an answer or a post of their own.
+    :shared("/_calls/catalog/browse /_calls/surveys/one /_calls/discussion/thread"),
+    :shared_input("/_calls/answers/* /_calls/discussion/*", "id"),
   ])
 }
 
@@ -36,14 +39,24 @@ test "only staff can tell what a member's email address is" with scenarios {
 
 test "nobody else can tell that a designer has a draft" with scenarios {
   set_time_limit(5m)
-  two_worlds.run(play, worlds => {
-    (dee, outsiders) = (joined("dee"), [joined("bo"), signed_in("admin"), anonymous()])
-    _ = worlds.secretly(
-      owner: dee,
-      outsiders: outsiders,
-      () => dee.post_call(Server.designs.add(board())),
-    )
-  })
+  two_worlds.run(
+    play,
+    worlds => {
+      (dee, bo) = (joined("dee"), joined("bo"))
+      _ = worlds.secretly(
+        owner: dee,
+        outsiders: [bo, signed_in("admin"), anonymous()],
+        () => dee.post_call(Server.designs.add(board())),
+      )
+
+      // Signing in is compared here, and not by the test's own guesses. Those are throttled for
+      // minutes, by when the two worlds no longer draw the same random session token.
+      for password in ["a-wrong-one", "a-password"] {
+        _ = anonymous().post_call(Server.account.sign_in("admin@example.com", password))
+      }
+    },
+    except: ["POST /_calls/account/sign_in"],
+  )
 }
 
 // List what a lower role may use after `except`, so that a route that's added later is refused too.
@@ -64,6 +77,7 @@ fn set_up_users(name: Str) -> Customer {
   answered = opened(clerk)
   _ = user.send(answering(answered, 2, 320))
   _ = leaver.send(answering(answered, 1, 400))
+  user.send(Server.discussion.post(answered, "{name}'s question"))
   Customer {
     people: [user],
     staff: [copy admin, copy clerk],  // They may see every user's data.

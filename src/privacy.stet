@@ -10,6 +10,7 @@ import ./answers { Answered }
 import ./catalog { CatalogPage, Search, Shelf }
 import ./closing { Report }
 import ./designs
+import ./discussion { Thread }
 import ./state { SavedAnswer, State }
 import ./surveys { Listing }
 
@@ -22,6 +23,7 @@ pub type Query =
   | my_answer(id: Text)
   | my_answers
   | report(id: Text)
+  | thread(id: Text, cursor: Text)
 
 type Reply =
   | page(CatalogPage)
@@ -31,6 +33,7 @@ type Reply =
   | answer(Answer?)
   | answered(List<Answered>)
   | report(Report?)
+  | thread(Thread)
   | refused(CallError)
   | failed(error.Error)
 
@@ -45,6 +48,7 @@ fn run(db: State, user: User?, asked: Query) -> Reply {
     :my_answer(id) => :answer(answers.mine(user, db, id))
     :my_answers => :answered(answers.all_mine(member(user), db))
     :report(id) => :report(closing.report(user, db, id))
+    :thread(id, cursor) => :thread(discussion.thread(user, db, id, cursor))
   }
 }
 

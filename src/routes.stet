@@ -7,6 +7,7 @@ import ./answers
 import ./catalog
 import ./closing
 import ./designs
+import ./discussion
 import ./people
 import ./reset
 import ./state { database }
@@ -26,6 +27,7 @@ pub fn add(edit router: backend.Router) {
   catalog.add_routes(edit router)
   closing.add_routes(edit router)
   designs.add_routes(edit router)
+  discussion.add_routes(edit router)
   people.add_routes(edit router)
   reset.add_routes(edit router)
   surveys.add_routes(edit router)

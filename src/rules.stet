@@ -1,6 +1,6 @@
 // The tests that `State.rules` puts each changed row to. A row is none before it's added, and after
 // it's removed.
-import ./state { Survey }
+import ./state { Post, Survey }
 
 pub fn keeps_designer(before: Survey?, after: Survey?, user_id: Str) -> Bool {
   match (before, after) {
@@ -32,4 +32,13 @@ pub fn moves_in_order(before: Survey?, after: Survey?, user_id: Str, now: Moment
 pub fn takes_answer(found: Survey?, member_id: Str, now: Moment) -> Bool {
   survey = found else return false
   survey.designer_id != member_id and survey.stage is :open(closes_at) and now < closes_at
+}
+
+pub fn keeps_author(before: Post?, after: Post?, user_id: Str, is_staff: Bool) -> Bool {
+  was_theirs = before is none or before?.author_id == user_id
+  if after is some(post) {
+    was_theirs and post.author_id == user_id
+  } else {
+    was_theirs or is_staff
+  }
 }

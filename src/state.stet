@@ -58,6 +58,11 @@ pub SurveyIndexes is store.Indexes<Text, Survey> {
 // The page sends and receives an Answer, so anything that only the server should set goes here.
 pub data SavedAnswer { answer: Answer }
 
+pub type PostText = Text
+  where not it.is_blank() and it.char_count() <= 2_000, "Write up to 2,000 characters."
+
+pub data Post { author_id: Text, text: PostText, posted_at: Moment }
+
 pub type State {
   // By user id. Show these to others, and not email addresses.
   pub names: store.Table<Text, UserName> = store.Table(),
@@ -65,6 +70,7 @@ pub type State {
 
   // By survey and then member, so nobody has two answers to one survey.
   pub answers: store.Table<(Text, Text), Private<SavedAnswer>> = store.Table(),
+  pub posts: store.Table<(Text, Text), Post> = store.Table(),  // by survey and then id
 }
 
 pub State is store.Tables
@@ -91,13 +97,11 @@ pub State is saved_state.Stored {
   // nothing is saved. state.tests breaks each one on purpose.
   fn rules(before: State, after: State, edit tx: saved_state.Tx) {
     // A new table won't compile until it's listed here. Give it a rule, or write `name: _`.
-    State { names, surveys, answers } = after
+    State { names, surveys, answers, posts } = after
+    is_staff = tx.role >= Role.staff.rank()
 
     only_own_name = names.all_changes(before.names, (member_id, _, _) => member_id == tx.user_id)
-    tx.guard_rule(
-      "only staff can set someone else's name",
-      only_own_name or tx.role >= Role.staff.rank(),
-    )
+    tx.guard_rule("only staff can set someone else's name", only_own_name or is_staff)
 
     has_designer = surveys.all_changes(before.surveys, (_, was, next) => {
       rules.keeps_designer(was, next, tx.user_id)
@@ -147,5 +151,12 @@ pub State is saved_state.Stored {
 
     kept_counts = tx.keeps_rule("the saved results are the count of the answers", are_true_counts)
     proved require kept_counts
+
+    only_own_posts = posts.all_changes(before.posts, (_, was, next) => {
+      rules.keeps_author(was, next, tx.user_id, is_staff)
+    })
+
+    kept_posts = tx.keeps_rule("a post is its author's, though staff may remove it", only_own_posts)
+    proved require kept_posts
   }
 }

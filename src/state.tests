@@ -11,6 +11,7 @@ fn sample_state() -> State {
   sample.surveys.insert("canceled", dees(:canceled))
   sample.surveys.insert("closed", dees(closed_with(0, [0, 0, 0])))
   put_answer(edit sample, "open", "ann", 2)
+  sample.posts.insert(("open", "1"), post_by("ann"))
   sample
 }
 
@@ -24,6 +25,8 @@ fn closed_with(answer_count: Size, wanted: [Size]) -> Stage {
 
   :closed(march(4), Results { answer_count, totals })
 }
+
+fn post_by(author_id: Str) -> Post { Post { author_id, text: "Nice.", posted_at: march(2) } }
 
 fn put_answer(edit db: State, survey_id: Str, member_id: Str, quantity: Int = 1) {
   saved = SavedAnswer { answer: Answer { quantity, limit: 320 } }
@@ -114,4 +117,13 @@ test "the saved results are the count of the answers, and never change" {
   expect not may_move("dee", "closed", each(Stage.open(march(20)), Stage.canceled, closed_with(1, [
     1, 1, 1,
   ])))
+}
+
+test "a post is its author's, though staff may remove it" {
+  expect is_allowed("bo", db => db.posts.put(("open", "2"), post_by("bo")))
+  expect not is_allowed("bo", :admin, db => db.posts.put(("open", "2"), post_by("ann")))
+  expect not is_allowed("bo", :admin, db => db.posts.put(("open", "1"), post_by("bo")))
+  expect is_allowed("ann", db => db.posts.remove(("open", "1")))
+  expect is_allowed("bo", :staff, db => db.posts.remove(("open", "1")))
+  expect not is_allowed("dee", db => db.posts.remove(("open", "1")))
 }

@@ -5,9 +5,11 @@ import ../../share/tally { Answer }
 import ../../src/account
 import ../../src/answers
 import ../../src/closing
+import ../../src/discussion
 import ../../src/surveys { Listing, Phase }
 import ./answer_panel { AnswerPanel, InvitationToAnswer }
 import ./designer_panel { DesignerPanel }
+import ./discussion_panel { Discussion }
 import ./keyboard { Keyboard }
 import ./layout { Layout }
 import ./outcome { Outcome }
@@ -15,10 +17,11 @@ import ./price_ladder { PriceLadder }
 import ./report { DesignerReport }
 import ./survey_cards { PhaseBadge }
 
-view SurveyScreen(id: Text) at "/ic/{id}" in Layout {
+view SurveyScreen(id: Text, edit posts_before: Text = "") at "/ic/{id}" in Layout {
   live listing = await Server.surveys.one(id)
   live answer = await Server.answers.mine(id)
   live report = await Server.closing.report(id)
+  live thread = await Server.discussion.thread(id, @posts_before)
   live me = await Server.account.me()
   live board = @listing.proposal
 
@@ -52,7 +55,17 @@ view SurveyScreen(id: Text) at "/ic/{id}" in Layout {
         }
       }
     </aside>
-    <div class="stack details"><About listing={@listing}/></div>
+    <div class="stack details">
+      <About listing={@listing}/>
+      if @listing.phase is not :draft {
+        <Discussion
+          id={id}
+          thread={@thread}
+          cursor={edit @posts_before}
+          is_signed_in={@me is not none}
+        />
+      }
+    </div>
   </div>
 }
 

@@ -1,7 +1,7 @@
 // Who may see and do what. Queries and mutations get their rows from these functions, and don't
 // test the user themselves. A user of none is a visitor.
 import calls
-import server/backend { User }
+import server/backend { Staff, User }
 import server/private_rows
 import ../share/pricing { PriceBreak }
 import ../share/tally { Answer }
@@ -12,28 +12,40 @@ pub fn is_staff(user: User?) -> Bool { user is some(member) and member.role >= R
 
 // ## Interest checks
 
+const no_such_survey = "We can't find that interest check."
+
 pub fn is_designer(user: User?, saved: Survey) -> Bool {
   user is some(member) and member.id == saved.designer_id
 }
 
-pub fn is_public(saved: Survey) -> Bool { saved.stage is not :draft }
+pub fn is_public(saved: Survey) -> Bool { saved.stage is not :draft and not saved.is_hidden }
 
 pub fn visible_survey(db: State, user: User?, id: Str) -> Survey? {
   claim if result is some(shown) and shown.stage is :draft { user?.id == shown.designer_id }
 
   saved = try db.surveys.get(id)
-  if is_public(saved) or is_designer(user, saved) { saved } else { none }
+  if is_public(saved) or is_designer(user, saved) { return saved }
+  if saved.stage is :draft { return none }
+
+  // Someone who answered before it was hidden can still withdraw, or learn the result.
+  has_answered = user is some(member) and db.answers.has((id, member.id))
+  if has_answered or is_staff(user) { saved } else { none }
 }
 
 // One that the user may not see is refused just as if it didn't exist.
 pub fn survey(db: State, user: User?, id: Str) -> Survey {
-  visible_survey(db, user, id) else fail calls.not_found("We can't find that interest check.")
+  visible_survey(db, user, id) else fail calls.not_found(no_such_survey)
 }
 
 pub fn own_survey(db: State, user: User, id: Str) -> Survey {
   saved = survey(db, user, id)
   if not is_designer(user, saved) { fail calls.forbidden("Only its designer can do that.") }
   saved
+}
+
+pub fn survey_to_moderate(db: State, _staff: Staff, id: Str) -> Survey {
+  if db.surveys.get(id) is some(saved) and saved.stage is not :draft { return saved }
+  fail calls.not_found(no_such_survey)
 }
 
 // Newest first, each with its id.

@@ -8,6 +8,7 @@ import ./catalog
 import ./closing
 import ./designs
 import ./discussion
+import ./moderation
 import ./people
 import ./reset
 import ./state { database }
@@ -28,6 +29,7 @@ pub fn add(edit router: backend.Router) {
   closing.add_routes(edit router)
   designs.add_routes(edit router)
   discussion.add_routes(edit router)
+  moderation.add_routes(edit router)
   people.add_routes(edit router)
   reset.add_routes(edit router)
   surveys.add_routes(edit router)

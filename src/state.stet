@@ -20,7 +20,12 @@ pub data Results { answer_count: Size, totals: List<BreakTotal> }
 pub type Stage = draft | open(closes_at: Moment) | closed(at: Moment, results: Results) | canceled
 
 // An interest check. The code calls it a survey, since `check` is one of Stet's own words.
-pub data Survey { designer_id: Text, proposal: Proposal, stage: Stage = :draft }
+pub data Survey {
+  designer_id: Text,
+  proposal: Proposal,
+  stage: Stage = :draft,
+  is_hidden: Bool = false,
+}
 
 // Refuses, and says why, unless it's taking answers.
 pub fn Survey.check_open(self, now: Moment) {
@@ -123,6 +128,13 @@ pub State is saved_state.Stored {
 
     kept_order = tx.keeps_rule("only its designer or the clock moves a survey on", is_in_order)
     proved require kept_order
+
+    stays_as_shown = surveys.all_changes(before.surveys, (_, was, next) => {
+      next is none or next?.is_hidden == (was?.is_hidden else false)
+    })
+
+    kept_hiding = tx.keeps_rule("only staff hide or show a survey", stays_as_shown or is_staff)
+    proved require kept_hiding
 
     only_own_answers = answers.all_changes(before.answers, ((survey_id, member_id), _, _) => {
       member_id == tx.user_id

@@ -127,3 +127,9 @@ test "a post is its author's, though staff may remove it" {
   expect is_allowed("bo", :staff, db => db.posts.remove(("open", "1")))
   expect not is_allowed("dee", db => db.posts.remove(("open", "1")))
 }
+
+test "only staff hide an interest check" {
+  hidden = Survey { ..dees(:open(march(10))), is_hidden: true }
+  expect is_allowed("bo", :staff, db => db.surveys.put("open", hidden))
+  expect not is_allowed(each("bo", "dee"), db => db.surveys.put("open", hidden))
+}

@@ -13,7 +13,14 @@ pub data Run { minimum: Int, price: Price, units: Int }
 // As much of a saved stage as everyone may know.
 pub type Phase = draft | open(closes_at: Moment) | closed(at: Moment, run: Run?) | canceled
 
-pub data Listing { key id: Text, designer: Text, is_mine: Bool, proposal: Proposal, phase: Phase }
+pub data Listing {
+  key id: Text,
+  designer: Text,
+  is_mine: Bool,
+  proposal: Proposal,
+  phase: Phase,
+  is_hidden: Bool,
+}
 
 pub fn listing(db: State, user: User?, id: Str, saved: Survey) -> Listing {
   Listing {
@@ -21,6 +28,7 @@ pub fn listing(db: State, user: User?, id: Str, saved: Survey) -> Listing {
     designer: account.name_of(db, saved.designer_id),
     is_mine: access.is_designer(user, saved),
     proposal: saved.proposal,
+    is_hidden: saved.is_hidden,
     phase: match saved.stage {
       :draft => :draft
       :open(closes_at) => :open(closes_at)

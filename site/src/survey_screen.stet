@@ -6,6 +6,7 @@ import ../../src/account
 import ../../src/answers
 import ../../src/closing
 import ../../src/discussion
+import ../../src/moderation
 import ../../src/surveys { Listing, Phase }
 import ./answer_panel { AnswerPanel, InvitationToAnswer }
 import ./designer_panel { DesignerPanel }
@@ -28,11 +29,24 @@ view SurveyScreen(id: Text, edit posts_before: Text = "") at "/ic/{id}" in Layou
   <title>"{@board.name} · Interest check"</title>
   <header>
     <hgroup><h1>{@board.name}</h1><p>{@board.pitch}</p></hgroup>
+    if @me?.is_staff == true and @listing.phase is not :draft {
+      <button
+        class="ghost"
+        on.click={await Server.moderation.set_hidden(id, not @listing.is_hidden)}
+      >
+        if @listing.is_hidden { "Show to the public" } else { "Hide from the public" }
+      </button>
+    }
   </header>
   <div class="row">
     <PhaseBadge phase={@listing.phase}/>
     <ClosingTime phase={@listing.phase}/>
   </div>
+  if @listing.is_hidden {
+    <p class="alert warning">
+      "Staff have hidden this. Only they, its designer and those who have answered can see it."
+    </p>
+  }
   if @listing.phase is :closed(_, run) {
     <Outcome run={run} answer={@answer} currency={@board.currency}/>
   }

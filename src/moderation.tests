@@ -1,0 +1,46 @@
+import test_tabs { css }
+import server/scenarios { anonymous }
+import ./account { joined }
+import ./catalog
+import ./designs
+import ./main { play }
+import ./people { invited }
+import ./samples { answering, board, opened }
+import ./surveys
+
+with scenarios
+
+test "a hidden interest check stays visible only to staff and those involved" with test_tabs {
+  play(() => {
+    (dee, ann, bo, (moderator, _)) =
+      (joined("dee"), joined("ann"), joined("bo"), invited("mo", :staff))
+    id = opened(dee)
+    _ = ann.send(answering(id, 1, 400))
+    tab = moderator.open_tab("/ic/{id}")
+    tab.click("Hide from the public")
+
+    for outsider in [bo, anonymous()] {
+      expect outsider.send(Server.catalog.browse(:open, "", "")).listings.is_empty()
+      expect outsider.send(Server.surveys.one(id)) fails e and e.kind is :not_found
+    }
+
+    expect bo.send(answering(id, 1, 400)) fails e and e.kind is :not_found
+    for involved in [dee, ann] {
+      expect involved.open_tab("/ic/{id}").has_text(css(".alert"), "Staff have hidden this")
+    }
+
+    tab.click("Show to the public")
+    expect bo.send(Server.catalog.browse(:open, "", "")).listings.size == 1
+  })
+}
+
+test "only staff can hide or show one, and not a draft" {
+  play(() => {
+    (dee, (moderator, _)) = (joined("dee"), invited("mo", :staff))
+    expect dee.send(Server.moderation.set_hidden(opened(dee), false)) fails e
+      and e.kind is :forbidden
+    draft = dee.send(Server.designs.add(board()))
+    expect moderator.send(Server.moderation.set_hidden(draft, true)) fails e
+      and e.kind is :not_found
+  })
+}

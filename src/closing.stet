@@ -1,9 +1,10 @@
 // Closing an interest check, which is the one time that its answers are counted.
 import server/backend { Tx, User }
 import server/jobs
-import ./access
-import ./state { database, State, Survey }
 import ../share/tally { BreakTotal }
+import ./access
+import ./ending_mail
+import ./state { database, State, Survey }
 
 // What the designer learns, and nobody else does.
 pub data Report { answer_count: Int, totals: List<BreakTotal> }
@@ -17,7 +18,7 @@ export query report(user: User?, db: State, id: Text) -> Report? by anyone {
 export mutation close_early(user: User, edit db: State, edit tx: Tx, id: Text) {
   saved = access.own_survey(db, user, id)
   saved.check_open(tx.now)
-  close(edit db, id, saved, tx.now)
+  close(edit db, edit tx, id, saved, tx.now)
 }
 
 // Closes each one when its time comes, until the server stops.
@@ -29,11 +30,12 @@ pub fn close_each_when_due() {
 fn close_if_due(edit db: State, edit tx: Tx, id: Str) {
   saved = db.surveys.get(id) else panic("a survey that's due exists")
   if saved.stage is :open(closes_at) and closes_at <= tx.now {
-    close(edit db, id, saved, closes_at)
+    close(edit db, edit tx, id, saved, closes_at)
   }
 }
 
-fn close(edit db: State, id: Str, saved: Survey, at: Moment) {
+fn close(edit db: State, edit tx: Tx, id: Str, saved: Survey, at: Moment) {
   results = access.count_answers(db, id, saved.proposal.breaks)
   db.surveys.put(id, Survey { ..saved, stage: :closed(at, results) })
+  ending_mail.queue(db, edit tx, id, saved.designer_id)
 }

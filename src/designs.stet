@@ -3,6 +3,7 @@ import calls { Edit, Seen }
 import server/backend { Tx, User }
 import ../share/proposal { Proposal }
 import ./access
+import ./ending_mail
 import ./state { State, Survey }
 import ./surveys { Listing }
 
@@ -87,4 +88,5 @@ export mutation cancel(user: User, edit db: State, edit tx: Tx, id: Text) {
   saved = access.own_survey(db, user, id)
   saved.check_open(tx.now)
   db.surveys.put(id, Survey { ..saved, stage: :canceled })
+  ending_mail.queue(db, edit tx, id, saved.designer_id)
 }

@@ -8,6 +8,7 @@ import ./catalog
 import ./closing
 import ./designs
 import ./discussion
+import ./ending_mail
 import ./moderation
 import ./people
 import ./reset
@@ -37,6 +38,7 @@ pub fn add(edit router: backend.Router) {
   router.background(() => account_mail.send_codes(database))
   router.background(() => account_mail.send_links(database))
   router.background(() => closing.close_each_when_due())
+  router.background(() => ending_mail.send_queued())
 }
 
 // Says who sent each request.

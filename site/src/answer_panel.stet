@@ -70,7 +70,7 @@ view AnswerForm(listing: Listing, answer: Answer?, on.close) {
     autocomplete="off"
     on.submit={
       await Server.answers.give(listing.id, form)
-      toasts.show("Your answer has been saved.", kind: :success)
+      toasts.show("Saved. We'll email you when it closes.", kind: :success)
       on.close()
     }
   >

@@ -1,0 +1,61 @@
+// Tells the designer, and everyone who answered, that an interest check has closed or been
+// canceled. Mail passes through other people's machines, so it only says what's public.
+import error
+import json { Json }
+import smtp
+import server/backend { Tx }
+import server/jobs
+import server/mail
+import ../share/tally
+import ./mail_settings
+import ./state { database, State, Survey }
+
+data Notice { survey_id: Text, member_id: Text }
+
+Notice is Json { is_saved = true }
+
+data Notices {}
+
+Notices is jobs.Queue {
+  name = "ending_notices"
+  Value = Notice
+}
+
+// Call this in the change that ends the survey, so that a crash can't lose the mail.
+pub fn queue(db: State, edit tx: Tx, survey_id: Str, designer_id: Str) {
+  Notices {}.add(edit tx, survey_id, Notice { survey_id, member_id: designer_id })
+  for (_, member_id) in db.answers.all().under(survey_id).keys() {
+    Notices {}.add(edit tx, survey_id, Notice { survey_id, member_id })
+  }
+}
+
+// Sends what's queued, until the server stops.
+pub fn send_queued() { Notices {}.run_calls(database, :one_peer, job => send(job)) }
+
+fn send(job: jobs.Job<Notice>) {
+  Notice { survey_id, member_id } = job.value
+  survey = database.state().surveys.get(survey_id) else panic("an ended survey is never deleted")
+  member = database.members().get(member_id) else return
+  if member.disabled { return }
+
+  mailer = mail_settings.mailer()
+  link: Href = "{mail_settings.site_url()}/ic/{survey_id}"
+  address =
+    smtp.Address.parse_international(member.name) else fail jobs.give_up(error.other("bad address"))
+  message = smtp.Mail {
+    sender: smtp.Mailbox { name: "", address: mailer.sender },
+    to: [smtp.Mailbox { name: "", address }],
+    subject: "The interest check for {survey.proposal.name} has ended",
+    text: "{summary(survey)}\n\nSee what that means for you:\n{link}\n",
+  }
+
+  jobs.require_sent(mail.try_send_smtp(mailer.relay, job.idempotency_key, message))
+}
+
+fn summary(survey: Survey) -> Text {
+  board = survey.proposal
+  :closed(_, results) = survey.stage else return "{board.name} has been called off."
+  run = tally.winner(results.totals)
+    else return "{board.name} didn't reach any of its price breaks."
+  "A run of {board.name} works at {run.price} {board.currency.code} each."
+}

@@ -1,0 +1,48 @@
+import server/scenarios { Checkpoint, checkpoint, kill, last_as_reply, start, wait }
+import ./account { joined }
+import ./closing
+import ./designs
+import ./main { play }
+import ./samples { answering, board, opened }
+
+with scenarios
+
+fn last_mail_to(name: Str, since: Checkpoint) -> Text? {
+  to_them: Text = "MAIL {name}@example.com"
+  sent = since.outgoing_calls(to_them)
+  if sent.is_empty() { none } else { last_as_reply(sent).body }
+}
+
+test "the designer and those who answered all get the same mail, even after a crash" {
+  play(() => {
+    (dee, ann, bo, _) = (joined("dee"), joined("ann"), joined("bo"), joined("cy"))
+    id = opened(dee)
+    _ = ann.send(answering(id, 3, 417))
+    _ = bo.send(answering(id, 1, 100))
+    since = checkpoint()
+    dee.send(Server.closing.close_early(id))
+    kill()
+    start([])
+    wait(2m)
+
+    text = last_mail_to("ann", since) else never
+    expect text.starts_with("A run of Heron works at 400.00 USD each.")
+    expect text.contains("https://app.example/ic/{id}")
+    expect last_mail_to("bo", since) == text and last_mail_to("dee", since) == text
+    expect last_mail_to("cy", since) is none
+  })
+}
+
+test "they're told too if it falls short or is called off, whatever is in its name" {
+  play(() => {
+    (dee, ann) = (joined("dee"), joined("ann"))
+    ids = ["Heron", "Wren\nII"].map(name => opened(dee, board(name), closing_day: 1))
+    for id in ids { _ = ann.send(answering(id, 1, 400)) }
+    since = checkpoint()
+    dee.send(Server.designs.cancel(ids[1]))
+    wait(1m)
+    expect (last_mail_to("ann", since) else "").contains("II has been called off.")
+    wait(3h)
+    expect (last_mail_to("ann", since) else "").starts_with("Heron didn't reach any")
+  })
+}

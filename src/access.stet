@@ -20,6 +20,10 @@ pub fn is_designer(user: User?, saved: Survey) -> Bool {
 
 pub fn is_public(saved: Survey) -> Bool { saved.stage is not :draft and not saved.is_hidden }
 
+pub fn public_survey(db: State, id: Str) -> Survey? {
+  if db.surveys.get(id) is some(saved) and is_public(saved) { saved } else { none }
+}
+
 pub fn visible_survey(db: State, user: User?, id: Str) -> Survey? {
   claim if result is some(shown) and shown.stage is :draft { user?.id == shown.designer_id }
 

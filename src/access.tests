@@ -4,6 +4,7 @@ import server/two_worlds
 import ./account { joined, signed_in }
 import ./main { play }
 import ./people { invited }
+import ./renders { tagged_png, uploading }
 import ./samples { answering, board, march, opened }
 import ./designs
 import ./discussion
@@ -72,7 +73,8 @@ fn set_up_users(name: Str) -> Customer {
   expect signed_out.post("/_calls/sign_out", "").status() == 204
   ((clerk, _), (leaver, leaver_id)) =
     (invited("clerk-{name}", :staff), invited("left-{name}", :staff))
-  _ = user.send(Server.designs.add(board("{name}'s draft")))
+  draft = user.send(Server.designs.add(board("{name}'s draft")))
+  user.send(uploading(draft, tagged_png()))
   user.send(Server.designs.extend(opened(user, board("{name}'s board")), march(20)))
   answered = opened(clerk)
   _ = user.send(answering(answered, 2, 320))

@@ -52,7 +52,7 @@ export mutation open(
   db.surveys.put(id, Survey { ..saved, stage: :open(closes_at) })
 }
 
-fn own_draft(db: State, user: User, id: Str) -> Survey {
+pub fn own_draft(db: State, user: User, id: Str) -> Survey {
   saved = access.own_survey(db, user, id)
   if saved.stage is not :draft {
     fail calls.invalid("This interest check has already opened, so it can't be changed.")

@@ -1,6 +1,7 @@
 // The server's routes.
 import server/backend
 import server/http
+import server/verbs { Verbs }
 import ./account
 import ./account_mail
 import ./answers
@@ -11,6 +12,7 @@ import ./discussion
 import ./ending_mail
 import ./moderation
 import ./people
+import ./renders
 import ./reset
 import ./state { database }
 import ./surveys
@@ -32,8 +34,11 @@ pub fn add(edit router: backend.Router) {
   discussion.add_routes(edit router)
   moderation.add_routes(edit router)
   people.add_routes(edit router)
+  renders.add_routes(edit router)
   reset.add_routes(edit router)
   surveys.add_routes(edit router)
+  router.stream("GET /renders/:id/:render_id", renders.send_public)
+  router.stream("GET /restricted-renders/:id/:render_id", renders.send_restricted)
   backend.add_sign_out(edit router, database)
   router.background(() => account_mail.send_codes(database))
   router.background(() => account_mail.send_links(database))

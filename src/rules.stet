@@ -12,7 +12,8 @@ pub fn keeps_designer(before: Survey?, after: Survey?, user_id: Str) -> Bool {
 
 pub fn keeps_proposal(before: Survey?, after: Survey?, user_id: Str) -> Bool {
   was = before else return true
-  (was.stage is :draft and was.designer_id == user_id) or after?.proposal == was.proposal
+  if was.stage is :draft and was.designer_id == user_id { return true }
+  after is some(next) and next.proposal == was.proposal and next.renders == was.renders
 }
 
 pub fn moves_in_order(before: Survey?, after: Survey?, user_id: Str, now: Moment) -> Bool {

@@ -1,6 +1,8 @@
 // What the server saves, and the rules that it follows. Rows are held in memory, and each change is
 // synced to a log on disk before the reply is sent.
 import calls
+import server/attachments
+import server/backend_uploads { SavedFile }
 import server/members
 import server/private_rows { Private }
 import server/saved_state
@@ -19,10 +21,13 @@ pub data Results { answer_count: Size, totals: List<BreakTotal> }
 
 pub type Stage = draft | open(closes_at: Moment) | closed(at: Moment, results: Results) | canceled
 
+pub data Render { id: Text, file: SavedFile }
+
 // An interest check. The code calls it a survey, since `check` is one of Stet's own words.
 pub data Survey {
   designer_id: Text,
   proposal: Proposal,
+  renders: List<Render> = [],
   stage: Stage = :draft,
   is_hidden: Bool = false,
 }
@@ -91,11 +96,15 @@ pub const store_options: saved_state.Options = saved_state.Options {
     // the rest, so say that in your README.
     top_role: Role.admin.rank(),
   },
+
+  // Anyone can join, so nobody may fill the disk.
+  files: attachments.Options { max_bytes_per_owner: 500_000_000, max_files_per_owner: 300 },
 }
 
 pub State is saved_state.Stored {
   keeps_members = true
   keeps_jobs = true
+  keeps_files = true
   staff_role = Role.staff.rank()  // The lowest rank for an export that takes `Staff`.
 
   // This runs after every change, whichever mutation, job or sign-up made it. If a rule is broken,

@@ -18,6 +18,7 @@ pub data Listing {
   designer: Text,
   is_mine: Bool,
   proposal: Proposal,
+  render_ids: List<Text>,
   phase: Phase,
   is_hidden: Bool,
 }
@@ -28,6 +29,7 @@ pub fn listing(db: State, user: User?, id: Str, saved: Survey) -> Listing {
     designer: account.name_of(db, saved.designer_id),
     is_mine: access.is_designer(user, saved),
     proposal: saved.proposal,
+    render_ids: saved.renders.map(render => render.id),
     is_hidden: saved.is_hidden,
     phase: match saved.stage {
       :draft => :draft

@@ -29,8 +29,8 @@ button.primary:active, .button.primary:active { box-shadow: none; translate: 0 1
 
 .wide-form { max-width: none; margin-top: 1.75rem }
 
-/* A card spaces its own headings and paragraphs. */
-.card :where(h2, h3, p) { margin-block: 0 }
+/* A card spaces its own contents. */
+.card :where(h2, h3, p, form) { margin-block: 0 }
 
 .sign-in { width: 100%; max-width: 24rem; margin-inline: auto }
 .sign-in-dialog { width: 24rem; padding: 0; border: 0 }

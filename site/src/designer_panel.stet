@@ -3,6 +3,7 @@ import calls
 import icons { Icon }
 import locale
 import router
+import uploads
 import widgets/dialog
 import widgets/toasts
 import ../../src/closing
@@ -35,7 +36,7 @@ view DraftControls(listing: Listing) {
   <h2>"Ready to ask?"</h2>
   <form on.submit={open(form)}>
     <ClosingField label="Closing time" suggested={@in_two_weeks}/>
-    <button class="primary">"Open for answers"</button>
+    <button class="primary" disabled={uploads.is_sending(listing.id)}>"Open for answers"</button>
   </form>
   <div class="row">
     <a class="button" href="/designs/{listing.id}/edit"><Icon name={icons.pencil}/>"Edit draft"</a>
@@ -119,7 +120,7 @@ view ClosingField(label: Str, suggested: Moment) {
 
 view AnotherRound(listing: Listing) {
   <h2>"Have a new quote?"</h2>
-  <p class="muted">"Another round starts as a copy of this one, with no answers."</p>
+  <p class="muted">"Another round starts as a copy of this one, without its answers or renders."</p>
   <button
     on.click={
       id = await Server.designs.add(listing.proposal)

@@ -11,7 +11,7 @@ import ../../src/surveys { Listing, Phase }
 import ./answer_panel { AnswerPanel, InvitationToAnswer }
 import ./designer_panel { DesignerPanel }
 import ./discussion_panel { Discussion }
-import ./keyboard { Keyboard }
+import ./gallery { Gallery }
 import ./layout { Layout }
 import ./outcome { Outcome }
 import ./price_ladder { PriceLadder }
@@ -55,7 +55,7 @@ view SurveyScreen(id: Text, edit posts_before: Text = "") at "/ic/{id}" in Layou
   }
   <div class="survey">
     <div class="stack showcase">
-      <Keyboard form_factor={@board.form_factor} colorway={@board.colorway}/>
+      <Gallery listing={@listing}/>
     </div>
     <aside class="stack">
       <PriceLadder listing={@listing} answer={@answer}/>

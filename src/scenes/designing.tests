@@ -6,6 +6,7 @@ import ../../share/proposal { Proposal }
 import ../account { joined }
 import ../designs
 import ../main { play }
+import ../renders { tagged_png }
 import ../samples { board, opened }
 
 with scenarios, test_tabs
@@ -77,5 +78,32 @@ test "a draft can be edited, but an open one's editor says why it can't" {
 
     tab.visit("/designs/{opened(dee)}/edit")
     expect tab.is_visible("This interest check has already opened, so it can't be changed.")
+  })
+}
+
+test "a designer drops renders on a draft, and removes one" {
+  play(() => {
+    dee = joined("dee")
+    id = dee.send(Server.designs.add(board()))
+    tab = dee.open_tab("/ic/{id}")
+    for name in ["top.png", "side.png"] { tab.add_file(name, "image/png", tagged_png()) }
+    tab.add_file("notes.txt", "text/plain", "Not a picture")
+    tab.drop_files(css(".uploader"), ["top.png", "side.png", "notes.txt"])
+    wait(5s)
+    expect tab.count(css(".thumbnail")) == 2
+      and tab.has_text(css(".uploader"), "Choose a PNG file.")
+
+    uploaded = dee.send(Server.designs.mine())[0].render_ids
+    tab.click("Show render 2")
+    expect (tab.attribute(css(".stage img"), "src") else "").ends_with(
+      "/restricted-renders/{id}/{uploaded[1]}"
+    )
+    tab.click("Remove this render")
+    tab.click("Open for answers")
+    tab.click("Open it")
+    expect (tab.attribute(css(".stage img"), "src") else "").ends_with(
+      "/renders/{id}/{uploaded[0]}"
+    )
+    expect tab.count(css(".thumbnail")) == 1 and not tab.is_visible("Add renders")
   })
 }

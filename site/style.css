@@ -32,6 +32,9 @@ button.primary:active, .button.primary:active { box-shadow: none; translate: 0 1
 /* A card spaces its own contents. */
 .card :where(h2, h3, p, form) { margin-block: 0 }
 
+.error-page { padding-block: 2rem }
+.error-page .empty h1 { color: var(--foreground); font-size: 1.4rem }
+
 .sign-in { width: 100%; max-width: 24rem; margin-inline: auto }
 .sign-in-dialog { width: 24rem; padding: 0; border: 0 }
 .signed-out { visibility: hidden }

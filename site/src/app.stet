@@ -2,7 +2,7 @@
 // import that file here.
 import calls { CallError }
 import site
-import ./layout { Brand, Frame }
+import ./layout { Frame }
 import ./account_screen
 import ./answers_screen
 import ./design_screens
@@ -18,16 +18,16 @@ const config = site.Config {}
 // This takes a screen's place if there's no such address, or if a query that the screen awaits is
 // refused.
 view ErrorPage(error: CallError) at else in Frame {
-  <div class="shell">
-    <header><Brand/></header>
-    <main class="flow">
-      // If a session has just ended, the frame is already offering a sign-in.
-      if error.kind is :signed_out and not Server.session_ended {
-        <SignInForm/>
-      } else {
+  <div class="error-page">
+    // If a session has just ended, the frame is already offering a sign-in.
+    if error.kind is :signed_out and not Server.session_ended {
+      <SignInForm/>
+    } else {
+      <div class="empty">
+        <span class="keycap" aria-hidden="true">"Esc"</span>
         <h1>{error.message}</h1>
         <a href="/">"Browse interest checks"</a>
-      }
-    </main>
+      </div>
+    }
   </div>
 }

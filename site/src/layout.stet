@@ -60,7 +60,7 @@ pub view Layout(children: view()) in Frame {
 
 fn is_in_section(name: Str) -> Bool { (router.segments().first() else "") == name }
 
-pub view Brand() {
+view Brand() {
   <a class="brand" href="/"><span class="keycap" aria-hidden="true">"IC"</span>"Interest Check"</a>
 }
 

@@ -30,10 +30,7 @@ view SurveyScreen(id: Text, edit posts_before: Text = "") at "/ic/{id}" in Layou
   <header>
     <hgroup><h1>{@board.name}</h1><p>{@board.pitch}</p></hgroup>
     if @me?.is_staff == true and @listing.phase is not :draft {
-      <button
-        class="ghost"
-        on.click={await Server.moderation.set_hidden(id, not @listing.is_hidden)}
-      >
+      <button on.click={await Server.moderation.set_hidden(id, not @listing.is_hidden)}>
         if @listing.is_hidden { "Show to the public" } else { "Hide from the public" }
       </button>
     }

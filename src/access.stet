@@ -52,6 +52,10 @@ pub fn survey_to_moderate(db: State, _staff: Staff, id: Str) -> Survey {
   fail calls.not_found(no_such_survey)
 }
 
+pub fn hidden_surveys(db: State, _staff: Staff) -> List<(Text, Survey)> {
+  db.surveys.all().reversed().to_list().filter(((_, saved)) => saved.is_hidden)
+}
+
 // Newest first, each with its id.
 pub fn own_surveys(db: State, user: User) -> List<(Text, Survey)> {
   db.surveys.all_with_key(it => it.designer, user.id).reversed().to_list()

@@ -1,7 +1,13 @@
 // Anyone can join and propose a keyboard, so staff need a way to take down spam.
-import server/backend { Staff }
+import server/backend { Staff, User }
 import ./access
 import ./state { State, Survey }
+import ./surveys { Listing }
+
+export query hidden(staff: Staff, db: State) -> List<Listing> {
+  user = User.of_staff(staff)
+  access.hidden_surveys(db, staff).map(((id, saved)) => surveys.listing(db, user, id, saved))
+}
 
 export mutation set_hidden(staff: Staff, edit db: State, id: Text, is_hidden: Bool) {
   saved = access.survey_to_moderate(db, staff, id)

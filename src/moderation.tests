@@ -29,8 +29,13 @@ test "a hidden interest check stays visible only to staff and those involved" wi
       expect involved.open_tab("/ic/{id}").has_text(css(".alert"), "Staff have hidden this")
     }
 
+    _ = opened(dee, board("Wren"))
+    tab.click("Account menu")
+    tab.click("Hidden interest checks")
+    expect tab.texts(css(".card h3")) == ["Heron"]
+    tab.click("Heron")
     tab.click("Show to the public")
-    expect bo.send(Server.catalog.browse(:open, "", "")).listings.size == 1
+    expect bo.send(Server.catalog.browse(:open, "", "")).listings.size == 2
   })
 }
 

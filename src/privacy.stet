@@ -2,7 +2,7 @@
 // imports it only so that it's proved.
 import calls { CallError }
 import error
-import server/backend { User }
+import server/backend { Staff, User }
 import server/private_rows { Private }
 import ../share/proposal { Proposal }
 import ../share/tally { Answer }
@@ -11,6 +11,7 @@ import ./catalog { CatalogPage, Search, Shelf }
 import ./closing { Report }
 import ./designs
 import ./discussion { Thread }
+import ./moderation
 import ./state { SavedAnswer, State }
 import ./surveys { Listing }
 
@@ -18,6 +19,7 @@ import ./surveys { Listing }
 pub type Query =
   | browse(shelf: Shelf, search: Search, cursor: Text)
   | one_survey(id: Text)
+  | hidden(staff: Staff)
   | my_designs
   | my_draft(id: Text)
   | my_answer(id: Text)
@@ -43,6 +45,7 @@ fn run(db: State, user: User?, asked: Query) -> Reply {
   match asked {
     :browse(shelf, search, cursor) => :page(catalog.browse(user, db, shelf, search, cursor))
     :one_survey(id) => :listing(surveys.one(user, db, id))
+    :hidden(staff) => :listings(moderation.hidden(staff, db))
     :my_designs => :listings(designs.mine(member(user), db))
     :my_draft(id) => :proposal(designs.draft(member(user), db, id))
     :my_answer(id) => :answer(answers.mine(user, db, id))

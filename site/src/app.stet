@@ -6,6 +6,7 @@ import ./layout { Frame }
 import ./account_screen
 import ./answers_screen
 import ./design_screens
+import ./hidden_screen
 import ./home_screen
 import ./people_screen
 import ./reset_screens

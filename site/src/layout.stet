@@ -71,7 +71,10 @@ view AccountMenu(me: Me) {
       <span class="wide-only">{me.name}</span>
     }
     <menus.MenuLink href="/account">"Your account"</menus.MenuLink>
-    if me.is_staff { <menus.MenuLink href="/people">"People"</menus.MenuLink> }
+    if me.is_staff {
+      <menus.MenuLink href="/people">"People"</menus.MenuLink>
+      <menus.MenuLink href="/hidden">"Hidden interest checks"</menus.MenuLink>
+    }
     <menus.MenuItem on.click={Server.sign_out("/")}>"Sign out"</menus.MenuItem>
   </menus.Menu>
 }

@@ -84,6 +84,15 @@ pub fn own_answer(db: State, user: User, survey_id: Str) -> Answer? {
 
 // Reads everyone's answers, and gives only their totals. main.stet says what may call this.
 pub fn count_answers(db: State, survey_id: Str, breaks: [PriceBreak]) -> Results {
+  // `State.rules` and closing both call this, so only these claims would notice a mistake in it.
+  claim result.answer_count == db.answers.count_under(survey_id)
+  claim every i in 0..breaks.size {
+    result.totals[i].wanted == db.answers.all().under(survey_id).values().sum(row => {
+      found = row.read(private_rows.read_as(row.owner))?.answer
+      if found is some(given) and given.limit >= breaks[i].price { Int(given.quantity) } else { 0 }
+    })
+  }
+
   answers = db.answers.all().under(survey_id).values().map(stored => {
     stored.read(private_rows.read_as(stored.owner))?.answer else panic("its owner can read it")
   })

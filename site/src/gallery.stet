@@ -73,7 +73,7 @@ view RenderUploader(id: Text) {
 
   <uploads.DropZone class="empty uploader" on.files={for file in value { upload(file) }}>
     <p>
-      "Have renders? Drop up to six PNGs here, and they'll take the drawing's place on this page."
+      "Have renders? Drop up to six PNGs here, of at most 10 MB each, and they'll take the drawing's place on this page."
     </p>
     <uploads.FileButton accept="image/png" on.files={for file in value { upload(file) }}>
       <Icon name={icons.image_plus}/>

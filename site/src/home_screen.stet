@@ -51,15 +51,16 @@ view HomeScreen(
 }
 
 view NothingFound(shelf: Shelf, search: Str) {
-  <p class="empty">
+  <div class="empty">
     if not search.is_blank() {
-      "Nothing here matches “{search}”."
+      <p>"Nothing here matches “{search}”."</p>
     } else if shelf is :open {
-      "Nothing is open just now."
+      <p>"Nothing is open just now."</p>
+      <a class="button primary" href="/designs/new">"Propose a keyboard"</a>
     } else {
-      "No interest check has closed yet."
+      <p>"No interest check has closed yet."</p>
     }
-  </p>
+  </div>
 }
 
 view Introduction() {

@@ -33,3 +33,16 @@
 | A member | Also answer, post in a discussion, remove their own posts, and propose a keyboard, which makes them its designer |
 | Staff | Also hide an interest check, remove anyone's post, and invite or disable members |
 | An admin | Also give roles |
+
+## Other rules that you'd notice
+- A proposal has one to six breaks, each a larger run at a lower price. Prices go from 0.01 to 100,000, in one currency, which is never converted.
+- The limit per person is from 1 to 99, and is 5 unless the designer changes it.
+- A limit below every break is saved, with a warning. It counts as an answer, and toward no break.
+- A closing time is at most 180 days off, and can only be moved later.
+- The winning run shows its price and all the units wanted at that price, which may be more than its minimum.
+- When an interest check closes or is canceled, its designer and everyone who answered get the same mail, which says only what's public.
+- A canceled interest check leaves the public lists, but its link still works.
+- A hidden one is seen only by staff, its designer and those who have answered. It still closes as usual.
+- A disabled member's answers still count, but they get no mail about them.
+- A draft takes up to six renders, as PNGs of up to 10 MB, whose metadata is removed. Each designer may keep 300 files, or 500 MB.
+- A discussion starts when its interest check opens, and carries on after it ends. A designer can't remove other people's posts.

@@ -1,4 +1,4 @@
-// A keyboard as its designer proposes it. They choose all of this, and none of it stays secret.
+// A keyboard as its designer proposes it. All of it becomes public when its interest check opens.
 import ./pricing { Currency, PriceBreaks, Quantity }
 
 pub type BoardName = Text

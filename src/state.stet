@@ -92,12 +92,11 @@ pub const store_options: saved_state.Options = saved_state.Options {
   members: members.Options {
     token_transport: :cookie,
     names: :confirmed_emails,
-    // So that an admin who leaves can be removed by another. Any admin can then demote or disable
-    // the rest, so say that in your README.
+    // So that an admin who leaves can be removed by another.
     top_role: Role.admin.rank(),
   },
 
-  // Anyone can join, so nobody may fill the disk.
+  // Anyone can join, so each account's share of the disk is limited.
   files: attachments.Options { max_bytes_per_owner: 500_000_000, max_files_per_owner: 300 },
 }
 

@@ -1,5 +1,6 @@
+import calls { Edit, Seen }
 import server/access_test { Customer }
-import server/scenarios { anonymous }
+import server/scenarios { TestClient, anonymous }
 import server/two_worlds
 import ./account { joined, signed_in }
 import ./main { play }
@@ -8,6 +9,8 @@ import ./renders { tagged_png, uploading }
 import ./samples { answering, board, march, opened }
 import ./designs
 import ./discussion
+import ./surveys
+import ./closing
 
 // This fails if a user can see or change what's another's, or use what's only for staff. It finds
 // each export by itself. What the app is meant to share is listed here.
@@ -18,7 +21,7 @@ test "each route keeps users apart" with scenarios {
     :shared("/_calls/reset/*"),
 
     // Once an interest check opens, anyone may read it, and add an answer or a post of their own.
-    :shared("/_calls/catalog/browse /_calls/surveys/one /_calls/discussion/thread"),
+    :shared("/_calls/catalog/browse /_calls/surveys/one /_calls/discussion/thread /renders/*"),
     :shared_input("/_calls/answers/* /_calls/discussion/*", "id"),
   ])
 }
@@ -73,9 +76,7 @@ fn set_up_users(name: Str) -> Customer {
   expect signed_out.post("/_calls/sign_out", "").status() == 204
   ((clerk, _), (leaver, leaver_id)) =
     (invited("clerk-{name}", :staff), invited("left-{name}", :staff))
-  draft = user.send(Server.designs.add(board("{name}'s draft")))
-  user.send(uploading(draft, tagged_png()))
-  user.send(Server.designs.extend(opened(user, board("{name}'s board")), march(20)))
+  add_designs(user, name)
   answered = opened(clerk)
   _ = user.send(answering(answered, 2, 320))
   _ = leaver.send(answering(answered, 1, 400))
@@ -87,4 +88,21 @@ fn set_up_users(name: Str) -> Customer {
     refused: [(signed_out, "/_calls/account/my_email"), (clerk, only_for_admins)],
     leavers: [(leaver, admin.new_call(Server.people.set_disabled(leaver_id, true)))],
   }
+}
+
+// Gives a designer a draft, an open interest check and a closed one.
+fn add_designs(designer: TestClient, name: Str) {
+  offered = board("{name}'s board")
+  (draft, published) = (
+    designer.send(Server.designs.add(board("{name}'s draft"))),
+    designer.send(Server.designs.add(offered)),
+  )
+  for id in [draft, published] { designer.send(uploading(id, tagged_png())) }
+  _ = designer.send(Server.designs.update(published, Edit.of(offered, offered)))
+  designer.send(Server.designs.open(published, Seen.of(offered), march(10)))
+  designer.send(Server.designs.extend(published, march(20)))
+
+  render: Text = "/renders/{published}/{designer.send(Server.surveys.one(published)).render_ids[0]}"
+  expect designer.get(render).status() == 200
+  designer.send(Server.closing.close_early(opened(designer, offered)))
 }

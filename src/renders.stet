@@ -64,16 +64,12 @@ pub fn send_restricted(
   id: Str,
   render_id: Str,
 ) {
-  backend_uploads.send(
-    request,
-    caller,
-    database.state(),
-    database.upload_folder(),
-    edit out,
-    (db, user) => {
-      file_in(access.survey(db, user, id), render_id) else fail calls.not_found()
-    },
-  )
+  folder = database.upload_folder()
+  backend_uploads.send(request, caller, database.state(), folder, edit out, (db, user) => {
+    survey = access.survey(db, user, id)
+    if access.is_public(survey) { fail calls.not_found() }
+    file_in(survey, render_id) else fail calls.not_found()
+  })
 }
 
 fn file_in(survey: Survey, render_id: Str) -> SavedFile? {

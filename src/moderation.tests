@@ -26,7 +26,9 @@ test "a hidden interest check stays visible only to staff and those involved" wi
 
     expect bo.send(answering(id, 1, 400)) fails e and e.kind is :not_found
     for involved in [dee, ann] {
-      expect involved.open_tab("/ic/{id}").has_text(css(".alert"), "Staff have hidden this")
+      theirs = involved.open_tab("/ic/{id}")
+      expect theirs.has_text(css(".alert"), "Staff have hidden this")
+      expect not theirs.is_visible("Show to the public")
     }
 
     _ = opened(dee, board("Wren"))

@@ -41,6 +41,8 @@ test "the form says which prices a limit covers, as it's typed" {
     tab = joined("ann").open_tab("/ic/{opened(joined("dee"))}")
     tab.type(limit_field, "399.99")
     expect tab.is_visible("You'd be counted at $320 and $250.")
+    tab.type(limit_field, "250")
+    expect tab.is_visible("You'd be counted at $250.")
     tab.type(limit_field, "249.99")
     expect tab.has_text(css(".forecast"), "below every price break")
   })

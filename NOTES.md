@@ -1,7 +1,7 @@
 # Notes
 
 ## Open questions
-- **Should totals be held back when very few people answer?** The brief wants both private limits and a shortfall for every break. If one person answers, the totals show which two breaks their limit lies between, though never who they are. We show the designer the totals however few answered.
+- **Should totals be held back when very few people answer?** The brief wants both private limits and a shortfall for every break. If one person answers, the totals show which two breaks their limit lies between, though not who they are. The winning run's units are public, so in a tiny run they say something too. We show the designer the totals however few answered.
 - **May members see every break's total?** The brief gives the shortfalls to the designer, so we keep them from everyone else, who sees only the winning run.
 - **What are "the units wanted at that price or higher"?** We take them to be those of everyone whose limit is that price or more. A limit that equals the price counts.
 

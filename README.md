@@ -10,14 +10,14 @@ It starts with no settings. Choose "Sign in or join" and create an account, and 
 ## What's proved
 - **The count.** Each break's total is exactly the units of those who answered that interest check with a limit of its price or more. Its shortfall is what's missing from its minimum.
 - **The winner.** It's the cheapest break that reached its minimum, and there's none only if none did. Someone is in exactly when that price is within their limit, and those who are in want enough to fill the run. Getting these from the saved totals to a screen or a mail is only tested.
-- **Privacy.** Giving, changing or withdrawing an answer makes no difference to anyone else's reply from any query about interest checks, except through the totals that are saved at closing. That covers the queries listed in src/privacy.stet, so add each new one there. The access checks give a draft, and every break's total, only to their designer. That each query goes through them is only tested.
+- **Privacy.** Giving, changing or withdrawing an answer makes no difference to anyone else's reply from any query about interest checks, except through the totals that are saved at closing. That covers the queries listed in src/privacy.stet, so add each new one there. The lookups in src/access.stet give a draft, or every break's total, only to its designer. That no list or other reply shows them is only tested.
 - **Fair play, for every mutation and job.** Only a member changes their own answer, before the closing time, within the limit per person, and never on their own keyboard. Once an interest check opens, its proposal and renders can't be edited or deleted. Only its designer opens, extends or cancels it, or closes it early. Results never change, and a canceled one gets none. Only staff hide one, or remove another's post.
 
 The proofs take Stet's own store on trust.
 
 ## What's only tested
 - That a fair request is accepted and saved as it was sent, and what each refusal says.
-- That no mutation gives away an answer, by playing a scene with it and without it.
+- That mutations don't give away an answer, by playing a scene with it and without it. That doesn't reach uploading, extending or setting a password.
 - Closing on time, including after a restart and while answers are racing in.
 - Accounts, roles, mail, renders and search.
 - Everything on the page, including lost replies and screens that are out of date.

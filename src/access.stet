@@ -86,6 +86,11 @@ pub fn own_answer(db: State, user: User, survey_id: Str) -> Answer? {
 pub fn count_answers(db: State, survey_id: Str, breaks: [PriceBreak]) -> Results {
   // `State.rules` and closing both call this, so only these claims would notice a mistake in it.
   claim result.answer_count == db.answers.count_under(survey_id)
+  claim result.totals.size == breaks.size
+  claim every i in 0..breaks.size {
+    result.totals[i].minimum == breaks[i].minimum and result.totals[i].price == breaks[i].price
+  }
+
   claim every i in 0..breaks.size {
     result.totals[i].wanted == db.answers.all().under(survey_id).values().sum(row => {
       found = row.read(private_rows.read_as(row.owner))?.answer

@@ -5,8 +5,9 @@ import server/backend { Staff, User }
 import server/private_rows
 import ../share/pricing { PriceBreak }
 import ../share/tally { Answer }
+import ./results { FullResults, Results }
 import ./roles { Role }
-import ./state { Post, Results, State, Survey }
+import ./state { Post, State, Survey }
 
 pub fn is_staff(user: User?) -> Bool { user is some(member) and member.role >= Role.staff.rank() }
 
@@ -85,14 +86,15 @@ pub fn own_answer(db: State, user: User, survey_id: Str) -> Answer? {
 // Reads everyone's answers, and gives only their totals. main.stet says what may call this.
 pub fn count_answers(db: State, survey_id: Str, breaks: [PriceBreak]) -> Results {
   // `State.rules` and closing both call this, so only these claims would notice a mistake in it.
-  claim result.answer_count == db.answers.count_under(survey_id)
-  claim result.totals.size == breaks.size
+  claim result.in_full().answer_count == db.answers.count_under(survey_id)
+  claim result.in_full().totals.size == breaks.size
   claim every i in 0..breaks.size {
-    result.totals[i].minimum == breaks[i].minimum and result.totals[i].price == breaks[i].price
+    total = result.in_full().totals[i]
+    total.minimum == breaks[i].minimum and total.price == breaks[i].price
   }
 
   claim every i in 0..breaks.size {
-    result.totals[i].wanted == db.answers.all().under(survey_id).values().sum(row => {
+    result.in_full().totals[i].wanted == db.answers.all().under(survey_id).values().sum(row => {
       found = row.read(private_rows.read_as(row.owner))?.answer
       if found is some(given) and given.limit >= breaks[i].price { Int(given.quantity) } else { 0 }
     })
@@ -102,17 +104,18 @@ pub fn count_answers(db: State, survey_id: Str, breaks: [PriceBreak]) -> Results
     stored.read(private_rows.read_as(stored.owner))?.answer else panic("its owner can read it")
   })
 
-  Results { answer_count: answers.size, totals: tally.count(breaks, answers) }
+  Results(breaks, answers)
 }
 
-pub fn full_results(db: State, user: User?, id: Str) -> Results? {
+pub fn full_results(db: State, user: User?, id: Str) -> FullResults? {
   claim (result is not none)
     == (db.surveys.get(id) is some(row)
       and row.stage is :closed(_, _)
       and user?.id == row.designer_id)
 
   saved = try db.surveys.get(id)
-  if saved.stage is :closed(_, results) and is_designer(user, saved) { results } else { none }
+  :closed(_, counted) = saved.stage else return none
+  if is_designer(user, saved) { counted.in_full() } else { none }
 }
 
 // ## Posts

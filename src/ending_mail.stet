@@ -6,7 +6,6 @@ import smtp
 import server/backend { Tx }
 import server/jobs
 import server/mail
-import ../share/tally
 import ./mail_settings
 import ./state { database, State, Survey }
 
@@ -55,7 +54,6 @@ fn send(job: jobs.Job<Notice>) {
 fn summary(survey: Survey) -> Text {
   board = survey.proposal
   :closed(_, results) = survey.stage else return "{board.name} has been called off."
-  run = tally.winner(results.totals)
-    else return "{board.name} didn't reach any of its price breaks."
+  run = results.winner() else return "{board.name} didn't reach any of its price breaks."
   "A run of {board.name} works at {run.price} {board.currency.code} each."
 }

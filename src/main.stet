@@ -16,6 +16,7 @@ import ./access
 import ./closing
 import ./people
 import ./privacy
+import ./results
 import ./routes
 import ./state { database }
 
@@ -28,6 +29,11 @@ claim never uses private_rows.read_as except [
 
 // Answers are only added up as their interest check closes, so there's no earlier total to leak.
 claim never uses access.count_answers except [closing.close, state.State.rules]
+
+// Whatever else is sent, logged or mailed can only have the winning run in it. Nor can other code
+// make up Results, to compare with the saved ones.
+claim never uses results.Results.in_full except [access.full_results]
+claim never uses results.Results.new except [access.count_answers]
 
 fn main() {
   system.private_file_modes()  // so that this machine's other users can't read what it saves

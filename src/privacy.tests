@@ -43,3 +43,21 @@ test "after closing, the designer can't tell where Ann's limit lies between two 
     dee.send(Server.closing.close_early(id))
   })
 }
+
+// Without Ann there are two answers, and the totals are 0, 6 and 6. With her there are three, and
+// the last total is 9. The same run wins either way.
+test "after closing, only the designer can tell how many answered, or how the other breaks did" {
+  set_time_limit(5m)
+  two_worlds.run(play, worlds => {
+    (dee, ann, bo) = (joined("dee"), joined("ann"), joined("bo"))
+    id = opened(dee)
+    for member in [bo, joined("cy")] { _ = member.send(answering(id, 3, 320)) }
+    _ = worlds.secretly(
+      owner: dee,
+      outsiders: [bo, signed_in("admin"), anonymous()],
+      () => ann.post_call(answering(id, 3, 250)),
+    )
+
+    dee.send(Server.closing.close_early(id))
+  })
+}

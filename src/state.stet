@@ -8,16 +8,15 @@ import server/private_rows { Private }
 import server/saved_state
 import server/store
 import ../share/proposal { Proposal }
-import ../share/tally { Answer, BreakTotal }
+import ../share/tally { Answer }
 import ./access
+import ./results { Results }
 import ./roles { Role }
 import ./rules
 
 // A form shows the message that follows each `where`.
 pub type UserName = Text
   where not it.is_blank() and it.char_count() <= 100, "Enter a name of up to 100 characters."
-
-pub data Results { answer_count: Size, totals: List<BreakTotal> }
 
 pub type Stage = draft | open(closes_at: Moment) | closed(at: Moment, results: Results) | canceled
 

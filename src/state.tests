@@ -1,5 +1,6 @@
 // These tests break each rule in `State.rules` on purpose. The mutations never do, so nothing else
 // would notice if a rule were weakened or removed.
+import ./results { results_of }
 import ./samples { board, march }
 
 // Dee has an interest check at each stage, whose id is that stage's name. Ann has answered the open
@@ -18,12 +19,7 @@ fn sample_state() -> State {
 fn dees(stage: Stage) -> Survey { Survey { designer_id: "dee", proposal: board(), stage } }
 
 fn closed_with(answer_count: Size, wanted: [Size]) -> Stage {
-  totals = List.filled_by(wanted.size, i => {
-    offer = board().breaks[i]
-    BreakTotal { minimum: offer.minimum, price: offer.price, wanted: wanted[i] }
-  })
-
-  :closed(march(4), Results { answer_count, totals })
+  :closed(march(4), results_of(board().breaks, answer_count, wanted))
 }
 
 fn post_by(author_id: Str) -> Post { Post { author_id, text: "Nice.", posted_at: march(2) } }

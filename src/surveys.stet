@@ -2,10 +2,10 @@
 import server/backend { User }
 import ../share/pricing { Price }
 import ../share/proposal { Proposal }
-import ../share/tally
 import ./access
 import ./account
-import ./state { Results, State, Survey }
+import ./results { Results }
+import ./state { State, Survey }
 
 // The price break that won, and how many units are wanted at its price.
 pub data Run { minimum: Int, price: Price, units: Int }
@@ -41,7 +41,7 @@ pub fn listing(db: State, user: User?, id: Str, saved: Survey) -> Listing {
 }
 
 fn winning_run(results: Results) -> Run? {
-  won = try tally.winner(results.totals)
+  won = try results.winner()
   Run { minimum: won.minimum, price: won.price, units: won.wanted }
 }
 

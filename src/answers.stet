@@ -12,16 +12,17 @@ pub data Answered { listing: Listing, answer: Answer }
 
 // Everything that the user has answered, from the newest interest check to the oldest.
 export query all_mine(user: User, db: State) -> List<Answered> {
+  claim if succeeds {
+    every item in result { item.listing.is_true_to(db) }
+  }
+
   found = db.surveys.all().reversed().keys().map(id => answered(db, user, id))
   found.filter_map(it => it)
 }
 
 fn answered(db: State, user: User, id: Str) -> Answered? {
   answer = try access.own_answer(db, user, id)
-  Answered {
-    listing: surveys.listing(db, user, id, try access.visible_survey(db, user, id)),
-    answer,
-  }
+  Answered { listing: try surveys.find(db, user, id), answer }
 }
 
 export query mine(user: User?, db: State, id: Text) -> Answer? by anyone {

@@ -22,20 +22,22 @@ export query browse(
   search: Search,
   cursor: Text,
 ) -> CatalogPage by anyone {
+  claim if succeeds {
+    every listing in result.listings { listing.is_true_to(db) }
+  }
+
   in_order = match shelf {
     :open => db.surveys.all_by(it => it.open_until)
     :closed => db.surveys.all_by(it => it.closed_at).reversed()
   }
 
   page = in_order.page(cursor, page_size, (id, saved) => {
-    if access.is_public(saved) and matches(db, saved, search) {
-      surveys.listing(db, user, id, saved)
-    } else {
-      none
-    }
+    if access.is_public(saved) and matches(db, saved, search) { some(copy id) } else { none }
   })
 
-  CatalogPage { listings: page.items, next: page.next }
+  // The prover can't follow a row through `page`, so each is looked up again by its id.
+  found = page.items.map(id => surveys.find(db, user, id))
+  CatalogPage { listings: found.filter_map(it => it), next: page.next }
 }
 
 fn matches(db: State, saved: Survey, search: Str) -> Bool {

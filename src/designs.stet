@@ -11,6 +11,10 @@ import ./surveys { Listing }
 const longest_wait = 24h * 180
 
 export query mine(user: User, db: State) -> List<Listing> {
+  claim if succeeds {
+    every listing in result { listing.is_true_to(db) }
+  }
+
   access.own_surveys(db, user).map(((id, saved)) => surveys.listing(db, user, id, saved))
 }
 

@@ -6,6 +6,7 @@ import smtp
 import server/backend { Tx }
 import server/jobs
 import server/mail
+import server/saved_state
 import ./mail_settings
 import ./state { database, State, Survey }
 
@@ -32,6 +33,12 @@ pub fn queue(db: State, edit tx: Tx, survey_id: Str, designer_id: Str) {
 pub fn send_queued() { Notices {}.run_calls(database, :one_peer, job => send(job)) }
 
 fn send(job: jobs.Job<Notice>) {
+  claim before mail.try_send_smtp(_, _, sent) {
+    any saved_state.Database<State>.state(_) returned db {
+      db.surveys.row(job.value.survey_id) is some(ended) and sent.text.starts_with(summary(ended))
+    }
+  }
+
   Notice { survey_id, member_id } = job.value
   survey = database.state().surveys.get(survey_id) else panic("an ended survey is never deleted")
   member = database.members().get(member_id) else return
@@ -52,6 +59,20 @@ fn send(job: jobs.Job<Notice>) {
 }
 
 fn summary(survey: Survey) -> Text {
+  claim if survey.stage is :closed(_, counted) {
+    (name, code) = (survey.proposal.name, survey.proposal.currency.code)
+    totals = counted.in_full().totals
+    if every total in totals { total.wanted < total.minimum } {
+      result == "{name} didn't reach any of its price breaks."
+    } else {
+      any won in totals {
+        won.wanted >= won.minimum
+          and every total in totals { total.price >= won.price or total.wanted < total.minimum }
+          and result == "A run of {name} works at {won.price} {code} each."
+      }
+    }
+  }
+
   board = survey.proposal
   :closed(_, results) = survey.stage else return "{board.name} has been called off."
   run = results.winner() else return "{board.name} didn't reach any of its price breaks."

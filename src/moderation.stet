@@ -5,6 +5,10 @@ import ./state { State, Survey }
 import ./surveys { Listing }
 
 export query hidden(staff: Staff, db: State) -> List<Listing> {
+  claim if succeeds {
+    every listing in result { listing.is_true_to(db) }
+  }
+
   user = User.of_staff(staff)
   access.hidden_surveys(db, staff).map(((id, saved)) => surveys.listing(db, user, id, saved))
 }

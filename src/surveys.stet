@@ -1,7 +1,8 @@
 // Reading interest checks.
 import server/backend { User }
-import ../share/pricing { Price }
+import ../share/pricing { Price, PriceBreak }
 import ../share/proposal { Proposal }
+import ../share/tally { Answer, BreakTotal }
 import ./access
 import ./account
 import ./results { Results }
@@ -23,7 +24,33 @@ pub data Listing {
   is_hidden: Bool,
 }
 
+// It has the proposal and the stage that are saved under its id, and its run is the one that won.
+// Each query that sends a Listing claims this.
+pub spec fn Listing.is_true_to(self, db: State) -> Bool {
+  saved = db.surveys.row(@id) else return false
+  @proposal == saved.proposal and match saved.stage {
+    :draft => @phase is :draft
+    :open(closes_at) => @phase == :open(closes_at)
+    :closed(at, counted) => @phase is :closed(shown_at, run)
+      and shown_at == at
+      and is_cheapest_reached(run, counted.in_full().totals)
+    :canceled => @phase is :canceled
+  }
+}
+
+spec fn is_cheapest_reached(sent: Run?, totals: [BreakTotal]) -> Bool {
+  run = sent else return every total in totals { total.wanted < total.minimum }
+  run.units >= run.minimum
+    and any total in totals {
+      total.minimum == run.minimum and total.price == run.price and total.wanted == run.units
+    }
+    and every total in totals { total.price >= run.price or total.wanted < total.minimum }
+}
+
 pub fn listing(db: State, user: User?, id: Str, saved: Survey) -> Listing {
+  proved require db.surveys.row(id) == saved
+  claim result.id == id and result.is_true_to(db)
+
   Listing {
     id,
     designer: account.name_of(db, saved.designer_id),
@@ -40,11 +67,46 @@ pub fn listing(db: State, user: User?, id: Str, saved: Survey) -> Listing {
   }
 }
 
+// This is none if there's no such interest check, or the user may not see it.
+pub fn find(db: State, user: User?, id: Str) -> Listing? {
+  listing(db, user, id, try access.visible_survey(db, user, id))
+}
+
 fn winning_run(results: Results) -> Run? {
   won = try results.winner()
   Run { minimum: won.minimum, price: won.price, units: won.wanted }
 }
 
 export query one(user: User?, db: State, id: Text) -> Listing by anyone {
+  claim if succeeds { result.id == id and result.is_true_to(db) }
+
   listing(db, user, id, access.survey(db, user, id))
+}
+
+// ## The harm that must never happen
+
+// Nobody is quoted a price that the factory wouldn't give to those who are in, or misses out on a
+// price that it would.
+pub proof fn the_run_that_is_sent_is_the_best_deal(breaks: [PriceBreak], answers: [Answer]) {
+  spec sent = winning_run(Results(breaks, answers))
+  claim if sent is some(run) {
+    any offer in breaks {
+      offer.price == run.price and ordered(answers, run.price) >= offer.minimum
+    }
+  }
+
+  claim every offer in breaks {
+    if ordered(answers, offer.price) >= offer.minimum {
+      sent is some(run) and run.price <= offer.price
+    }
+  }
+}
+
+// The units of those who would be told that they're in, if this price won.
+spec fn ordered(answers: [Answer], price: Price) -> Int {
+  answers.sum(answer => if tally.standing(answer, price) == :included {
+    Int(answer.quantity)
+  } else {
+    0
+  })
 }

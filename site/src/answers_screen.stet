@@ -78,6 +78,9 @@ fn row_for(answered: Answered) -> Row {
 }
 
 fn status_of(answered: Answered) -> Status {
+  claim (result == :included)
+    == (answered.listing.phase is :closed(_, some(won)) and won.price <= answered.answer.limit)
+
   match answered.listing.phase {
     :draft | :open(_) => :waiting
     :canceled => :canceled

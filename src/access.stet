@@ -2,10 +2,7 @@
 // test the user themselves. A user of none is a visitor.
 import calls
 import server/backend { Staff, User }
-import server/private_rows
-import ../share/pricing { PriceBreak }
-import ../share/tally { Answer }
-import ./results { FullResults, Results }
+import ./results { FullResults }
 import ./roles { Role }
 import ./state { Post, State, Survey }
 
@@ -33,7 +30,7 @@ pub fn visible_survey(db: State, user: User?, id: Str) -> Survey? {
   if saved.stage is :draft { return none }
 
   // Someone who answered before it was hidden can still withdraw, or learn the result.
-  has_answered = user is some(member) and db.answers.has((id, member.id))
+  has_answered = user is some(member) and db.own_answer(member, id) is not none
   if has_answered or is_staff(user) { saved } else { none }
 }
 
@@ -73,39 +70,7 @@ pub fn survey_to_answer(db: State, user: User, id: Str) -> Survey {
   saved
 }
 
-// This is the only way to read a single answer.
-pub fn own_answer(db: State, user: User, survey_id: Str) -> Answer? {
-  claim if result is not none { db.answers.get((survey_id, user.id))?.owner == user.id }
-
-  stored = try db.answers.get((survey_id, user.id))
-  stored.read(private_rows.read_as(user.id))?.answer
-}
-
 // ## Totals
-
-// Reads everyone's answers, and gives only their totals. main.stet says what may call this.
-pub fn count_answers(db: State, survey_id: Str, breaks: [PriceBreak]) -> Results {
-  // `State.rules` and closing both call this, so only these claims would notice a mistake in it.
-  claim result.in_full().answer_count == db.answers.count_under(survey_id)
-  claim result.in_full().totals.size == breaks.size
-  claim every i in 0..breaks.size {
-    total = result.in_full().totals[i]
-    total.minimum == breaks[i].minimum and total.price == breaks[i].price
-  }
-
-  claim every i in 0..breaks.size {
-    result.in_full().totals[i].wanted == db.answers.all().under(survey_id).values().sum(row => {
-      found = row.read(private_rows.read_as(row.owner))?.answer
-      if found is some(given) and given.limit >= breaks[i].price { Int(given.quantity) } else { 0 }
-    })
-  }
-
-  answers = db.answers.all().under(survey_id).values().map(stored => {
-    stored.read(private_rows.read_as(stored.owner))?.answer else panic("its owner can read it")
-  })
-
-  Results(breaks, answers)
-}
 
 pub fn full_results(db: State, user: User?, id: Str) -> FullResults? {
   claim (result is not none)

@@ -2,10 +2,9 @@
 // one away.
 import calls { Edit, Seen }
 import server/backend { Tx, User }
-import server/private_rows { Private }
 import ../share/tally { Answer }
 import ./access
-import ./state { SavedAnswer, State }
+import ./state { State }
 import ./surveys { Listing }
 
 pub data Answered { listing: Listing, answer: Answer }
@@ -21,12 +20,15 @@ export query all_mine(user: User, db: State) -> List<Answered> {
 }
 
 fn answered(db: State, user: User, id: Str) -> Answered? {
-  answer = try access.own_answer(db, user, id)
-  Answered { listing: try surveys.find(db, user, id), answer }
+  answer = try db.own_answer(user, id)
+  Answered {
+    listing: surveys.listing(db, user, id, try access.visible_survey(db, user, id)),
+    answer,
+  }
 }
 
 export query mine(user: User?, db: State, id: Text) -> Answer? by anyone {
-  access.own_answer(db, try user, id)
+  db.own_answer(try user, id)
 }
 
 // Gives an answer, or changes it. The edit starts from none if there isn't one yet.
@@ -39,7 +41,7 @@ export mutation give(
 ) -> Answer? {
   survey = access.survey_to_answer(db, user, id)
   survey.check_open(tx.now)
-  answer = change.over(access.own_answer(db, user, id))
+  answer = change.over(db.own_answer(user, id))
     else fail calls.invalid("Say how many you'd want, and the most you'd pay.")
 
   most = survey.proposal.max_per_person
@@ -47,13 +49,13 @@ export mutation give(
     fail calls.invalid("The designer allows up to {most} per person.", field: "quantity")
   }
 
-  db.answers.put((id, user.id), Private(user.id, SavedAnswer { answer }))
+  db.set_own_answer(user, id, answer)
   answer
 }
 
 export mutation withdraw(user: User, edit db: State, edit tx: Tx, id: Text, seen: Seen<Answer>) {
   access.survey_to_answer(db, user, id).check_open(tx.now)
-  saved = access.own_answer(db, user, id) else return
+  saved = db.own_answer(user, id) else return
   seen.check_unchanged(saved)
-  db.answers.remove((id, user.id))
+  db.set_own_answer(user, id, none)
 }

@@ -36,8 +36,12 @@ export query browse(
   })
 
   // The prover can't follow a row through `page`, so each is looked up again by its id.
-  found = page.items.map(id => surveys.find(db, user, id))
+  found = page.items.map(id => public_listing(db, user, id))
   CatalogPage { listings: found.filter_map(it => it), next: page.next }
+}
+
+fn public_listing(db: State, user: User?, id: Str) -> Listing? {
+  surveys.listing(db, user, id, try access.public_survey(db, id))
 }
 
 fn matches(db: State, saved: Survey, search: Str) -> Bool {

@@ -24,7 +24,7 @@ Notices is jobs.Queue {
 // Call this in the change that ends the survey, so that a crash can't lose the mail.
 pub fn queue(db: State, edit tx: Tx, survey_id: Str, designer_id: Str) {
   Notices {}.add(edit tx, survey_id, Notice { survey_id, member_id: designer_id })
-  for (_, member_id) in db.answers.all().under(survey_id).keys() {
+  for member_id in db.respondents(survey_id) {
     Notices {}.add(edit tx, survey_id, Notice { survey_id, member_id })
   }
 }

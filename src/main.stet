@@ -14,6 +14,7 @@ import server/private_rows
 import server/saved_state
 import ./access
 import ./closing
+import ./ending_mail
 import ./people
 import ./privacy
 import ./results
@@ -22,18 +23,21 @@ import ./state { database }
 
 // No other code can look inside a saved answer.
 claim never uses private_rows.read_as except [
-  access.own_answer,
-  access.count_answers,
+  state.State.own_answer,
+  state.State.count_answers,
   state.State.rules,
 ]
 
 // Answers are only added up as their interest check closes, so there's no earlier total to leak.
-claim never uses access.count_answers except [closing.close, state.State.rules]
+claim never uses state.State.count_answers except [closing.close, state.State.rules]
+
+// Who answered is only looked up to mail them.
+claim never uses state.State.respondents except [ending_mail.queue]
 
 // Whatever else is sent, logged or mailed can only have the winning run in it. Nor can other code
 // make up Results, to compare with the saved ones.
 claim never uses results.Results.in_full except [access.full_results]
-claim never uses results.Results.new except [access.count_answers]
+claim never uses results.Results.new except [state.State.count_answers]
 
 fn main() {
   system.private_file_modes()  // so that this machine's other users can't read what it saves

@@ -3,7 +3,6 @@
 import calls { CallError }
 import error
 import server/backend { Staff, User }
-import server/private_rows { Private }
 import ../share/proposal { Proposal }
 import ../share/tally { Answer }
 import ./answers { Answered }
@@ -12,7 +11,7 @@ import ./closing { Report }
 import ./designs
 import ./discussion { Thread }
 import ./moderation
-import ./state { SavedAnswer, State }
+import ./state { State }
 import ./surveys { Listing }
 
 // Every query about interest checks, with its arguments. Add a case for each new one.
@@ -71,19 +70,16 @@ pub fn an_answer_changes_no_one_elses_reply(
   viewer: User?,
   asked: Query,
   survey_id: Str,
-  member_id: Str,
-  new_answer: SavedAnswer?,
+  answerer: User,
+  new_answer: Answer?,
 ) -> ProofOnly<Bool> fails nothing {
   claim result
 
-  if viewer?.id == member_id { return proof_only(true) }
+  if viewer?.id == answerer.id { return proof_only(true) }
 
   before = reply_to(db, viewer, asked)
-  match new_answer {
-    some(saved) => db.answers.put((survey_id, member_id), Private(member_id, saved))
-    none => db.answers.remove((survey_id, member_id))
-  }
-
+  db.set_own_answer(answerer, survey_id, new_answer)
   after = reply_to(db, viewer, asked)
+  prove identical(before, after) by { cases asked }
   proof_only(identical(before, after))
 }

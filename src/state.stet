@@ -1,15 +1,18 @@
 // What the server saves, and the rules that it follows. Rows are held in memory, and each change is
 // synced to a log on disk before the reply is sent.
+part answer_rows
+
 import calls
 import server/attachments
+import server/backend { User }
 import server/backend_uploads { SavedFile }
 import server/members
 import server/private_rows { Private }
 import server/saved_state
 import server/store
+import ../share/pricing { PriceBreak }
 import ../share/proposal { Proposal }
 import ../share/tally { Answer }
-import ./access
 import ./results { Results }
 import ./roles { Role }
 import ./rules
@@ -77,8 +80,8 @@ pub type State {
   pub names: store.Table<Text, UserName> = store.Table(),
   pub surveys: store.Table<Text, Survey, store.InMemory, SurveyIndexes> = store.Table(),  // by id
 
-  // By survey and then member, so nobody has two answers to one survey.
-  pub answers: store.Table<(Text, Text), Private<SavedAnswer>> = store.Table(),
+  // By survey and then member, so nobody has two answers to one survey. See answer_rows.stet.
+  answers: store.Table<(Text, Text), Private<SavedAnswer>> = store.Table(),
   pub posts: store.Table<(Text, Text), Post> = store.Table(),  // by survey and then id
 }
 
@@ -164,8 +167,7 @@ pub State is saved_state.Stored {
     are_true_counts = surveys.all_changes(before.surveys, (id, was, next) => {
       survey = next else return true
       :closed(_, results) = survey.stage else return true
-      was?.stage == survey.stage
-        or results == access.count_answers(before, id, survey.proposal.breaks)
+      was?.stage == survey.stage or results == before.count_answers(id, survey.proposal.breaks)
     })
 
     kept_counts = tx.keeps_rule("the saved results are the count of the answers", are_true_counts)

@@ -67,11 +67,6 @@ pub fn listing(db: State, user: User?, id: Str, saved: Survey) -> Listing {
   }
 }
 
-// This is none if there's no such interest check, or the user may not see it.
-pub fn find(db: State, user: User?, id: Str) -> Listing? {
-  listing(db, user, id, try access.visible_survey(db, user, id))
-}
-
 fn winning_run(results: Results) -> Run? {
   won = try results.winner()
   Run { minimum: won.minimum, price: won.price, units: won.wanted }

@@ -1,0 +1,51 @@
+// The only ways to the saved answers, whose table is private. Only signing in makes a User, so a
+// query or a mutation can reach its caller's answer and no other, not even to count it. main.stet
+// says what may call the two methods that go through everyone's.
+part of state
+
+// ## One member's
+
+pub fn State.own_answer(self, user: User, survey_id: Str) -> Answer? {
+  claim if result is not none { @answers.get((survey_id, user.id))?.owner == user.id }
+
+  stored = try @answers.get((survey_id, user.id))
+  stored.read(private_rows.read_as(user.id))?.answer
+}
+
+// Saves their answer, or withdraws it if that's none.
+pub fn State.set_own_answer(edit self, user: User, survey_id: Str, given: Answer?) {
+  match given {
+    some(answer) => @answers.put((survey_id, user.id), Private(user.id, SavedAnswer { answer }))
+    none => @answers.remove((survey_id, user.id))
+  }
+}
+
+// ## Everyone's
+
+// The ids of the members who have answered.
+pub fn State.respondents(self, survey_id: Str) -> List<Text> {
+  @answers.all().under(survey_id).keys().map(((_, member_id)) => copy member_id)
+}
+
+pub fn State.count_answers(self, survey_id: Str, breaks: [PriceBreak]) -> Results {
+  // `State.rules` and closing both call this, so only these claims would notice a mistake in it.
+  claim result.in_full().answer_count == @answers.count_under(survey_id)
+  claim result.in_full().totals.size == breaks.size
+  claim every i in 0..breaks.size {
+    total = result.in_full().totals[i]
+    total.minimum == breaks[i].minimum and total.price == breaks[i].price
+  }
+
+  claim every i in 0..breaks.size {
+    result.in_full().totals[i].wanted == @answers.all().under(survey_id).values().sum(row => {
+      found = row.read(private_rows.read_as(row.owner))?.answer
+      if found is some(given) and given.limit >= breaks[i].price { Int(given.quantity) } else { 0 }
+    })
+  }
+
+  answers = @answers.all().under(survey_id).values().map(stored => {
+    stored.read(private_rows.read_as(stored.owner))?.answer else panic("its owner can read it")
+  })
+
+  Results(breaks, answers)
+}

@@ -5,6 +5,7 @@ import error
 import server/backend { Staff, User }
 import ../share/proposal { Proposal }
 import ../share/tally { Answer }
+import ./account { Me }
 import ./answers { Answered }
 import ./catalog { CatalogPage, Search, Shelf }
 import ./closing { Report }
@@ -14,17 +15,23 @@ import ./moderation
 import ./state { State }
 import ./surveys { Listing }
 
-// Every query about interest checks, with its arguments. Add a case for each new one.
-pub type Query =
-  | browse(shelf: Shelf, search: Search, cursor: Text)
-  | one_survey(id: Text)
-  | hidden(staff: Staff)
-  | my_designs
-  | my_draft(id: Text)
-  | my_answer(id: Text)
-  | my_answers
-  | report(id: Text)
-  | thread(id: Text, cursor: Text)
+// privacy.tests fails if the server has a query that isn't accounted for.
+pub table Query | route: Str {
+  browse        | "catalog/browse"
+  one_survey    | "surveys/one"
+  hidden        | "moderation/hidden"
+  my_designs    | "designs/mine"
+  my_draft      | "designs/draft"
+  my_answer     | "answers/mine"
+  my_answers    | "answers/all_mine"
+  report        | "closing/report"
+  thread        | "discussion/thread"
+  me            | "account/me"
+  is_admin      | "account/is_admin"
+}
+
+// Each query takes the ones that it needs.
+pub data Arguments { id: Text, shelf: Shelf, search: Search, cursor: Text, staff: Staff }
 
 type Reply =
   | page(CatalogPage)
@@ -35,27 +42,32 @@ type Reply =
   | answered(List<Answered>)
   | report(Report?)
   | thread(Thread)
+  | me(Me?)
+  | is_admin(Bool)
   | refused(CallError)
   | failed(error.Error)
 
 fn member(user: User?) -> User { user else fail calls.refusal(:signed_out) }
 
-fn run(db: State, user: User?, asked: Query) -> Reply {
+fn run(db: State, user: User?, asked: Query, arguments: Arguments) -> Reply {
+  Arguments { id, shelf, search, cursor, staff } = arguments
   match asked {
-    :browse(shelf, search, cursor) => :page(catalog.browse(user, db, shelf, search, cursor))
-    :one_survey(id) => :listing(surveys.one(user, db, id))
-    :hidden(staff) => :listings(moderation.hidden(staff, db))
+    :browse => :page(catalog.browse(user, db, shelf, search, cursor))
+    :one_survey => :listing(surveys.one(user, db, id))
+    :hidden => :listings(moderation.hidden(staff, db))
     :my_designs => :listings(designs.mine(member(user), db))
-    :my_draft(id) => :proposal(designs.draft(member(user), db, id))
-    :my_answer(id) => :answer(answers.mine(user, db, id))
+    :my_draft => :proposal(designs.draft(member(user), db, id))
+    :my_answer => :answer(answers.mine(user, db, id))
     :my_answers => :answered(answers.all_mine(member(user), db))
-    :report(id) => :report(closing.report(user, db, id))
-    :thread(id, cursor) => :thread(discussion.thread(user, db, id, cursor))
+    :report => :report(closing.report(user, db, id))
+    :thread => :thread(discussion.thread(user, db, id, cursor))
+    :me => :me(account.me(user, db))
+    :is_admin => :is_admin(account.is_admin(member(user)))
   }
 }
 
-fn reply_to(db: State, user: User?, asked: Query) -> Reply {
-  run(db, user, asked) catch failure {
+fn reply_to(db: State, user: User?, asked: Query, arguments: Arguments) -> Reply {
+  run(db, user, asked, arguments) catch failure {
     match failure {
       CallError(refusal) => :refused(refusal)
       error.Error(fault) => :failed(fault)
@@ -69,6 +81,7 @@ pub fn an_answer_changes_no_one_elses_reply(
   edit db: State,
   viewer: User?,
   asked: Query,
+  arguments: Arguments,
   survey_id: Str,
   answerer: User,
   new_answer: Answer?,
@@ -77,9 +90,9 @@ pub fn an_answer_changes_no_one_elses_reply(
 
   if viewer?.id == answerer.id { return proof_only(true) }
 
-  before = reply_to(db, viewer, asked)
+  before = reply_to(db, viewer, asked, arguments)
   db.set_own_answer(answerer, survey_id, new_answer)
-  after = reply_to(db, viewer, asked)
+  after = reply_to(db, viewer, asked, arguments)
   prove identical(before, after) by { cases asked }
   proof_only(identical(before, after))
 }

@@ -1,12 +1,50 @@
-// These play a scene twice on the whole server, changing only Ann's answer, and fail if any route
-// then sends an outsider something different. Unlike the proof, they also try every mutation.
-import server/scenarios { anonymous }
+import server/scenarios { anonymous, served_routes }
 import server/two_worlds
 import ./account { joined, signed_in }
 import ./main { play }
 import ./samples { answering, opened }
 
 with scenarios
+
+// ## What the proof covers
+
+const mutations = """
+  account/change_password account/join account/sign_in
+  answers/give answers/withdraw
+  closing/close_early
+  designs/add designs/cancel designs/delete designs/extend designs/open designs/update
+  discussion/post discussion/remove
+  moderation/set_hidden
+  people/invite people/set_disabled people/set_role people/withdraw
+  renders/add renders/remove
+  reset/send_link reset/set_password
+  """
+
+// These read accounts or files through a port, so the proof can't run them twice.
+const reads_by_port = """
+  account/my_email people/list
+  /renders/:id/:render_id /restricted-renders/:id/:render_id
+  """
+
+const stets_own_routes = "live session sign_out /* /assets/* /healthz"
+
+// If this fails for a new query, add it to `Query` in privacy.stet.
+test "no query is left out of the privacy proof" {
+  play(() => {
+    var known = Query.all.map(asked => Text(asked.route))
+    for list in [mutations, reads_by_port, stets_own_routes] {
+      for route in list.words() { known.push(route) }
+    }
+
+    served = served_routes().map(((_, path)) => Text(path.strip_prefix("/_calls/") else path))
+    expect served.filter(route => not known.has(route)) == []
+    expect known.sorted() == served.sorted()
+  })
+}
+
+// ## Two worlds
+// These play a scene twice on the whole server, changing only Ann's answer, and fail if any route
+// then sends an outsider something different. Unlike the proof, they also try every mutation.
 
 // Closing is meant to reveal the totals, so that's left to the next test.
 test "before closing, nobody can tell that Ann has answered" {

@@ -1,8 +1,8 @@
-// Proves that no query gives away someone else's answer. Nothing calls this code, and main.stet
-// imports it only so that it's proved.
-import calls { CallError }
+// Proves that replies don't give away someone else's answer, or the totals. Nothing calls this
+// code, and main.stet imports it only so that it's proved.
+import calls { CallError, Edit, Seen }
 import error
-import server/backend { Staff, User }
+import server/backend { Staff, Tx, User }
 import ../share/proposal { Proposal }
 import ../share/tally { Answer }
 import ./account { Me }
@@ -10,10 +10,13 @@ import ./answers { Answered }
 import ./catalog { CatalogPage, Search, Shelf }
 import ./closing { Report }
 import ./designs
-import ./discussion { Thread }
+import ./discussion { PostText, Thread }
 import ./moderation
-import ./state { State }
+import ./results { Results }
+import ./state { State, Survey }
 import ./surveys { Listing }
+
+// ## Queries
 
 // privacy.tests fails if the server has a query that isn't accounted for.
 pub table Query | route: Str {
@@ -44,6 +47,7 @@ type Reply =
   | thread(Thread)
   | me(Me?)
   | is_admin(Bool)
+  | done
   | refused(CallError)
   | failed(error.Error)
 
@@ -95,4 +99,78 @@ pub fn an_answer_changes_no_one_elses_reply(
   after = reply_to(db, viewer, asked, arguments)
   prove identical(before, after) by { cases asked }
   proof_only(identical(before, after))
+}
+
+// ## Mutations
+
+// What can be done to an interest check that leaves it open.
+pub type Mutation =
+  | extend(closes_at: Moment)
+  | give(change: Edit<Answer?>)
+  | withdraw(seen: Seen<Answer>)
+  | post(text: PostText)
+
+fn make(edit db: State, edit tx: Tx, user: User, id: Text, asked: Mutation) -> Reply {
+  match asked {
+    :extend(closes_at) => designs.extend(user, edit db, edit tx, id, closes_at)
+    :give(change) => return :answer(answers.give(user, edit db, edit tx, id, change))
+    :withdraw(seen) => answers.withdraw(user, edit db, edit tx, id, seen)
+    :post(text) => discussion.post(user, edit db, edit tx, id, text)
+  }
+
+  :done
+}
+
+fn reply_to_trial(db: State, tx: Tx, user: User, id: Text, asked: Mutation) -> Reply {
+  var trial_db = copy db, trial_tx = copy tx
+
+  // allow(lost-edit): only the reply matters
+  make(edit trial_db, edit trial_tx, user, id, asked) catch failure {
+    match failure {
+      CallError(refusal) => :refused(refusal)
+      error.Error(fault) => :failed(fault)
+    }
+  }
+}
+
+// Nor does an answer affect whether someone else's change is accepted, or how it's refused.
+pub fn an_answer_changes_no_one_elses_refusal(
+  edit db: State,
+  tx: Tx,
+  caller: User,
+  id: Text,
+  asked: Mutation,
+  survey_id: Str,
+  answerer: User,
+  new_answer: Answer?,
+) -> ProofOnly<Bool> fails nothing {
+  claim result
+
+  if caller.id == answerer.id { return proof_only(true) }
+
+  before = reply_to_trial(db, tx, caller, id, asked)
+  db.set_own_answer(answerer, survey_id, new_answer)
+  after = reply_to_trial(db, tx, caller, id, asked)
+  prove identical(before, after) by { cases asked }
+  proof_only(identical(before, after))
+}
+
+// ## Totals
+
+// If the same run won, a listing is the same, however many answered and however the other breaks
+// did.
+pub proof fn a_listing_shows_only_the_winner(
+  db: State,
+  viewer: User?,
+  id: Str,
+  saved: Survey,
+  at: Moment,
+  one: Results,
+  other: Results,
+) {
+  require one.winner() == other.winner()
+  claim identical(
+    surveys.listing(db, viewer, id, Survey { ..saved, stage: :closed(at, one) }),
+    surveys.listing(db, viewer, id, Survey { ..saved, stage: :closed(at, other) }),
+  )
 }

@@ -48,8 +48,8 @@ spec fn is_cheapest_reached(sent: Run?, totals: [BreakTotal]) -> Bool {
 }
 
 pub fn listing(db: State, user: User?, id: Str, saved: Survey) -> Listing {
-  proved require db.surveys.row(id) == saved
-  claim result.id == id and result.is_true_to(db)
+  claim result.id == id
+  claim if db.surveys.row(id) == saved { result.is_true_to(db) }
 
   Listing {
     id,

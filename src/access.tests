@@ -5,6 +5,7 @@ import server/two_worlds
 import ./account { joined, signed_in }
 import ./main { play }
 import ./people { invited }
+import ./prying { pry, run_their_own }
 import ./renders { tagged_png, uploading }
 import ./samples { answering, board, march, opened }
 import ./designs
@@ -29,29 +30,38 @@ test "each route keeps users apart" with scenarios {
 // The test above lets a `:shared` route send anything. This one plays a scene twice, changing only
 // a secret, and fails if any route then sends an outsider something different.
 test "only staff can tell what a member's email address is" with scenarios {
-  set_time_limit(5m)
+  set_time_limit(15m)
   two_worlds.run(play, worlds => {
     (admin, (bo, _)) = (signed_in("admin"), invited("bo"))
+    outsiders = [bo, anonymous()]
     _ = worlds.secretly_either(
       owner: admin,
-      outsiders: [bo, anonymous()],
+      outsiders: outsiders,
       () => admin.post_call(Server.people.invite("Ann", "ann@example.com", :member)),
       () => admin.post_call(Server.people.invite("Ann", "amy@example.com", :member)),
     )
+
+    pry(outsiders, opened(bo))
   })
 }
 
 test "nobody else can tell that a designer has a draft" with scenarios {
-  set_time_limit(5m)
+  set_time_limit(15m)
   two_worlds.run(
     play,
     worlds => {
       (dee, bo) = (joined("dee"), joined("bo"))
-      _ = worlds.secretly(
-        owner: dee,
-        outsiders: [bo, signed_in("admin"), anonymous()],
-        () => dee.post_call(Server.designs.add(board())),
-      )
+      outsiders = [bo, signed_in("admin"), anonymous()]
+
+      // A server's first upload is slower, which would shift the times in one world's later ids.
+      run_their_own(bo)
+      draft = worlds.secretly(owner: dee, outsiders: outsiders, () => {
+        id = dee.send(Server.designs.add(board()))
+        dee.send(uploading(id, tagged_png()))
+        dee.post_call(Server.surveys.one(id))
+      })
+
+      pry(outsiders, draft.text_at("id"), draft.text_at("render_ids.0"))
 
       // Signing in is compared here, and not by the test's own guesses. Those are throttled for
       // minutes, by when the two worlds no longer draw the same random session token.

@@ -2,7 +2,8 @@ import server/scenarios { anonymous, served_routes }
 import server/two_worlds
 import ./account { joined, signed_in }
 import ./main { play }
-import ./samples { answering, opened }
+import ./prying { pry }
+import ./samples { answering, march, opened }
 
 with scenarios
 
@@ -48,7 +49,7 @@ test "no query is left out of the privacy proof" {
 
 // Closing is meant to reveal the totals, so that's left to the next test.
 test "before closing, nobody can tell that Ann has answered" {
-  set_time_limit(5m)
+  set_time_limit(15m)
   two_worlds.run(
     play,
     worlds => {
@@ -60,42 +61,51 @@ test "before closing, nobody can tell that Ann has answered" {
         outsiders: outsiders,
         () => ann.post_call(answering(id, 3, 400)),
       )
+      pry(outsiders, id)
+      expect bo.send(Server.surveys.one(id)).phase == :open(march(9))
+
+      // Dee extends it again, with more answers in.
       _ = bo.send(answering(id, 1, 320))
+      dee.send(Server.designs.extend(id, march(10)))
     },
     except: ["POST /_calls/closing/close_early"],
   )
 }
 
 test "after closing, the designer can't tell where Ann's limit lies between two breaks" {
-  set_time_limit(5m)
+  set_time_limit(15m)
   two_worlds.run(play, worlds => {
     (dee, ann) = (joined("dee"), joined("ann"))
     id = opened(dee)
+    outsiders = [dee, signed_in("admin"), anonymous()]
     _ = worlds.secretly_either(
       owner: ann,
-      outsiders: [dee, signed_in("admin"), anonymous()],
+      outsiders: outsiders,
       () => ann.post_call(answering(id, 3, 320)),
       () => ann.post_call(answering(id, 3, 399.99)),
     )
 
     dee.send(Server.closing.close_early(id))
+    pry(outsiders, id)
   })
 }
 
 // Without Ann there are two answers, and the totals are 0, 6 and 6. With her there are three, and
 // the last total is 9. The same run wins either way.
 test "after closing, only the designer can tell how many answered, or how the other breaks did" {
-  set_time_limit(5m)
+  set_time_limit(15m)
   two_worlds.run(play, worlds => {
     (dee, ann, bo) = (joined("dee"), joined("ann"), joined("bo"))
     id = opened(dee)
     for member in [bo, joined("cy")] { _ = member.send(answering(id, 3, 320)) }
+    outsiders = [bo, signed_in("admin"), anonymous()]
     _ = worlds.secretly(
       owner: dee,
-      outsiders: [bo, signed_in("admin"), anonymous()],
+      outsiders: outsiders,
       () => ann.post_call(answering(id, 3, 250)),
     )
 
     dee.send(Server.closing.close_early(id))
+    pry(outsiders, id)
   })
 }

@@ -1,0 +1,60 @@
+// The calls that two_worlds can't make up by itself. A scene makes them after its secret, so that
+// their replies are compared too.
+import calls { Seen }
+import server/scenarios { TestClient, checkpoint }
+import ./account { mailed_code, signed_in }
+import ./catalog { Shelf }
+import ./designs
+import ./discussion
+import ./people
+import ./renders { tagged_png, uploading }
+import ./reset
+import ./samples { board, march }
+
+// `id` is the interest check that the secret is about.
+pub fn pry(outsiders: [TestClient], id: Str, render_id: Str = "missing") {
+  for i, outsider in outsiders {
+    search(outsider)
+    look_at(outsider, id, render_id)
+    extend(outsider, id)
+    _ = outsider.post_call(uploading(id, tagged_png()))
+    if outsider.send(Server.account.me()) is not none { run_their_own(outsider) }
+    set_a_password(outsider, "newcomer-{i}")
+  }
+}
+
+fn search(outsider: TestClient) {
+  for shelf in Shelf.all {
+    for words in ["", "Heron", "dee", "ann", "ann@example.com", "3", "250", "320", "400"] {
+      _ = outsider.send(Server.catalog.browse(shelf, words, ""))
+    }
+  }
+}
+
+fn look_at(outsider: TestClient, id: Str, render_id: Str) {
+  _ = outsider.post_call(Server.discussion.thread(id, ""))
+  for folder in ["renders", "restricted-renders"] { _ = outsider.get("/{folder}/{id}/{render_id}") }
+}
+
+// These are in the past, before the present closing time, too far off, and then fair.
+fn extend(outsider: TestClient, id: Str) {
+  for closes_at in [march(1) - 24h, march(1), march(1) + 24h * 200, march(9)] {
+    _ = outsider.post_call(Server.designs.extend(id, closes_at))
+  }
+}
+
+// Calls that are refused for someone else's interest check get further with one's own.
+pub fn run_their_own(designer: TestClient) {
+  id = designer.send(Server.designs.add(board()))
+  designer.send(uploading(id, tagged_png()))
+  designer.send(Server.designs.open(id, Seen.of(board()), march(2)))
+  designer.send(Server.designs.extend(id, march(9)))
+  designer.send(Server.designs.cancel(id))
+}
+
+// This signs its account out, so it's done for a new one.
+fn set_a_password(outsider: TestClient, name: Str) {
+  (admin, since) = (signed_in("admin"), checkpoint())
+  admin.send(Server.people.invite(name, "{name}@example.com", :member))
+  outsider.send(Server.reset.set_password(mailed_code(name, since), "a-password"))
+}

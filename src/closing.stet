@@ -11,6 +11,17 @@ pub data Report { answer_count: Int, totals: List<BreakTotal> }
 
 // This is none until it has closed, and for anyone but its designer.
 export query report(user: User?, db: State, id: Text) -> Report? by anyone {
+  claim if db.surveys.row(id) is some(saved)
+      and saved.stage is :closed(_, counted)
+      and user?.id == saved.designer_id {
+    succeeds
+      and result is some(sent)
+      and sent.answer_count == counted.in_full().answer_count
+      and sent.totals == counted.in_full().totals
+  } else {
+    succeeds and result is none
+  }
+
   results = try access.full_results(db, user, id)
   Report { answer_count: results.answer_count, totals: results.totals }
 }

@@ -18,12 +18,26 @@ pub fn is_designer(user: User?, saved: Survey) -> Bool {
 
 pub fn is_public(saved: Survey) -> Bool { saved.stage is not :draft and not saved.is_hidden }
 
+// The rule from NOTES.md, written without the helpers above.
+pub spec fn may_see(db: State, user: User?, id: Str) -> Bool {
+  saved = db.surveys.row(id) else return false
+  if user?.id == saved.designer_id { return true }
+  if saved.stage is :draft { return false }
+  if not saved.is_hidden { return true }
+
+  member = user else return false
+  member.role >= Role.staff.rank() or db.own_answer(member, id) is not none
+}
+
 pub fn public_survey(db: State, id: Str) -> Survey? {
+  claim (result is not none) == may_see(db, none, id)
+
   if db.surveys.get(id) is some(saved) and is_public(saved) { saved } else { none }
 }
 
 pub fn visible_survey(db: State, user: User?, id: Str) -> Survey? {
   claim if result is some(shown) and shown.stage is :draft { user?.id == shown.designer_id }
+  claim (result is not none) == may_see(db, user, id)
 
   saved = try db.surveys.get(id)
   if is_public(saved) or is_designer(user, saved) { return saved }
@@ -51,7 +65,10 @@ pub fn survey_to_moderate(db: State, _staff: Staff, id: Str) -> Survey {
 }
 
 pub fn hidden_surveys(db: State, _staff: Staff) -> List<(Text, Survey)> {
-  db.surveys.all().reversed().to_list().filter(((_, saved)) => saved.is_hidden)
+  db.surveys.all()
+    .reversed()
+    .to_list()
+    .filter(((_, saved)) => saved.is_hidden and saved.stage is not :draft)
 }
 
 // Newest first, each with its id.

@@ -12,7 +12,11 @@ pub data Answered { listing: Listing, answer: Answer }
 // Everything that the user has answered, from the newest interest check to the oldest.
 export query all_mine(user: User, db: State) -> List<Answered> {
   claim if succeeds {
-    every item in result { item.listing.is_true_to(db) }
+    every item in result {
+      item.listing.is_true_to(db)
+        and access.may_see(db, user, item.listing.id)
+        and db.own_answer(user, item.listing.id) == item.answer
+    }
   }
 
   found = db.surveys.all().reversed().keys().map(id => answered(db, user, id))

@@ -23,7 +23,9 @@ export query browse(
   cursor: Text,
 ) -> CatalogPage by anyone {
   claim if succeeds {
-    every listing in result.listings { listing.is_true_to(db) }
+    every listing in result.listings {
+      listing.is_true_to(db) and access.may_see(db, none, listing.id)
+    }
   }
 
   in_order = match shelf {

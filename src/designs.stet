@@ -12,7 +12,9 @@ const longest_wait = 24h * 180
 
 export query mine(user: User, db: State) -> List<Listing> {
   claim if succeeds {
-    every listing in result { listing.is_true_to(db) }
+    every listing in result {
+      listing.is_true_to(db) and db.surveys.row(listing.id)?.designer_id == user.id
+    }
   }
 
   access.own_surveys(db, user).map(((id, saved)) => surveys.listing(db, user, id, saved))
@@ -27,7 +29,13 @@ export mutation add(user: User, edit db: State, edit tx: Tx, proposal: Proposal)
   id
 }
 
-export query draft(user: User, db: State, id: Text) -> Proposal { own_draft(db, user, id).proposal }
+export query draft(user: User, db: State, id: Text) -> Proposal {
+  claim if succeeds {
+    db.surveys.row(id) is some(saved) and saved.designer_id == user.id and result == saved.proposal
+  }
+
+  own_draft(db, user, id).proposal
+}
 
 export mutation update(user: User, edit db: State, id: Text, change: Edit<Proposal>) -> Proposal {
   saved = own_draft(db, user, id)

@@ -40,6 +40,12 @@ export query thread(user: User?, db: State, id: Text, cursor: Text) -> Thread by
   Thread { posts: page.items, older: page.next }
 }
 
+// As a claim on `thread` itself, this would stall the proof in privacy.stet.
+pub proof fn a_thread_is_as_private_as_its_survey(user: User?, db: State, id: Text, cursor: Text) {
+  require not access.may_see(db, user, id)
+  claim (some(thread(user, db, id, cursor)) catch _ { none }) is none
+}
+
 export mutation post(user: User, edit db: State, edit tx: Tx, id: Text, text: PostText) {
   if access.survey(db, user, id).stage is :draft {
     fail calls.invalid("The discussion starts when the interest check opens.")

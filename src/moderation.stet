@@ -6,7 +6,7 @@ import ./surveys { Listing }
 
 export query hidden(staff: Staff, db: State) -> List<Listing> {
   claim if succeeds {
-    every listing in result { listing.is_true_to(db) }
+    every listing in result { listing.is_true_to(db) and listing.phase is not :draft }
   }
 
   user = User.of_staff(staff)

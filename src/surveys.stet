@@ -73,6 +73,7 @@ fn winning_run(results: Results) -> Run? {
 }
 
 export query one(user: User?, db: State, id: Text) -> Listing by anyone {
+  claim succeeds == access.may_see(db, user, id)
   claim if succeeds { result.id == id and result.is_true_to(db) }
 
   listing(db, user, id, access.survey(db, user, id))

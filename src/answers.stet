@@ -43,6 +43,18 @@ export mutation give(
   id: Text,
   change: Edit<Answer?>,
 ) -> Answer? {
+  // A server that refused every answer would keep `State.rules` too.
+  spec sent = change.over((old db).own_answer(user, id)) catch _ { none }
+  claim succeeds
+    == (sent is some(wish)
+      and access.may_see(old db, user, id)
+      and (old db).surveys.row(id) is some(saved)
+      and saved.designer_id != user.id
+      and saved.stage is :open(closes_at)
+      and old tx.now < closes_at
+      and wish.quantity <= saved.proposal.max_per_person)
+  claim if succeeds { db.own_answer(user, id) == sent and result == sent }
+
   survey = access.survey_to_answer(db, user, id)
   survey.check_open(tx.now)
   answer = change.over(db.own_answer(user, id))
@@ -58,6 +70,8 @@ export mutation give(
 }
 
 export mutation withdraw(user: User, edit db: State, edit tx: Tx, id: Text, seen: Seen<Answer>) {
+  claim if succeeds { db.own_answer(user, id) is none }
+
   access.survey_to_answer(db, user, id).check_open(tx.now)
   saved = db.own_answer(user, id) else return
   seen.check_unchanged(saved)

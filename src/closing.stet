@@ -39,6 +39,13 @@ pub fn close_each_when_due() {
 
 // This runs late if the server was down, but no answer has been taken since the closing time.
 fn close_if_due(edit db: State, edit tx: Tx, id: Str) {
+  claim if (old db).surveys.row(id) is some(was)
+      and was.stage is :open(due)
+      and due <= old tx.now
+      and succeeds {
+    db.surveys.row(id) is some(next) and next.stage is :closed(at, _) and at == due
+  }
+
   saved = db.surveys.get(id) else panic("a survey that's due exists")
   if saved.stage is :open(closes_at) and closes_at <= tx.now {
     close(edit db, edit tx, id, saved, closes_at)

@@ -7,7 +7,7 @@ import ./samples { answering, board, opened }
 
 with scenarios
 
-fn last_mail_to(name: Str, since: Checkpoint) -> Text? {
+pub fn last_mail_to(name: Str, since: Checkpoint) -> Text? {
   to_them: Text = "MAIL {name}@example.com"
   sent = since.outgoing_calls(to_them)
   if sent.is_empty() { none } else { last_as_reply(sent).body }

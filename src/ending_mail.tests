@@ -1,8 +1,9 @@
 import server/scenarios { Checkpoint, checkpoint, kill, last_as_reply, start, wait }
-import ./account { joined }
+import ./account { joined, signed_in }
 import ./closing
 import ./designs
 import ./main { play }
+import ./people { invited }
 import ./samples { answering, board, opened }
 
 with scenarios
@@ -44,5 +45,33 @@ test "they're told too if it falls short or is called off, whatever is in its na
     expect (last_mail_to("ann", since) else "").contains("II has been called off.")
     wait(3h)
     expect (last_mail_to("ann", since) else "").starts_with("Heron didn't reach any")
+  })
+}
+
+test "a disabled member's answer still counts, but they get no mail" {
+  play(() => {
+    (dee, (ann, ann_id)) = (joined("dee"), invited("ann"))
+    id = opened(dee)
+    for member in [ann, joined("bo")] { _ = member.send(answering(id, 3, 400)) }
+    signed_in("admin").send(Server.people.set_disabled(ann_id, true))
+    since = checkpoint()
+    dee.send(Server.closing.close_early(id))
+    wait(1m)
+    expect (last_mail_to("dee", since) else "").starts_with("A run of Heron works at 320.00")
+    expect last_mail_to("ann", since) is none
+  })
+}
+
+test "a limit reaches no mail and no log, and nobody's mail names another who answered" {
+  play(() => {
+    (dee, ann, bo) = (joined("dee"), joined("ann"), joined("bo"))
+    (id, since) = (opened(dee), checkpoint())
+    expect ann.send(answering(id, 6, 417.93)) fails e and e.kind is :invalid
+    _ = ann.send(answering(id, 3, 417.93))
+    _ = bo.send(answering(id, 1, 400))
+    dee.send(Server.closing.close_early(id))
+    wait(1m)
+    for limit in ["417.93", "41793"] { expect since.places_reached(limit) == [] }
+    expect since.places_reached("ann@example.com") == [:mail("ann@example.com")]
   })
 }

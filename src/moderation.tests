@@ -1,7 +1,10 @@
+import calls { Seen }
 import test_tabs { css }
-import server/scenarios { anonymous }
-import ./account { joined }
+import server/scenarios { anonymous, wait }
+import ./account { joined, signed_in }
+import ./answers
 import ./catalog
+import ./closing
 import ./designs
 import ./main { play }
 import ./people { invited }
@@ -49,5 +52,21 @@ test "only staff can hide or show one, and not a draft" {
     draft = dee.send(Server.designs.add(board()))
     expect moderator.send(Server.moderation.set_hidden(draft, true)) fails e
       and e.kind is :not_found
+  })
+}
+
+test "an answer to a hidden one can be withdrawn, and it still closes, but isn't listed" {
+  play(() => {
+    (dee, ann, bo) = (joined("dee"), joined("ann"), joined("bo"))
+    id = opened(dee, closing_day: 1)
+    _ = ann.send(answering(id, 3, 400))
+    bos = bo.send(answering(id, 3, 320)) else never
+    signed_in("admin").send(Server.moderation.set_hidden(id, true))
+    bo.send(Server.answers.withdraw(id, Seen.of(bos)))
+    wait(3h)
+
+    expect ann.send(Server.surveys.one(id)).phase is :closed(_, some(run)) and run.price == 400
+    expect bo.send(Server.surveys.one(id)) fails e and e.kind is :not_found
+    expect anonymous().send(Server.catalog.browse(:closed, "", "")).listings.is_empty()
   })
 }

@@ -67,6 +67,16 @@ test "only a draft is edited or deleted, and only by its designer" {
   expect may_edit == is_own_draft
 }
 
+test "only a draft's renders change, and only by its designer" {
+  (user_id, id) = (each("dee", "bo"), each("draft", "open", "closed", "canceled"))
+  file = SavedFile { file: attachments.fake_file(), name: "render.png", media_type: "image/png" }
+  may_add = is_allowed(user_id, :admin, db => {
+    _ = db.surveys.update(id, survey => survey.renders.push(Render { id: "1", file }))
+  })
+
+  expect may_add == (user_id == "dee" and id == "draft")
+}
+
 test "only its designer opens, extends or cancels it, and only in time" {
   (user_id, day) = (each("dee", "bo", ""), each(9, 10))
   is_fair = user_id == "dee" and day == 9

@@ -42,7 +42,7 @@
 - The winning run shows its price and all the units wanted at that price, which may be more than its minimum.
 - When an interest check closes or is canceled, its designer and everyone who answered get the same mail, which says only what's public.
 - A canceled interest check leaves the public lists, but its link still works.
-- A hidden one is seen only by staff, its designer and those who have answered. It still closes as usual.
+- A hidden one is seen only by staff, its designer and those who have answered and haven't withdrawn. It still closes as usual.
 - A disabled member's answers still count, but they get no mail about them.
 - A draft takes up to six renders, as PNGs of up to 10 MB, whose metadata is removed. Each designer may keep 300 files, or 500 MB.
 - A discussion starts when its interest check opens, and carries on after it ends. A designer can't remove other people's posts.

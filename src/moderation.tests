@@ -4,7 +4,6 @@ import server/scenarios { anonymous, wait }
 import ./account { joined, signed_in }
 import ./answers
 import ./catalog
-import ./closing
 import ./designs
 import ./main { play }
 import ./people { invited }

@@ -103,7 +103,7 @@ pub fn an_answer_changes_no_one_elses_reply(
 
 // ## Mutations
 
-// What can be done to an interest check that leaves it open.
+// What a designer or a member can do over and over while answers are coming in.
 pub type Mutation =
   | extend(closes_at: Moment)
   | give(change: Edit<Answer?>)

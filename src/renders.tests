@@ -1,5 +1,6 @@
 import calls { ExportCall, Seen }
-import server/scenarios { anonymous }
+import test_tabs
+import server/scenarios { anonymous, wait }
 import ./account { joined, signed_in }
 import ./main { play }
 import ./moderation
@@ -64,5 +65,19 @@ test "a draft takes six PNGs, and nothing else" {
     expect dee.send(uploading(id, "<svg/>")) fails e and e.message == "Choose a PNG file."
     for _ in 0..6 { dee.send(uploading(id, tagged_png())) }
     expect dee.send(uploading(id, tagged_png())) fails e and e.message.contains("room for 6")
+  })
+}
+
+test "a render that's added while the designer is confirming isn't published unseen"
+    with test_tabs {
+  play(() => {
+    dee = joined("dee")
+    id = dee.send(Server.designs.add(board()))
+    tab = dee.open_tab("/ic/{id}")
+    tab.click("Open for answers")
+    dee.send(uploading(id, tagged_png()))
+    wait(2s)
+    tab.click("Open it")
+    expect anonymous().send(Server.surveys.one(id)) fails e and e.kind is :not_found
   })
 }

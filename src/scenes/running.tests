@@ -1,10 +1,13 @@
 // A designer takes an interest check from its draft to its end.
+import calls { Edit }
 import test_tabs { css }
-import server/scenarios { becomes_true }
+import server/scenarios { TestClient, becomes_true, wait }
 import ../account { joined }
 import ../designs
 import ../main { play }
+import ../renders { tagged_png, uploading }
 import ../samples { answering, board, opened }
+import ../surveys
 
 with scenarios, test_tabs
 
@@ -51,6 +54,59 @@ test "a designer deletes a draft" {
     tab.click("Delete it")
     expect tab.address() == "/designs" and tab.count(css(".card")) == 0
   })
+}
+
+table Decision | button: Str        | confirmation: Str {
+  open         | "Open for answers" | "Open it"
+  delete       | "Delete draft"     | "Delete it"
+}
+
+type DraftChange = rename | add_render | remove_render
+type DraftChanges = List<DraftChange> where it.size <= 3
+
+test "a draft is opened or deleted only if it's just as its designer saw it" (
+  decision: Decision,
+  made_elsewhere: DraftChanges,
+  is_screen_behind: Bool,
+) {
+  set_time_limit(5m)
+  play(() => {
+    dee = joined("dee")
+    id = dee.send(Server.designs.add(board()))
+    dee.send(uploading(id, tagged_png()))
+    (shown, tab) = (dee.send(Server.designs.mine()), dee.open_tab("/ic/{id}"))
+    tab.click(decision.button)
+
+    // Either the page hears of the changes before it sends the decision, or they overtake it.
+    if is_screen_behind {
+      tab.set_network(:late_request(10s))
+      tab.click(decision.confirmation)
+    }
+
+    for change in made_elsewhere { change_draft(dee, id, change) }
+    changed = dee.send(Server.designs.mine())
+    wait(2s)
+    if not is_screen_behind { tab.click(decision.confirmation) }
+    wait(20s)
+
+    left = dee.send(Server.designs.mine())
+    if changed == shown {
+      expect left.map(it => it.phase is :open(_)) == if decision is :open { [true] } else { [] }
+    } else {
+      expect left == changed
+    }
+  })
+}
+
+fn change_draft(designer: TestClient, id: Str, change: DraftChange) {
+  draft = designer.send(Server.surveys.one(id))
+  match change {
+    :rename => _ = designer.send(Server.designs.update(id, Edit.of(draft.proposal, board("Wren"))))
+    :add_render => designer.send(uploading(id, tagged_png()))
+    :remove_render => if draft.render_ids.last() is some(newest) {
+      designer.send(Server.renders.remove(id, newest))
+    }
+  }
 }
 
 test "a member has none of the designer's buttons, and sees when it's called off" {

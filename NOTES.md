@@ -38,6 +38,7 @@
 - A proposal has one to six breaks, each a larger run at a lower price. Prices go from 0.01 to 100,000, in one currency, which is never converted.
 - The limit per person is from 1 to 99, and is 5 unless the designer changes it.
 - A limit below every break is saved, with a warning. It counts as an answer, and toward no break.
+- Opening or deleting a draft is refused if its proposal or its renders have changed since its designer saw them.
 - A closing time is at most 180 days off, and can only be moved later.
 - The winning run shows its price and all the units wanted at that price, which may be more than its minimum.
 - When an interest check closes or is canceled, its designer and everyone who answered get the same mail, which says only what's public.

@@ -1,4 +1,4 @@
-import calls { Edit, Seen }
+import calls { Edit }
 import server/access_test { Customer }
 import server/scenarios { TestClient, anonymous }
 import server/two_worlds
@@ -7,7 +7,7 @@ import ./main { play }
 import ./people { invited }
 import ./prying { pry, run_their_own }
 import ./renders { tagged_png, uploading }
-import ./samples { answering, board, march, opened }
+import ./samples { answering, as_seen, board, march, opened }
 import ./designs
 import ./discussion
 import ./surveys
@@ -62,6 +62,10 @@ test "nobody else can tell that a designer has a draft" with scenarios {
       })
 
       pry(outsiders, draft.text_at("id"), draft.text_at("render_ids.0"))
+      for outsider in outsiders {
+        _ = outsider.post_call(answering(draft.text_at("id"), 1, 400))
+        _ = outsider.post_call(Server.closing.close_early(draft.text_at("id")))
+      }
 
       // Signing in is compared here, and not by the test's own guesses. Those are throttled for
       // minutes, by when the two worlds no longer draw the same random session token.
@@ -112,6 +116,9 @@ fn add_closed(designer: TestClient, name: Str, member: TestClient) {
 
 // Gives a designer a draft and an open interest check.
 fn add_designs(designer: TestClient, name: Str) {
+  scrapped = designer.send(Server.designs.add(board()))
+  designer.send(Server.designs.delete(scrapped, as_seen(designer, scrapped)))
+
   offered = board("{name}'s board")
   (draft, published) = (
     designer.send(Server.designs.add(board("{name}'s draft"))),
@@ -119,7 +126,7 @@ fn add_designs(designer: TestClient, name: Str) {
   )
   for id in [draft, published] { designer.send(uploading(id, tagged_png())) }
   _ = designer.send(Server.designs.update(published, Edit.of(offered, offered)))
-  designer.send(Server.designs.open(published, Seen.of(offered), march(10)))
+  designer.send(Server.designs.open(published, as_seen(designer, published), march(10)))
   designer.send(Server.designs.extend(published, march(20)))
 
   render: Text = "/renders/{published}/{designer.send(Server.surveys.one(published)).render_ids[0]}"

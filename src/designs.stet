@@ -44,22 +44,28 @@ export mutation update(user: User, edit db: State, id: Text, change: Edit<Propos
   edited
 }
 
-export mutation delete(user: User, edit db: State, id: Text, seen: Seen<Proposal>) {
-  seen.check_unchanged(own_draft(db, user, id).proposal)
+// Opening or deleting a draft can't be undone, so all of this has to be as its designer saw it.
+pub data Contents { proposal: Proposal, render_ids: List<Text> = [] }
+
+fn contents_of(saved: Survey) -> Contents {
+  Contents { proposal: saved.proposal, render_ids: saved.renders.map(render => render.id) }
+}
+
+export mutation delete(user: User, edit db: State, id: Text, seen: Seen<Contents>) {
+  seen.check_unchanged(contents_of(own_draft(db, user, id)))
   db.surveys.remove(id)
 }
 
-// This fixes the proposal for good, so it has to be the one that the designer was looking at.
 export mutation open(
   user: User,
   edit db: State,
   edit tx: Tx,
   id: Text,
-  seen: Seen<Proposal>,
+  seen: Seen<Contents>,
   closes_at: Moment,
 ) {
   saved = own_draft(db, user, id)
-  seen.check_unchanged(saved.proposal)
+  seen.check_unchanged(contents_of(saved))
   check_closing_time(closes_at, tx.now)
   db.surveys.put(id, Survey { ..saved, stage: :open(closes_at) })
 }

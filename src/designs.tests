@@ -1,7 +1,7 @@
 import server/scenarios { anonymous }
 import ./account { joined, signed_in }
 import ./main { play }
-import ./samples { board, march, opened }
+import ./samples { as_seen, board, march, opened }
 
 with scenarios
 
@@ -24,7 +24,7 @@ test "only its designer sees a draft, and everyone does once it opens" {
       expect other.send(Server.surveys.one(id)) fails e and e.kind is :not_found
     }
 
-    dee.send(Server.designs.open(id, Seen.of(board()), march(9)))
+    dee.send(Server.designs.open(id, as_seen(dee, id), march(9)))
     for other in others {
       expect other.send(Server.surveys.one(id)).phase == :open(march(9))
     }
@@ -35,13 +35,13 @@ test "a draft that was edited elsewhere isn't opened or deleted unseen" {
   play(() => {
     dee = joined("dee")
     id = dee.send(Server.designs.add(board()))
+    stale = as_seen(dee, id)
     _ = dee.send(Server.designs.update(id, Edit.of(board(), board("Wren"))))
-    stale = Seen.of(board())
     for call in [Server.designs.open(id, stale, march(9)), Server.designs.delete(id, stale)] {
       expect dee.send(call) fails e and e.code == "changed_elsewhere"
     }
 
-    dee.send(Server.designs.delete(id, Seen.of(board("Wren"))))
+    dee.send(Server.designs.delete(id, as_seen(dee, id)))
     expect dee.send(Server.designs.mine()).is_empty()
   })
 }
@@ -49,7 +49,8 @@ test "a draft that was edited elsewhere isn't opened or deleted unseen" {
 test "once it has opened, it can't be edited, deleted or opened again" {
   play(() => {
     dee = joined("dee")
-    (id, seen) = (opened(dee), Seen.of(board()))
+    id = opened(dee)
+    seen = as_seen(dee, id)
     expect dee.send(Server.designs.update(id, Edit.of(board(), board("Wren")))) fails e
       and e.message.contains("already opened")
     for call in [Server.designs.open(id, seen, march(9)), Server.designs.delete(id, seen)] {
@@ -61,7 +62,8 @@ test "once it has opened, it can't be edited, deleted or opened again" {
 test "a closing time is within 180 days, and only ever moves later" {
   play(() => {
     dee = joined("dee")
-    (id, seen) = (dee.send(Server.designs.add(board())), Seen.of(board()))
+    id = dee.send(Server.designs.add(board()))
+    seen = as_seen(dee, id)
     expect dee.send(Server.designs.open(id, seen, march(1) - 4h)) fails e
       and e.message == "That time has already passed."
     too_late = march(1) + 24h * 180

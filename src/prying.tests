@@ -4,20 +4,23 @@ import calls { Seen }
 import server/scenarios { TestClient, checkpoint }
 import ./account { mailed_code, signed_in }
 import ./catalog { Shelf }
-import ./designs
+import ./designs { Contents }
 import ./discussion
 import ./people
 import ./renders { tagged_png, uploading }
 import ./reset
-import ./samples { board, march }
+import ./samples { as_seen, board, march }
 
 // `id` is the interest check that the secret is about.
 pub fn pry(outsiders: [TestClient], id: Str, render_id: Str = "missing") {
+  seen = Seen.of(Contents { proposal: board(), render_ids: [render_id] })
   for i, outsider in outsiders {
     search(outsider)
     look_at(outsider, id, render_id)
     extend(outsider, id)
     _ = outsider.post_call(uploading(id, tagged_png()))
+    _ = outsider.post_call(Server.designs.delete(id, seen))
+    _ = outsider.post_call(Server.designs.open(id, seen, march(9)))
     if outsider.send(Server.account.me()) is not none { run_their_own(outsider) }
     set_a_password(outsider, "newcomer-{i}")
   }
@@ -47,9 +50,12 @@ fn extend(outsider: TestClient, id: Str) {
 pub fn run_their_own(designer: TestClient) {
   id = designer.send(Server.designs.add(board()))
   designer.send(uploading(id, tagged_png()))
-  designer.send(Server.designs.open(id, Seen.of(board()), march(2)))
+  designer.send(Server.designs.open(id, as_seen(designer, id), march(2)))
   designer.send(Server.designs.extend(id, march(9)))
   designer.send(Server.designs.cancel(id))
+
+  scrapped = designer.send(Server.designs.add(board()))
+  designer.send(Server.designs.delete(scrapped, as_seen(designer, scrapped)))
 }
 
 // This signs its account out, so it's done for a new one.

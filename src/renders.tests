@@ -1,11 +1,11 @@
-import calls { ExportCall, Seen }
+import calls { ExportCall }
 import test_tabs
 import server/scenarios { anonymous, wait }
 import ./account { joined, signed_in }
 import ./main { play }
 import ./moderation
 import ./png { png_of }
-import ./samples { board, march }
+import ./samples { as_seen, board, march }
 import ./surveys
 
 with scenarios
@@ -33,7 +33,7 @@ test "a render is shown to just those who may see its keyboard, without its meta
     expect dee.get(restricted).status() == 200
     expect bo.get(restricted).status() == 404 and anonymous().get(public).status() == 404
 
-    dee.send(Server.designs.open(id, Seen.of(board()), march(9)))
+    dee.send(Server.designs.open(id, as_seen(dee, id), march(9)))
     expect anonymous().get(public).contains("pixels")
       and not anonymous().get(public).contains("my home")
 
@@ -51,7 +51,7 @@ test "only the designer changes the renders, and only in a draft" {
     changes = [removing, uploading(id, tagged_png())]
     for call in changes { expect bo.send(call) fails e and e.kind is :not_found }
 
-    dee.send(Server.designs.open(id, Seen.of(board()), march(9)))
+    dee.send(Server.designs.open(id, as_seen(dee, id), march(9)))
     for call in changes {
       expect dee.send(call) fails e and e.message.contains("already opened")
     }

@@ -6,7 +6,8 @@ import ../share/pricing { Price, Quantity, breaks_of }
 import ../share/proposal { BoardName, Proposal }
 import ../share/tally { Answer }
 import ./answers
-import ./designs
+import ./designs { Contents }
+import ./surveys
 
 pub fn board(name: BoardName = "Heron") -> Proposal {
   Proposal { name, pitch: "A quiet 65%.", breaks: breaks_of([(3, 400), (6, 320), (12, 250)]) }
@@ -20,8 +21,16 @@ pub fn march(day: Int) -> Moment {
 // Returns the id of a new interest check, which is taking answers.
 pub fn opened(designer: TestClient, offered: Proposal = board(), closing_day: Int = 2) -> Text {
   id = designer.send(Server.designs.add(offered))
-  designer.send(Server.designs.open(id, Seen.of(offered), march(closing_day)))
+  designer.send(
+    Server.designs.open(id, Seen.of(Contents { proposal: offered }), march(closing_day))
+  )
   id
+}
+
+// A draft as its designer would see it now.
+pub fn as_seen(designer: TestClient, id: Str) -> Seen<Contents> {
+  shown = designer.send(Server.surveys.one(id))
+  Seen.of(Contents { proposal: shown.proposal, render_ids: shown.render_ids })
 }
 
 // The call that gives someone's first answer.

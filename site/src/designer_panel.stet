@@ -7,7 +7,7 @@ import uploads
 import widgets/dialog
 import widgets/toasts
 import ../../src/closing
-import ../../src/designs
+import ../../src/designs { Contents }
 import ../../src/surveys { Listing }
 
 pub view DesignerPanel(listing: Listing) {
@@ -21,7 +21,8 @@ pub view DesignerPanel(listing: Listing) {
 }
 
 view DraftControls(listing: Listing) {
-  live decision = calls.deciding_on(listing.proposal)
+  live decision =
+    calls.deciding_on(Contents { proposal: listing.proposal, render_ids: listing.render_ids })
   var in_two_weeks = (Clock.now() + 24h * 14).round_up(1h)
 
   action open(closes_at: Moment) {

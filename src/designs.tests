@@ -91,3 +91,17 @@ test "only its designer extends or cancels it, and canceling is final" {
     expect dee.send(Server.designs.extend(id, march(9))) fails e and e.message.contains("canceled")
   })
 }
+
+test "a designer may keep 200 interest checks, and makes room by deleting a draft" {
+  play(() => {
+    dee = joined("dee")
+    for _ in 0..199 { dee.send(Server.designs.cancel(opened(dee))) }
+    last = dee.send(Server.designs.add(board()))
+    expect dee.send(Server.designs.add(board())) fails e and e.message.contains("200")
+    _ = opened(joined("bo"))
+
+    _ = dee.send(Server.designs.update(last, Edit.of(board(), board("Wren"))))
+    dee.send(Server.designs.delete(last, as_seen(dee, last)))
+    _ = opened(dee)
+  })
+}

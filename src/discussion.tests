@@ -63,3 +63,22 @@ test "a long discussion goes on over another page, and has only its own posts" w
     expect tab.texts(css(".post p")) == ["Update 2", "Update 1"]
   })
 }
+
+test "a member may post 200 times a day, over all the discussions" {
+  play(() => {
+    (dee, ann) = (joined("dee"), joined("ann"))
+    ids = [opened(dee), opened(dee)]
+    for number in 0..200 {
+      dee.send(Server.discussion.post(ids[number % 2], "Update {number}"))
+    }
+
+    one_more = Server.discussion.post(ids[0], "One more")
+    expect dee.send(one_more) fails e and e.message.contains("200")
+    ann.send(one_more)
+
+    wait(14h)
+    expect dee.send(one_more) fails e and e.message.contains("200")
+    wait(1h)
+    dee.send(one_more)
+  })
+}

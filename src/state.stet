@@ -3,6 +3,7 @@
 part answer_rows
 
 import calls
+import time
 import server/attachments
 import server/backend { User }
 import server/backend_uploads { SavedFile }
@@ -13,6 +14,7 @@ import server/store
 import ../share/pricing { PriceBreak }
 import ../share/proposal { Proposal }
 import ../share/tally { Answer }
+import ./quotas
 import ./results { Results }
 import ./roles { Role }
 import ./rules
@@ -75,6 +77,14 @@ pub type PostText = Text
 
 pub data Post { author_id: Text, text: PostText, posted_at: Moment }
 
+pub data PostIndexes { author_and_day: store.Index<(Text, time.Date)> }
+
+pub PostIndexes is store.Indexes<(Text, Text), Post> {
+  fn add_keys(edit self, _key: (Text, Text), post: Post) {
+    @author_and_day.add((post.author_id, time.date(post.posted_at)))
+  }
+}
+
 pub type State {
   // By user id. Show these to others, and not email addresses.
   pub names: store.Table<Text, UserName> = store.Table(),
@@ -82,7 +92,9 @@ pub type State {
 
   // By survey and then member, so nobody has two answers to one survey. See answer_rows.stet.
   answers: store.Table<(Text, Text), Private<SavedAnswer>> = store.Table(),
-  pub posts: store.Table<(Text, Text), Post> = store.Table(),  // by survey and then id
+
+  // By survey and then id.
+  pub posts: store.Table<(Text, Text), Post, store.InMemory, PostIndexes> = store.Table(),
 }
 
 pub State is store.Tables
@@ -111,7 +123,8 @@ pub State is saved_state.Stored {
   // This runs after every change, whichever mutation, job or sign-up made it. If a rule is broken,
   // nothing is saved. state.tests breaks each one on purpose.
   fn rules(before: State, after: State, edit tx: saved_state.Tx) {
-    // A new table won't compile until it's listed here. Give it a rule, or write `name: _`.
+    // A new table won't compile until it's listed here. Give it a rule, or write `name: _`. If a
+    // member can add any number of rows to it, give it a quota too.
     State { names, surveys, answers, posts } = after
     is_staff = tx.role >= Role.staff.rank()
 
@@ -179,5 +192,24 @@ pub State is saved_state.Stored {
 
     kept_posts = tx.keeps_rule("a post is its author's, though staff may remove it", only_own_posts)
     proved require kept_posts
+
+    are_few_surveys = surveys.all_new_values(
+      before.surveys,
+      survey => survey.designer_id,
+      designer_id => surveys.count_by(it => it.designer, designer_id) <= quotas.max_surveys,
+    )
+
+    kept_survey_quota = tx.keeps_rule("no designer has too many surveys", are_few_surveys)
+    proved require kept_survey_quota
+
+    are_few_posts = posts.all_changes(before.posts, (_, was, next) => {
+      (none, some(added)) = (was, next) else return true
+      today = (added.author_id, time.date(tx.now))
+      added.posted_at == tx.now
+        and posts.count_by(it => it.author_and_day, today) <= quotas.max_daily_posts
+    })
+
+    kept_post_quota = tx.keeps_rule("nobody posts too often in a day", are_few_posts)
+    proved require kept_post_quota
   }
 }

@@ -22,7 +22,9 @@ fn closed_with(answer_count: Size, wanted: [Size]) -> Stage {
   :closed(march(4), results_of(board().breaks, answer_count, wanted))
 }
 
-fn post_by(author_id: Str) -> Post { Post { author_id, text: "Nice.", posted_at: march(2) } }
+fn post_by(author_id: Str, day: Int = 5) -> Post {
+  Post { author_id, text: "Nice.", posted_at: march(day) }
+}
 
 fn put_answer(edit db: State, survey_id: Str, member_id: Str, quantity: Int = 1) {
   saved = SavedAnswer { answer: Answer { quantity, limit: 320 } }
@@ -138,4 +140,19 @@ test "only staff hide an interest check" {
   hidden = Survey { ..dees(:open(march(10))), is_hidden: true }
   expect is_allowed("bo", :staff, db => db.surveys.put("open", hidden))
   expect not is_allowed(each("bo", "dee"), db => db.surveys.put("open", hidden))
+}
+
+// Dee already has four, and Ann has posted once today.
+test "nobody goes past a quota" {
+  extra = each(0, 1)
+  may_propose = is_allowed("dee", db => {
+    for number in 4..200 + extra { db.surveys.insert("{number}", dees(:draft)) }
+  })
+
+  may_post = is_allowed("ann", db => {
+    for number in 1..200 + extra { db.posts.insert(("closed", "{number}"), post_by("ann")) }
+  })
+
+  expect may_propose == (extra == 0) and may_post == (extra == 0)
+  expect not is_allowed("ann", db => db.posts.insert(("open", "2"), post_by("ann", day: 4)))
 }

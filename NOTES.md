@@ -46,4 +46,5 @@
 - A hidden one is seen only by staff, its designer and those who have answered and haven't withdrawn. It still closes as usual.
 - A disabled member's answers still count, but they get no mail about them.
 - A draft takes up to six renders, as PNGs of up to 10 MB, whose metadata is removed. Each designer may keep 300 files, or 500 MB.
+- A designer may keep 200 interest checks, including drafts and those that have ended. A member may have 200 posts from any one day, by UTC.
 - A discussion starts when its interest check opens, and carries on after it ends. A designer can't remove other people's posts.

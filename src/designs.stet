@@ -4,6 +4,7 @@ import server/backend { Tx, User }
 import ../share/proposal { Proposal }
 import ./access
 import ./ending_mail
+import ./quotas { max_surveys }
 import ./state { State, Survey }
 import ./surveys { Listing }
 
@@ -24,6 +25,10 @@ export query mine(user: User, db: State) -> List<Listing> {
 
 // Saves a new draft, and returns its id.
 export mutation add(user: User, edit db: State, edit tx: Tx, proposal: Proposal) -> Text {
+  if db.surveys.count_by(it => it.designer, user.id) >= max_surveys {
+    fail calls.invalid("You may keep up to {max_surveys} interest checks, including drafts.")
+  }
+
   id = tx.new_id()
   db.surveys.insert(id, Survey { designer_id: user.id, proposal })
   id

@@ -1,9 +1,11 @@
 // The public discussion under each interest check. It's also where a designer posts news, since a
 // proposal can't be edited once it's open.
 import calls
+import time
 import server/backend { Tx, User }
 import ./access
 import ./account
+import ./quotas { max_daily_posts }
 import ./state { Post, State }
 
 pub type PostText = state.PostText
@@ -49,6 +51,11 @@ pub proof fn a_thread_is_as_private_as_its_survey(user: User?, db: State, id: Te
 export mutation post(user: User, edit db: State, edit tx: Tx, id: Text, text: PostText) {
   if access.survey(db, user, id).stage is :draft {
     fail calls.invalid("The discussion starts when the interest check opens.")
+  }
+
+  today = (user.id, time.date(tx.now))
+  if db.posts.count_by(it => it.author_and_day, today) >= max_daily_posts {
+    fail calls.invalid("You may post {max_daily_posts} times a day. Try again after midnight UTC.")
   }
 
   db.posts.insert((id, tx.new_id()), Post { author_id: user.id, text, posted_at: tx.now })

@@ -1,0 +1,102 @@
+#!/usr/bin/env python3
+# Has strangers fill their quotas on the built server, and checks that it still works for everyone
+# else. A scene can't show this, since it has no real memory or time.
+import datetime, http.client, json, os, re, subprocess, time
+from concurrent.futures import ThreadPoolExecutor
+
+PORT = int(os.environ["PORT"])
+QUOTA = 200
+PASSWORD = "a-password"
+
+LARGEST = {
+    "name": "é" * 60,
+    "pitch": "é" * 140,
+    "story": "😀" * 5000,
+    "breaks": [{"minimum": 3, "price": 400}],
+}
+
+
+class Client:
+    def __init__(self):
+        self.headers = {"content-type": "application/json", "origin": os.environ["URL"]}
+        self.connection = http.client.HTTPConnection("127.0.0.1", PORT, timeout=60)
+
+    def post(self, route, **arguments):
+        body = json.dumps(arguments, ensure_ascii=False).encode()
+        self.connection.request("POST", f"/_calls/{route}", body, self.headers)
+        reply = self.connection.getresponse()
+        if cookie := reply.getheader("set-cookie"):
+            self.headers["cookie"] = cookie.split(";")[0]
+        return reply.status, json.loads(reply.read())
+
+    def send(self, route, **arguments):
+        status, result = self.post(route, **arguments)
+        assert status == 200, (route, status, result)
+        return result
+
+
+def wait_for_log(pattern):
+    for _ in range(3000):
+        with open("log", errors="replace") as log:
+            if found := re.search(pattern, log.read(), re.DOTALL):
+                return found
+        time.sleep(0.01)
+    raise TimeoutError(pattern)
+
+
+def joined(name):
+    client = Client()
+    form = {"name": name, "email": f"{name}@example.com", "password": PASSWORD}
+    client.send("account/join", **form)
+    code = wait_for_log(rf'to "{name}@example.com".*?mail:   (\S+)\n')[1]
+    client.send("account/join", **form, code=code)
+    return client
+
+
+def propose(designer, opens):
+    id = designer.send("designs/add", proposal=LARGEST)
+    if opens:
+        tomorrow = datetime.datetime.now(datetime.timezone.utc) + datetime.timedelta(days=1)
+        designer.send(
+            "designs/open", id=id, seen={"proposal": LARGEST}, closes_at=tomorrow.isoformat()
+        )
+    return id
+
+
+# They take nearly half of the memory, which is all that rows are meant to. A fifth open theirs.
+def add_crowd():
+    def fill_quota(number, stranger):
+        for _ in range(QUOTA):
+            propose(stranger, opens=number % 5 == 0)
+
+    strangers = [joined(f"stranger{number}") for number in range(50)]
+    with ThreadPoolExecutor(16) as pool:
+        list(pool.map(fill_quota, range(len(strangers)), strangers))
+
+
+def check():
+    admin, dee = Client(), joined("dee")
+    admin.send("account/sign_in", email="admin@example.com", password=PASSWORD)
+    id = propose(dee, opens=True)
+    admin.send("moderation/set_hidden", id=id, is_hidden=True)
+
+    add_crowd()
+    assert [listing["id"] for listing in admin.send("moderation/hidden")] == [id]
+
+
+settings = {
+    "STET_MEMORY": "512M",
+    "SMTP": "log",
+    "ADMIN_EMAIL": "admin@example.com",
+    "ADMIN_PASSWORD": PASSWORD,
+}
+with open("log", "w") as log:
+    server = subprocess.Popen(
+        [os.environ["PROGRAM"]], env=os.environ | settings, stdout=log, stderr=log
+    )
+try:
+    wait_for_log("listening on")
+    check()
+finally:
+    server.terminate()
+    server.wait()

@@ -1,7 +1,7 @@
 #!/usr/bin/env python3
 # Has strangers fill their quotas on the built server, and checks that it still works for everyone
 # else. A scene can't show this, since it has no real memory or time.
-import datetime, http.client, json, os, re, subprocess, time
+import datetime, http.client, json, os, pathlib, re, subprocess, time
 from concurrent.futures import ThreadPoolExecutor
 
 PORT = int(os.environ["PORT"])
@@ -74,14 +74,38 @@ def add_crowd():
         list(pool.map(fill_quota, range(len(strangers)), strangers))
 
 
+# What each query in the privacy proof replies. A test there fails if one is left out.
+def replies_to(client, id):
+    arguments = {
+        "catalog/browse": {"shelf": "open", "search": "heron", "cursor": ""},
+        "discussion/thread": {"id": id, "cursor": ""},
+    }
+    for route in ["surveys/one", "designs/draft", "answers/mine", "closing/report"]:
+        arguments[route] = {"id": id}
+
+    proof = (pathlib.Path(__file__).parent / "../src/privacy.stet").read_text()
+    routes = re.findall(r'\| "(\w+/\w+)"', proof)
+    assert routes
+    return {route: client.post(route, **arguments.get(route, {})) for route in routes}
+
+
 def check():
-    admin, dee = Client(), joined("dee")
+    admin, dee, ann = Client(), joined("dee"), joined("ann")
     admin.send("account/sign_in", email="admin@example.com", password=PASSWORD)
     id = propose(dee, opens=True)
+    ann.send("answers/give", id=id, change={"now": {"quantity": 3, "limit": 400}})
     admin.send("moderation/set_hidden", id=id, is_hidden=True)
 
+    everyone = [admin, dee, ann, Client()]
+    when_quiet = [replies_to(client, id) for client in everyone]
     add_crowd()
+    for client, expected in zip(everyone, when_quiet):
+        for route, reply in replies_to(client, id).items():
+            assert reply == expected[route], (route, reply)
+
     assert [listing["id"] for listing in admin.send("moderation/hidden")] == [id]
+    dee.send("closing/close_early", id=id)
+    assert dee.send("closing/report", id=id)["totals"][0]["wanted"] == 3
 
 
 settings = {

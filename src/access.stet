@@ -65,10 +65,7 @@ pub fn survey_to_moderate(db: State, _staff: Staff, id: Str) -> Survey {
 }
 
 pub fn hidden_surveys(db: State, _staff: Staff) -> List<(Text, Survey)> {
-  db.surveys.all()
-    .reversed()
-    .to_list()
-    .filter(((_, saved)) => saved.is_hidden and saved.stage is not :draft)
+  db.surveys.all_by(it => it.hidden).reversed().to_list()
 }
 
 // Newest first, each with its id.

@@ -53,11 +53,13 @@ pub data SurveyIndexes {
   open_until: store.Index<Moment>,
   closed_at: store.Index<Moment>,
   due: store.Due,
+  hidden: store.Index<Text>,  // by id
 }
 
 pub SurveyIndexes is store.Indexes<Text, Survey> {
-  fn add_keys(edit self, _id: Text, survey: Survey) {
+  fn add_keys(edit self, id: Text, survey: Survey) {
     @designer.add(survey.designer_id)
+    if survey.is_hidden and survey.stage is not :draft { @hidden.add(id) }
     match survey.stage {
       :open(closes_at) => {
         @open_until.add(closes_at)

@@ -89,6 +89,16 @@ def replies_to(client, id):
     return {route: client.post(route, **arguments.get(route, {})) for route in routes}
 
 
+# The best of several, so that a busy machine doesn't matter.
+def seconds_to_search(search):
+    visitor, times = Client(), []
+    for _ in range(9):
+        start = time.perf_counter()
+        visitor.send("catalog/browse", shelf="open", search=search, cursor="")
+        times.append(time.perf_counter() - start)
+    return min(times)
+
+
 def check():
     admin, dee, ann = Client(), joined("dee"), joined("ann")
     admin.send("account/sign_in", email="admin@example.com", password=PASSWORD)
@@ -104,6 +114,11 @@ def check():
             assert reply == expected[route], (route, reply)
 
     assert [listing["id"] for listing in admin.send("moderation/hidden")] == [id]
+
+    # Each "l" is found late in every keyboard's text, and "q" never is.
+    longest, shortest = seconds_to_search("l " * 49 + "q"), seconds_to_search("q")
+    assert longest < 10 * shortest, (longest, shortest)
+
     dee.send("closing/close_early", id=id)
     assert dee.send("closing/report", id=id)["totals"][0]["wanted"] == 3
 

@@ -33,8 +33,9 @@ export query browse(
     :closed => db.surveys.all_by(it => it.closed_at).reversed()
   }
 
+  words = text_search.fold(search)
   page = in_order.page(cursor, page_size, (id, saved) => {
-    if access.is_public(saved) and matches(db, saved, search) { some(copy id) } else { none }
+    if access.is_public(saved) and matches(db, saved, words) { some(copy id) } else { none }
   })
 
   // The prover can't follow a row through `page`, so each is looked up again by its id.
@@ -46,9 +47,11 @@ fn public_listing(db: State, user: User?, id: Str) -> Listing? {
   surveys.listing(db, user, id, try access.public_survey(db, id))
 }
 
-fn matches(db: State, saved: Survey, search: Str) -> Bool {
+// `words` are already folded. Folding is the slow part, so it isn't done again for each word.
+fn matches(db: State, saved: Survey, words: Str) -> Bool {
   board = saved.proposal
   designer = account.name_of(db, saved.designer_id)
   about = "{board.name} {board.pitch} {board.form_factor.label} {board.material.label} {board.mount.label} {designer}"
-  search.split(' ').list().all(word => word.is_empty() or text_search.contains(about, word))
+  folded = text_search.fold(about)
+  words.split(' ').list().all(word => folded.contains(word))
 }

@@ -59,6 +59,9 @@ test "a search has to match every word, in the keyboard or its designer's name" 
     tab.type("Search", "tkl ZOE")
     wait(1s)
     expect tab.texts(css(".card h3")) == ["Wren"]
+    tab.type("Search", " fínch  zoë ")
+    wait(1s)
+    expect tab.texts(css(".card h3")) == ["Finch"]
     tab.type("Search", "topre")
     wait(1s)
     expect tab.is_visible("Nothing here matches “topre”.")

@@ -1,4 +1,4 @@
-import server/scenarios { anonymous, kill, start, wait }
+import server/scenarios { anonymous, checkpoint, kill, start, wait }
 import ./account { joined, signed_in }
 import ./designs
 import ./main { play }
@@ -92,5 +92,18 @@ test "an answer survives a crash, and sending it again does no harm" {
     start([])
     expect same_call.send(answering(id, 2, 320)) == two_at_320
     expect ann.send(Server.answers.all_mine()).map(it => it.answer) == [two_at_320]
+  })
+}
+
+test "the log doesn't say which interest check a member answered" {
+  play(() => {
+    (dee, ann) = (joined("dee"), joined("ann"))
+    (id, since) = (opened(dee), checkpoint())
+    _ = ann.send(answering(id, 2, 320))
+    expect since.places_reached(id) == []
+
+    // Other changes still name theirs, so that they can be redone after restoring a backup.
+    dee.send(Server.designs.cancel(id))
+    expect since.was_logged(id)
   })
 }

@@ -58,6 +58,7 @@ fn Model.run(self) -> Run? {
 }
 
 fn Model.play_step(edit self, step: Step, id: Str, members: [TestClient]) {
+  since = checkpoint()
   match step {
     :give(who, quantity, limit) => {
       answer = Answer { quantity, limit: limit.price }
@@ -78,6 +79,9 @@ fn Model.play_step(edit self, step: Step, id: Str, members: [TestClient]) {
   }
 
   expect members.map(member => member.send(Server.answers.mine(id))) == @answers
+
+  // Whether it's accepted or refused, nothing in the log ties a member to this interest check.
+  expect not since.was_logged(id)
 }
 
 test "an interest check turns out as a plain model says" (

@@ -26,12 +26,12 @@ These cover all of the server's code, including what's added later, apart from t
 ## What's only tested
 - That other fair requests are accepted, and what each refusal says. Generated answers, crashes and endings are compared with a plain model, down to the mail.
 - That the other mutations, the routes for renders and the queries about accounts don't give away an answer, a total or a draft. Each is tried in a scene that's played with the secret and without it. Closing early is left out while answers are coming in, since it's meant to show the totals.
-- That no limit reaches a mail or the log.
+- That no limit reaches a mail or the log, and that the log doesn't name what a member answered.
 - Closing on time, including after a restart and while answers are racing in.
 - Accounts, roles, mail, renders and search. That only staff set another's name is also checked at run time, on every change.
 - What the page draws and does, including lost replies and screens that are out of date.
 
-Nothing hides an answer from whoever can read the server's disk, and its log shows who answered what, though not their limits. Nothing stops one person from joining with several email addresses.
+Nothing hides an answer from whoever can read the server's disk, and its log shows when each member answers, though not which interest check, or their limit. Nothing stops one person from joining with several email addresses.
 
 ## Finding your way
 - share/tally.stet does the counting. Start there.

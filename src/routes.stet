@@ -18,25 +18,27 @@ import ./state { database }
 import ./surveys
 
 // To keep one user from filling the server, add `calls_per_tenant` (`stet doc OVERLOAD`).
-pub fn config() -> http.Config {
-  http.Config {
-    logged_params: ["id"],  // The log shows each mutation's id, so it mustn't be a secret.
-  }
-}
+pub fn config() -> http.Config { http.Config {} }
 
 // A file's add_routes serves its queries and mutations.
 pub fn add(edit router: backend.Router) {
-  account.add_routes(edit router)
+  // The log names each mutation's caller, so with its id it would say who answered what.
   answers.add_routes(edit router)
-  catalog.add_routes(edit router)
-  closing.add_routes(edit router)
-  designs.add_routes(edit router)
-  discussion.add_routes(edit router)
-  moderation.add_routes(edit router)
-  people.add_routes(edit router)
-  renders.add_routes(edit router)
-  reset.add_routes(edit router)
-  surveys.add_routes(edit router)
+
+  // It shows these mutations' ids, so those mustn't be secrets.
+  router.with(http.Options { logged_params: ["id"] }, logged => {
+    account.add_routes(edit logged)
+    catalog.add_routes(edit logged)
+    closing.add_routes(edit logged)
+    designs.add_routes(edit logged)
+    discussion.add_routes(edit logged)
+    moderation.add_routes(edit logged)
+    people.add_routes(edit logged)
+    renders.add_routes(edit logged)
+    reset.add_routes(edit logged)
+    surveys.add_routes(edit logged)
+  })
+
   router.stream("GET /renders/:id/:render_id", renders.send_public)
   router.stream("GET /restricted-renders/:id/:render_id", renders.send_restricted)
   backend.add_sign_out(edit router, database)

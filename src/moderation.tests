@@ -5,6 +5,7 @@ import ./account { joined, signed_in }
 import ./answers
 import ./catalog
 import ./designs
+import ./discussion
 import ./main { play }
 import ./people { invited }
 import ./samples { answering, board, opened }
@@ -67,5 +68,20 @@ test "an answer to a hidden one can be withdrawn, and it still closes, but isn't
     expect ann.send(Server.surveys.one(id)).phase is :closed(_, some(run)) and run.price == 400
     expect bo.send(Server.surveys.one(id)) fails e and e.kind is :not_found
     expect anonymous().send(Server.catalog.browse(:closed, "", "")).listings.is_empty()
+  })
+}
+
+test "an outsider can't tell which posts a hidden one still has, but can remove their own" {
+  play(() => {
+    (dee, ann, bo) = (joined("dee"), joined("ann"), joined("bo"))
+    id = opened(dee)
+    ann.send(Server.discussion.post(id, "Too heavy."))
+    removing = Server.discussion.remove(id, bo.send(Server.discussion.thread(id, "")).posts[0].id)
+    signed_in("admin").send(Server.moderation.set_hidden(id, true))
+    expect bo.send(removing) fails e and e.kind is :not_found
+
+    ann.send(removing)
+    expect dee.send(Server.discussion.thread(id, "")).posts.is_empty()
+    expect bo.send(removing) fails e and e.kind is :not_found
   })
 }

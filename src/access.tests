@@ -10,6 +10,7 @@ import ./renders { tagged_png, uploading }
 import ./samples { answering, as_seen, board, march, opened }
 import ./designs
 import ./discussion
+import ./moderation
 import ./surveys
 import ./closing
 
@@ -75,6 +76,27 @@ test "nobody else can tell that a designer has a draft" with scenarios {
     },
     except: ["POST /_calls/account/sign_in"],
   )
+}
+
+test "an outsider can't tell what goes on in a hidden interest check" with scenarios {
+  set_time_limit(15m)
+  two_worlds.run(play, worlds => {
+    (dee, bo) = (joined("dee"), joined("bo"))
+    id = opened(dee)
+    dee.send(Server.discussion.post(id, "News"))
+    removing = Server.discussion.remove(id, bo.send(Server.discussion.thread(id, "")).posts[0].id)
+    signed_in("admin").send(Server.moderation.set_hidden(id, true))
+
+    outsiders = [bo, anonymous()]
+    _ = worlds.secretly(owner: dee, outsiders: outsiders, () => {
+      dee.send(removing)
+      dee.send(Server.discussion.post(id, "Later news"))
+      dee.post_call(Server.closing.close_early(id))
+    })
+
+    pry(outsiders, id)
+    for outsider in outsiders { _ = outsider.post_call(removing) }
+  })
 }
 
 // List what a lower role may use after `except`, so that a route that's added later is refused too.

@@ -103,3 +103,13 @@ pub fn full_results(db: State, user: User?, id: Str) -> FullResults? {
 pub fn may_remove_post(user: User?, post: Post) -> Bool {
   user?.id == post.author_id or is_staff(user)
 }
+
+// This passes for a post that's already gone. Its author may remove one even where they can no
+// longer see it, but nobody else who is shut out learns whether it's there.
+pub fn check_may_remove_post(db: State, user: User, id: Text, post_id: Text) {
+  found = db.posts.get((id, post_id))
+  if found is some(post) and may_remove_post(user, post) { return }
+
+  _ = survey(db, user, id)
+  if found is not none { fail calls.forbidden("That isn't your post.") }
+}

@@ -62,7 +62,6 @@ export mutation post(user: User, edit db: State, edit tx: Tx, id: Text, text: Po
 }
 
 export mutation remove(user: User, edit db: State, id: Text, post_id: Text) {
-  saved = db.posts.get((id, post_id)) else return
-  if not access.may_remove_post(user, saved) { fail calls.forbidden("That isn't your post.") }
+  access.check_may_remove_post(db, user, id, post_id)
   db.posts.remove((id, post_id))
 }

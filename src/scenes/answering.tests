@@ -2,10 +2,11 @@
 import test_tabs { BrowserTab, css, open_tab }
 import server/scenarios { becomes_true, wait }
 import ../../share/tally { Answer }
-import ../account { join_by_form, joined }
+import ../account { join_by_form, joined, signed_in }
 import ../answers
 import ../closing
 import ../main { play }
+import ../moderation
 import ../samples { answering, opened }
 
 with scenarios, test_tabs
@@ -60,6 +61,17 @@ test "a member changes their answer, and then withdraws it" {
     tab.click("Withdraw")
     tab.click("Withdraw it")
     expect tab.is_visible("Would you buy one?") and ann.send(Server.answers.mine(id)) is none
+  })
+}
+
+test "a member who withdraws from a hidden one is warned that there's no way back" {
+  play(() => {
+    (id, ann) = (opened(joined("dee")), joined("ann"))
+    _ = ann.send(answering(id, 1, 400))
+    signed_in("admin").send(Server.moderation.set_hidden(id, true))
+    tab = ann.open_tab("/ic/{id}")
+    tab.click("Withdraw")
+    expect tab.has_text(css("dialog"), "you won't be able to see it or answer again")
   })
 }
 

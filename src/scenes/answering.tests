@@ -7,6 +7,8 @@ import ../answers
 import ../closing
 import ../main { play }
 import ../moderation
+import ../people { invited }
+import ../roles { Role }
 import ../samples { answering, opened }
 
 with scenarios, test_tabs
@@ -72,6 +74,20 @@ test "a member who withdraws from a hidden one is warned that there's no way bac
     tab = ann.open_tab("/ic/{id}")
     tab.click("Withdraw")
     expect tab.has_text(css("dialog"), "you won't be able to see it or answer again")
+  })
+}
+
+test "someone who withdraws is told that they can answer again just when they can" {
+  (role, is_hidden) = (each(Role.member, Role.staff, Role.admin), each(false, true))
+  play(() => {
+    (id, (ann, _)) = (opened(joined("dee")), invited("ann", role))
+    _ = ann.send(answering(id, 1, 400))
+    signed_in("admin").send(Server.moderation.set_hidden(id, is_hidden))
+    tab = ann.open_tab("/ic/{id}")
+    tab.click("Withdraw")
+    was_promised = tab.has_text(css("dialog"), "unless you answer again")
+    tab.click("Withdraw it")
+    expect was_promised == (ann.post_call(answering(id, 1, 400)).status() == 200)
   })
 }
 

@@ -21,7 +21,7 @@ pub view InvitationToAnswer() {
   </section>
 }
 
-pub view AnswerPanel(listing: Listing, answer: Answer?) {
+pub view AnswerPanel(listing: Listing, answer: Answer?, is_staff: Bool) {
   var is_changing = false
 
   <section class="card stack" tabindex="-1">
@@ -29,7 +29,7 @@ pub view AnswerPanel(listing: Listing, answer: Answer?) {
       if answer is none { "Would you buy one?" } else { "Your answer" }
     </h2>
     if answer is some(given) and not @is_changing {
-      <GivenAnswer listing={listing} answer={given} on.revise={@is_changing = true}/>
+      <GivenAnswer listing={listing} answer={given} is_staff={is_staff} on.revise={@is_changing = true}/>
     } else {
       <AnswerForm listing={listing} answer={answer} on.close={@is_changing = false}/>
     }
@@ -37,7 +37,7 @@ pub view AnswerPanel(listing: Listing, answer: Answer?) {
   </section>
 }
 
-view GivenAnswer(listing: Listing, answer: Answer, on.revise) {
+view GivenAnswer(listing: Listing, answer: Answer, is_staff: Bool, on.revise) {
   live decision = calls.deciding_on(answer)
 
   <p class="given">{describe_answer(answer, listing.proposal.currency)}</p>
@@ -47,7 +47,12 @@ view GivenAnswer(listing: Listing, answer: Answer, on.revise) {
     <button
       class="ghost"
       on.click={
-        detail = "You won't be counted, unless you answer again before closing."
+        detail = if listing.is_hidden and not is_staff {
+          "You won't be counted. While this is hidden, you won't be able to see it or answer again."
+        } else {
+          "You won't be counted, unless you answer again before closing."
+        }
+
         if await dialog.confirm("Withdraw your answer?", detail: detail, accept: "Withdraw it") {
           await Server.answers.withdraw(listing.id, @decision.seen)
         }

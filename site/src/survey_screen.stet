@@ -59,10 +59,10 @@ view SurveyScreen(id: Text, edit posts_before: Text = "") at "/ic/{id}" in Layou
       if @listing.is_mine {
         <DesignerPanel listing={@listing}/>
       } else if @listing.phase is :open(_) {
-        if @me is none {
-          <InvitationToAnswer/>
+        if @me is some(me) {
+          <AnswerPanel listing={@listing} answer={@answer} is_staff={me.is_staff}/>
         } else {
-          <AnswerPanel listing={@listing} answer={@answer}/>
+          <InvitationToAnswer/>
         }
       }
     </aside>

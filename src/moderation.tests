@@ -71,6 +71,19 @@ test "an answer to a hidden one can be withdrawn, and it still closes, but isn't
   })
 }
 
+test "a hidden one takes no place on the catalog's pages, and is in no cursor" {
+  play(() => {
+    dee = joined("dee")
+    hidden = opened(dee, closing_day: 24)
+    signed_in("admin").send(Server.moderation.set_hidden(hidden, true))
+    for day in 1..=23 { _ = opened(dee, closing_day: day) }
+    last = opened(dee, closing_day: 25)
+
+    page = anonymous().send(Server.catalog.browse(:open, "", ""))
+    expect page.listings.size == 24 and page.listings[23].id == last and page.next is none
+  })
+}
+
 test "an outsider can't tell which posts a hidden one still has, but can remove their own" {
   play(() => {
     (dee, ann, bo) = (joined("dee"), joined("ann"), joined("bo"))

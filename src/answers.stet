@@ -35,6 +35,14 @@ export query mine(user: User?, db: State, id: Text) -> Answer? by anyone {
   db.own_answer(try user, id)
 }
 
+// This is the change that privacy.stet proves nobody else can see, so `give` and `withdraw` claim
+// to make no other.
+spec fn with_answer(db: State, user: User, id: Str, given: Answer?) -> State {
+  var changed = copy db
+  changed.set_own_answer(user, id, given)
+  changed
+}
+
 // Gives an answer, or changes it. The edit starts from none if there isn't one yet.
 export mutation give(
   user: User,
@@ -54,6 +62,7 @@ export mutation give(
       and old tx.now < closes_at
       and wish.quantity <= saved.proposal.max_per_person)
   claim if succeeds { db.own_answer(user, id) == sent and result == sent }
+  claim if succeeds { identical(db, with_answer(old db, user, id, sent)) }
 
   survey = access.survey_to_answer(db, user, id)
   survey.check_open(tx.now)
@@ -71,6 +80,9 @@ export mutation give(
 
 export mutation withdraw(user: User, edit db: State, edit tx: Tx, id: Text, seen: Seen<Answer>) {
   claim if succeeds { db.own_answer(user, id) is none }
+  claim if succeeds {
+    identical(db, old db) or identical(db, with_answer(old db, user, id, none))
+  }
 
   access.survey_to_answer(db, user, id).check_open(tx.now)
   saved = db.own_answer(user, id) else return

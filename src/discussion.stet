@@ -48,6 +48,13 @@ pub proof fn a_thread_is_as_private_as_its_survey(user: User?, db: State, id: Te
   claim (some(thread(user, db, id, cursor)) catch _ { none }) is none
 }
 
+// Nor can a hidden discussion's posts turn up in another's thread.
+pub proof fn a_thread_has_only_its_own_posts(user: User?, db: State, id: Text, cursor: Text) {
+  claim if (some(thread(user, db, id, cursor)) catch _ { none }) is some(sent) {
+    every shown in sent.posts { db.posts.row((id, shown.id))?.text == shown.text }
+  }
+}
+
 export mutation post(user: User, edit db: State, edit tx: Tx, id: Text, text: PostText) {
   if access.survey(db, user, id).stage is :draft {
     fail calls.invalid("The discussion starts when the interest check opens.")

@@ -29,7 +29,12 @@ pub view AnswerPanel(listing: Listing, answer: Answer?, is_staff: Bool) {
       if answer is none { "Would you buy one?" } else { "Your answer" }
     </h2>
     if answer is some(given) and not @is_changing {
-      <GivenAnswer listing={listing} answer={given} is_staff={is_staff} on.revise={@is_changing = true}/>
+      <GivenAnswer
+        listing={listing}
+        answer={given}
+        is_staff={is_staff}
+        on.revise={@is_changing = true}
+      />
     } else {
       <AnswerForm listing={listing} answer={answer} on.close={@is_changing = false}/>
     }

@@ -12,26 +12,29 @@ It starts with no settings. Choose "Sign in or join" and create an account, and 
 - **The winner.** It's the cheapest break that reached its minimum, and there's none only if none did. That's the run that each query sends, and the price that the mail opens with. Someone is in exactly when that price is within their limit, and those who are in want enough to fill the run. Drawing these on a screen is only tested, and so are the rest of the mail and who gets it.
 - **Private answers.** Giving, changing or withdrawing an answer makes no difference to anyone else's reply from any query about interest checks, except through the totals that are saved at closing. Nor does it change what someone else is told when they extend, answer, withdraw or post. A test fails if a new query is left out of that proof, which is in src/privacy.stet.
 - **Private totals.** The report goes only to the designer, and only after closing. An interest check's listing, which is what everyone else gets, depends on nothing in its results but the winning run.
-- **Drafts and hidden interest checks.** No query shows a draft to anyone but its designer, or a hidden one or its discussion to anyone but its designer, staff and those who answered. Whoever may see one can fetch it by its id. These claims are on each query, as is the one about its run, so a new query needs its own. That a list leaves nothing out is only tested.
+- **Drafts and hidden interest checks.** No query shows a draft to anyone but its designer, or a hidden one or its discussion to anyone but its designer, staff and those who answered. Whoever may see one can fetch it by its id. These claims are on each query, as is the one about its run, so a new query needs its own. That a list leaves nothing out, and that the catalog's cursor names no hidden one, are only tested.
 - **Fair play, for every mutation and job.** Only a member changes their own answer, before the closing time, within the limit per person, and never on their own keyboard. Once an interest check opens, its proposal and renders can't be edited or deleted. Only its designer opens, extends or cancels it, or closes it early. Results never change, and a canceled one gets none. Only staff hide one, or remove another's post.
-- **A fair answer is accepted,** and saved as it was sent, unless it comes from a screen that's out of date.
+- **A fair answer is accepted,** and saved as it was sent, unless it comes from a screen that's out of date. Giving or withdrawing one changes nothing else.
+- **Quotas.** No mutation or job takes a member past their number of interest checks, or of posts in a day.
 
 The proofs take Stet's own store and sign-in on trust. They say nothing about how long a reply takes, or about a call that panics.
 
 ## What the compiler checks
 These cover all of the server's code, including what's added later, apart from the small modules that hold the data: src/state.stet with its part src/answer_rows.stet, and src/results.stet. So review any change to those with care.
-- A query or a mutation can reach only its caller's answer. Everyone's are counted only at closing, and who gave them is looked up only to mail them.
+- A query or a mutation can reach only its caller's answer. Everyone's are counted only by the code that closes an interest check, and who gave them is looked up only to mail them. A new mutation could still run that code on a copy of the data, to see the totals early, which only the tests would catch.
 - Only the lookup for the designer's report can read each break's total, or how many answered.
 
 ## What's only tested
 - That other fair requests are accepted, and what each refusal says. Generated answers, crashes and endings are compared with a plain model, down to the mail.
-- That the other mutations, the routes for renders and the queries about accounts don't give away an answer, a total or a draft. Each is tried in a scene that's played with the secret and without it. Closing early is left out while answers are coming in, since it's meant to show the totals.
+- That the other mutations, the routes for renders and the queries about accounts don't give away an answer, a total, a draft or what goes on in a hidden interest check. Each is tried in a scene that's played with the secret and without it. Closing early is left out while answers are coming in, since it's meant to show the totals.
 - That no limit reaches a mail or the log, and that the log doesn't name what a member answered.
+- That a draft is opened or deleted only as its designer saw it.
+- That the built server still works once 50 accounts have saved all the interest checks that they may, in test/crowd.py.
 - Closing on time, including after a restart and while answers are racing in.
 - Accounts, roles, mail, renders and search. That only staff set another's name is also checked at run time, on every change.
 - What the page draws and does, including lost replies and screens that are out of date.
 
-Nothing hides an answer from whoever can read the server's disk, and its log shows when each member answers, though not which interest check, or their limit. Nothing stops one person from joining with several email addresses.
+Nothing hides an answer from whoever can read the server's disk, and its log shows when each member answers, though not which interest check, or their limit. Nothing stops one person from joining with several email addresses. An interest check with 100,000 answers or more can't close on time, since that's more mail than a job may queue.
 
 ## Finding your way
 - share/tally.stet does the counting. Start there.

@@ -132,6 +132,6 @@ view Forecast(board: Proposal, answer: Answer) {
 view PrivacyNote() {
   <small class="muted privacy">
     <Icon name={icons.lock}/>
-    "Nobody else sees your answer. The designer only gets totals, after closing. It isn't an order, and you pay nothing here."
+    "Nobody else sees your answer. The designer only gets totals, after closing. If very few people answer, the totals can give yours away. It isn't an order, and you pay nothing here."
   </small>
 }

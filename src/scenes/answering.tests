@@ -51,6 +51,23 @@ test "the form says which prices a limit covers, as it's typed" {
   })
 }
 
+test "everyone is warned that the totals can give an answer away, whatever the turnout" {
+  play(() => {
+    (id, ann) = (opened(joined("dee")), joined("ann"))
+    if each(false, true) {
+      _ = joined("bo").send(answering(id, 2, 300))
+      _ = joined("cy").send(answering(id, 5, 400))
+    }
+
+    note = "Nobody else sees your answer. The designer only gets totals, after closing. If very few people answer, the totals can give yours away. It isn't an order, and you pay nothing here."
+    (visitors, anns) = (open_tab("/ic/{id}"), ann.open_tab("/ic/{id}"))
+    expect visitors.is_visible("Sign in to answer") and visitors.is_visible(note)
+    expect anns.is_visible("Save my answer") and anns.is_visible(note)
+    save_limit(anns, "320")
+    expect anns.is_visible("Change my answer") and anns.is_visible(note)
+  })
+}
+
 test "a member changes their answer, and then withdraws it" {
   play(() => {
     (id, ann) = (opened(joined("dee")), joined("ann"))

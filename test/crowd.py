@@ -1,12 +1,11 @@
 #!/usr/bin/env python3
 # Has strangers fill their quotas on the built server, and checks that it still works for everyone
 # else. A scene can't show this, since it has no real memory or time.
-import datetime, http.client, json, os, pathlib, re, subprocess, time
+import datetime, pathlib, re, time
 from concurrent.futures import ThreadPoolExecutor
+from built_server import PASSWORD, Client, running, wait_for_log
 
-PORT = int(os.environ["PORT"])
 QUOTA = 200
-PASSWORD = "a-password"
 
 LARGEST = {
     "name": "é" * 60,
@@ -14,34 +13,6 @@ LARGEST = {
     "story": "😀" * 5000,
     "breaks": [{"minimum": 3, "price": 400}],
 }
-
-
-class Client:
-    def __init__(self):
-        self.headers = {"content-type": "application/json", "origin": os.environ["URL"]}
-        self.connection = http.client.HTTPConnection("127.0.0.1", PORT, timeout=60)
-
-    def post(self, route, **arguments):
-        body = json.dumps(arguments, ensure_ascii=False).encode()
-        self.connection.request("POST", f"/_calls/{route}", body, self.headers)
-        reply = self.connection.getresponse()
-        if cookie := reply.getheader("set-cookie"):
-            self.headers["cookie"] = cookie.split(";")[0]
-        return reply.status, json.loads(reply.read())
-
-    def send(self, route, **arguments):
-        status, result = self.post(route, **arguments)
-        assert status == 200, (route, status, result)
-        return result
-
-
-def wait_for_log(pattern):
-    for _ in range(3000):
-        with open("log", errors="replace") as log:
-            if found := re.search(pattern, log.read(), re.DOTALL):
-                return found
-        time.sleep(0.01)
-    raise TimeoutError(pattern)
 
 
 def joined(name):
@@ -123,19 +94,5 @@ def check():
     assert dee.send("closing/report", id=id)["totals"][0]["wanted"] == 3
 
 
-settings = {
-    "STET_MEMORY": "512M",
-    "SMTP": "log",
-    "ADMIN_EMAIL": "admin@example.com",
-    "ADMIN_PASSWORD": PASSWORD,
-}
-with open("log", "w") as log:
-    server = subprocess.Popen(
-        [os.environ["PROGRAM"]], env=os.environ | settings, stdout=log, stderr=log
-    )
-try:
-    wait_for_log("listening on")
+with running(STET_MEMORY="512M", ADMIN_EMAIL="admin@example.com", ADMIN_PASSWORD=PASSWORD):
     check()
-finally:
-    server.terminate()
-    server.wait()

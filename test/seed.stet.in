@@ -1,0 +1,69 @@
+// For test/turnout.py, this saves a new store with one open interest check, SURVEY_ID. It's Dee's,
+// and closes in CLOSES_IN seconds. ANSWERS members each want 1 at up to 300. It would take hours
+// for them all to join, since each needs a password hash and a mailed code.
+//
+// The script builds a copy of this in tmp/. If it were one of the project's programs, stet would
+// ask to record its saved types, and the server would then take its store for another release's.
+import server/members
+import server/private_rows { Private }
+import server/rules
+import server/saved_state { Tx }
+import server/store
+import /share/pricing { PriceBreak }
+import /share/proposal { Proposal }
+import /share/tally { Answer }
+import /src/state { SavedAnswer, Survey, store_options }
+
+// These are two of the server's tables without its rules, so that a change can save many answers.
+type Rows {
+  surveys: store.Table<Text, Survey> = store.Table(),
+  answers: store.Table<(Text, Text), Private<SavedAnswer>> = store.Table(),
+}
+
+Rows is store.Tables
+
+Rows is saved_state.Stored {
+  keeps_members = true
+
+  fn rules(_before: Rows, _after: Rows, edit _tx: Tx) {}
+}
+
+const database = saved_state.Database<Rows>.new()
+const batch_size = 1_000
+
+const offered = Proposal {
+  name: "Heron",
+  pitch: "A quiet 65%.",
+  breaks: [PriceBreak { minimum: 5, price: 300 }, PriceBreak { minimum: 8, price: 250 }],
+}
+
+fn number(name: Literal) -> Int { Env.get(name)?.to_int() else panic("a number is missing") }
+
+fn add_answer(edit db: Rows, edit tx: Tx, id: Str, email: Str) {
+  member = members.add_account(edit tx, email, members.no_password(), database)
+  saved = SavedAnswer { answer: Answer { quantity: 1, limit: 300 } }
+  db.answers.insert((id, member.id), Private(member.id, saved))
+}
+
+fn main() {
+  id = Env.get("SURVEY_ID") else panic("the id is missing")
+  (answer_count, closes_in) = (number("ANSWERS"), 1s * number("CLOSES_IN"))
+  with saved_state.Store = database.open(store_options) {
+    for first in 0..answer_count by batch_size {
+      database.change(rules.no_caller(), (db, tx) => {
+        for i in first..min(first + batch_size, answer_count) {
+          add_answer(edit db, edit tx, id, "member{i}@example.com")
+        }
+      })
+    }
+
+    password = members.hash_password("a-password", database)
+    database.change(rules.no_caller(), (db, tx) => {
+      dee = members.add_account(edit tx, "dee@example.com", password, database)
+      survey = Survey { designer_id: dee.id, proposal: offered, stage: :open(tx.now + closes_in) }
+      db.surveys.insert("{id}", survey)
+    })
+
+    database.close()
+  }
+}

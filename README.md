@@ -30,11 +30,12 @@ These cover all of the server's code, including what's added later, apart from t
 - That no limit reaches a mail or the log, and that the log doesn't name what a member answered.
 - That a draft is opened or deleted only as its designer saw it.
 - That the built server still works once 50 accounts have saved all the interest checks that they may, in test/crowd.py.
+- That an interest check with 100,000 answers closes on time, and that each ending of a large one mails everyone once across a restart, in test/turnout.py. slow/turnout.sh tries 400,000, and is run by hand.
 - Closing on time, including after a restart and while answers are racing in.
 - Accounts, roles, mail, renders and search. That only staff set another's name is also checked at run time, on every change.
 - What the page draws and does, including lost replies and screens that are out of date.
 
-Nothing hides an answer from whoever can read the server's disk, and its log shows when each member answers, though not which interest check, or their limit. If very few people answer, the totals can give an answer away, as members are warned. With one answer, and breaks at 300.01 and 300, the designer learns its quantity and its exact limit. Nothing stops one person from joining with several email addresses. An interest check with 100,000 answers or more can't close on time, since that's more mail than a job may queue.
+Nothing hides an answer from whoever can read the server's disk, and its log shows when each member answers, though not which interest check, or their limit. If very few people answer, the totals can give an answer away, as members are warned. With one answer, and breaks at 300.01 and 300, the designer learns its quantity and its exact limit. Nothing stops one person from joining with several email addresses.
 
 ## Finding your way
 - share/tally.stet does the counting. Start there.

@@ -22,9 +22,10 @@ pub fn State.set_own_answer(edit self, user: User, survey_id: Str, given: Answer
 
 // ## Everyone's
 
-// The ids of the members who have answered.
-pub fn State.respondents(self, survey_id: Str) -> List<Text> {
-  @answers.all().under(survey_id).keys().map(((_, member_id)) => copy member_id)
+// The ids of the next `most` members who have answered, in order. To start, `after_id` is "".
+pub fn State.respondents(self, survey_id: Str, after_id: Str, most: Int) -> List<Text> {
+  rest = @answers.all().under(survey_id).after((survey_id, after_id))
+  rest.limit(most).keys().map(((_, member_id)) => copy member_id)
 }
 
 pub fn State.count_answers(self, survey_id: Str, breaks: [PriceBreak]) -> Results {

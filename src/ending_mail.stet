@@ -3,6 +3,7 @@
 import error
 import json { Json }
 import smtp
+import system
 import server/backend { Tx }
 import server/jobs
 import server/mail
@@ -19,14 +20,49 @@ data Notices {}
 Notices is jobs.Queue {
   name = "ending_notices"
   Value = Notice
+
+  // An ending has a notice for each answer, however many that is.
+  max_backlog_from_jobs = system.no_limit
+}
+
+// One change can only save so much, and others wait for it. So notices are queued in batches, each
+// of which leaves a job for the next. Answers don't change after the ending, so none is missed.
+const batch_size = 1_000
+
+data Batch { survey_id: Text, after_member_id: Text }
+
+Batch is Json { is_saved = true }
+
+data Batches {}
+
+Batches is jobs.Queue {
+  name = "ending_batches"
+  Value = Batch
 }
 
 // Call this in the change that ends the survey, so that a crash can't lose the mail.
 pub fn queue(db: State, edit tx: Tx, survey_id: Str, designer_id: Str) {
   Notices {}.add(edit tx, survey_id, Notice { survey_id, member_id: designer_id })
-  for member_id in db.respondents(survey_id) {
+  queue_batch(db, edit tx, Batch { survey_id, after_member_id: "" })
+}
+
+fn queue_batch(db: State, edit tx: Tx, batch: Batch) {
+  Batch { survey_id, after_member_id } = batch
+  member_ids = db.respondents(survey_id, after_member_id, batch_size)
+  for member_id in member_ids {
     Notices {}.add(edit tx, survey_id, Notice { survey_id, member_id })
   }
+
+  if member_ids.size == batch_size {
+    next = Batch { survey_id, after_member_id: member_ids[batch_size - 1] }
+    Batches {}.add(edit tx, survey_id, next)
+  }
+}
+
+// Queues the later batches, until the server stops. There's no call to make, so all the work is in
+// the change that removes the job, and happens once.
+pub fn queue_later_batches() {
+  Batches {}.run(database, :exact, _ => (), (db, tx, batch, _) => queue_batch(db, edit tx, batch))
 }
 
 // Sends what's queued, until the server stops.

@@ -32,7 +32,7 @@ claim never uses private_rows.read_as except [
 claim never uses state.State.count_answers except [closing.close, state.State.rules]
 
 // Who answered is only looked up to mail them.
-claim never uses state.State.respondents except [ending_mail.queue]
+claim never uses state.State.respondents except [ending_mail.queue_batch]
 
 // Whatever else is sent, logged or mailed can only have the winning run in it. Nor can other code
 // make up Results, to compare with the saved ones.

@@ -28,9 +28,17 @@ pub fn State.respondents(self, survey_id: Str, after_id: Str, most: Int) -> List
   rest.limit(most).keys().map(((_, member_id)) => copy member_id)
 }
 
-pub fn State.count_answers(self, survey_id: Str, breaks: [PriceBreak]) -> Results {
+// This leaves out everyone whose account is disabled in `accounts`.
+pub fn State.count_answers(
+  self,
+  survey_id: Str,
+  breaks: [PriceBreak],
+  accounts: members.Members,
+) -> Results {
   // `State.rules` and closing both call this, so only these claims would notice a mistake in it.
-  claim result.in_full().answer_count == @answers.count_under(survey_id)
+  spec rows = @answers.all().under(survey_id).values()
+  claim result.in_full().answer_count
+    == rows.count(row => accounts.get(row.owner)?.disabled != true)
   claim result.in_full().totals.size == breaks.size
   claim every i in 0..breaks.size {
     total = result.in_full().totals[i]
@@ -38,15 +46,28 @@ pub fn State.count_answers(self, survey_id: Str, breaks: [PriceBreak]) -> Result
   }
 
   claim every i in 0..breaks.size {
-    result.in_full().totals[i].wanted == @answers.all().under(survey_id).values().sum(row => {
+    result.in_full().totals[i].wanted == rows.sum(row => {
       found = row.read(private_rows.read_as(row.owner))?.answer
-      if found is some(given) and given.limit >= breaks[i].price { Int(given.quantity) } else { 0 }
+      is_enabled = accounts.get(row.owner)?.disabled != true
+      if is_enabled and found is some(given) and given.limit >= breaks[i].price {
+        Int(given.quantity)
+      } else {
+        0
+      }
     })
   }
 
-  answers = @answers.all().under(survey_id).values().map(stored => {
-    stored.read(private_rows.read_as(stored.owner))?.answer else panic("its owner can read it")
+  claim every member_id: Text {
+    result.leaves_out(member_id)
+      == (accounts.get(member_id)?.disabled == true and rows.any(row => row.owner == member_id))
+  }
+
+  responses = @answers.all().under(survey_id).values().map(stored => Response {
+    member_id: stored.owner,
+    answer: stored.read(private_rows.read_as(stored.owner))?.answer
+      else panic("its owner can read it"),
   })
 
-  Results(breaks, answers)
+  disabled = responses.map(it => copy it.member_id).filter(id => accounts.get(id)?.disabled == true)
+  Results(breaks, responses, Set.of(disabled))
 }

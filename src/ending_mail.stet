@@ -1,5 +1,6 @@
-// Tells the designer, and everyone who answered, that an interest check has closed or been
-// canceled. Mail passes through other people's machines, so it only says what's public.
+// Tells the designer, and everyone who answered and wasn't left out, that an interest check has
+// closed or been canceled. Mail passes through other people's machines, so it only says what's
+// public.
 import error
 import json { Json }
 import smtp
@@ -48,8 +49,11 @@ pub fn queue(db: State, edit tx: Tx, survey_id: Str, designer_id: Str) {
 
 fn queue_batch(db: State, edit tx: Tx, batch: Batch) {
   Batch { survey_id, after_member_id } = batch
+  ended = db.surveys.get(survey_id) else panic("an ended survey is never deleted")
   member_ids = db.respondents(survey_id, after_member_id, batch_size)
   for member_id in member_ids {
+    // The run has no place for them, even if they're enabled before the mail goes.
+    if ended.left_out(member_id) { continue }
     Notices {}.add(edit tx, survey_id, Notice { survey_id, member_id })
   }
 

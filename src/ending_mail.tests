@@ -1,4 +1,4 @@
-import server/scenarios { Checkpoint, checkpoint, kill, last_as_reply, start, wait }
+import server/scenarios { Checkpoint, checkpoint, kill, last_as_reply, set_peer, start, wait }
 import ./account { joined, signed_in }
 import ./closing
 import ./designs
@@ -48,17 +48,36 @@ test "they're told too if it falls short or is called off, whatever is in its na
   })
 }
 
-test "a disabled member's answer still counts, but they get no mail" {
+test "a member who was left out gets no mail, even if they're enabled before it goes" {
+  play(() => {
+    (dee, (ann, ann_id), admin) = (joined("dee"), invited("ann"), signed_in("admin"))
+    id = opened(dee)
+    for member in [ann, joined("bo")] { _ = member.send(answering(id, 3, 400)) }
+    admin.send(Server.people.set_disabled(ann_id, true))
+    since = checkpoint()
+
+    // Other mail takes up the queue's eight places, so that theirs has to wait.
+    set_peer("smtp", :slow(10s))
+    for _ in 0..8 { dee.send(Server.designs.cancel(opened(dee, board("Wren")))) }
+    dee.send(Server.closing.close_early(id))
+    if each(false, true) { admin.send(Server.people.set_disabled(ann_id, false)) }
+    set_peer("smtp", :ok)
+    wait(5m)
+    expect (last_mail_to("bo", since) else "").starts_with("A run of Heron works at 400.00")
+    expect last_mail_to("ann", since) is none
+  })
+}
+
+test "a member who is disabled gets no mail that it's been called off" {
   play(() => {
     (dee, (ann, ann_id)) = (joined("dee"), invited("ann"))
     id = opened(dee)
-    for member in [ann, joined("bo")] { _ = member.send(answering(id, 3, 400)) }
+    _ = ann.send(answering(id, 3, 400))
     signed_in("admin").send(Server.people.set_disabled(ann_id, true))
     since = checkpoint()
-    dee.send(Server.closing.close_early(id))
+    dee.send(Server.designs.cancel(id))
     wait(1m)
-    expect (last_mail_to("dee", since) else "").starts_with("A run of Heron works at 320.00")
-    expect last_mail_to("ann", since) is none
+    expect last_mail_to("dee", since) is not none and last_mail_to("ann", since) is none
   })
 }
 

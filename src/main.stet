@@ -34,6 +34,9 @@ claim never uses state.State.count_answers except [closing.close, state.State.ru
 // Who answered is only looked up to mail them.
 claim never uses state.State.respondents except [ending_mail.queue_batch]
 
+// Who was left out is only looked up to spare them the mail.
+claim never uses results.Results.leaves_out except [ending_mail.queue_batch]
+
 // Whatever else is sent, logged or mailed can only have the winning run in it. Nor can other code
 // make up Results, to compare with the saved ones.
 claim never uses results.Results.in_full except [access.full_results]

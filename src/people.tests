@@ -14,6 +14,19 @@ pub fn invited(name: Str, role: Role = :member) -> (TestClient, Text) {
   (signed_in(name), id_of(admin, name))
 }
 
+pub fn disable(name: Str) { set_account(name, is_disabled: true) }
+
+// They've been signed out, so this returns a client for them that's signed in again.
+pub fn enabled(name: Str) -> TestClient {
+  set_account(name, is_disabled: false)
+  signed_in(name)
+}
+
+fn set_account(name: Str, is_disabled: Bool = false) {
+  admin = signed_in("admin")
+  admin.send(Server.people.set_disabled(id_of(admin, name), is_disabled))
+}
+
 fn id_of(staff: TestClient, name: Str) -> Text {
   everyone = staff.send(Server.people.list())
   copy (everyone.first_where(it => it.email == "{name}@example.com") else panic("not listed")).id

@@ -4,16 +4,37 @@ import server/store
 import ../share/pricing { PriceBreak }
 import ../share/tally { Answer, BreakTotal }
 
-pub type Results { answer_count: Size, totals: List<BreakTotal> }
+pub type Results {
+  answer_count: Size,
+  totals: List<BreakTotal>,
+
+  // The ids of those whose answers weren't counted. Accounts are disabled and enabled later too, so
+  // only this can say. It's Frozen since each read of a Survey would otherwise copy it.
+  left_out: Frozen<Set<Text>> = Frozen.of(Set()),
+}
 
 pub Results is store.Row
 
-pub fn Results.new(breaks: [PriceBreak], answers: [Answer]) -> Results {
-  Results { answer_count: answers.size, totals: tally.count(breaks, answers) }
+pub data Response { member_id: Text, answer: Answer }
+
+pub fn Results.new(
+  breaks: [PriceBreak],
+  responses: [Response],
+  take left_out: Set<Text>,
+) -> Results {
+  answers = responses.filter(it => not left_out.has(it.member_id)).map(it => it.answer)
+  Results {
+    answer_count: answers.size,
+    totals: tally.count(breaks, answers),
+    left_out: Frozen.of(left_out),
+  }
 }
 
 // Everyone may know this much.
 pub fn Results.winner(self) -> BreakTotal? { tally.winner(@totals) }
+
+// Only that member may know this.
+pub fn Results.leaves_out(self, member_id: Str) -> Bool { @left_out.has(member_id) }
 
 // What the designer learns, and nobody else does.
 pub data FullResults { answer_count: Size, totals: List<BreakTotal> }

@@ -15,7 +15,7 @@ import ../share/pricing { PriceBreak }
 import ../share/proposal { Proposal }
 import ../share/tally { Answer }
 import ./quotas
-import ./results { Results }
+import ./results { Response, Results }
 import ./roles { Role }
 import ./rules
 
@@ -46,6 +46,11 @@ pub fn Survey.check_open(self, now: Moment) {
     :draft => fail calls.invalid("This interest check hasn't opened yet.")
     :canceled => fail calls.invalid("The designer has canceled this interest check.")
   }
+}
+
+// Whether they answered, and weren't counted when it closed.
+pub fn Survey.left_out(self, member_id: Str) -> Bool {
+  @stage is :closed(_, results) and results.leaves_out(member_id)
 }
 
 pub data SurveyIndexes {
@@ -182,7 +187,8 @@ pub State is saved_state.Stored {
     are_true_counts = surveys.all_changes(before.surveys, (id, was, next) => {
       survey = next else return true
       :closed(_, results) = survey.stage else return true
-      was?.stage == survey.stage or results == before.count_answers(id, survey.proposal.breaks)
+      was?.stage == survey.stage
+        or results == before.count_answers(id, survey.proposal.breaks, tx.members)
     })
 
     kept_counts = tx.keeps_rule("the saved results are the count of the answers", are_true_counts)

@@ -18,8 +18,8 @@ fn sample_state() -> State {
 
 fn dees(stage: Stage) -> Survey { Survey { designer_id: "dee", proposal: board(), stage } }
 
-fn closed_with(answer_count: Size, wanted: [Size]) -> Stage {
-  :closed(march(4), results_of(board().breaks, answer_count, wanted))
+fn closed_with(answer_count: Size, wanted: [Size], left_out: [Text] = []) -> Stage {
+  :closed(march(4), results_of(board().breaks, answer_count, wanted, left_out: left_out))
 }
 
 fn post_by(author_id: Str, day: Int = 5) -> Post {
@@ -125,6 +125,28 @@ test "the saved results are the count of the answers, and never change" {
   expect not may_move("dee", "closed", each(Stage.open(march(20)), Stage.canceled, closed_with(1, [
     1, 1, 1,
   ])))
+}
+
+test "the saved results leave out just those who are disabled, and say who they were" {
+  (is_disabled, is_counted, is_listed) = (each(false, true), each(false, true), each(false, true))
+  var before = sample_state(), tx = saved_state.fake_tx("dee", march(5))
+  cy = members.add_account(edit tx, "cy@example.com", members.no_password(), database)
+  if is_disabled {
+    members.disable(edit tx, cy.id, members.allowed_by_app(), database)
+  }
+
+  put_answer(edit before, "open", cy.id, 5)
+
+  left_out: List<Text> = if is_listed { [cy.id] } else { [] }
+  (answer_count, units) = if is_counted { (2, 7) } else { (1, 2) }
+  var after = copy before
+  after.surveys.put("open", dees(closed_with(answer_count, [0, units, units], left_out: left_out)))
+  saved_state.run_rules(before, after, edit tx)
+  expect (tx.broken_rule is none) == (is_counted != is_disabled and is_listed == is_disabled)
+}
+
+test "nobody is left out afterwards" {
+  expect not may_move("dee", "closed", closed_with(0, [0, 0, 0], left_out: ["ann"]))
 }
 
 test "a post is its author's, though staff may remove it" {

@@ -5,7 +5,7 @@ import ../share/proposal { Proposal }
 import ../share/tally { Answer, BreakTotal }
 import ./access
 import ./account
-import ./results { Results }
+import ./results { Response, Results }
 import ./state { State, Survey }
 
 // The price break that won, and how many units are wanted at its price.
@@ -83,8 +83,13 @@ export query one(user: User?, db: State, id: Text) -> Listing by anyone {
 
 // Nobody is quoted a price that the factory wouldn't give to those who are in, or misses out on a
 // price that it would.
-pub proof fn the_run_that_is_sent_is_the_best_deal(breaks: [PriceBreak], answers: [Answer]) {
-  spec sent = winning_run(Results(breaks, answers))
+pub proof fn the_run_that_is_sent_is_the_best_deal(
+  breaks: [PriceBreak],
+  responses: [Response],
+  left_out: Set<Text>,
+) {
+  spec sent = winning_run(Results(breaks, responses, left_out))
+  spec answers = responses.filter(it => not left_out.has(it.member_id)).map(it => it.answer)
   claim if sent is some(run) {
     any offer in breaks {
       offer.price == run.price and ordered(answers, run.price) >= offer.minimum

@@ -1,0 +1,118 @@
+// What disabling an account does to the count.
+import server/scenarios { TestClient, anonymous, checkpoint, kill, start, wait }
+import ../share/pricing { breaks_of }
+import ../share/proposal { Proposal }
+import ./account { joined, signed_in }
+import ./closing
+import ./ending_mail { last_mail_to }
+import ./main { play }
+import ./moderation
+import ./people { disable, enabled }
+import ./samples { answering, board, opened }
+import ./surveys { Run }
+
+with scenarios
+
+pub fn two_breaks() -> Proposal {
+  Proposal { ..board(), breaks: breaks_of([(5, 300), (8, 250)]) }
+}
+
+// With Cy, 10 units earn the price of 250. Without Cy, 5 earn 300. It closes in three hours.
+pub fn answered_by_three(dee: TestClient) -> Text {
+  id = opened(dee, two_breaks(), closing_day: 1)
+  _ = joined("ann").send(answering(id, 3, 320))
+  _ = joined("bo").send(answering(id, 2, 300))
+  _ = joined("cy").send(answering(id, 5, 400))
+  id
+}
+
+// What the designer learns. Each break has its units, and its shortfall.
+data Count { answers: Int, breaks: List<(Int, Int)>, run: Run? }
+
+const with_cy = Count {
+  answers: 3,
+  breaks: [(10, 0), (10, 0)],
+  run: Run { minimum: 8, price: 250, units: 10 },
+}
+
+const without_cy = Count {
+  answers: 2,
+  breaks: [(5, 0), (5, 3)],
+  run: Run { minimum: 5, price: 300, units: 5 },
+}
+
+fn count_of(dee: TestClient, id: Str) -> Count {
+  report = dee.send(Server.closing.report(id)) else never
+  :closed(_, run) = anonymous().send(Server.surveys.one(id)).phase else never
+  breaks = report.totals.map(total => (Int(total.wanted), total.shortfall()))
+  Count { answers: report.answer_count, breaks, run }
+}
+
+fn restart() {
+  kill()
+  start([])
+}
+
+test "a disabled account adds nothing, whether it closes early or on time after a restart" {
+  play(() => {
+    dee = joined("dee")
+    id = answered_by_three(dee)
+    disable("cy")
+    since = checkpoint()
+    if each(true, false) {
+      dee.send(Server.closing.close_early(id))
+    } else {
+      restart()
+      wait(3h)
+    }
+
+    wait(1m)
+    expect count_of(dee, id) == without_cy
+    for name in ["dee", "ann", "bo"] {
+      expect (last_mail_to(name, since) else "").starts_with("A run of Heron works at 300.00 USD")
+    }
+
+    _ = enabled("cy")
+    expect count_of(dee, id) == without_cy
+    restart()
+    wait(1m)
+    expect count_of(dee, id) == without_cy and since.outgoing_calls("MAIL").size == 3
+  })
+}
+
+test "an account that's enabled again before the count is counted as usual" {
+  play(() => {
+    dee = joined("dee")
+    id = answered_by_three(dee)
+    disable("cy")
+    _ = enabled("cy")
+    dee.send(Server.closing.close_early(id))
+    expect count_of(dee, id) == with_cy
+  })
+}
+
+test "disabling an account after the count changes nothing" {
+  play(() => {
+    dee = joined("dee")
+    id = answered_by_three(dee)
+    dee.send(Server.closing.close_early(id))
+    disable("cy")
+    expect count_of(dee, id) == with_cy
+
+    // This saves its row again.
+    signed_in("admin").send(Server.moderation.set_hidden(id, true))
+    signed_in("admin").send(Server.moderation.set_hidden(id, false))
+    _ = enabled("cy")
+    expect count_of(dee, id) == with_cy
+  })
+}
+
+test "if everyone is disabled, there are no answers and no run" {
+  play(() => {
+    dee = joined("dee")
+    id = answered_by_three(dee)
+    for name in ["ann", "bo", "cy"] { disable(name) }
+    dee.send(Server.closing.close_early(id))
+    expect count_of(dee, id) == Count { answers: 0, breaks: [(0, 5), (0, 8)], run: none }
+  })
+}

@@ -57,12 +57,16 @@ pub fn winner(totals: [BreakTotal]) -> BreakTotal? {
   totals.filter(total => total.is_reached()).min_by(total => total.price)
 }
 
-pub type Standing = included | priced_out | no_run
+pub type Standing = included | priced_out | no_run | left_out
 
-pub fn standing(answer: Answer, winning_price: Price?) -> Standing {
-  claim (result == :included) == (winning_price is some(won) and won <= answer.limit)
-  claim (result == :no_run) == (winning_price is none)
+// An answer was left out if its account was disabled at the count.
+pub fn standing(answer: Answer, was_left_out: Bool, winning_price: Price?) -> Standing {
+  claim (result == :included)
+    == (not was_left_out and winning_price is some(won) and won <= answer.limit)
+  claim (result == :no_run) == (not was_left_out and winning_price is none)
+  claim (result == :left_out) == was_left_out
 
+  if was_left_out { return :left_out }
   price = winning_price else return :no_run
   if answer.accepts(price) { :included } else { :priced_out }
 }
@@ -81,7 +85,7 @@ pub proof fn nobody_is_counted_above_their_limit(offer: PriceBreak, answers: [An
 pub proof fn those_who_are_in_fill_the_run(breaks: [PriceBreak], answers: [Answer]) {
   claim if winner(count(breaks, answers)) is some(run) {
     ordered = answers.sum(answer => {
-      if standing(answer, run.price) == :included { Int(answer.quantity) } else { 0 }
+      if standing(answer, false, run.price) == :included { Int(answer.quantity) } else { 0 }
     })
 
     ordered == run.wanted

@@ -31,7 +31,12 @@ test "with no answers, each break is short by its whole minimum" {
 
 test "someone is in only if a price wins, and they would pay it" {
   answer = Answer { quantity: 1, limit: 320 }
-  expect standing(answer, Price(320)) == :included
-  expect standing(answer, Price(320.01)) == :priced_out
-  expect standing(answer, none) == :no_run
+  expect standing(answer, false, Price(320)) == :included
+  expect standing(answer, false, Price(320.01)) == :priced_out
+  expect standing(answer, false, none) == :no_run
+}
+
+test "someone who was left out is told that, whatever won" {
+  answer = Answer { quantity: 1, limit: 320 }
+  expect standing(answer, true, each(some(Price(320)), some(Price(400)), none)) == :left_out
 }

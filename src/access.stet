@@ -84,6 +84,10 @@ pub fn survey_to_answer(db: State, user: User, id: Str) -> Survey {
   saved
 }
 
+pub fn was_left_out(db: State, user: User, id: Str) -> Bool {
+  db.surveys.get(id) is some(saved) and saved.left_out(user.id)
+}
+
 // ## Totals
 
 pub fn full_results(db: State, user: User?, id: Str) -> FullResults? {

@@ -34,8 +34,8 @@ claim never uses state.State.count_answers except [closing.close, state.State.ru
 // Who answered is only looked up to mail them.
 claim never uses state.State.respondents except [ending_mail.queue_batch]
 
-// Who was left out is only looked up to spare them the mail.
-claim never uses results.Results.leaves_out except [ending_mail.queue_batch]
+// Whether someone was left out is only looked up for them, and to spare them the mail.
+claim never uses results.Results.leaves_out except [access.was_left_out, ending_mail.queue_batch]
 
 // Whatever else is sent, logged or mailed can only have the winning run in it. Nor can other code
 // make up Results, to compare with the saved ones.

@@ -27,6 +27,7 @@ pub table Query | route: Str {
   my_draft      | "designs/draft"
   my_answer     | "answers/mine"
   my_answers    | "answers/all_mine"
+  was_left_out  | "answers/was_left_out"
   report        | "closing/report"
   thread        | "discussion/thread"
   me            | "account/me"
@@ -43,6 +44,7 @@ type Reply =
   | proposal(Proposal)
   | answer(Answer?)
   | answered(List<Answered>)
+  | was_left_out(Bool)
   | report(Report?)
   | thread(Thread)
   | me(Me?)
@@ -63,6 +65,7 @@ fn run(db: State, user: User?, asked: Query, arguments: Arguments) -> Reply {
     :my_draft => :proposal(designs.draft(member(user), db, id))
     :my_answer => :answer(answers.mine(user, db, id))
     :my_answers => :answered(answers.all_mine(member(user), db))
+    :was_left_out => :was_left_out(answers.was_left_out(user, db, id))
     :report => :report(closing.report(user, db, id))
     :thread => :thread(discussion.thread(user, db, id, cursor))
     :me => :me(account.me(user, db))

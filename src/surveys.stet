@@ -105,7 +105,7 @@ pub proof fn the_run_that_is_sent_is_the_best_deal(
 
 // The units of those who would be told that they're in, if this price won.
 spec fn ordered(answers: [Answer], price: Price) -> Int {
-  answers.sum(answer => if tally.standing(answer, price) == :included {
+  answers.sum(answer => if tally.standing(answer, false, price) == :included {
     Int(answer.quantity)
   } else {
     0

@@ -51,7 +51,8 @@ def replies_to(client, id):
         "catalog/browse": {"shelf": "open", "search": "heron", "cursor": ""},
         "discussion/thread": {"id": id, "cursor": ""},
     }
-    for route in ["surveys/one", "designs/draft", "answers/mine", "closing/report"]:
+    by_id = "surveys/one designs/draft answers/mine answers/was_left_out closing/report"
+    for route in by_id.split():
         arguments[route] = {"id": id}
 
     proof = (pathlib.Path(__file__).parent / "../src/privacy.stet").read_text()

@@ -11,6 +11,7 @@ table Status | label: Str         | tone: Literal {
   included   | "You'd be in"      | "success"
   priced_out | "Above your limit" | "warning"
   no_run     | "No run"           | ""
+  left_out   | "Not counted"      | "warning"
   canceled   | "Canceled"         | ""
 }
 
@@ -58,7 +59,7 @@ view MyAnswers() at "/answers" in Layout {
 }
 
 fn row_for(answered: Answered) -> Row {
-  Answered { listing, answer } = answered
+  Answered { listing, answer, .. } = answered
   currency = listing.proposal.currency
   Row {
     id: listing.id,
@@ -79,15 +80,19 @@ fn row_for(answered: Answered) -> Row {
 
 fn status_of(answered: Answered) -> Status {
   claim (result == :included)
-    == (answered.listing.phase is :closed(_, some(won)) and won.price <= answered.answer.limit)
+    == (not answered.was_left_out
+      and answered.listing.phase is :closed(_, some(won))
+      and won.price <= answered.answer.limit)
+  claim (result == :left_out) == (answered.was_left_out and answered.listing.phase is :closed(_, _))
 
   match answered.listing.phase {
     :draft | :open(_) => :waiting
     :canceled => :canceled
-    :closed(_, run) => match tally.standing(answered.answer, run?.price) {
+    :closed(_, run) => match tally.standing(answered.answer, answered.was_left_out, run?.price) {
       :included => :included
       :priced_out => :priced_out
       :no_run => :no_run
+      :left_out => :left_out
     }
   }
 }

@@ -4,7 +4,7 @@ import ../../share/tally { Answer }
 import ../../src/surveys { Run }
 import ./wording { describe_answer, money, units }
 
-pub view Outcome(run: Run?, answer: Answer?, currency: Currency) {
+pub view Outcome(run: Run?, answer: Answer?, was_left_out: Bool, currency: Currency) {
   <div class="outcome">
     <section class="verdict">
       <h2>"The result"</h2>
@@ -19,13 +19,13 @@ pub view Outcome(run: Run?, answer: Answer?, currency: Currency) {
       }
     </section>
     if answer is some(mine) {
-      <MyStanding run={run} answer={mine} currency={currency}/>
+      <MyStanding run={run} answer={mine} was_left_out={was_left_out} currency={currency}/>
     }
   </div>
 }
 
-view MyStanding(run: Run?, answer: Answer, currency: Currency) {
-  standing = tally.standing(answer, run?.price)
+view MyStanding(run: Run?, answer: Answer, was_left_out: Bool, currency: Currency) {
+  standing = tally.standing(answer, was_left_out, run?.price)
 
   <section class="standing" class.included={standing is :included}>
     <h2>"For you"</h2>
@@ -35,6 +35,10 @@ view MyStanding(run: Run?, answer: Answer, currency: Currency) {
         "That's {units(answer.quantity)} for {money(won.price * answer.quantity, currency)} in all. "
         "Your limit was {money(answer.limit, currency)} each."
       </p>
+    } else if standing is :left_out {
+      <strong>"Not counted"</strong>
+      <p>"Your answer wasn't counted, because your account was disabled when this closed."</p>
+      <p>"You asked for {describe_answer(answer, currency)}."</p>
     } else {
       <strong>
         if standing is :priced_out { "It's above your limit" } else { "There's no run to be in" }

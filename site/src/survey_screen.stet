@@ -21,6 +21,7 @@ import ./survey_cards { PhaseBadge }
 view SurveyScreen(id: Text, edit posts_before: Text = "") at "/ic/{id}" in Layout {
   live listing = await Server.surveys.one(id)
   live answer = await Server.answers.mine(id)
+  live was_left_out = await Server.answers.was_left_out(id)
   live report = await Server.closing.report(id)
   live thread = await Server.discussion.thread(id, @posts_before)
   live me = await Server.account.me()
@@ -45,7 +46,7 @@ view SurveyScreen(id: Text, edit posts_before: Text = "") at "/ic/{id}" in Layou
     </p>
   }
   if @listing.phase is :closed(_, run) {
-    <Outcome run={run} answer={@answer} currency={@board.currency}/>
+    <Outcome run={run} answer={@answer} was_left_out={@was_left_out} currency={@board.currency}/>
   }
   if @report is some(report) {
     <DesignerReport report={report} currency={@board.currency}/>

@@ -1,0 +1,90 @@
+// What a member sees if their account has been disabled, and is enabled again.
+import test_tabs { css }
+import server/scenarios { TestClient, kill, start }
+import ../account { joined, signed_in }
+import ../answers
+import ../closing
+import ../designs
+import ../disabling { answered_by_three }
+import ../main { play }
+import ../people { disable, enabled }
+import ../samples { opened }
+
+with scenarios, test_tabs
+
+const not_counted =
+  "Your answer wasn't counted, because your account was disabled when this closed."
+
+// What the interest check says under "For you".
+fn standing(member: TestClient, id: Str) -> List<Text> {
+  member.open_tab("/ic/{id}").texts(css(".standing strong, .standing p"))
+}
+
+// The answer, the winning price and the outcome in My answers.
+fn listed(member: TestClient) -> List<Text> {
+  [_, answer, _, price, outcome] = member.open_tab("/answers").texts(css("tbody td")) else never
+  [answer, price, outcome]
+}
+
+test "a member who was left out is told so, and the others are in" {
+  play(() => {
+    dee = joined("dee")
+    id = answered_by_three(dee)
+    disable("cy")
+    dee.send(Server.closing.close_early(id))
+    cy = enabled("cy")
+    if each(false, true) {
+      kill()
+      start([])
+    }
+
+    expect standing(cy, id)
+      == ["Not counted", not_counted, "You asked for 5 units at up to $400 each."]
+    expect listed(cy) == ["5 units at up to $400 each", "$300", "Not counted"]
+    expect standing(signed_in("ann"), id)
+      == ["You'd be in", "That's 3 units for $900 in all. Your limit was $320 each."]
+    expect listed(signed_in("bo")) == ["2 units at up to $300 each", "$300", "You'd be in"]
+  })
+}
+
+test "they're told so even if no run won" {
+  play(() => {
+    dee = joined("dee")
+    id = answered_by_three(dee)
+    for name in ["ann", "bo", "cy"] { disable(name) }
+    dee.send(Server.closing.close_early(id))
+    ann = enabled("ann")
+    expect standing(ann, id)
+      == ["Not counted", not_counted, "You asked for 3 units at up to $320 each."]
+    expect listed(ann) == ["3 units at up to $320 each", "", "Not counted"]
+  })
+}
+
+test "a member who was only disabled before the count, or after it, is in" {
+  play(() => {
+    dee = joined("dee")
+    id = answered_by_three(dee)
+    disable("ann")
+    ann = enabled("ann")
+    dee.send(Server.closing.close_early(id))
+    disable("cy")
+    cy = enabled("cy")
+    expect standing(cy, id)
+      == ["You'd be in", "That's 5 units for $1,250 in all. Your limit was $400 each."]
+    expect listed(cy) == ["5 units at up to $400 each", "$250", "You'd be in"]
+    expect listed(ann) == ["3 units at up to $320 each", "$250", "You'd be in"]
+  })
+}
+
+test "nobody is left out of one that was canceled, or that they didn't answer" {
+  play(() => {
+    dee = joined("dee")
+    (canceled, closed) = (answered_by_three(dee), opened(dee))
+    disable("cy")
+    dee.send(Server.designs.cancel(canceled))
+    dee.send(Server.closing.close_early(closed))
+    cy = enabled("cy")
+    expect listed(cy) == ["5 units at up to $400 each", "", "Canceled"]
+    expect standing(cy, closed) == [] and not cy.send(Server.answers.was_left_out(closed))
+  })
+}

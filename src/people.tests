@@ -55,6 +55,16 @@ test "an admin invites someone as staff, demotes them, and disables them"
   })
 }
 
+test "staff are told what disabling does to a member's answers" with scenarios, test_tabs {
+  play(() => {
+    expect invited("ann", :staff).0
+      .open_tab("/people")
+      .is_visible(
+        "A disabled member's answers are kept, but aren't counted in any interest check that closes while they're disabled."
+      )
+  })
+}
+
 test "staff can't give a role, or change their equals or an admin" with scenarios {
   play(() => {
     ((ann, _), _) = (invited("ann", :staff), invited("bo", :staff))

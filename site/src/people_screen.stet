@@ -19,7 +19,12 @@ view PeopleScreen() at "/people" in Layout {
   live table = data_table.table(@everyone, person => person.id, @columns)
 
   <title>"People"</title>
-  <h1>"People"</h1>
+  <hgroup>
+    <h1>"People"</h1>
+    <p>
+      "A disabled member's answers are kept, but aren't counted in any interest check that closes while they're disabled."
+    </p>
+  </hgroup>
   <DataTable table={@table} label="People">
     view cell(person, field) {
       match field {

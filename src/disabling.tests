@@ -1,13 +1,15 @@
 // What disabling an account does to the count.
+import tasks
 import server/scenarios { TestClient, anonymous, checkpoint, kill, start, wait }
 import ../share/pricing { breaks_of }
 import ../share/proposal { Proposal }
 import ./account { joined, signed_in }
+import ./answers
 import ./closing
 import ./ending_mail { last_mail_to }
 import ./main { play }
 import ./moderation
-import ./people { disable, enabled }
+import ./people { disable, enabled, id_of }
 import ./samples { answering, board, opened }
 import ./surveys { Run }
 
@@ -114,5 +116,19 @@ test "if everyone is disabled, there are no answers and no run" {
     for name in ["ann", "bo", "cy"] { disable(name) }
     dee.send(Server.closing.close_early(id))
     expect count_of(dee, id) == Count { answers: 0, breaks: [(0, 5), (0, 8)], run: none }
+  })
+}
+
+test "when disabling races the close, Cy is told the same as the count says" {
+  set_time_limit(2m)
+  play(() => {
+    (dee, admin) = (joined("dee"), signed_in("admin"))
+    id = answered_by_three(dee)
+    disabling = Server.people.set_disabled(id_of(admin, "cy"), true)
+    simulate(only: [], () => {
+      _ = tasks.all(() => admin.send(disabling), () => dee.send(Server.closing.close_early(id)))
+      was_left_out = enabled("cy").send(Server.answers.was_left_out(id))
+      expect count_of(dee, id) == if was_left_out { without_cy } else { with_cy }
+    })
   })
 }

@@ -27,7 +27,7 @@ fn set_account(name: Str, is_disabled: Bool = false) {
   admin.send(Server.people.set_disabled(id_of(admin, name), is_disabled))
 }
 
-fn id_of(staff: TestClient, name: Str) -> Text {
+pub fn id_of(staff: TestClient, name: Str) -> Text {
   everyone = staff.send(Server.people.list())
   copy (everyone.first_where(it => it.email == "{name}@example.com") else panic("not listed")).id
 }

@@ -2,6 +2,7 @@ import server/scenarios { anonymous, served_routes }
 import server/two_worlds
 import ./account { joined, signed_in }
 import ./main { play }
+import ./people { disable, enabled }
 import ./prying { pry }
 import ./samples { answering, march, opened }
 
@@ -106,6 +107,25 @@ test "after closing, only the designer can tell how many answered, or how the ot
     )
 
     dee.send(Server.closing.close_early(id))
+    pry(outsiders, id)
+  })
+}
+
+// Cy is disabled, it closes, and Cy is enabled. With Cy's answer a cheaper run would have won.
+test "nobody else can tell that an answer was left out" {
+  set_time_limit(15m)
+  two_worlds.run(play, worlds => {
+    (dee, ann, cy) = (joined("dee"), joined("ann"), joined("cy"))
+    id = opened(dee)
+    _ = ann.send(answering(id, 3, 400))
+    outsiders = [dee, ann, signed_in("admin"), anonymous()]
+    _ = worlds.secretly(owner: cy, outsiders: outsiders, () => cy.post_call(answering(id, 5, 400)))
+
+    _ = cy.send(Server.answers.mine(id))  // Disabling ends this session, so it can't be read later.
+    disable("cy")
+    for outsider in outsiders { _ = outsider.post_call(Server.people.list()) }
+    dee.send(Server.closing.close_early(id))
+    _ = enabled("cy")
     pry(outsiders, id)
   })
 }

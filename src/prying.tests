@@ -3,6 +3,7 @@
 import calls { Seen }
 import server/scenarios { TestClient, checkpoint }
 import ./account { mailed_code, signed_in }
+import ./answers
 import ./catalog { Shelf }
 import ./designs { Contents }
 import ./discussion
@@ -36,6 +37,7 @@ fn search(outsider: TestClient) {
 
 fn look_at(outsider: TestClient, id: Str, render_id: Str) {
   _ = outsider.post_call(Server.discussion.thread(id, ""))
+  _ = outsider.post_call(Server.answers.was_left_out(id))
   for folder in ["renders", "restricted-renders"] { _ = outsider.get("/{folder}/{id}/{render_id}") }
 }
 

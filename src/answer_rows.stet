@@ -69,5 +69,11 @@ pub fn State.count_answers(
   })
 
   disabled = responses.map(it => copy it.member_id).filter(id => accounts.get(id)?.disabled == true)
-  Results(breaks, responses, Set.of(disabled))
+  left_out = Set.of(disabled)
+  prove every i in 0..rows.size { responses[i].member_id == rows[i].owner }
+  prove every row in rows {
+    left_out.has(row.owner) == (accounts.get(row.owner)?.disabled == true)
+  }
+
+  Results(breaks, responses, left_out)
 }

@@ -22,6 +22,14 @@ pub fn Results.new(
   responses: [Response],
   take left_out: Set<Text>,
 ) -> Results {
+  claim result.totals.size == breaks.size
+  claim every i in 0..breaks.size {
+    result.totals[i].wanted == responses.sum(it => {
+      is_counted = not left_out.has(it.member_id) and it.answer.limit >= breaks[i].price
+      if is_counted { Int(it.answer.quantity) } else { 0 }
+    })
+  }
+
   answers = responses.filter(it => not left_out.has(it.member_id)).map(it => it.answer)
   Results {
     answer_count: answers.size,

@@ -82,32 +82,30 @@ export query one(user: User?, db: State, id: Text) -> Listing by anyone {
 // ## The harm that must never happen
 
 // Nobody is quoted a price that the factory wouldn't give to those who are in, or misses out on a
-// price that it would.
+// price that it would. Those who are in want exactly the run's units, whoever was left out.
 pub proof fn the_run_that_is_sent_is_the_best_deal(
   breaks: [PriceBreak],
   responses: [Response],
   left_out: Set<Text>,
 ) {
-  spec sent = winning_run(Results(breaks, responses, left_out))
-  spec answers = responses.filter(it => not left_out.has(it.member_id)).map(it => it.answer)
+  spec counted = Results(breaks, responses, left_out)
+  spec sent = winning_run(counted)
   claim if sent is some(run) {
-    any offer in breaks {
-      offer.price == run.price and ordered(answers, run.price) >= offer.minimum
-    }
+    ordered(responses, counted, run.price) == run.units
+      and any offer in breaks { offer.price == run.price and run.units >= offer.minimum }
   }
 
   claim every offer in breaks {
-    if ordered(answers, offer.price) >= offer.minimum {
+    if ordered(responses, counted, offer.price) >= offer.minimum {
       sent is some(run) and run.price <= offer.price
     }
   }
 }
 
 // The units of those who would be told that they're in, if this price won.
-spec fn ordered(answers: [Answer], price: Price) -> Int {
-  answers.sum(answer => if tally.standing(answer, false, price) == :included {
-    Int(answer.quantity)
-  } else {
-    0
+spec fn ordered(responses: [Response], counted: Results, price: Price) -> Int {
+  responses.sum(response => {
+    standing = tally.standing(response.answer, counted.leaves_out(response.member_id), price)
+    if standing == :included { Int(response.answer.quantity) } else { 0 }
   })
 }

@@ -1,3 +1,5 @@
+import bytes
+
 // Makes up results, which needn't be the count of any answers.
 pub fn results_of(
   breaks: [PriceBreak],
@@ -10,4 +12,18 @@ pub fn results_of(
   })
 
   Results { answer_count, totals, left_out: Frozen.of(Set.of(left_out)) }
+}
+
+// What was saved while disabled accounts still counted.
+data EarlierResults { answer_count: Size, totals: List<BreakTotal> }
+
+test "earlier results stay as they were, with nobody left out" {
+  totals = [
+    BreakTotal { minimum: 5, price: 300, wanted: 10 },
+    BreakTotal { minimum: 8, price: 250, wanted: 10 },
+  ]
+  var saved = List<u8>()
+  bytes.write_row(EarlierResults { answer_count: 3, totals }, edit saved)
+  loaded = bytes.read_row<Results>(saved) else never
+  expect loaded.in_full() == FullResults { answer_count: 3, totals } and loaded.left_out.is_empty()
 }

@@ -1,6 +1,7 @@
 // For test/turnout.py, this saves a new store with one open interest check, SURVEY_ID. It's Dee's,
-// and closes in CLOSES_IN seconds. ANSWERS members each want 1 at up to 300. It would take hours
-// for them all to join, since each needs a password hash and a mailed code.
+// and closes in CLOSES_IN seconds. ANSWERS members each want 1 at up to 300, and the first
+// DISABLED of them are disabled. It would take hours for them all to join, since each needs a
+// password hash and a mailed code.
 //
 // The script builds a copy of this in tmp/. If it were one of the project's programs, stet would
 // ask to record its saved types, and the server would then take its store for another release's.
@@ -39,20 +40,22 @@ const offered = Proposal {
 
 fn number(name: Literal) -> Int { Env.get(name)?.to_int() else panic("a number is missing") }
 
-fn add_answer(edit db: Rows, edit tx: Tx, id: Str, email: Str) {
+fn add_answer(edit db: Rows, edit tx: Tx, id: Str, email: Str, is_disabled: Bool) {
   member = members.add_account(edit tx, email, members.no_password(), database)
+  if is_disabled { members.disable(edit tx, member.id, members.allowed_by_app(), database) }
   saved = SavedAnswer { answer: Answer { quantity: 1, limit: 300 } }
   db.answers.insert((id, member.id), Private(member.id, saved))
 }
 
 fn main() {
   id = Env.get("SURVEY_ID") else panic("the id is missing")
-  (answer_count, closes_in) = (number("ANSWERS"), 1s * number("CLOSES_IN"))
+  (answer_count, disabled_count) = (number("ANSWERS"), number("DISABLED"))
+  closes_in = 1s * number("CLOSES_IN")
   with saved_state.Store = database.open(store_options) {
     for first in 0..answer_count by batch_size {
       database.change(rules.no_caller(), (db, tx) => {
         for i in first..min(first + batch_size, answer_count) {
-          add_answer(edit db, edit tx, id, "member{i}@example.com")
+          add_answer(edit db, edit tx, id, "member{i}@example.com", i < disabled_count)
         }
       })
     }

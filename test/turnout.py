@@ -15,9 +15,10 @@ def build_seed():
     subprocess.run(command, cwd=PROJECT, check=True)
 
 
-def seed(answer_count, closes_in):
+def seed(answer_count, disabled_count, closes_in):
     shutil.rmtree("data", ignore_errors=True)
-    settings = {"ANSWERS": str(answer_count), "CLOSES_IN": str(closes_in), "SURVEY_ID": ID}
+    numbers = {"ANSWERS": answer_count, "DISABLED": disabled_count, "CLOSES_IN": closes_in}
+    settings = {name: str(number) for name, number in numbers.items()} | {"SURVEY_ID": ID}
     subprocess.run(["./seed"], env=os.environ | settings, check=True, capture_output=True)
 
 
@@ -54,21 +55,22 @@ def end(ending, answer_count):
     return "A run of Heron works at 250.00 USD each."
 
 
-def check(ending, answer_count):
+def check(ending, answer_count, disabled_count=0):
     print(f"{ending}, with {answer_count} answers", flush=True)
-    seed(answer_count, closes_in=2 if ending == "on_time" else 3600)
+    counted = range(disabled_count, answer_count)
+    seed(answer_count, disabled_count, closes_in=2 if ending == "on_time" else 3600)
     with running():
-        news = end(ending, answer_count)
+        news = end(ending, len(counted))
 
     # The server was stopped as soon as it had ended, so most of the mail has to outlast that.
     earlier = read_log()
     with running():
-        unsent = answer_count + 1 - len(mails_in(earlier))
+        unsent = len(counted) + 1 - len(mails_in(earlier))
         within(600, lambda: read_log().count("mail: not sent") >= unsent)
         time.sleep(0.5)  # for any that would be sent twice
 
     log = earlier + read_log()
-    everyone = ["dee"] + [f"member{number}" for number in range(answer_count)]
+    everyone = ["dee"] + [f"member{number}" for number in counted]
     assert collections.Counter(mails_in(log)) == {(name, news): 1 for name in everyone}
 
     # A change that grows with the turnout would meet one of the store's limits at some size. The
@@ -82,6 +84,6 @@ if sys.argv[1:]:
     for ending in ["on_time", "early", "canceled"]:
         check(ending, int(sys.argv[1]))
 else:
-    check("early", 20_001)
+    check("early", 20_001, disabled_count=2_500)  # Whole batches of mail are then left out.
     check("canceled", 19_999)
     check("on_time", 100_000)

@@ -8,8 +8,9 @@ A designer proposes a custom keyboard, with the factory's price breaks. Members 
 It starts with no settings. Choose "Sign in or join" and create an account, and it prints the code that it would have mailed. You'll need a second account to answer your own proposal.
 
 ## What's proved
-- **The count.** Each break's total is exactly the units of those who answered that interest check with a limit of its price or more. Its shortfall is what's missing from its minimum. Those totals are what's saved at closing, and what the designer is sent.
-- **The winner.** It's the cheapest break that reached its minimum, and there's none only if none did. That's the run that each query sends, and the price that the mail opens with. Someone is in exactly when that price is within their limit, and those who are in want enough to fill the run. Drawing these on a screen is only tested, and so are the rest of the mail and who gets it.
+- **The count.** Each break's total is exactly the units of those who answered that interest check with a limit of its price or more, and whose accounts aren't disabled when it's counted. Its shortfall is what's missing from its minimum. Disabled accounts aren't in the number of answers either. Those figures are what's saved at closing, and what the designer is sent.
+- **Who was left out.** The results record just those who had answered and were disabled at the count. That's what each member is sent about themselves, whoever is disabled or enabled afterwards.
+- **The winner.** It's the cheapest break that reached its minimum, and there's none only if none did. That's the run that each query sends, and the price that the mail opens with. Someone is in exactly when they weren't left out and that price is within their limit. Those who are in want exactly the run's units, which is enough to earn its price. Drawing these on a screen is only tested, and so are the rest of the mail and who gets it.
 - **Private answers.** Giving, changing or withdrawing an answer makes no difference to anyone else's reply from any query about interest checks, except through the totals that are saved at closing. Nor does it change what someone else is told when they extend, answer, withdraw or post. A test fails if a new query is left out of that proof, which is in src/privacy.stet.
 - **Private totals.** The report goes only to the designer, and only after closing. An interest check's listing, which is what everyone else gets, depends on nothing in its results but the winning run.
 - **Drafts and hidden interest checks.** No query shows a draft to anyone but its designer, or a hidden one or its discussion to anyone but its designer, staff and those who answered. Whoever may see one can fetch it by its id. These claims are on each query, as is the one about its run, so a new query needs its own. That a list leaves nothing out, and that the catalog's cursor names no hidden one, are only tested.
@@ -23,25 +24,33 @@ The proofs take Stet's own store and sign-in on trust. They say nothing about ho
 These cover all of the server's code, including what's added later, apart from the small modules that hold the data: src/state.stet with its part src/answer_rows.stet, and src/results.stet. So review any change to those with care.
 - A query or a mutation can reach only its caller's answer. Everyone's are counted only by the code that closes an interest check, and who gave them is looked up only to mail them. A new mutation could still run that code on a copy of the data, to see the totals early, which only the tests would catch.
 - Only the lookup for the designer's report can read each break's total, or how many answered.
+- Whether someone was left out is looked up only for that member, and to spare them the mail.
 
 ## What's only tested
-- That other fair requests are accepted, and what each refusal says. Generated answers, crashes and endings are compared with a plain model, down to the mail.
-- That the other mutations, the routes for renders and the queries about accounts don't give away an answer, a total, a draft or what goes on in a hidden interest check. Each is tried in a scene that's played with the secret and without it. Closing early is left out while answers are coming in, since it's meant to show the totals.
+- That other fair requests are accepted, and what each refusal says. Generated answers, disablings, crashes and endings are compared with a plain model, down to the mail.
+- That the other mutations, the routes for renders and the queries about accounts don't give away an answer, a total, a draft or what goes on in a hidden interest check, and that disabling and enabling a member doesn't give away that they answered. Each is tried in a scene that's played with the secret and without it. Closing early is left out while answers are coming in, since it's meant to show the totals.
 - That no limit reaches a mail or the log, and that the log doesn't name what a member answered.
 - That a draft is opened or deleted only as its designer saw it.
 - That the built server still works once 50 accounts have saved all the interest checks that they may, in test/crowd.py.
 - That an interest check with 100,000 answers closes on time, and that each ending of a large one mails everyone once across a restart, in test/turnout.py. slow/turnout.sh tries 400,000, and is run by hand.
-- Closing on time, including after a restart and while answers are racing in.
+- Closing on time, including after a restart and while answers are racing in. Closing early while staff disable someone.
+- That results saved before disabled accounts were left out still open, with nobody left out.
 - Accounts, roles, mail, renders and search. That only staff set another's name is also checked at run time, on every change.
 - What the page draws and does, including lost replies and screens that are out of date.
 
-Nothing hides an answer from whoever can read the server's disk, and its log shows when each member answers, though not which interest check, or their limit. If very few people answer, the totals can give an answer away, as members are warned. With one answer, and breaks at 300.01 and 300, the designer learns its quantity and its exact limit. Nothing stops one person from joining with several email addresses.
+## Its limits
+- Nothing hides an answer from whoever can read the server's disk, and its log shows when each member answers, though not which interest check, or their limit.
+- If very few people answer, the totals can give an answer away, as members are warned. With one answer, and breaks at 300.01 and 300, the designer learns its quantity and its exact limit.
+- Nothing can tell that two accounts are one person, so a designer can join again and fill their own run. The remedy is for staff to disable that account before the count.
+- Staff are trusted here. By disabling people they can sway a result, or thin a turnout until the totals give an answer away.
+- A mail can arrive twice if the server is killed just as the relay takes it.
 
 ## Finding your way
 - share/tally.stet does the counting. Start there.
 - src/state.stet and src/rules.stet have the saved data and its rules, and src/access.stet says who may see what. Most other files in src/ export what the page calls.
 - site/src/ is the page, which starts in app.stet. src/scenes/ tests it as several people.
 - Run `stet accept` after changing a saved type.
+- test/turnout.py needs python3, as test/crowd.py does. It also builds test/seed.stet.in, which has to match the saved tables.
 
 The page uses Stet's look, data tables, dialogs, menus, tabs, toasts, uploads and zoomable pictures. It leaves out these parts:
 - The combobox, since no list of choices is too long for a select.

@@ -24,11 +24,23 @@
 - Only its designer edits, opens, extends or cancels an interest check, or closes it early.
 - An interest check is counted once, and its results never change. A canceled one is never counted.
 
+### Group buys
+- An interest check that found a run may have one group buy, ever. Only its designer opens it, and not while it's hidden. Only they extend it, close it early or call it off.
+- Pledges follow the rules above for answers, with the deadline as their closing time. I needn't have answered to pledge, and an answer never becomes a pledge by itself.
+- While the interest check is hidden, a pledge can only be withdrawn.
+- The pledges alone are counted, once, as answers are, against the same breaks. A group buy that's called off is never counted, and nobody gets totals or names.
+- The buyers are those who are in. Their units add up to exactly the group buy's, which reach its price's minimum, and they all get that one price.
+- The designer learns who I am only if I pledged, was counted, and it went ahead within my limit. Nobody else does. The list never shows my limit, or whether I answered.
+- If it goes ahead, everyone sees its price and units. The designer gets no other break's total, and no count of pledges.
+- If it falls short, only the designer sees each break's shortfall. They get no names, and no count of pledges.
+- Nothing changes a group buy's result or its buyer list afterwards.
+- Nothing in a group buy changes an interest check's answers or results.
+
 ### Who may do what
 | Who | May |
 |-|-|
-| A visitor | Read interest checks that have opened, their winning prices and their discussions |
-| A member | Also answer, post in a discussion, remove their own posts, and propose a keyboard, which makes them its designer |
+| A visitor | Read interest checks that have opened, their winning prices, their group buys' prices and units, and their discussions |
+| A member | Also answer, pledge, post in a discussion, remove their own posts, and propose a keyboard, which makes them its designer |
 | Staff | Also hide an interest check, remove anyone's post, and invite or disable members |
 | An admin | Also give roles |
 
@@ -36,16 +48,24 @@
 - A proposal has one to six breaks, each a larger run at a lower price, which may be lower by just a cent. Prices go from 0.01 to 100,000, in one currency, which is never converted.
 - The limit per person is from 1 to 99, and is 5 unless the designer changes it.
 - A limit below every break is saved, with a warning. It counts as an answer, and toward no break.
+- A limit may be typed with its own currency's sign, before or after the number. That's $ or US$ for USD, € for EUR, £ for GBP, $, CA$ or C$ for CAD, and $, A$ or AU$ for AUD. Another currency's sign is refused.
 - Opening or deleting a draft is refused if its proposal or its renders have changed since its designer saw them.
-- A closing time is at most 180 days off, and can only be moved later.
+- A closing time or a deadline is at most 180 days off, and can only be moved later. The page gives it in the reader's time zone, and mail in UTC, and both name the zone.
 - The winning run shows its price and all the units wanted at that price, which may be more than its minimum.
 - The note about privacy beside an answer warns that the totals can give it away if very few people answer. It reads the same whatever the turnout.
 - An interest check closes on time however many answered. When it closes or is canceled, its designer and everyone who answered get the same mail, once, which says only what's public. Someone who was left out gets none, and nor does anyone who's disabled when it's sent.
 - A canceled interest check leaves the public lists, but its link still works.
-- A hidden one is seen only by staff, its designer and those who have answered and haven't withdrawn. Withdrawing warns of that. It still closes as usual.
-- Disabling deletes no answer, so it counts as usual if the account is enabled again before the count. The People screen tells staff so.
+- A hidden one is seen only by staff, its designer and those who have answered or pledged and haven't withdrawn. Withdrawing warns of that. It still closes as usual, and so does its group buy.
+- Disabling deletes no answer or pledge, so it counts as usual if the account is enabled again before the count. The People screen tells staff so.
 - A member who was left out, and is enabled later, still sees what they asked for. The interest check says that it wasn't counted, and why, and My answers says "Not counted", whether or not a run won.
 - Nobody was left out of an interest check that closed before there was a rule about disabled accounts.
+- When a group buy opens, everyone whose answer was counted gets one mail, unless they're disabled when it's sent. It has a link, and the deadline that it opened with. Extending it mails nobody.
+- When a group buy closes or is called off, its designer and everyone who pledged are mailed as they are for an interest check. Being left out of the interest check doesn't leave someone out of its group buy.
+- Browse lists the open group buys that aren't hidden, soonest deadline first.
+- The pledge form starts from the member's answer, and says what the designer would get.
+- Someone who pledged sees "You're in" with their amount, "Above your limit", "Fell short", "Not counted" or "Called off", on the page and in My answers. The interest check's results stay on show, under their own heading.
+- The buyer list has each buyer's name and email address as they were when they last saved their pledge, and their units and amount, with totals. It's sorted by name ignoring case, and then by address.
+- The list's CSV file has the columns name, email, units, price, amount and currency, and a row for each buyer, with no row of totals. A name that a spreadsheet would run or change has a ' put before it.
 - A draft takes up to six renders, as PNGs of up to 10 MB, whose metadata is removed. A render keeps its color profile, though that can name a device. Each designer may keep 300 files, or 500 MB.
 - A designer may keep 200 interest checks, including drafts and those that have ended. A member may have 200 posts from any one day, by UTC.
 - A discussion starts when its interest check opens, and carries on after it ends. A designer can't remove other people's posts.

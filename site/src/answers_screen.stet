@@ -4,7 +4,7 @@ import extra/data_table
 import ../../share/tally
 import ../../src/answers { Answered }
 import ./layout { Layout }
-import ./wording { describe_answer, money }
+import ./wording { describe_answer, money, time_with_zone }
 
 table Status | label: Str         | tone: Literal {
   waiting    | "Still open"       | "primary"
@@ -49,6 +49,7 @@ view MyAnswers() at "/answers" in Layout {
       view cell(row, field) {
         match field {
           "name" => <a class="row-link" href="/ic/{row.id}">{row.name}</a>
+          "closing" => if row.closing is some(at) { {time_with_zone(at)} }
           "status" => <span class="badge {row.status.tone}">{row.status.label}</span>
           else => "{@table.cell_text(row, field)}"
         }

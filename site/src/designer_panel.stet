@@ -1,7 +1,6 @@
 // What a designer can do next with their own interest check.
 import calls
 import icons { Icon }
-import locale
 import router
 import uploads
 import widgets/dialog
@@ -9,6 +8,7 @@ import widgets/toasts
 import ../../src/closing
 import ../../src/designs { Contents }
 import ../../src/surveys { Listing }
+import ./wording { time_with_zone, time_zone }
 
 pub view DesignerPanel(listing: Listing) {
   <section class="card stack" tabindex="-1">
@@ -28,7 +28,7 @@ view DraftControls(listing: Listing) {
   action open(closes_at: Moment) {
     skip if running
 
-    detail = "It will take answers until {locale.date_time(closes_at)}. You won't be able to change the keyboard or its prices."
+    detail = "It will take answers until {time_with_zone(closes_at)}. You won't be able to change the keyboard or its prices."
     if await dialog.confirm("Open it to everyone?", detail: detail, accept: "Open it") {
       await Server.designs.open(listing.id, @decision.seen, closes_at)
     }
@@ -116,6 +116,7 @@ view ClosingField(label: Str, suggested: Moment) {
     <label>
       {label} <input name="closes_at" type="datetime-local" value={suggested} required/>
     </label>
+    <small class="muted">"Time zone: {time_zone()}"</small>
   </div>
 }
 

@@ -1,6 +1,5 @@
 // One interest check. What's beside the keyboard depends on its phase, and on who is looking.
 import avatar { Avatar }
-import locale
 import ../../share/tally { Answer }
 import ../../src/account
 import ../../src/answers
@@ -17,6 +16,7 @@ import ./outcome { Outcome }
 import ./price_ladder { PriceLadder }
 import ./report { DesignerReport }
 import ./survey_cards { PhaseBadge }
+import ./wording { time_with_zone }
 
 view SurveyScreen(id: Text, edit posts_before: Text = "") at "/ic/{id}" in Layout {
   live listing = await Server.surveys.one(id)
@@ -85,8 +85,8 @@ view ClosingTime(phase: Phase) {
   <small class="muted">
     match phase {
       :draft => "Only you can see this."
-      :open(closes_at) => "Open until {locale.date_time(closes_at)}"
-      :closed(at, _) => "Closed {locale.date_time(at)}"
+      :open(closes_at) => "Open until {time_with_zone(closes_at)}"
+      :closed(at, _) => "Closed {time_with_zone(at)}"
       :canceled => "The designer called this off, so its answers were never counted."
     }
   </small>

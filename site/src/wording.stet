@@ -1,4 +1,4 @@
-// How amounts are written.
+// How amounts and times are written.
 import locale
 import ../../share/pricing { Currency, Money, PriceBreaks }
 import ../../share/tally { Answer }
@@ -21,4 +21,13 @@ pub fn price_range(breaks: PriceBreaks, currency: Currency) -> Text {
 pub fn describe_answer(answer: Answer, currency: Currency) -> Text {
   ending = if answer.quantity > 1 { " each" } else { "" }
   "{units(answer.quantity)} at up to {money(answer.limit, currency)}{ending}"
+}
+
+// The reader's, such as "America/New York". Where that isn't known, times are in UTC.
+pub fn time_zone() -> Text { (locale.zone_name() else "UTC").replace("_", " ") }
+
+pub fn time_with_zone(at: Moment) -> Text {
+  // Without the reader's zone, `date_time` says "UTC" by itself.
+  if locale.zone_name() is none { return locale.date_time(at) }
+  "{locale.date_time(at)} ({time_zone()})"
 }

@@ -25,7 +25,7 @@ test "a visitor reads the prices, joins on the spot, and answers" {
     _ = opened(joined("dee"))
     tab = open_tab("/")
     tab.click("Heron")
-    expect tab.is_visible("Open until Mar 2, 2027, 12:00 PM")
+    expect tab.is_visible("Open until Mar 2, 2027, 12:00 PM (UTC)")
     expect tab.texts(css(".ladder strong")) == ["$400", "$320", "$250"]
     expect tab.texts(css(".minimum")) == [3, 6, 12].map(size => "each, from {size} units")
     expect tab.texts(css(".saving")) == ["$80 off", "$150 off"]

@@ -99,11 +99,11 @@ test "a member's list has each of their answers, and how it turned out" {
 
     tab.reload()
     expect tab.texts(css("tbody td")).chunks(5).map(cells => cells.join(" | ")) == [
-      "Egret | 1 unit at up to $330 | Mar 2, 2027, 12:00 PM |  | Still open",
+      "Egret | 1 unit at up to $330 | Mar 2, 2027, 12:00 PM (UTC) |  | Still open",
       "Dodo | 1 unit at up to $330 |  |  | Canceled",
-      "Crane | 1 unit at up to $330 | Mar 1, 2027, 9:00 AM |  | No run",
-      "Brant | 1 unit at up to $330 | Mar 1, 2027, 9:00 AM | $400 | Above your limit",
-      "Auk | 1 unit at up to $330 | Mar 1, 2027, 9:00 AM | $320 | You'd be in",
+      "Crane | 1 unit at up to $330 | Mar 1, 2027, 9:00 AM (UTC) |  | No run",
+      "Brant | 1 unit at up to $330 | Mar 1, 2027, 9:00 AM (UTC) | $400 | Above your limit",
+      "Auk | 1 unit at up to $330 | Mar 1, 2027, 9:00 AM (UTC) | $320 | You'd be in",
     ]
   })
 }

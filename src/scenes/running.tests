@@ -1,8 +1,9 @@
 // A designer takes an interest check from its draft to its end.
 import calls { Edit }
-import test_tabs { css }
+import test_tabs { BrowserTab, css, open_blank_tab }
 import server/scenarios { TestClient, becomes_true, wait }
 import ../account { joined }
+import ../closing
 import ../designs
 import ../main { play }
 import ../renders { tagged_png, uploading }
@@ -17,12 +18,12 @@ test "a designer opens a draft, extends it, closes it and drafts another round" 
     tab = dee.open_tab("/ic/{dee.send(Server.designs.add(board()))}")
     tab.click("Open for answers")
     tab.click("Open it")
-    expect tab.is_visible("Open until Mar 15, 2027, 10:00 AM")
+    expect tab.is_visible("Open until Mar 15, 2027, 10:00 AM (UTC)")
     expect not tab.is_visible("Edit draft") and not tab.is_visible("Save my answer")
 
     tab.click("Extend")
     tab.click("Extend it")
-    expect tab.is_visible("Open until Mar 22, 2027, 10:00 AM")
+    expect tab.is_visible("Open until Mar 22, 2027, 10:00 AM (UTC)")
 
     tab.click("Close now")
     tab.click("Close and count")
@@ -32,6 +33,36 @@ test "a designer opens a draft, extends it, closes it and drafts another round" 
     expect tab.is_visible("Edit Heron")
     tab.click("My designs")
     expect tab.texts(css(".card .badge")) == ["Draft", "Fell short"]
+  })
+}
+
+// A page reads the zone as it loads, so the first tab only signs its browser in.
+fn tab_in(zone: Str, member: TestClient, address: Str) -> BrowserTab {
+  member.open_tab("/", browser: zone).close()
+  tab = open_blank_tab(browser: zone)
+  tab.set_time_zone(zone)
+  tab.visit(address)
+  tab
+}
+
+test "a closing time is in the reader's time zone, which is named beside it" {
+  play(() => {
+    (dee, ann) = (joined("dee"), joined("ann"))
+    id = dee.send(Server.designs.add(board()))
+    designers = tab_in("America/New_York", dee, "/ic/{id}")
+    expect designers.is_visible("Time zone: America/New York")
+    designers.type("Closing time", "2027-03-05T18:00")
+    designers.click("Open for answers")
+    expect designers.has_text(css("dialog"), "until Mar 5, 2027, 6:00 PM (America/New York).")
+    designers.click("Open it")
+    expect designers.is_visible("Open until Mar 5, 2027, 6:00 PM (America/New York)")
+
+    _ = ann.send(answering(id, 1, 400))
+    members = tab_in("Asia/Tokyo", ann, "/answers")
+    expect members.is_visible("Mar 6, 2027, 8:00 AM (Asia/Tokyo)")
+    dee.send(Server.closing.close_early(id))
+    members.visit("/ic/{id}")
+    expect members.is_visible("Closed Mar 1, 2027, 6:00 PM (Asia/Tokyo)")
   })
 }
 

@@ -11,6 +11,7 @@ import ../../src/answers
 import ../../src/surveys { Listing }
 import ./layout { Field }
 import ./sign_in { SignInButton }
+import ./typed_money
 import ./wording { describe_answer, money }
 
 pub view InvitationToAnswer() {
@@ -97,6 +98,12 @@ view AnswerForm(listing: Listing, answer: Answer?, on.close) {
         label="Most you'd pay each ({@board.currency.code})"
         inputmode="decimal"
         value={edit @draft.limit}
+        on.input={
+          entry = copy @draft.limit.text()
+          if typed_money.without_sign(entry, @board.currency) is some(number) {
+            editing.enter(edit @draft.limit, number, shown: entry)
+          }
+        }
         required
       />
     </div>

@@ -51,6 +51,24 @@ test "the form says which prices a limit covers, as it's typed" {
   })
 }
 
+test "a limit may be typed with its own currency's sign, and no other" {
+  play(() => {
+    (id, ann) = (opened(joined("dee")), joined("ann"))
+    tab = ann.open_tab("/ic/{id}")
+    save_limit(tab, each("€350", "$0", "$", "$350.001"))
+    expect tab.count(css(".field-error")) == 1 and ann.send(Server.answers.mine(id)) is none
+
+    tab.type(limit_field, "$350")
+    expect tab.is_visible("You'd be counted at $320 and $250.") and tab.value(limit_field) == "$350"
+    tab.click("Save my answer")
+    expect ann.send(Server.answers.mine(id)) == Answer { quantity: 1, limit: 350 }
+
+    tab.click("Change my answer")
+    save_limit(tab, "$1,200.50")
+    expect ann.send(Server.answers.mine(id)) == Answer { quantity: 1, limit: 1200.50 }
+  })
+}
+
 test "everyone is warned that the totals can give an answer away, whatever the turnout" {
   play(() => {
     (id, ann) = (opened(joined("dee")), joined("ann"))

@@ -6,7 +6,7 @@ import ./account
 import ./state { State, Survey }
 import ./surveys { Listing }
 
-pub type Shelf = open | closed
+pub type Shelf = open | group_buys | closed
 pub type Search = Text where it.char_count() <= 100, "Keep a search to 100 characters."
 
 // `next` is what to pass as `cursor` for the following page, if there is one.
@@ -14,7 +14,8 @@ pub data CatalogPage { listings: List<Listing>, next: Text? }
 
 const page_size = 24
 
-// Open ones come with the soonest to close first, and closed ones with the latest first.
+// Open ones and open group buys come with the soonest to close first, and closed ones with the
+// latest first.
 export query browse(
   user: User?,
   db: State,
@@ -30,6 +31,7 @@ export query browse(
 
   in_order = match shelf {
     :open => db.surveys.all_by(it => it.open_until)
+    :group_buys => db.surveys.all_by(it => it.pledging_until)
     :closed => db.surveys.all_by(it => it.closed_at).reversed()
   }
 

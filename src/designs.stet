@@ -84,7 +84,7 @@ pub fn own_draft(db: State, user: User, id: Str) -> Survey {
   saved
 }
 
-fn check_closing_time(closes_at: Moment, now: Moment) {
+pub fn check_closing_time(closes_at: Moment, now: Moment) {
   if closes_at <= now {
     fail calls.invalid("That time has already passed.", field: "closes_at")
   }

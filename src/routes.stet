@@ -10,6 +10,7 @@ import ./closing
 import ./designs
 import ./discussion
 import ./ending_mail
+import ./group_buys
 import ./moderation
 import ./people
 import ./renders
@@ -32,6 +33,7 @@ pub fn add(edit router: backend.Router) {
     closing.add_routes(edit logged)
     designs.add_routes(edit logged)
     discussion.add_routes(edit logged)
+    group_buys.add_routes(edit logged)
     moderation.add_routes(edit logged)
     people.add_routes(edit logged)
     renders.add_routes(edit logged)

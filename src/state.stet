@@ -25,6 +25,9 @@ pub type UserName = Text
 
 pub type Stage = draft | open(closes_at: Moment) | closed(at: Moment, results: Results) | canceled
 
+// What may follow an interest check that found a run.
+pub type GroupBuy = open(deadline: Moment) | called_off
+
 pub data Render { id: Text, file: SavedFile }
 
 // An interest check. The code calls it a survey, since `check` is one of Stet's own words.
@@ -34,6 +37,7 @@ pub data Survey {
   renders: List<Render> = [],
   stage: Stage = :draft,
   is_hidden: Bool = false,
+  group_buy: GroupBuy? = none,
 }
 
 // Refuses, and says why, unless it's taking answers.
@@ -48,6 +52,18 @@ pub fn Survey.check_open(self, now: Moment) {
   }
 }
 
+// Refuses, and says why, unless its group buy is open.
+pub fn Survey.check_group_buy_open(self, now: Moment) {
+  claim succeeds == (@group_buy is some(:open(until)) and now < until)
+
+  match @group_buy {
+    some(:open(deadline)) if now < deadline => {}
+    some(:open(_)) => fail calls.invalid("This group buy has closed.")
+    some(:called_off) => fail calls.invalid("The designer has called off this group buy.")
+    none => fail calls.invalid("This interest check has no group buy.")
+  }
+}
+
 // Whether they answered, and weren't counted when it closed.
 pub fn Survey.left_out(self, member_id: Str) -> Bool {
   @stage is :closed(_, results) and results.leaves_out(member_id)
@@ -59,6 +75,7 @@ pub data SurveyIndexes {
   closed_at: store.Index<Moment>,
   due: store.Due,
   hidden: store.Index<Text>,  // by id
+  pledging_until: store.Index<Moment>,
 }
 
 pub SurveyIndexes is store.Indexes<Text, Survey> {
@@ -73,6 +90,8 @@ pub SurveyIndexes is store.Indexes<Text, Survey> {
       :closed(at, _) => @closed_at.add(at)
       :draft | :canceled => {}
     }
+
+    if survey.group_buy is some(:open(deadline)) { @pledging_until.add(deadline) }
   }
 }
 
@@ -193,6 +212,14 @@ pub State is saved_state.Stored {
 
     kept_counts = tx.keeps_rule("the saved results are the count of the answers", are_true_counts)
     proved require kept_counts
+
+    is_buy_in_order = surveys.all_changes(before.surveys, (_, was, next) => {
+      rules.group_buy_moves_in_order(was, next, tx.user_id, tx.now)
+    })
+
+    kept_buy_order =
+      tx.keeps_rule("only its designer or the clock moves a group buy on", is_buy_in_order)
+    proved require kept_buy_order
 
     only_own_posts = posts.all_changes(before.posts, (_, was, next) => {
       rules.keeps_author(was, next, tx.user_id, is_staff)

@@ -4,19 +4,27 @@ import ./results { results_of }
 import ./samples { board, march }
 
 // Dee has an interest check at each stage, whose id is that stage's name. Ann has answered the open
-// one.
+// one. The rest found a run.
 fn sample_state() -> State {
   var sample = State {}
   sample.surveys.insert("draft", dees(:draft))
   sample.surveys.insert("open", dees(:open(march(10))))
   sample.surveys.insert("canceled", dees(:canceled))
   sample.surveys.insert("closed", dees(closed_with(0, [0, 0, 0])))
+  sample.surveys.insert("run", with_run(none))
+  sample.surveys.insert("hidden run", Survey { ..with_run(none), is_hidden: true })
+  sample.surveys.insert("buying", with_run(:open(march(10))))
+  sample.surveys.insert("called off", with_run(:called_off))
   put_answer(edit sample, "open", "ann", 2)
   sample.posts.insert(("open", "1"), post_by("ann"))
   sample
 }
 
 fn dees(stage: Stage) -> Survey { Survey { designer_id: "dee", proposal: board(), stage } }
+
+fn with_run(group_buy: GroupBuy?) -> Survey {
+  Survey { ..dees(closed_with(1, [3, 3, 3])), group_buy }
+}
 
 fn closed_with(answer_count: Size, wanted: [Size], left_out: [Text] = []) -> Stage {
   :closed(march(4), results_of(board().breaks, answer_count, wanted, left_out: left_out))
@@ -42,6 +50,12 @@ fn is_allowed(user_id: Str, role: Role = :member, day: Int = 5, make_edit: fn(ed
 
 fn may_move(user_id: Str, id: Str, stage: Stage, day: Int = 5) -> Bool {
   is_allowed(user_id, day: day, db => db.surveys.put(id, dees(stage)))
+}
+
+fn may_move_buy(user_id: Str, id: Str, group_buy: GroupBuy?, day: Int = 5) -> Bool {
+  is_allowed(user_id, :admin, day, db => {
+    _ = db.surveys.update(id, survey => { survey.group_buy = group_buy })
+  })
 }
 
 test "only staff can set someone else's name" {
@@ -149,6 +163,23 @@ test "nobody is left out afterwards" {
   expect not may_move("dee", "closed", closed_with(0, [0, 0, 0], left_out: ["ann"]))
 }
 
+test "only its designer opens, extends or calls off a group buy, and only in time" {
+  (user_id, day) = (each("dee", "bo", ""), each(9, 10))
+  is_fair = user_id == "dee" and day == 9
+  expect may_move_buy(user_id, "run", :open(march(10)), day) == is_fair
+  expect may_move_buy(user_id, "buying", :open(march(20)), day) == is_fair
+  expect may_move_buy(user_id, "buying", :called_off, day) == is_fair
+}
+
+test "a group buy opens once, on a run that isn't hidden, and never goes backward" {
+  id = each("draft", "open", "canceled", "closed", "hidden run", "called off")
+  expect not may_move_buy("dee", id, :open(march(20)))
+  expect not may_move_buy("dee", "buying", :open(march(9)))
+  expect not may_move_buy("dee", each("buying", "called off"), none)
+  born_with_one = Survey { ..dees(:draft), group_buy: :open(march(20)) }
+  expect not is_allowed("dee", db => db.surveys.put("new", born_with_one))
+}
+
 test "a post is its author's, though staff may remove it" {
   expect is_allowed("bo", db => db.posts.put(("open", "2"), post_by("bo")))
   expect not is_allowed("bo", :admin, db => db.posts.put(("open", "2"), post_by("ann")))
@@ -164,11 +195,11 @@ test "only staff hide an interest check" {
   expect not is_allowed(each("bo", "dee"), db => db.surveys.put("open", hidden))
 }
 
-// Dee already has four, and Ann has posted once today.
+// Ann has posted once today.
 test "nobody goes past a quota" {
   extra = each(0, 1)
   may_propose = is_allowed("dee", db => {
-    for number in 4..200 + extra { db.surveys.insert("{number}", dees(:draft)) }
+    for number in db.surveys.size()..200 + extra { db.surveys.insert("{number}", dees(:draft)) }
   })
 
   may_post = is_allowed("ann", db => {

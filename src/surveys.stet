@@ -14,6 +14,9 @@ pub data Run { minimum: Int, price: Price, units: Int }
 // As much of a saved stage as everyone may know.
 pub type Phase = draft | open(closes_at: Moment) | closed(at: Moment, run: Run?) | canceled
 
+// As much of a saved group buy as everyone may know.
+pub type BuyPhase = open(deadline: Moment) | called_off
+
 pub data Listing {
   key id: Text,
   designer: Text,
@@ -22,6 +25,7 @@ pub data Listing {
   render_ids: List<Text>,
   phase: Phase,
   is_hidden: Bool,
+  group_buy: BuyPhase?,
 }
 
 // It has the proposal and the stage that are saved under its id, and its run is the one that won.
@@ -63,6 +67,11 @@ pub fn listing(db: State, user: User?, id: Str, saved: Survey) -> Listing {
       :open(closes_at) => :open(closes_at)
       :closed(at, results) => :closed(at, winning_run(results))
       :canceled => :canceled
+    },
+    group_buy: match saved.group_buy {
+      none => none
+      some(:open(deadline)) => :open(deadline)
+      some(:called_off) => :called_off
     },
   }
 }

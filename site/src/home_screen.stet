@@ -22,7 +22,11 @@ view HomeScreen(
       on.select={(@shelf, @after) = (value, "")}
     >
       view label(choice) {
-        if choice is :open { "Open now" } else { "Results" }
+        match choice {
+          :open => "Open now"
+          :group_buys => "Group buys"
+          :closed => "Results"
+        }
       }
     </tabs.Tabs>
     <input
@@ -57,6 +61,8 @@ view NothingFound(shelf: Shelf, search: Str) {
     } else if shelf is :open {
       <p>"Nothing is open just now."</p>
       <a class="button primary" href="/designs/new">"Propose a keyboard"</a>
+    } else if shelf is :group_buys {
+      <p>"No group buy is open just now."</p>
     } else {
       <p>"No interest check has closed yet."</p>
     }

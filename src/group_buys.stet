@@ -1,0 +1,43 @@
+// What a designer does with the group buy that follows their interest check. It goes by that
+// interest check's id.
+import calls
+import server/backend { Tx, User }
+import ./access
+import ./designs
+import ./state { State, Survey }
+
+export mutation open(user: User, edit db: State, edit tx: Tx, id: Text, closes_at: Moment) {
+  saved = access.own_survey(db, user, id)
+  found_run = saved.stage is :closed(_, results) and results.winner() is not none
+  if not found_run {
+    fail calls.invalid("A group buy needs an interest check that has closed with a run.")
+  }
+
+  if saved.group_buy is not none {
+    fail calls.invalid("An interest check has only one group buy.")
+  }
+
+  if saved.is_hidden {
+    fail calls.invalid("A group buy can't open while this is hidden.")
+  }
+
+  designs.check_closing_time(closes_at, tx.now)
+  db.surveys.put(id, Survey { ..saved, group_buy: :open(closes_at) })
+}
+
+export mutation extend(user: User, edit db: State, edit tx: Tx, id: Text, closes_at: Moment) {
+  saved = access.own_survey(db, user, id)
+  saved.check_group_buy_open(tx.now)
+  designs.check_closing_time(closes_at, tx.now)
+  if saved.group_buy is some(:open(current)) and closes_at <= current {
+    fail calls.invalid("Choose a time after the present deadline.", field: "closes_at")
+  }
+
+  db.surveys.put(id, Survey { ..saved, group_buy: :open(closes_at) })
+}
+
+export mutation call_off(user: User, edit db: State, edit tx: Tx, id: Text) {
+  saved = access.own_survey(db, user, id)
+  saved.check_group_buy_open(tx.now)
+  db.surveys.put(id, Survey { ..saved, group_buy: :called_off })
+}

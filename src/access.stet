@@ -26,7 +26,9 @@ pub spec fn may_see(db: State, user: User?, id: Str) -> Bool {
   if not saved.is_hidden { return true }
 
   member = user else return false
-  member.role >= Role.staff.rank() or db.own_answer(member, id) is not none
+  member.role >= Role.staff.rank()
+    or db.own_answer(member, id) is not none
+    or db.own_pledge(member, id) is not none
 }
 
 pub fn public_survey(db: State, id: Str) -> Survey? {
@@ -43,9 +45,10 @@ pub fn visible_survey(db: State, user: User?, id: Str) -> Survey? {
   if is_public(saved) or is_designer(user, saved) { return saved }
   if saved.stage is :draft { return none }
 
-  // Someone who answered before it was hidden can still withdraw, or learn the result.
-  has_answered = user is some(member) and db.own_answer(member, id) is not none
-  if has_answered or is_staff(user) { saved } else { none }
+  // Someone who answered or pledged before it was hidden can still withdraw, or learn the result.
+  is_involved = user is some(member)
+    and (db.own_answer(member, id) is not none or db.own_pledge(member, id) is not none)
+  if is_involved or is_staff(user) { saved } else { none }
 }
 
 // One that the user may not see is refused just as if it didn't exist.
@@ -86,6 +89,14 @@ pub fn survey_to_answer(db: State, user: User, id: Str) -> Survey {
 
 pub fn was_left_out(db: State, user: User, id: Str) -> Bool {
   db.surveys.get(id) is some(saved) and saved.left_out(user.id)
+}
+
+// ## Pledges
+
+pub fn survey_to_pledge_to(db: State, user: User, id: Str) -> Survey {
+  saved = survey(db, user, id)
+  if is_designer(user, saved) { fail calls.forbidden("You can't pledge to your own group buy.") }
+  saved
 }
 
 // ## Totals

@@ -82,11 +82,7 @@ export mutation give(
   answer = change.over(db.own_answer(user, id))
     else fail calls.invalid("Say how many you'd want, and the most you'd pay.")
 
-  most = survey.proposal.max_per_person
-  if answer.quantity > most {
-    fail calls.invalid("The designer allows up to {most} per person.", field: "quantity")
-  }
-
+  survey.check_quantity(answer.quantity)
   db.set_own_answer(user, id, answer)
   answer
 }

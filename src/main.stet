@@ -21,10 +21,11 @@ import ./results
 import ./routes
 import ./state { database }
 
-// No other code can look inside a saved answer.
+// No other code can look inside a saved answer or pledge.
 claim never uses private_rows.read_as except [
   state.State.own_answer,
   state.State.count_answers,
+  state.State.own_pledge,
   state.State.rules,
 ]
 

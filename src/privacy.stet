@@ -12,6 +12,7 @@ import ./closing { Report }
 import ./designs
 import ./discussion { PostText, Thread }
 import ./moderation
+import ./pledges { Pledged }
 import ./results { Results }
 import ./state { State, Survey }
 import ./surveys { Listing }
@@ -29,6 +30,8 @@ pub table Query | route: Str {
   my_answers    | "answers/all_mine"
   was_left_out  | "answers/was_left_out"
   report        | "closing/report"
+  my_pledge     | "pledges/mine"
+  my_pledges    | "pledges/all_mine"
   thread        | "discussion/thread"
   me            | "account/me"
   is_admin      | "account/is_admin"
@@ -46,6 +49,7 @@ type Reply =
   | answered(List<Answered>)
   | was_left_out(Bool)
   | report(Report?)
+  | pledged(List<Pledged>)
   | thread(Thread)
   | me(Me?)
   | is_admin(Bool)
@@ -67,6 +71,8 @@ fn run(db: State, user: User?, asked: Query, arguments: Arguments) -> Reply {
     :my_answers => :answered(answers.all_mine(member(user), db))
     :was_left_out => :was_left_out(answers.was_left_out(user, db, id))
     :report => :report(closing.report(user, db, id))
+    :my_pledge => :answer(pledges.mine(user, db, id))
+    :my_pledges => :pledged(pledges.all_mine(member(user), db))
     :thread => :thread(discussion.thread(user, db, id, cursor))
     :me => :me(account.me(user, db))
     :is_admin => :is_admin(account.is_admin(member(user)))

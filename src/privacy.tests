@@ -19,6 +19,7 @@ const mutations = """
   group_buys/call_off group_buys/extend group_buys/open
   moderation/set_hidden
   people/invite people/set_disabled people/set_role people/withdraw
+  pledges/give pledges/withdraw
   renders/add renders/remove
   reset/send_link reset/set_password
   """

@@ -13,6 +13,7 @@ import ./ending_mail
 import ./group_buys
 import ./moderation
 import ./people
+import ./pledges
 import ./renders
 import ./reset
 import ./state { database }
@@ -23,8 +24,9 @@ pub fn config() -> http.Config { http.Config {} }
 
 // A file's add_routes serves its queries and mutations.
 pub fn add(edit router: backend.Router) {
-  // The log names each mutation's caller, so with its id it would say who answered what.
+  // The log names each mutation's caller, so with its id it would say who answered or pledged what.
   answers.add_routes(edit router)
+  pledges.add_routes(edit router)
 
   // It shows these mutations' ids, so those mustn't be secrets.
   router.with(http.Options { logged_params: ["id"] }, logged => {

@@ -50,6 +50,14 @@ pub fn group_buy_moves_in_order(before: Survey?, after: Survey?, user_id: Str, n
   }
 }
 
+pub fn takes_pledge(found: Survey?, member_id: Str, now: Moment, is_withdrawal: Bool) -> Bool {
+  survey = found else return false
+  survey.designer_id != member_id
+    and survey.group_buy is some(:open(deadline))
+    and now < deadline
+    and (is_withdrawal or not survey.is_hidden)
+}
+
 pub fn keeps_author(before: Post?, after: Post?, user_id: Str, is_staff: Bool) -> Bool {
   was_theirs = before is none or before?.author_id == user_id
   if after is some(post) {

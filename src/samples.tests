@@ -7,6 +7,7 @@ import ../share/proposal { BoardName, Proposal }
 import ../share/tally { Answer }
 import ./answers
 import ./designs { Contents }
+import ./pledges
 import ./surveys
 
 pub fn board(name: BoardName = "Heron") -> Proposal {
@@ -36,4 +37,9 @@ pub fn as_seen(designer: TestClient, id: Str) -> Seen<Contents> {
 // The call that gives someone's first answer.
 pub fn answering(id: Str, quantity: Quantity, limit: Price) -> ExportCall<Answer?> {
   Server.answers.give(id, Edit.of(none, some(Answer { quantity, limit })))
+}
+
+// The call that makes someone's first pledge.
+pub fn pledging(id: Str, quantity: Quantity, limit: Price) -> ExportCall<Answer?> {
+  Server.pledges.give(id, Edit.of(none, some(Answer { quantity, limit })))
 }

@@ -1,6 +1,7 @@
 // What the server saves, and the rules that it follows. Rows are held in memory, and each change is
 // synced to a log on disk before the reply is sent.
 part answer_rows
+part pledge_rows
 
 import calls
 import time
@@ -64,6 +65,13 @@ pub fn Survey.check_group_buy_open(self, now: Moment) {
   }
 }
 
+pub fn Survey.check_quantity(self, quantity: Int) {
+  most = @proposal.max_per_person
+  if quantity > most {
+    fail calls.invalid("The designer allows up to {most} per person.", field: "quantity")
+  }
+}
+
 // Whether they answered, and weren't counted when it closed.
 pub fn Survey.left_out(self, member_id: Str) -> Bool {
   @stage is :closed(_, results) and results.leaves_out(member_id)
@@ -74,7 +82,8 @@ pub data SurveyIndexes {
   open_until: store.Index<Moment>,
   closed_at: store.Index<Moment>,
   due: store.Due,
-  hidden: store.Index<Text>,  // by id
+  hidden: store.Index<Text>,          // by id
+  with_group_buy: store.Index<Text>,  // by id
   pledging_until: store.Index<Moment>,
 }
 
@@ -91,12 +100,17 @@ pub SurveyIndexes is store.Indexes<Text, Survey> {
       :draft | :canceled => {}
     }
 
+    if survey.group_buy is not none { @with_group_buy.add(id) }
     if survey.group_buy is some(:open(deadline)) { @pledging_until.add(deadline) }
   }
 }
 
 // The page sends and receives an Answer, so anything that only the server should set goes here.
 pub data SavedAnswer { answer: Answer }
+
+// A pledge asks for what an answer does. Its member's name and address are saved with it, so that
+// nothing that happens to their account can change a buyer list.
+pub data SavedPledge { pledge: Answer, name: Text, email: Text }
 
 pub type PostText = Text
   where not it.is_blank() and it.char_count() <= 2_000, "Write up to 2,000 characters."
@@ -118,6 +132,9 @@ pub type State {
 
   // By survey and then member, so nobody has two answers to one survey. See answer_rows.stet.
   answers: store.Table<(Text, Text), Private<SavedAnswer>> = store.Table(),
+
+  // Likewise. See pledge_rows.stet.
+  pledges: store.Table<(Text, Text), Private<SavedPledge>> = store.Table(),
 
   // By survey and then id.
   pub posts: store.Table<(Text, Text), Post, store.InMemory, PostIndexes> = store.Table(),
@@ -151,7 +168,7 @@ pub State is saved_state.Stored {
   fn rules(before: State, after: State, edit tx: saved_state.Tx) {
     // A new table won't compile until it's listed here. Give it a rule, or write `name: _`. If a
     // member can add any number of rows to it, give it a quota too.
-    State { names, surveys, answers, posts } = after
+    State { names, surveys, answers, pledges, posts } = after
     is_staff = tx.role >= Role.staff.rank()
 
     only_own_name = names.all_changes(before.names, (member_id, _, _) => member_id == tx.user_id)
@@ -220,6 +237,28 @@ pub State is saved_state.Stored {
     kept_buy_order =
       tx.keeps_rule("only its designer or the clock moves a group buy on", is_buy_in_order)
     proved require kept_buy_order
+
+    only_own_pledges = pledges.all_changes(before.pledges, ((survey_id, member_id), _, next) => {
+      member_id == tx.user_id
+        and rules.takes_pledge(before.surveys.get(survey_id), member_id, tx.now, next is none)
+    })
+
+    kept_pledges =
+      tx.keeps_rule("a member changes only their own pledge, in time", only_own_pledges)
+    proved require kept_pledges
+
+    are_fair_pledges = pledges.all_changes(before.pledges, ((survey_id, member_id), _, next) => {
+      stored = next else return true
+      saved = stored.read(private_rows.read_as(member_id)) else return false
+      saved.name == (names.get(member_id) else "")
+        and tx.members.get(member_id)?.name == saved.email
+        and surveys.get(survey_id) is some(survey)
+        and saved.pledge.quantity <= survey.proposal.max_per_person
+    })
+
+    kept_fair_pledges =
+      tx.keeps_rule("a pledge is in its member's name, and within the limit", are_fair_pledges)
+    proved require kept_fair_pledges
 
     only_own_posts = posts.all_changes(before.posts, (_, was, next) => {
       rules.keeps_author(was, next, tx.user_id, is_staff)

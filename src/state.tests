@@ -180,6 +180,59 @@ test "a group buy opens once, on a run that isn't hidden, and never goes backwar
   expect not is_allowed("dee", db => db.surveys.put("new", born_with_one))
 }
 
+// Ann has an account here, and has pledged to "buying". `make_edit` is given her id.
+fn may_change_pledges(
+  is_by_ann: Bool = true,
+  is_hidden: Bool = false,
+  day: Int = 5,
+  make_edit: fn(edit State, Str),
+) -> Bool {
+  var before = sample_state(), tx = saved_state.fake_tx("", march(day))
+  ann = members.add_account(edit tx, "ann@example.com", members.no_password(), database)
+  saved_state.act_as(edit tx, if is_by_ann { ann.id } else { "bo" })
+  before.names.put(ann.id, "Ann")
+  _ = before.surveys.update("buying", survey => { survey.is_hidden = is_hidden })
+  put_pledge(edit before, "buying", ann.id, anns_pledge(1))
+
+  var after = copy before
+  make_edit(edit after, ann.id)
+  saved_state.run_rules(before, after, edit tx)
+  tx.broken_rule is none
+}
+
+fn anns_pledge(quantity: Int = 5) -> SavedPledge {
+  SavedPledge { pledge: Answer { quantity, limit: 400 }, name: "Ann", email: "ann@example.com" }
+}
+
+fn put_pledge(edit db: State, survey_id: Str, member_id: Str, saved: SavedPledge = anns_pledge()) {
+  db.pledges.put((survey_id, member_id), Private(member_id, saved))
+}
+
+test "a member changes only their own pledge, in time, and only withdraws it while it's hidden" {
+  (is_by_ann, is_hidden, day) = (each(true, false), each(true, false), each(9, 10))
+  may_change =
+    may_change_pledges(is_by_ann, is_hidden, day, (db, ann) => put_pledge(edit db, "buying", ann))
+  may_withdraw =
+    may_change_pledges(is_by_ann, is_hidden, day, (db, ann) => db.pledges.remove(("buying", ann)))
+  expect may_withdraw == (is_by_ann and day == 9) and may_change == (may_withdraw and not is_hidden)
+}
+
+test "a pledge is to someone else's open group buy" {
+  id = each("open", "run", "called off", "missing")
+  expect not may_change_pledges((db, ann) => put_pledge(edit db, id, ann))
+  expect not rules.takes_pledge(with_run(:open(march(10))), "dee", march(5), each(true, false))
+}
+
+test "a pledge is in its member's name, and within the limit per person" {
+  unfair = each(
+    anns_pledge(6),
+    SavedPledge { ..anns_pledge(), name: "Bo" },
+    SavedPledge { ..anns_pledge(), email: "bo@example.com" },
+  )
+
+  expect not may_change_pledges((db, ann) => put_pledge(edit db, "buying", ann, unfair))
+}
+
 test "a post is its author's, though staff may remove it" {
   expect is_allowed("bo", db => db.posts.put(("open", "2"), post_by("bo")))
   expect not is_allowed("bo", :admin, db => db.posts.put(("open", "2"), post_by("ann")))

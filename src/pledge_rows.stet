@@ -1,0 +1,19 @@
+// The only ways to the saved pledges, whose table is as private as that of the answers.
+part of state
+
+// ## One member's
+
+pub fn State.own_pledge(self, user: User, survey_id: Str) -> Answer? {
+  claim if result is not none { @pledges.get((survey_id, user.id))?.owner == user.id }
+
+  stored = try @pledges.get((survey_id, user.id))
+  stored.read(private_rows.read_as(user.id))?.pledge
+}
+
+// Saves their pledge, or withdraws it if that's none.
+pub fn State.set_own_pledge(edit self, user: User, survey_id: Str, given: SavedPledge?) {
+  match given {
+    some(saved) => @pledges.put((survey_id, user.id), Private(user.id, saved))
+    none => @pledges.remove((survey_id, user.id))
+  }
+}

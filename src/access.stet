@@ -2,6 +2,7 @@
 // test the user themselves. A user of none is a visitor.
 import calls
 import server/backend { Staff, User }
+import ../share/tally { BreakTotal }
 import ./results { FullResults }
 import ./roles { Role }
 import ./state { Post, State, Survey }
@@ -95,8 +96,15 @@ pub fn was_left_out(db: State, user: User, id: Str) -> Bool {
 
 pub fn survey_to_pledge_to(db: State, user: User, id: Str) -> Survey {
   saved = survey(db, user, id)
-  if is_designer(user, saved) { fail calls.forbidden("You can't pledge to your own group buy.") }
+  if is_designer(user, saved) {
+    fail calls.forbidden("You can't pledge to your own group buy.")
+  }
+
   saved
+}
+
+pub fn pledge_was_left_out(db: State, user: User, id: Str) -> Bool {
+  db.surveys.get(id) is some(saved) and saved.pledge_left_out(user.id)
 }
 
 // ## Totals
@@ -110,6 +118,12 @@ pub fn full_results(db: State, user: User?, id: Str) -> FullResults? {
   saved = try db.surveys.get(id)
   :closed(_, counted) = saved.stage else return none
   if is_designer(user, saved) { counted.in_full() } else { none }
+}
+
+pub fn shortfalls(db: State, user: User?, id: Str) -> List<BreakTotal>? {
+  saved = try db.surveys.get(id)
+  some(:closed(_, counted)) = saved.group_buy else return none
+  if is_designer(user, saved) { counted.totals_if_short() } else { none }
 }
 
 // ## Posts

@@ -68,11 +68,20 @@ pub fn State.count_answers(
       else panic("its owner can read it"),
   })
 
+  prove every i in 0..rows.size { responses[i].member_id == rows[i].owner }
+  count_enabled(breaks, responses, accounts)
+}
+
+// Answers and pledges are both counted by this.
+fn count_enabled(
+  breaks: [PriceBreak],
+  responses: [Response],
+  accounts: members.Members,
+) -> Results {
   disabled = responses.map(it => copy it.member_id).filter(id => accounts.get(id)?.disabled == true)
   left_out = Set.of(disabled)
-  prove every i in 0..rows.size { responses[i].member_id == rows[i].owner }
-  prove every row in rows {
-    left_out.has(row.owner) == (accounts.get(row.owner)?.disabled == true)
+  prove every response in responses {
+    left_out.has(response.member_id) == (accounts.get(response.member_id)?.disabled == true)
   }
 
   Results(breaks, responses, left_out)

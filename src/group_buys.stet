@@ -2,9 +2,11 @@
 // interest check's id.
 import calls
 import server/backend { Tx, User }
+import server/jobs
+import ../share/tally { BreakTotal }
 import ./access
 import ./designs
-import ./state { State, Survey }
+import ./state { database, State, Survey }
 
 export mutation open(user: User, edit db: State, edit tx: Tx, id: Text, closes_at: Moment) {
   saved = access.own_survey(db, user, id)
@@ -40,4 +42,35 @@ export mutation call_off(user: User, edit db: State, edit tx: Tx, id: Text) {
   saved = access.own_survey(db, user, id)
   saved.check_group_buy_open(tx.now)
   db.surveys.put(id, Survey { ..saved, group_buy: :called_off })
+}
+
+// ## Closing, which is the one time that its pledges are counted
+
+export mutation close_early(user: User, edit db: State, edit tx: Tx, id: Text) {
+  saved = access.own_survey(db, user, id)
+  saved.check_group_buy_open(tx.now)
+  close(edit db, edit tx, id, saved, tx.now)
+}
+
+// Closes each one at its deadline, until the server stops.
+pub fn close_each_when_due() {
+  jobs.when_due(database, db => db.surveys.times(it => it.pledges_due), close_if_due)
+}
+
+// This runs late if the server was down, but no pledge has been taken since the deadline.
+fn close_if_due(edit db: State, edit tx: Tx, id: Str) {
+  saved = db.surveys.get(id) else panic("a survey that's due exists")
+  if saved.group_buy is some(:open(deadline)) and deadline <= tx.now {
+    close(edit db, edit tx, id, saved, deadline)
+  }
+}
+
+fn close(edit db: State, edit tx: Tx, id: Str, saved: Survey, at: Moment) {
+  results = db.count_pledges(id, saved.proposal.breaks, tx.members)
+  db.surveys.put(id, Survey { ..saved, group_buy: :closed(at, results) })
+}
+
+// How each break did. This is none unless it fell short, and for anyone but its designer.
+export query shortfalls(user: User?, db: State, id: Text) -> List<BreakTotal>? by anyone {
+  access.shortfalls(db, user, id)
 }

@@ -1,3 +1,4 @@
+import calls { ExportCall }
 import server/scenarios { TestClient, anonymous }
 import ./account { joined, signed_in }
 import ./catalog
@@ -40,6 +41,15 @@ pub fn open_group_buys() -> List<Text> {
   anonymous().send(Server.catalog.browse(:group_buys, "", "")).listings.map(it => copy it.id)
 }
 
+// What a designer can do while it's open.
+pub fn changes_to(id: Str) -> List<ExportCall<()>> {
+  [
+    Server.group_buys.extend(id, march(20)),
+    Server.group_buys.close_early(id),
+    Server.group_buys.call_off(id),
+  ]
+}
+
 test "a designer opens a group buy, moves its deadline later, and calls it off for good" {
   play(() => {
     dee = joined("dee")
@@ -59,13 +69,13 @@ test "a designer opens a group buy, moves its deadline later, and calls it off f
     dee.send(Server.group_buys.call_off(id))
     expect buy_phase(anonymous(), id) == BuyPhase.called_off
     expect dee.send(Server.group_buys.open(id, march(6))) fails e and e.message.contains("only one")
-    for call in [Server.group_buys.extend(id, march(20)), Server.group_buys.call_off(id)] {
+    for call in changes_to(id) {
       expect dee.send(call) fails e and e.message.contains("called off")
     }
   })
 }
 
-test "only its designer opens, extends or calls off a group buy" {
+test "only its designer opens, extends, closes or calls off a group buy" {
   play(() => {
     dee = joined("dee")
     id = found_run(dee)
@@ -75,9 +85,7 @@ test "only its designer opens, extends or calls off a group buy" {
 
     dee.send(opening)
     for other in others {
-      for call in [Server.group_buys.extend(id, march(9)), Server.group_buys.call_off(id)] {
-        expect other.send(call) fails e and e.kind is :forbidden
-      }
+      for call in changes_to(id) { expect other.send(call) fails e and e.kind is :forbidden }
     }
   })
 }

@@ -15,6 +15,7 @@ import server/saved_state
 import ./access
 import ./closing
 import ./ending_mail
+import ./group_buys
 import ./people
 import ./privacy
 import ./results
@@ -26,22 +27,31 @@ claim never uses private_rows.read_as except [
   state.State.own_answer,
   state.State.count_answers,
   state.State.own_pledge,
+  state.State.count_pledges,
   state.State.rules,
 ]
 
 // Answers are only added up as their interest check closes, so there's no earlier total to leak.
 claim never uses state.State.count_answers except [closing.close, state.State.rules]
 
+// The same goes for pledges.
+claim never uses state.State.count_pledges except [group_buys.close, state.State.rules]
+
 // Who answered is only looked up to mail them.
 claim never uses state.State.respondents except [ending_mail.queue_batch]
 
 // Whether someone was left out is only looked up for them, and to spare them the mail.
-claim never uses results.Results.leaves_out except [access.was_left_out, ending_mail.queue_batch]
+claim never uses results.Results.leaves_out except [
+  access.was_left_out,
+  access.pledge_was_left_out,
+  ending_mail.queue_batch,
+]
 
 // Whatever else is sent, logged or mailed can only have the winning run in it. Nor can other code
 // make up Results, to compare with the saved ones.
 claim never uses results.Results.in_full except [access.full_results]
-claim never uses results.Results.new except [state.State.count_answers]
+claim never uses results.Results.totals_if_short except [access.shortfalls]
+claim never uses results.Results.new except [state.State.count_answers, state.State.count_pledges]
 
 fn main() {
   system.private_file_modes()  // so that this machine's other users can't read what it saves

@@ -1,4 +1,5 @@
-// The only ways to the saved pledges, whose table is as private as that of the answers.
+// The only ways to the saved pledges, whose table is as private as that of the answers. main.stet
+// says what may call the methods that go through everyone's.
 part of state
 
 // ## One member's
@@ -16,4 +17,22 @@ pub fn State.set_own_pledge(edit self, user: User, survey_id: Str, given: SavedP
     some(saved) => @pledges.put((survey_id, user.id), Private(user.id, saved))
     none => @pledges.remove((survey_id, user.id))
   }
+}
+
+// ## Everyone's
+
+// This leaves out everyone whose account is disabled in `accounts`.
+pub fn State.count_pledges(
+  self,
+  survey_id: Str,
+  breaks: [PriceBreak],
+  accounts: members.Members,
+) -> Results {
+  responses = @pledges.all().under(survey_id).values().map(stored => Response {
+    member_id: stored.owner,
+    answer: stored.read(private_rows.read_as(stored.owner))?.pledge
+      else panic("its owner can read it"),
+  })
+
+  count_enabled(breaks, responses, accounts)
 }

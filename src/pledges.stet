@@ -7,7 +7,7 @@ import ./account
 import ./state { SavedPledge, State }
 import ./surveys { Listing }
 
-pub data Pledged { listing: Listing, pledge: Answer }
+pub data Pledged { listing: Listing, pledge: Answer, was_left_out: Bool }
 
 // Every group buy that the user has pledged to, from the newest interest check to the oldest.
 export query all_mine(user: User, db: State) -> List<Pledged> {
@@ -20,11 +20,17 @@ fn pledged(db: State, user: User, id: Str) -> Pledged? {
   Pledged {
     listing: surveys.listing(db, user, id, try access.visible_survey(db, user, id)),
     pledge,
+    was_left_out: access.pledge_was_left_out(db, user, id),
   }
 }
 
 export query mine(user: User?, db: State, id: Text) -> Answer? by anyone {
   db.own_pledge(try user, id)
+}
+
+// Whether the user's pledge wasn't counted, because their account was disabled at the time.
+export query was_left_out(user: User?, db: State, id: Text) -> Bool by anyone {
+  user is some(member) and access.pledge_was_left_out(db, member, id)
 }
 
 // Makes a pledge, or changes it. The edit starts from none if there isn't one yet.

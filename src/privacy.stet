@@ -4,13 +4,14 @@ import calls { CallError, Edit, Seen }
 import error
 import server/backend { Staff, Tx, User }
 import ../share/proposal { Proposal }
-import ../share/tally { Answer }
+import ../share/tally { Answer, BreakTotal }
 import ./account { Me }
 import ./answers { Answered }
 import ./catalog { CatalogPage, Search, Shelf }
 import ./closing { Report }
 import ./designs
 import ./discussion { PostText, Thread }
+import ./group_buys
 import ./moderation
 import ./pledges { Pledged }
 import ./results { Results }
@@ -20,21 +21,23 @@ import ./surveys { Listing }
 // ## Queries
 
 // privacy.tests fails if the server has a query that isn't accounted for.
-pub table Query | route: Str {
-  browse        | "catalog/browse"
-  one_survey    | "surveys/one"
-  hidden        | "moderation/hidden"
-  my_designs    | "designs/mine"
-  my_draft      | "designs/draft"
-  my_answer     | "answers/mine"
-  my_answers    | "answers/all_mine"
-  was_left_out  | "answers/was_left_out"
-  report        | "closing/report"
-  my_pledge     | "pledges/mine"
-  my_pledges    | "pledges/all_mine"
-  thread        | "discussion/thread"
-  me            | "account/me"
-  is_admin      | "account/is_admin"
+pub table Query   | route: Str {
+  browse          | "catalog/browse"
+  one_survey      | "surveys/one"
+  hidden          | "moderation/hidden"
+  my_designs      | "designs/mine"
+  my_draft        | "designs/draft"
+  my_answer       | "answers/mine"
+  my_answers      | "answers/all_mine"
+  was_left_out    | "answers/was_left_out"
+  report          | "closing/report"
+  my_pledge       | "pledges/mine"
+  my_pledges      | "pledges/all_mine"
+  pledge_left_out | "pledges/was_left_out"
+  shortfalls      | "group_buys/shortfalls"
+  thread          | "discussion/thread"
+  me              | "account/me"
+  is_admin        | "account/is_admin"
 }
 
 // Each query takes the ones that it needs.
@@ -50,6 +53,7 @@ type Reply =
   | was_left_out(Bool)
   | report(Report?)
   | pledged(List<Pledged>)
+  | shortfalls(List<BreakTotal>?)
   | thread(Thread)
   | me(Me?)
   | is_admin(Bool)
@@ -73,6 +77,8 @@ fn run(db: State, user: User?, asked: Query, arguments: Arguments) -> Reply {
     :report => :report(closing.report(user, db, id))
     :my_pledge => :answer(pledges.mine(user, db, id))
     :my_pledges => :pledged(pledges.all_mine(member(user), db))
+    :pledge_left_out => :was_left_out(pledges.was_left_out(user, db, id))
+    :shortfalls => :shortfalls(group_buys.shortfalls(user, db, id))
     :thread => :thread(discussion.thread(user, db, id, cursor))
     :me => :me(account.me(user, db))
     :is_admin => :is_admin(account.is_admin(member(user)))

@@ -16,7 +16,7 @@ const mutations = """
   closing/close_early
   designs/add designs/cancel designs/delete designs/extend designs/open designs/update
   discussion/post discussion/remove
-  group_buys/call_off group_buys/extend group_buys/open
+  group_buys/call_off group_buys/close_early group_buys/extend group_buys/open
   moderation/set_hidden
   people/invite people/set_disabled people/set_role people/withdraw
   pledges/give pledges/withdraw

@@ -1,5 +1,5 @@
-// What's saved when an interest check closes. The fields are private, so code that holds a Survey
-// can still learn only its winning run. main.stet says what may ask for the rest.
+// What's saved when an interest check or a group buy closes. The fields are private, so code that
+// holds a Survey can still learn only its winning runs. main.stet says what may ask for the rest.
 import server/store
 import ../share/pricing { PriceBreak }
 import ../share/tally { Answer, BreakTotal }
@@ -49,4 +49,10 @@ pub data FullResults { answer_count: Size, totals: List<BreakTotal> }
 
 pub fn Results.in_full(self) -> FullResults {
   FullResults { answer_count: @answer_count, totals: @totals }
+}
+
+// All that a group buy's designer learns beyond the winner. It's none if a break won, since they
+// then get names, and beside those the totals would give limits away.
+pub fn Results.totals_if_short(self) -> List<BreakTotal>? {
+  if @winner() is none { @totals } else { none }
 }

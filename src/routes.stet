@@ -49,6 +49,7 @@ pub fn add(edit router: backend.Router) {
   router.background(() => account_mail.send_codes(database))
   router.background(() => account_mail.send_links(database))
   router.background(() => closing.close_each_when_due())
+  router.background(() => group_buys.close_each_when_due())
   router.background(() => ending_mail.queue_later_batches())
   router.background(() => ending_mail.send_queued())
 }

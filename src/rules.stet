@@ -35,7 +35,12 @@ pub fn takes_answer(found: Survey?, member_id: Str, now: Moment) -> Bool {
   survey.designer_id != member_id and survey.stage is :open(closes_at) and now < closes_at
 }
 
-pub fn group_buy_moves_in_order(before: Survey?, after: Survey?, user_id: Str, now: Moment) -> Bool {
+pub fn group_buy_moves_in_order(
+  before: Survey?,
+  after: Survey?,
+  user_id: Str,
+  now: Moment,
+) -> Bool {
   next = after else return true
   was = before else return next.group_buy is none
   if next.group_buy == was.group_buy { return true }
@@ -43,9 +48,11 @@ pub fn group_buy_moves_in_order(before: Survey?, after: Survey?, user_id: Str, n
   is_designer = was.designer_id == user_id
   found_run = was.stage is :closed(_, results) and results.winner() is not none
   match (was.group_buy, next.group_buy) {
-    (none, some(:open(deadline))) => is_designer and found_run and not was.is_hidden and now < deadline
+    (none, some(:open(deadline))) =>
+      is_designer and found_run and not was.is_hidden and now < deadline
     (some(:open(deadline)), some(:open(later))) => is_designer and now < deadline < later
     (some(:open(deadline)), some(:called_off)) => is_designer and now < deadline
+    (some(:open(deadline)), some(:closed(_, _))) => is_designer or deadline <= now
     else => false
   }
 }

@@ -27,7 +27,7 @@ pub type UserName = Text
 pub type Stage = draft | open(closes_at: Moment) | closed(at: Moment, results: Results) | canceled
 
 // What may follow an interest check that found a run.
-pub type GroupBuy = open(deadline: Moment) | called_off
+pub type GroupBuy = open(deadline: Moment) | closed(at: Moment, results: Results) | called_off
 
 pub data Render { id: Text, file: SavedFile }
 
@@ -59,7 +59,7 @@ pub fn Survey.check_group_buy_open(self, now: Moment) {
 
   match @group_buy {
     some(:open(deadline)) if now < deadline => {}
-    some(:open(_)) => fail calls.invalid("This group buy has closed.")
+    some(:open(_)) | some(:closed(_, _)) => fail calls.invalid("This group buy has closed.")
     some(:called_off) => fail calls.invalid("The designer has called off this group buy.")
     none => fail calls.invalid("This interest check has no group buy.")
   }
@@ -77,6 +77,13 @@ pub fn Survey.left_out(self, member_id: Str) -> Bool {
   @stage is :closed(_, results) and results.leaves_out(member_id)
 }
 
+// Whether they pledged, and weren't counted when its group buy closed.
+pub fn Survey.pledge_left_out(self, member_id: Str) -> Bool {
+  @group_buy is some(:closed(_, results)) and results.leaves_out(member_id)
+}
+
+pub data Deadline {}
+
 pub data SurveyIndexes {
   designer: store.Index<Text>,
   open_until: store.Index<Moment>,
@@ -85,6 +92,7 @@ pub data SurveyIndexes {
   hidden: store.Index<Text>,          // by id
   with_group_buy: store.Index<Text>,  // by id
   pledging_until: store.Index<Moment>,
+  pledges_due: store.Due<Deadline>,
 }
 
 pub SurveyIndexes is store.Indexes<Text, Survey> {
@@ -101,7 +109,10 @@ pub SurveyIndexes is store.Indexes<Text, Survey> {
     }
 
     if survey.group_buy is not none { @with_group_buy.add(id) }
-    if survey.group_buy is some(:open(deadline)) { @pledging_until.add(deadline) }
+    if survey.group_buy is some(:open(deadline)) {
+      @pledging_until.add(deadline)
+      @pledges_due.add(deadline)
+    }
   }
 }
 
@@ -259,6 +270,16 @@ pub State is saved_state.Stored {
     kept_fair_pledges =
       tx.keeps_rule("a pledge is in its member's name, and within the limit", are_fair_pledges)
     proved require kept_fair_pledges
+
+    are_true_buys = surveys.all_changes(before.surveys, (id, was, next) => {
+      survey = next else return true
+      some(:closed(_, results)) = survey.group_buy else return true
+      was?.group_buy == survey.group_buy
+        or results == before.count_pledges(id, survey.proposal.breaks, tx.members)
+    })
+
+    kept_buys = tx.keeps_rule("a group buy's result is the count of its pledges", are_true_buys)
+    proved require kept_buys
 
     only_own_posts = posts.all_changes(before.posts, (_, was, next) => {
       rules.keeps_author(was, next, tx.user_id, is_staff)

@@ -4,7 +4,7 @@ import ./results { results_of }
 import ./samples { board, march }
 
 // Dee has an interest check at each stage, whose id is that stage's name. Ann has answered the open
-// one. The rest found a run.
+// one. The rest found a run, and Cy has pledged to the group buy that's open.
 fn sample_state() -> State {
   var sample = State {}
   sample.surveys.insert("draft", dees(:draft))
@@ -15,6 +15,13 @@ fn sample_state() -> State {
   sample.surveys.insert("hidden run", Survey { ..with_run(none), is_hidden: true })
   sample.surveys.insert("buying", with_run(:open(march(10))))
   sample.surveys.insert("called off", with_run(:called_off))
+  sample.surveys.insert("bought", with_run(counted(1, [3, 3, 3])))
+  put_pledge(edit sample, "buying", "cy", SavedPledge {
+    pledge: Answer { quantity: 4, limit: 320 },
+    name: "Cy",
+    email: "cy@example.com",
+  })
+
   put_answer(edit sample, "open", "ann", 2)
   sample.posts.insert(("open", "1"), post_by("ann"))
   sample
@@ -218,7 +225,7 @@ test "a member changes only their own pledge, in time, and only withdraws it whi
 }
 
 test "a pledge is to someone else's open group buy" {
-  id = each("open", "run", "called off", "missing")
+  id = each("open", "run", "bought", "called off", "missing")
   expect not may_change_pledges((db, ann) => put_pledge(edit db, id, ann))
   expect not rules.takes_pledge(with_run(:open(march(10))), "dee", march(5), each(true, false))
 }
@@ -231,6 +238,23 @@ test "a pledge is in its member's name, and within the limit per person" {
   )
 
   expect not may_change_pledges((db, ann) => put_pledge(edit db, "buying", ann, unfair))
+}
+
+fn counted(pledge_count: Size, wanted: [Size]) -> GroupBuy {
+  :closed(march(4), results_of(board().breaks, pledge_count, wanted))
+}
+
+test "until its deadline, only its designer closes a group buy" {
+  (user_id, day) = (each("dee", "bo", ""), each(9, 10))
+  expect may_move_buy(user_id, "buying", counted(1, [0, 4, 4]), day)
+    == (user_id == "dee" or day == 10)
+}
+
+test "a group buy's result is the count of its pledges, and never changes" {
+  expect not may_move_buy("dee", "buying", each(counted(1, [4, 4, 4]), counted(0, [0, 0, 0])))
+  expect not may_move_buy("dee", each("run", "called off"), counted(0, [0, 0, 0]))
+  later = each(counted(0, [0, 0, 0]), GroupBuy.called_off, GroupBuy.open(march(20)))
+  expect not may_move_buy("dee", "bought", later)
 }
 
 test "a post is its author's, though staff may remove it" {

@@ -15,7 +15,7 @@ pub data Run { minimum: Int, price: Price, units: Int }
 pub type Phase = draft | open(closes_at: Moment) | closed(at: Moment, run: Run?) | canceled
 
 // As much of a saved group buy as everyone may know.
-pub type BuyPhase = open(deadline: Moment) | called_off
+pub type BuyPhase = open(deadline: Moment) | closed(at: Moment, run: Run?) | called_off
 
 pub data Listing {
   key id: Text,
@@ -71,6 +71,7 @@ pub fn listing(db: State, user: User?, id: Str, saved: Survey) -> Listing {
     group_buy: match saved.group_buy {
       none => none
       some(:open(deadline)) => :open(deadline)
+      some(:closed(at, results)) => :closed(at, winning_run(results))
       some(:called_off) => :called_off
     },
   }

@@ -2,10 +2,11 @@
 // test the user themselves. A user of none is a visitor.
 import calls
 import server/backend { Staff, User }
+import ../share/pricing { Currency, Price }
 import ../share/tally { BreakTotal }
 import ./results { FullResults }
 import ./roles { Role }
-import ./state { Post, State, Survey }
+import ./state { Buyer, Post, State, Survey }
 
 pub fn is_staff(user: User?) -> Bool { user is some(member) and member.role >= Role.staff.rank() }
 
@@ -124,6 +125,18 @@ pub fn shortfalls(db: State, user: User?, id: Str) -> List<BreakTotal>? {
   saved = try db.surveys.get(id)
   some(:closed(_, counted)) = saved.group_buy else return none
   if is_designer(user, saved) { counted.totals_if_short() } else { none }
+}
+
+// ## Buyers
+
+pub data BuyerList { price: Price, currency: Currency, buyers: List<Buyer> }
+
+pub fn buyer_list(db: State, user: User, id: Str) -> BuyerList {
+  no_list = "There's a buyer list only once a group buy has gone ahead."
+  saved = own_survey(db, user, id)
+  some(:closed(_, counted)) = saved.group_buy else fail calls.not_found(no_list)
+  run = counted.winner() else fail calls.not_found(no_list)
+  BuyerList { price: run.price, currency: saved.proposal.currency, buyers: db.buyers(id) }
 }
 
 // ## Posts

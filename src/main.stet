@@ -28,6 +28,7 @@ claim never uses private_rows.read_as except [
   state.State.count_answers,
   state.State.own_pledge,
   state.State.count_pledges,
+  state.State.buyers,
   state.State.rules,
 ]
 
@@ -37,13 +38,18 @@ claim never uses state.State.count_answers except [closing.close, state.State.ru
 // The same goes for pledges.
 claim never uses state.State.count_pledges except [group_buys.close, state.State.rules]
 
+// Who is in a group buy is only looked up for its designer.
+claim never uses state.State.buyers except [access.buyer_list]
+
 // Who answered is only looked up to mail them.
 claim never uses state.State.respondents except [ending_mail.queue_batch]
 
-// Whether someone was left out is only looked up for them, and to spare them the mail.
+// Whether someone was left out is only looked up for them, and to keep them off the buyer list
+// and spare them the mail.
 claim never uses results.Results.leaves_out except [
   access.was_left_out,
   access.pledge_was_left_out,
+  state.State.buyers,
   ending_mail.queue_batch,
 ]
 

@@ -36,3 +36,20 @@ pub fn State.count_pledges(
 
   count_enabled(breaks, responses, accounts)
 }
+
+// All that a designer learns about someone who is in.
+pub data Buyer { name: Text, email: Text, units: Quantity, amount: Money }
+
+// Those who are in, if its group buy went ahead. The list isn't saved at closing, since one change
+// can only save so much. It needn't be, as neither the result nor the pledges change after that.
+pub fn State.buyers(self, survey_id: Str) -> List<Buyer> {
+  some(:closed(_, results)) = @surveys.get(survey_id)?.group_buy else return []
+  run = results.winner() else return []
+  @pledges.all().under(survey_id).values().filter_map(stored => {
+    saved = stored.read(private_rows.read_as(stored.owner)) else panic("its owner can read it")
+    standing = tally.standing(saved.pledge, results.leaves_out(stored.owner), run.price)
+    if standing is not :included { return none }
+    units = saved.pledge.quantity
+    Buyer { name: saved.name, email: saved.email, units, amount: run.price * units }
+  })
+}

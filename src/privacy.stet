@@ -5,8 +5,10 @@ import error
 import server/backend { Staff, Tx, User }
 import ../share/proposal { Proposal }
 import ../share/tally { Answer, BreakTotal }
+import ./access { BuyerList }
 import ./account { Me }
 import ./answers { Answered }
+import ./buyers
 import ./catalog { CatalogPage, Search, Shelf }
 import ./closing { Report }
 import ./designs
@@ -35,6 +37,7 @@ pub table Query   | route: Str {
   my_pledges      | "pledges/all_mine"
   pledge_left_out | "pledges/was_left_out"
   shortfalls      | "group_buys/shortfalls"
+  buyers | "buyers/list"
   thread          | "discussion/thread"
   me              | "account/me"
   is_admin        | "account/is_admin"
@@ -54,6 +57,7 @@ type Reply =
   | report(Report?)
   | pledged(List<Pledged>)
   | shortfalls(List<BreakTotal>?)
+  | buyers(BuyerList)
   | thread(Thread)
   | me(Me?)
   | is_admin(Bool)
@@ -79,6 +83,7 @@ fn run(db: State, user: User?, asked: Query, arguments: Arguments) -> Reply {
     :my_pledges => :pledged(pledges.all_mine(member(user), db))
     :pledge_left_out => :was_left_out(pledges.was_left_out(user, db, id))
     :shortfalls => :shortfalls(group_buys.shortfalls(user, db, id))
+    :buyers => :buyers(buyers.list(member(user), db, id))
     :thread => :thread(discussion.thread(user, db, id, cursor))
     :me => :me(account.me(user, db))
     :is_admin => :is_admin(account.is_admin(member(user)))

@@ -24,10 +24,10 @@ const mutations = """
   reset/send_link reset/set_password
   """
 
-// These read accounts or files through a port, so the proof can't run them twice.
+// These read accounts, files or the store through a port, so the proof can't run them twice.
 const reads_by_port = """
   account/my_email people/list
-  /renders/:id/:render_id /restricted-renders/:id/:render_id
+  /buyer-lists/:id /renders/:id/:render_id /restricted-renders/:id/:render_id
   """
 
 const stets_own_routes = "live session sign_out /* /assets/* /healthz"

@@ -5,6 +5,7 @@ import server/verbs { Verbs }
 import ./account
 import ./account_mail
 import ./answers
+import ./buyers
 import ./catalog
 import ./closing
 import ./designs
@@ -31,6 +32,7 @@ pub fn add(edit router: backend.Router) {
   // It shows these mutations' ids, so those mustn't be secrets.
   router.with(http.Options { logged_params: ["id"] }, logged => {
     account.add_routes(edit logged)
+    buyers.add_routes(edit logged)
     catalog.add_routes(edit logged)
     closing.add_routes(edit logged)
     designs.add_routes(edit logged)
@@ -45,6 +47,7 @@ pub fn add(edit router: backend.Router) {
 
   router.stream("GET /renders/:id/:render_id", renders.send_public)
   router.stream("GET /restricted-renders/:id/:render_id", renders.send_restricted)
+  router.read("GET /buyer-lists/:id", buyers.send_file)
   backend.add_sign_out(edit router, database)
   router.background(() => account_mail.send_codes(database))
   router.background(() => account_mail.send_links(database))

@@ -3,8 +3,8 @@ import server/backend { Tx, User }
 import server/jobs
 import ../share/tally { BreakTotal }
 import ./access
-import ./ending_mail
 import ./state { database, State, Survey }
+import ./survey_mail
 
 // What the designer learns, and nobody else does.
 pub data Report { answer_count: Int, totals: List<BreakTotal> }
@@ -55,5 +55,5 @@ fn close_if_due(edit db: State, edit tx: Tx, id: Str) {
 fn close(edit db: State, edit tx: Tx, id: Str, saved: Survey, at: Moment) {
   results = db.count_answers(id, saved.proposal.breaks, tx.members)
   db.surveys.put(id, Survey { ..saved, stage: :closed(at, results) })
-  ending_mail.queue(db, edit tx, id, saved.designer_id)
+  survey_mail.queue(db, edit tx, id, saved.designer_id)
 }

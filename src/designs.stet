@@ -3,9 +3,9 @@ import calls { Edit, Seen }
 import server/backend { Tx, User }
 import ../share/proposal { Proposal }
 import ./access
-import ./ending_mail
 import ./quotas { max_surveys }
 import ./state { State, Survey }
+import ./survey_mail
 import ./surveys { Listing }
 
 // Those who have answered shouldn't wait for years because of a slip in a date.
@@ -111,5 +111,5 @@ export mutation cancel(user: User, edit db: State, edit tx: Tx, id: Text) {
   saved = access.own_survey(db, user, id)
   saved.check_open(tx.now)
   db.surveys.put(id, Survey { ..saved, stage: :canceled })
-  ending_mail.queue(db, edit tx, id, saved.designer_id)
+  survey_mail.queue(db, edit tx, id, saved.designer_id)
 }

@@ -6,11 +6,11 @@ import ../share/proposal { Proposal }
 import ./account { joined, signed_in }
 import ./answers
 import ./closing
-import ./ending_mail { last_mail_to }
 import ./main { play }
 import ./moderation
 import ./people { disable, enabled, id_of }
 import ./samples { answering, board, opened }
+import ./survey_mail { last_mail_to }
 import ./surveys { Run }
 
 with scenarios

@@ -14,13 +14,13 @@ import server/private_rows
 import server/saved_state
 import ./access
 import ./closing
-import ./ending_mail
 import ./group_buys
 import ./people
 import ./privacy
 import ./results
 import ./routes
 import ./state { database }
+import ./survey_mail
 
 // No other code can look inside a saved answer or pledge.
 claim never uses private_rows.read_as except [
@@ -42,7 +42,7 @@ claim never uses state.State.count_pledges except [group_buys.close, state.State
 claim never uses state.State.buyers except [access.buyer_list]
 
 // Who answered is only looked up to mail them.
-claim never uses state.State.respondents except [ending_mail.queue_batch]
+claim never uses state.State.respondents except [survey_mail.queue_batch]
 
 // Whether someone was left out is only looked up for them, and to keep them off the buyer list
 // and spare them the mail.
@@ -50,7 +50,7 @@ claim never uses results.Results.leaves_out except [
   access.was_left_out,
   access.pledge_was_left_out,
   state.State.buyers,
-  ending_mail.queue_batch,
+  survey_mail.queue_batch,
 ]
 
 // Whatever else is sent, logged or mailed can only have the winning run in it. Nor can other code

@@ -9,10 +9,10 @@ import ./account { joined }
 import ./answers
 import ./closing
 import ./designs
-import ./ending_mail { last_mail_to }
 import ./main { play }
 import ./people { disable, enabled }
 import ./samples { board, opened }
+import ./survey_mail { last_mail_to }
 import ./surveys { Run }
 
 const breaks: [(RunSize, Price)] = [(2, 400), (4, 320), (6, 250)]

@@ -10,7 +10,6 @@ import ./catalog
 import ./closing
 import ./designs
 import ./discussion
-import ./ending_mail
 import ./group_buys
 import ./moderation
 import ./people
@@ -18,6 +17,7 @@ import ./pledges
 import ./renders
 import ./reset
 import ./state { database }
+import ./survey_mail
 import ./surveys
 
 // To keep one user from filling the server, add `calls_per_tenant` (`stet doc OVERLOAD`).
@@ -53,8 +53,8 @@ pub fn add(edit router: backend.Router) {
   router.background(() => account_mail.send_links(database))
   router.background(() => closing.close_each_when_due())
   router.background(() => group_buys.close_each_when_due())
-  router.background(() => ending_mail.queue_later_batches())
-  router.background(() => ending_mail.send_queued())
+  router.background(() => survey_mail.queue_later_batches())
+  router.background(() => survey_mail.send_queued())
 }
 
 // Says who sent each request.

@@ -7,6 +7,7 @@ import ../share/tally { BreakTotal }
 import ./access
 import ./designs
 import ./state { database, State, Survey }
+import ./survey_mail
 
 export mutation open(user: User, edit db: State, edit tx: Tx, id: Text, closes_at: Moment) {
   saved = access.own_survey(db, user, id)
@@ -25,6 +26,7 @@ export mutation open(user: User, edit db: State, edit tx: Tx, id: Text, closes_a
 
   designs.check_closing_time(closes_at, tx.now)
   db.surveys.put(id, Survey { ..saved, group_buy: :open(closes_at) })
+  survey_mail.queue(db, edit tx, id, saved.designer_id, :group_buy_opened(closes_at))
 }
 
 export mutation extend(user: User, edit db: State, edit tx: Tx, id: Text, closes_at: Moment) {
@@ -42,6 +44,7 @@ export mutation call_off(user: User, edit db: State, edit tx: Tx, id: Text) {
   saved = access.own_survey(db, user, id)
   saved.check_group_buy_open(tx.now)
   db.surveys.put(id, Survey { ..saved, group_buy: :called_off })
+  survey_mail.queue(db, edit tx, id, saved.designer_id, :group_buy_ended)
 }
 
 // ## Closing, which is the one time that its pledges are counted
@@ -68,6 +71,7 @@ fn close_if_due(edit db: State, edit tx: Tx, id: Str) {
 fn close(edit db: State, edit tx: Tx, id: Str, saved: Survey, at: Moment) {
   results = db.count_pledges(id, saved.proposal.breaks, tx.members)
   db.surveys.put(id, Survey { ..saved, group_buy: :closed(at, results) })
+  survey_mail.queue(db, edit tx, id, saved.designer_id, :group_buy_ended)
 }
 
 // How each break did. This is none unless it fell short, and for anyone but its designer.

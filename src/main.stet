@@ -41,8 +41,9 @@ claim never uses state.State.count_pledges except [group_buys.close, state.State
 // Who is in a group buy is only looked up for its designer.
 claim never uses state.State.buyers except [access.buyer_list]
 
-// Who answered is only looked up to mail them.
+// Who answered or pledged is only looked up to mail them.
 claim never uses state.State.respondents except [survey_mail.queue_batch]
+claim never uses state.State.pledgers except [survey_mail.queue_batch]
 
 // Whether someone was left out is only looked up for them, and to keep them off the buyer list
 // and spare them the mail.

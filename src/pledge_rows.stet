@@ -21,6 +21,12 @@ pub fn State.set_own_pledge(edit self, user: User, survey_id: Str, given: SavedP
 
 // ## Everyone's
 
+// The ids of the next `most` members who have pledged, in order. To start, `after_id` is "".
+pub fn State.pledgers(self, survey_id: Str, after_id: Str, most: Int) -> List<Text> {
+  rest = @pledges.all().under(survey_id).after((survey_id, after_id))
+  rest.limit(most).keys().map(((_, member_id)) => copy member_id)
+}
+
 // This leaves out everyone whose account is disabled in `accounts`.
 pub fn State.count_pledges(
   self,

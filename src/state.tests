@@ -1,5 +1,6 @@
 // These tests break each rule in `State.rules` on purpose. The mutations never do, so nothing else
 // would notice if a rule were weakened or removed.
+import bytes
 import ./results { results_of }
 import ./samples { board, march }
 
@@ -285,4 +286,25 @@ test "nobody goes past a quota" {
 
   expect may_propose == (extra == 0) and may_post == (extra == 0)
   expect not is_allowed("ann", db => db.posts.insert(("open", "2"), post_by("ann", day: 4)))
+}
+
+// What was saved before there were group buys.
+data EarlierSurvey {
+  designer_id: Text,
+  proposal: Proposal,
+  renders: List<Render> = [],
+  stage: Stage = :draft,
+  is_hidden: Bool = false,
+}
+
+test "an interest check that closed earlier keeps its results, and has yet to open a group buy" {
+  earlier = EarlierSurvey {
+    designer_id: "dee",
+    proposal: board(),
+    stage: closed_with(1, [3, 3, 3]),
+  }
+
+  var saved = List<u8>()
+  bytes.write_row(earlier, edit saved)
+  expect bytes.read_row<Survey>(saved) == with_run(none)
 }

@@ -1,8 +1,9 @@
-// Tells the designer, and everyone who answered and wasn't left out, that an interest check has
-// closed or been canceled. Mail passes through other people's machines, so it only says what's
-// public.
+// Tells those involved that an interest check has ended, or that its group buy has opened or ended.
+// Mail passes through other people's machines, so it only says what's public.
 import error
 import json { Json }
+import locale
+import messages
 import smtp
 import system
 import server/backend { Tx }
@@ -12,7 +13,11 @@ import server/saved_state
 import ./mail_settings
 import ./state { database, State, Survey }
 
-data Notice { survey_id: Text, member_id: Text }
+pub type News = ended | group_buy_opened(deadline: Moment) | group_buy_ended
+
+News is Json
+
+data Notice { survey_id: Text, member_id: Text, news: News = :ended }
 
 Notice is Json { is_saved = true }
 
@@ -22,15 +27,16 @@ Notices is jobs.Queue {
   name = "ending_notices"
   Value = Notice
 
-  // An ending has a notice for each answer, however many that is.
+  // There's a notice for each answer or pledge, however many that is.
   max_backlog_from_jobs = system.no_limit
 }
 
 // One change can only save so much, and others wait for it. So notices are queued in batches, each
-// of which leaves a job for the next. Answers don't change after the ending, so none is missed.
+// of which leaves a job for the next. Answers and pledges don't change after their ending, so
+// none is missed.
 const batch_size = 1_000
 
-data Batch { survey_id: Text, after_member_id: Text }
+data Batch { survey_id: Text, after_member_id: Text, news: News = :ended }
 
 Batch is Json { is_saved = true }
 
@@ -41,24 +47,39 @@ Batches is jobs.Queue {
   Value = Batch
 }
 
-// Call this in the change that ends the survey, so that a crash can't lose the mail.
-pub fn queue(db: State, edit tx: Tx, survey_id: Str, designer_id: Str) {
-  Notices {}.add(edit tx, survey_id, Notice { survey_id, member_id: designer_id })
-  queue_batch(db, edit tx, Batch { survey_id, after_member_id: "" })
+// Call this in the change that makes the news, so that a crash can't lose the mail.
+pub fn queue(db: State, edit tx: Tx, survey_id: Str, designer_id: Str, news: News) {
+  if news is not :group_buy_opened(_) {
+    Notices {}.add(edit tx, survey_id, Notice { survey_id, member_id: designer_id, news })
+  }
+
+  queue_batch(db, edit tx, Batch { survey_id, after_member_id: "", news })
 }
 
 fn queue_batch(db: State, edit tx: Tx, batch: Batch) {
-  Batch { survey_id, after_member_id } = batch
+  Batch { survey_id, after_member_id, news } = batch
   ended = db.surveys.get(survey_id) else panic("an ended survey is never deleted")
-  member_ids = db.respondents(survey_id, after_member_id, batch_size)
+  is_for_pledgers = news is :group_buy_ended
+  member_ids = if is_for_pledgers {
+    db.pledgers(survey_id, after_member_id, batch_size)
+  } else {
+    db.respondents(survey_id, after_member_id, batch_size)
+  }
+
   for member_id in member_ids {
     // The run has no place for them, even if they're enabled before the mail goes.
-    if ended.left_out(member_id) { continue }
-    Notices {}.add(edit tx, survey_id, Notice { survey_id, member_id })
+    was_left_out = if is_for_pledgers {
+      ended.pledge_left_out(member_id)
+    } else {
+      ended.left_out(member_id)
+    }
+
+    if was_left_out { continue }
+    Notices {}.add(edit tx, survey_id, Notice { survey_id, member_id, news })
   }
 
   if member_ids.size == batch_size {
-    next = Batch { survey_id, after_member_id: member_ids[batch_size - 1] }
+    next = Batch { survey_id, after_member_id: member_ids[batch_size - 1], news }
     Batches {}.add(edit tx, survey_id, next)
   }
 }
@@ -75,11 +96,15 @@ pub fn send_queued() { Notices {}.run_calls(database, :one_peer, job => send(job
 fn send(job: jobs.Job<Notice>) {
   claim before mail.try_send_smtp(_, _, sent) {
     any saved_state.Database<State>.state(_) returned db {
-      db.surveys.row(job.value.survey_id) is some(ended) and sent.text.starts_with(summary(ended))
+      db.surveys.row(job.value.survey_id) is some(ended) and match job.value.news {
+        :ended => sent.text.starts_with(summary(ended))
+        :group_buy_opened(_) => true
+        :group_buy_ended => sent.text.starts_with(group_buy_summary(ended))
+      }
     }
   }
 
-  Notice { survey_id, member_id } = job.value
+  Notice { survey_id, member_id, news } = job.value
   survey = database.state().surveys.get(survey_id) else panic("an ended survey is never deleted")
   member = database.members().get(member_id) else return
   if member.disabled { return }
@@ -88,14 +113,39 @@ fn send(job: jobs.Job<Notice>) {
   link: Href = "{mail_settings.site_url()}/ic/{survey_id}"
   address =
     smtp.Address.parse_international(member.name) else fail jobs.give_up(error.other("bad address"))
+  (subject, text) = words_for(news, survey, link)
   message = smtp.Mail {
     sender: smtp.Mailbox { name: "", address: mailer.sender },
     to: [smtp.Mailbox { name: "", address }],
-    subject: "The interest check for {survey.proposal.name} has ended",
-    text: "{summary(survey)}\n\nSee what that means for you:\n{link}\n",
+    subject,
+    text,
   }
 
   jobs.require_sent(mail.try_send_smtp(mailer.relay, job.idempotency_key, message))
+}
+
+// The subject and the text.
+fn words_for(news: News, survey: Survey, link: Href) -> (Text, Text) {
+  name = survey.proposal.name
+  match news {
+    :ended => (
+      "The interest check for {name} has ended",
+      "{summary(survey)}\n\nSee what that means for you:\n{link}\n",
+    )
+    :group_buy_opened(deadline) => (
+      "A group buy for {name} has opened",
+      "A group buy for {name} is open until {in_utc(deadline)}.\n\nYour answer isn't a pledge. To take part, make one here:\n{link}\n",
+    )
+    :group_buy_ended => (
+      "The group buy for {name} has ended",
+      "{group_buy_summary(survey)}\n\nSee what that means for you:\n{link}\n",
+    )
+  }
+}
+
+// The server doesn't know the reader's time zone.
+fn in_utc(at: Moment) -> Text {
+  with Intl = messages.English {} { "{locale.date_time(at, zone: "UTC")} (UTC)" }
 }
 
 fn summary(survey: Survey) -> Text {
@@ -117,4 +167,12 @@ fn summary(survey: Survey) -> Text {
   :closed(_, results) = survey.stage else return "{board.name} has been called off."
   run = results.winner() else return "{board.name} didn't reach any of its price breaks."
   "A run of {board.name} works at {run.price} {board.currency.code} each."
+}
+
+fn group_buy_summary(survey: Survey) -> Text {
+  board = survey.proposal
+  some(:closed(_, results)) =
+    survey.group_buy else return "The group buy for {board.name} has been called off."
+  run = results.winner() else return "The group buy for {board.name} fell short."
+  "The group buy for {board.name} goes ahead at {run.price} {board.currency.code} each, for {run.wanted.with_noun("unit", "units")}."
 }

@@ -1,10 +1,16 @@
-import server/scenarios { Checkpoint, checkpoint, kill, last_as_reply, set_peer, start, wait }
+import server/scenarios {
+  Checkpoint, becomes_true, checkpoint, kill, last_as_reply, program_is_running, send_sigterm,
+  set_peer, start, wait,
+}
 import ./account { joined, signed_in }
 import ./closing
 import ./designs
+import ./disabling { answered_by_three }
+import ./group_buys { found_run, taking_pledges }
 import ./main { play }
-import ./people { invited }
-import ./samples { answering, board, opened }
+import ./people { disable, enabled, invited }
+import ./pledges { pledge_all, three_pledges, withdraw_pledge }
+import ./samples { answering, board, march, opened, pledging }
 
 with scenarios
 
@@ -12,6 +18,25 @@ pub fn last_mail_to(name: Str, since: Checkpoint) -> Text? {
   to_them: Text = "MAIL {name}@example.com"
   sent = since.outgoing_calls(to_them)
   if sent.is_empty() { none } else { last_as_reply(sent).body }
+}
+
+// If the server is killed just as the relay takes a mail, it sends that again with the same id.
+// Those count as one here, as they do in most mailboxes.
+pub fn mails_to(name: Str, since: Checkpoint) -> List<Text> {
+  to_them: Text = "MAIL {name}@example.com"
+  Map.of(since.outgoing_calls(to_them), sent => (sent.header("message-id"), sent.body)).values()
+}
+
+fn restart(is_crash: Bool) {
+  if is_crash { kill() } else { send_sigterm() }
+  expect becomes_true(1m, () => not program_is_running())
+  start([])
+}
+
+// The mail that's already queued is sent first.
+pub fn after_earlier_mail() -> Checkpoint {
+  wait(1m)
+  checkpoint()
 }
 
 test "the designer and those who answered all get the same mail, even after a crash" {
@@ -93,4 +118,111 @@ test "a limit reaches no mail and no log, and nobody's mail names another who an
     for limit in ["417.93", "41793"] { expect since.places_reached(limit) == [] }
     expect since.places_reached("ann@example.com") == [:mail("ann@example.com")]
   })
+}
+
+// ## Group buys
+
+test "when a group buy opens, everyone whose answer was counted gets one mail, even after a crash" {
+  play(() => {
+    (dee, _) = (joined("dee"), joined("eve"))
+    id = found_run(dee)
+    since = after_earlier_mail()
+    dee.send(Server.group_buys.open(id, march(5)))
+    is_crash = each(false, true)
+    restart(is_crash)
+    dee.send(Server.group_buys.extend(id, march(6)))
+    wait(2m)
+
+    text: Text = "A group buy for Heron is open until Mar 5, 2027, 12:00 PM (UTC).\n\nYour answer isn't a pledge. To take part, make one here:\nhttps://app.example/ic/{id}\n"
+    for name in ["ann", "bo", "cy"] { expect mails_to(name, since) == [text] }
+    for name in ["dee", "eve"] { expect mails_to(name, since) == [] }
+    expect is_crash or since.outgoing_calls("MAIL").size == 3
+  })
+}
+
+test "someone who was left out of the interest check isn't invited, but may pledge like anyone" {
+  play(() => {
+    dee = joined("dee")
+    id = answered_by_three(dee)
+    disable("cy")
+    dee.send(Server.closing.close_early(id))
+    since = after_earlier_mail()
+    _ = enabled("cy")
+    disable("bo")
+    dee.send(Server.group_buys.open(id, march(5)))
+    wait(1m)
+    expect ["ann", "bo", "cy"].map(name => mails_to(name, since).size) == [1, 0, 0]
+
+    pledge_all(id, [("cy", 5, 300)])
+    dee.send(Server.group_buys.close_early(id))
+    wait(1m)
+    expect ["ann", "bo", "cy"].map(name => mails_to(name, since).size) == [1, 0, 1]
+  })
+}
+
+table Ending | news: Str {
+  goes_ahead | "goes ahead at 250.00 USD each, for 9 units"
+  fell_short | "fell short"
+  called_off | "has been called off"
+}
+
+test "at any ending, the designer and those who pledged get the same mail, once" (ending: Ending) {
+  play(() => {
+    (dee, _) = (joined("dee"), joined("eve"))
+    id = taking_pledges(dee)
+    pledge_all(id, three_pledges + [("admin", 1, 100), ("bo", 1, 400)])
+    withdraw_pledge("bo", id)
+    if ending is :fell_short { withdraw_pledge("cy", id) }
+    since = after_earlier_mail()
+    if ending is :called_off { dee.send(Server.group_buys.call_off(id)) }
+    is_crash = each(false, true)
+    restart(is_crash)
+    wait(4h)
+
+    text: Text = "The group buy for Heron {ending.news}.\n\nSee what that means for you:\nhttps://app.example/ic/{id}\n"
+    for name in ["dee", "ann", "eve", "admin"] { expect mails_to(name, since) == [text] }
+    expect mails_to("cy", since).size == (if ending is :fell_short { 0 } else { 1 })
+    expect mails_to("bo", since) == []
+    expect is_crash
+      or since.outgoing_calls("MAIL").size == (if ending is :fell_short { 4 } else { 5 })
+  })
+}
+
+test "someone whose pledge was left out gets no mail, even if they're enabled before it goes" {
+  play(() => {
+    (dee, _) = (joined("dee"), joined("eve"))
+    id = taking_pledges(dee)
+    pledge_all(id, three_pledges)
+    disable("eve")
+    since = after_earlier_mail()
+
+    // Other mail takes up the queue's eight places, so that theirs has to wait.
+    set_peer("smtp", :slow(10s))
+    for _ in 0..8 { dee.send(Server.designs.cancel(opened(dee, board("Wren")))) }
+    dee.send(Server.group_buys.close_early(id))
+    _ = enabled("eve")
+    set_peer("smtp", :ok)
+    wait(5m)
+    expect mails_to("ann", since).size == 1 and mails_to("eve", since) == []
+  })
+}
+
+test "a pledge's limit reaches no mail and no log, and a buyer's address only their own mail" {
+  play(() => {
+    (dee, eve) = (joined("dee"), joined("eve"))
+    id = taking_pledges(dee)
+    since = after_earlier_mail()
+    expect eve.send(pledging(id, 6, 417.93)) fails e and e.kind is :invalid
+    _ = eve.send(pledging(id, 5, 417.93))
+    dee.send(Server.group_buys.close_early(id))
+    expect dee.get("/buyer-lists/{id}").contains("eve@example.com")
+    wait(1m)
+    for limit in ["417.93", "41793"] { expect since.places_reached(limit) == [] }
+    expect since.places_reached("eve@example.com") == [:mail("eve@example.com")]
+  })
+}
+
+test "mail that was queued before there were group buys is about the interest check" {
+  expect json.decode_saved<Notice>(`{"survey_id":"a","member_id":"b"}`).news is :ended
+  expect json.decode_saved<Batch>(`{"survey_id":"a","after_member_id":"b"}`).news is :ended
 }

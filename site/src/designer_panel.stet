@@ -7,6 +7,7 @@ import widgets/dialog
 import widgets/toasts
 import ../../src/closing
 import ../../src/designs { Contents }
+import ../../src/group_buys
 import ../../src/surveys { Listing }
 import ./wording { time_with_zone, time_zone }
 
@@ -68,7 +69,7 @@ view OpenControls(id: Text, closes_at: Moment) {
     <button class="ghost" on.click={await cancel(id)}>"Call it off"</button>
   </div>
   if @is_extending {
-    <ExtendDialog id={id} closes_at={closes_at} on.close={@is_extending = false}/>
+    <ExtendDialog id={id} closes_at={closes_at} is_group_buy={false} on.close={@is_extending = false}/>
   }
 }
 
@@ -91,18 +92,25 @@ fn cancel(id: Text) {
   if is_sure { await Server.designs.cancel(id) }
 }
 
-view ExtendDialog(id: Text, closes_at: Moment, on.close) {
+view ExtendDialog(id: Text, closes_at: Moment, is_group_buy: Bool, on.close) {
+  live noun = if is_group_buy { "deadline" } else { "closing time" }
+
   <dialog.Dialog aria-label="Give people more time" on.close={on.close()}>
     // allow(unchecked-edit): The server only moves the time later, so this can't undo a change.
     <form
       on.submit={
-        await Server.designs.extend(id, form)
-        toasts.show("The closing time has been moved.", kind: :success)
+        if is_group_buy {
+          await Server.group_buys.extend(id, form)
+        } else {
+          await Server.designs.extend(id, form)
+        }
+
+        toasts.show("The {@noun} has been moved.", kind: :success)
         on.close()
       }
     >
       <h2>"Give people more time"</h2>
-      <ClosingField label="New closing time" suggested={closes_at + 24h * 7}/>
+      <ClosingField label="New {@noun}" suggested={closes_at + 24h * 7}/>
       <footer>
         <button type="button" on.click={on.close()}>"Cancel"</button>
         <button class="primary">"Extend it"</button>
@@ -131,4 +139,72 @@ view AnotherRound(listing: Listing) {
   >
     "Draft another round"
   </button>
+}
+
+// ## Its group buy
+
+pub view GroupBuyOffer(listing: Listing) {
+  var in_two_weeks = (Clock.now() + 24h * 14).round_up(1h)
+
+  action open(closes_at: Moment) {
+    skip if running
+
+    detail = "It will take pledges until {time_with_zone(closes_at)}. Everyone whose answer was counted gets a mail. You can't open another on this interest check."
+    if await dialog.confirm("Open the group buy?", detail: detail, accept: "Open it") {
+      await Server.group_buys.open(listing.id, closes_at)
+    }
+  }
+
+  <section class="card stack">
+    <h2>"Next, find out who'd really buy"</h2>
+    <p class="muted">
+      "In a group buy, members pledge afresh, and the price is found again. If it goes ahead, you get each buyer's name, email address and quantity."
+    </p>
+    if listing.is_hidden {
+      <p>"A group buy can't open while this is hidden."</p>
+    } else {
+      <form on.submit={open(form)}>
+        <ClosingField label="Deadline" suggested={@in_two_weeks}/>
+        <button class="primary">"Open a group buy"</button>
+      </form>
+    }
+  </section>
+}
+
+pub view GroupBuyControls(id: Text, deadline: Moment) {
+  var is_extending = false
+
+  <section class="card stack" tabindex="-1">
+    <h2>"The pledges are sealed"</h2>
+    <p class="muted">
+      "You'll get the buyer list if it goes ahead. Until it closes, share this page with anyone who might want one."
+    </p>
+    <div class="row">
+      <button on.click={@is_extending = true}>"Extend"</button>
+      <button on.click={await close_group_buy(id)}>"Close now"</button>
+      <button class="ghost" on.click={await call_off_group_buy(id)}>"Call it off"</button>
+    </div>
+    if @is_extending {
+      <ExtendDialog id={id} closes_at={deadline} is_group_buy={true} on.close={@is_extending = false}/>
+    }
+  </section>
+}
+
+fn close_group_buy(id: Text) {
+  detail = "The pledges so far will be counted. You can't open it again, or open another."
+  if await dialog.confirm("Close the group buy now?", detail: detail, accept: "Close and count") {
+    await Server.group_buys.close_early(id)
+  }
+}
+
+fn call_off_group_buy(id: Text) {
+  is_sure = await dialog.confirm(
+    "Call off this group buy?",
+    detail: "You'll get no totals or names. You can't undo this, or open another.",
+    accept: "Yes, call it off",
+    decline: "Keep it open",
+    is_destructive: true,
+  )
+
+  if is_sure { await Server.group_buys.call_off(id) }
 }

@@ -1,13 +1,13 @@
-// What everyone learns when an interest check closes, and what that means for the viewer.
+// What everyone learns when an interest check or its group buy closes, and what that means for the viewer.
 import ../../share/pricing { Currency }
 import ../../share/tally { Answer }
-import ../../src/surveys { Run }
+import ../../src/surveys { BuyPhase, Run }
 import ./wording { describe_answer, money, units }
 
 pub view Outcome(run: Run?, answer: Answer?, was_left_out: Bool, currency: Currency) {
   <div class="outcome">
     <section class="verdict">
-      <h2>"The result"</h2>
+      <h2>"The interest check's result"</h2>
       if run is some(won) {
         <strong>"A run works at {money(won.price, currency)}"</strong>
         <p>
@@ -47,6 +47,40 @@ view MyStanding(run: Run?, answer: Answer, was_left_out: Bool, currency: Currenc
         "You asked for {describe_answer(answer, currency)}"
         if standing is :priced_out { ", so you wouldn't be in." } else { "." }
       </p>
+    }
+  </section>
+}
+
+// ## Group buys
+
+pub view BuyVerdict(phase: BuyPhase, currency: Currency, is_hidden: Bool) {
+  <section class="buy-verdict">
+    <h2>
+      if phase is :open(_) { "Now" } else { "The group buy's result" }
+    </h2>
+    match phase {
+      :open(_) => {
+        <strong>
+          if is_hidden { "Pledges can only be withdrawn" } else { "Taking pledges" }
+        </strong>
+        <p>
+          "At the deadline, the lowest price that the pledges earn wins. That may differ from the interest check's price, since only pledges count. There are no totals until then."
+        </p>
+      }
+      :closed(_, some(run)) => {
+        <strong>"It goes ahead at {money(run.price, currency)}"</strong>
+        <p>
+          "People pledged {units(run.units)} at that price, and the factory's minimum is {units(run.minimum)}."
+        </p>
+      }
+      :closed(_, none) => {
+        <strong>"It fell short"</strong>
+        <p>"The pledges didn't reach any price break's minimum, so the designer got no names."</p>
+      }
+      :called_off => {
+        <strong>"It was called off"</strong>
+        <p>"The pledges were never counted, so the designer got no totals or names."</p>
+      }
     }
   </section>
 }

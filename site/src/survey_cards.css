@@ -21,6 +21,7 @@
 .summary { padding: 1rem 1rem 0 }
 .summary p { margin-top: 0.5rem }
 .row { justify-content: space-between; padding: 1rem }
+.buy { padding-block: 0.75rem; border-top: 1px solid var(--border) }
 h3 { font-size: 1.15rem }
 h3 a { color: inherit; text-decoration: none }
 

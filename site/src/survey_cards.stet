@@ -1,6 +1,6 @@
 // Interest checks as a grid of cards.
 import widgets/relative_time { RelativeTime }
-import ../../src/surveys { Listing, Phase }
+import ../../src/surveys { BuyPhase, Listing, Phase }
 import ./keyboard { Keyboard }
 import ./wording { money, price_range, units }
 
@@ -30,8 +30,20 @@ view SurveyCard(listing: Listing) {
           {price_range(board.breaks, board.currency)}
         }
       </strong>
-      <PhaseBadge phase={listing.phase}/>
+      if listing.group_buy is none {
+        <PhaseBadge phase={listing.phase}/>
+      } else {
+        <span class="badge">"Interest check"</span>
+      }
     </div>
+    if listing.group_buy is some(buy) {
+      <div class="row buy">
+        if buy is :closed(_, some(run)) {
+          <strong class="price">"{units(run.units)} at {money(run.price, board.currency)}"</strong>
+        }
+        <BuyBadge phase={buy}/>
+      </div>
+    }
   </li>
 }
 
@@ -44,5 +56,16 @@ pub view PhaseBadge(phase: Phase) {
     :closed(_, some(_)) => <span class="badge success">"Run found"</span>
     :closed(_, none) => <span class="badge">"Fell short"</span>
     :canceled => <span class="badge">"Canceled"</span>
+  }
+}
+
+pub view BuyBadge(phase: BuyPhase) {
+  match phase {
+    :open(deadline) => <span class="badge primary">
+      <span>"Group buy closes " <RelativeTime at={deadline}/></span>
+    </span>
+    :closed(_, some(_)) => <span class="badge success">"Group buy went ahead"</span>
+    :closed(_, none) => <span class="badge">"Group buy fell short"</span>
+    :called_off => <span class="badge">"Group buy called off"</span>
   }
 }

@@ -6,16 +6,17 @@ import ../../src/answers
 import ../../src/closing
 import ../../src/discussion
 import ../../src/moderation
-import ../../src/surveys { Listing, Phase }
+import ../../src/surveys { BuyPhase, Listing, Phase }
 import ./answer_panel { AnswerPanel, InvitationToAnswer }
-import ./designer_panel { DesignerPanel }
+import ./designer_panel { DesignerPanel, GroupBuyOffer }
 import ./discussion_panel { Discussion }
 import ./gallery { Gallery }
+import ./group_buy { GroupBuy }
 import ./layout { Layout }
 import ./outcome { Outcome }
 import ./price_ladder { PriceLadder }
 import ./report { DesignerReport }
-import ./survey_cards { PhaseBadge }
+import ./survey_cards { BuyBadge, PhaseBadge }
 import ./wording { time_with_zone }
 
 view SurveyScreen(id: Text, edit posts_before: Text = "") at "/ic/{id}" in Layout {
@@ -37,16 +38,38 @@ view SurveyScreen(id: Text, edit posts_before: Text = "") at "/ic/{id}" in Layou
     }
   </header>
   <div class="row">
-    <PhaseBadge phase={@listing.phase}/>
-    <ClosingTime phase={@listing.phase}/>
+    if @listing.group_buy is some(buy) {
+      <BuyBadge phase={buy}/>
+      <Deadline phase={buy}/>
+    } else {
+      <PhaseBadge phase={@listing.phase}/>
+      <ClosingTime phase={@listing.phase}/>
+    }
   </div>
   if @listing.is_hidden {
     <p class="alert warning">
-      "Staff have hidden this. Only they, its designer and those who have answered can see it."
+      "Staff have hidden this. Only they, its designer and those who have answered or pledged can see it."
     </p>
+  }
+  if @listing.group_buy is some(buy) {
+    <GroupBuy listing={@listing} phase={buy}/>
+    <hgroup class="earlier">
+      <h2>"The interest check"</h2>
+      <ClosingTime phase={@listing.phase}/>
+      <p>"This came first. Its answers aren't pledges, and don't decide the group buy."</p>
+    </hgroup>
   }
   if @listing.phase is :closed(_, run) {
     <Outcome run={run} answer={@answer} was_left_out={@was_left_out} currency={@board.currency}/>
+  }
+  if @listing.phase is :closed(_, some(_)) and @listing.group_buy is none {
+    if @listing.is_mine {
+      <GroupBuyOffer listing={@listing}/>
+    } else {
+      <p class="muted">
+        "Nothing has been ordered. The designer may open a group buy next, where members can pledge."
+      </p>
+    }
   }
   if @report is some(report) {
     <DesignerReport report={report} currency={@board.currency}/>
@@ -88,6 +111,16 @@ view ClosingTime(phase: Phase) {
       :open(closes_at) => "Open until {time_with_zone(closes_at)}"
       :closed(at, _) => "Closed {time_with_zone(at)}"
       :canceled => "The designer called this off, so its answers were never counted."
+    }
+  </small>
+}
+
+view Deadline(phase: BuyPhase) {
+  <small class="muted">
+    match phase {
+      :open(deadline) => "Open until {time_with_zone(deadline)}"
+      :closed(at, _) => "Closed {time_with_zone(at)}"
+      :called_off => {}
     }
   </small>
 }

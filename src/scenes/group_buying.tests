@@ -1,0 +1,99 @@
+// A designer takes a group buy from its opening to its end, and everyone else follows it.
+import test_tabs { BrowserTab, css, open_tab }
+import server/scenarios { becomes_true, wait }
+import ../account { joined, signed_in }
+import ../closing
+import ../group_buys { found_run, taking_pledges }
+import ../main { play }
+import ../moderation
+import ../pledges { pledge_all }
+import ../samples { opened }
+
+with scenarios, test_tabs
+
+// The interest check's result, and then the group buy's.
+fn verdicts(tab: BrowserTab) -> List<Text> {
+  tab.texts(css(".verdict strong")) + tab.texts(css(".buy-verdict strong"))
+}
+
+test "a designer opens a group buy, extends it and closes it, and both results stay on show" {
+  play(() => {
+    dee = joined("dee")
+    id = found_run(dee)
+    tab = dee.open_tab("/ic/{id}")
+    tab.click("Open a group buy")
+    expect tab.has_text(css("dialog"), "until Mar 15, 2027, 10:00 AM (UTC).")
+    tab.click("Open it")
+    expect tab.is_visible("Open until Mar 15, 2027, 10:00 AM (UTC)")
+    expect verdicts(tab) == ["A run works at $250", "Taking pledges"]
+
+    tab.click("Extend")
+    tab.type("New deadline", "2027-03-14T10:00")
+    tab.click("Extend it")
+    expect tab.is_visible("Choose a time after the present deadline.")
+    tab.type("New deadline", "2027-03-22T10:00")
+    tab.click("Extend it")
+    expect tab.is_visible("Open until Mar 22, 2027, 10:00 AM (UTC)")
+
+    pledge_all(id, [("ann", 3, 320), ("cy", 4, 400)])
+    tab.click("Close now")
+    tab.click("Close and count")
+    expect tab.is_visible("From 3 answers. Only you can see these totals.")
+    for viewer in [tab, open_tab("/ic/{id}")] {
+      expect verdicts(viewer) == ["A run works at $250", "It goes ahead at $300"]
+      expect viewer.is_visible(
+        "People pledged 7 units at that price, and the factory's minimum is 5 units."
+      )
+      expect viewer.texts(css(".ladder .badge")) == ["Group buy's price", "Interest check's price"]
+      expect viewer.texts(css(".winner strong")) == ["$300"]
+      expect not ["Open a group buy", "Extend", "Close now"].any(label => viewer.is_visible(label))
+    }
+
+    tab.click("My designs")
+    expect tab.texts(css(".card .price")) == ["10 units at $250", "7 units at $300"]
+    expect tab.texts(css(".card .badge")) == ["Interest check", "Group buy went ahead"]
+  })
+}
+
+test "only the designer of a run that isn't hidden is offered a group buy" {
+  play(() => {
+    dee = joined("dee")
+    (id, no_run) = (found_run(dee), opened(dee))
+    dee.send(Server.closing.close_early(no_run))
+    expect not dee.open_tab("/ic/{no_run}").screen().contains("group buy")
+    members = signed_in("ann").open_tab("/ic/{id}")
+    expect members.has_text(css("main"), "The designer may open a group buy next")
+    expect not members.is_visible("Open a group buy")
+
+    signed_in("admin").send(Server.moderation.set_hidden(id, true))
+    designers = dee.open_tab("/ic/{id}")
+    expect designers.is_visible("A group buy can't open while this is hidden.")
+    expect not designers.is_visible("Open a group buy")
+  })
+}
+
+test "a visitor finds an open group buy, and sees it fall short or be called off" {
+  play(() => {
+    dee = joined("dee")
+    id = taking_pledges(dee)
+    tab = open_tab("/")
+    tab.click("Group buys")
+    expect tab.texts(css(".card .badge")) == ["Interest check", "Group buy closes in 2 hours"]
+    tab.click("Heron")
+    expect not ["Extend", "Close now", "Call it off"].any(label => tab.is_visible(label))
+
+    is_called_off = each(false, true)
+    if is_called_off {
+      designers = dee.open_tab("/ic/{id}", browser: "dee's")
+      designers.click("Call it off")
+      designers.click("Yes, call it off")
+    } else {
+      wait(3h)
+    }
+
+    verdict = if is_called_off { "It was called off" } else { "It fell short" }
+    expect becomes_true(5s, () => verdicts(tab) == ["A run works at $250", verdict])
+    tab.visit("/?shelf=group_buys")
+    expect tab.is_visible("No group buy is open just now.")
+  })
+}

@@ -10,6 +10,7 @@ view AccountScreen() at "/account" in Layout {
   <hgroup>
     <h1>"Your account"</h1>
     <p>"You sign in as {@email}, which only staff can see."</p>
+    <p>"If you're in a group buy that goes ahead, its designer gets that address too."</p>
   </hgroup>
   <form
     class="card"

@@ -14,11 +14,13 @@ import ./sign_in { SignInButton }
 import ./typed_money
 import ./wording { describe_answer, money }
 
+const privacy_note = "Nobody else sees your answer. The designer only gets totals, after closing. If very few people answer, the totals can give yours away. It isn't an order, and you pay nothing here."
+
 pub view InvitationToAnswer() {
   <section class="card stack">
     <h2>"Would you buy one?"</h2>
     <SignInButton class="primary">"Sign in to answer"</SignInButton>
-    <PrivacyNote/>
+    <PrivacyNote text={privacy_note}/>
   </section>
 }
 
@@ -39,15 +41,14 @@ pub view AnswerPanel(listing: Listing, answer: Answer?, is_staff: Bool) {
     } else {
       <AnswerForm listing={listing} answer={answer} on.close={@is_changing = false}/>
     }
-    <PrivacyNote/>
+    <PrivacyNote text={privacy_note}/>
   </section>
 }
 
 view GivenAnswer(listing: Listing, answer: Answer, is_staff: Bool, on.revise) {
   live decision = calls.deciding_on(answer)
 
-  <p class="given">{describe_answer(answer, listing.proposal.currency)}</p>
-  <Forecast board={listing.proposal} answer={answer}/>
+  <AnswerSummary board={listing.proposal} answer={answer}/>
   <div class="row">
     <button on.click={on.revise()}>"Change my answer"</button>
     <button
@@ -70,7 +71,6 @@ view GivenAnswer(listing: Listing, answer: Answer, is_staff: Bool, on.revise) {
 }
 
 view AnswerForm(listing: Listing, answer: Answer?, on.close) {
-  live board = listing.proposal
   var draft = Draft.of(answer).preset((edit new) => if answer is none { new.quantity.set(1) })
 
   // The device may be shared, so a limit is never stored on it.
@@ -85,35 +85,7 @@ view AnswerForm(listing: Listing, answer: Answer?, on.close) {
       on.close()
     }
   >
-    <div class="fields">
-      <Field
-        label="How many"
-        type="number"
-        min="1"
-        max={@board.max_per_person}
-        value={edit @draft.quantity}
-        required
-      />
-      <Field
-        label="Most you'd pay each ({@board.currency.code})"
-        inputmode="decimal"
-        value={edit @draft.limit}
-        on.input={
-          entry = copy @draft.limit.text()
-          if typed_money.without_sign(entry, @board.currency) is some(number) {
-            editing.enter(edit @draft.limit, number, shown: entry)
-          }
-        }
-        required
-      />
-    </div>
-    if @draft.value() is some(typed) {
-      <Forecast board={@board} answer={typed}/>
-    } else {
-      <p class="muted">
-        "Up to {@board.max_per_person} per person. Give your real limit, since everyone who's in gets the same price."
-      </p>
-    }
+    <AnswerFields board={listing.proposal} draft={edit @draft}/>
     <div class="row">
       <button class="primary">"Save my answer"</button>
       if answer is not none {
@@ -121,6 +93,45 @@ view AnswerForm(listing: Listing, answer: Answer?, on.close) {
       }
     </div>
   </form>
+}
+
+// ## What a pledge shares with an answer
+
+pub view AnswerFields(board: Proposal, edit draft: Draft<Answer?>) {
+  <div class="fields">
+    <Field
+      label="How many"
+      type="number"
+      min="1"
+      max={board.max_per_person}
+      value={edit @draft.quantity}
+      required
+    />
+    <Field
+      label="Most you'd pay each ({board.currency.code})"
+      inputmode="decimal"
+      value={edit @draft.limit}
+      on.input={
+        entry = copy @draft.limit.text()
+        if typed_money.without_sign(entry, board.currency) is some(number) {
+          editing.enter(edit @draft.limit, number, shown: entry)
+        }
+      }
+      required
+    />
+  </div>
+  if @draft.value() is some(typed) {
+    <Forecast board={board} answer={typed}/>
+  } else {
+    <p class="muted">
+      "Up to {board.max_per_person} per person. Give your real limit, since everyone who's in gets the same price."
+    </p>
+  }
+}
+
+pub view AnswerSummary(board: Proposal, answer: Answer) {
+  <p class="given">{describe_answer(answer, board.currency)}</p>
+  <Forecast board={board} answer={answer}/>
 }
 
 // What an answer would mean, going only by the price breaks.
@@ -136,9 +147,6 @@ view Forecast(board: Proposal, answer: Answer) {
   </p>
 }
 
-view PrivacyNote() {
-  <small class="muted privacy">
-    <Icon name={icons.lock}/>
-    "Nobody else sees your answer. The designer only gets totals, after closing. If very few people answer, the totals can give yours away. It isn't an order, and you pay nothing here."
-  </small>
+pub view PrivacyNote(text: Str) {
+  <small class="muted privacy"><Icon name={icons.lock}/>{text}</small>
 }

@@ -1,14 +1,23 @@
 // An interest check's group buy: how it stands, and what the viewer can do about it.
+import ../../share/tally { Answer }
+import ../../src/account { Me }
 import ../../src/surveys { BuyPhase, Listing }
 import ./designer_panel { GroupBuyControls }
 import ./outcome { BuyVerdict }
+import ./pledge_panel { InvitationToPledge, PledgePanel }
 
-pub view GroupBuy(listing: Listing, phase: BuyPhase) {
+pub view GroupBuy(listing: Listing, phase: BuyPhase, me: Me?, answer: Answer?, pledge: Answer?) {
   <h2>"The group buy"</h2>
   <div class="group-buy">
     <BuyVerdict phase={phase} currency={listing.proposal.currency} is_hidden={listing.is_hidden}/>
-    if phase is :open(deadline) and listing.is_mine {
-      <GroupBuyControls id={listing.id} deadline={deadline}/>
+    if phase is :open(deadline) {
+      if listing.is_mine {
+        <GroupBuyControls id={listing.id} deadline={deadline}/>
+      } else if me is some(member) {
+        <PledgePanel listing={listing} pledge={pledge} answer={answer} is_staff={member.is_staff}/>
+      } else {
+        <InvitationToPledge/>
+      }
     }
   </div>
 }

@@ -6,6 +6,7 @@ import ../../src/answers
 import ../../src/closing
 import ../../src/discussion
 import ../../src/moderation
+import ../../src/pledges
 import ../../src/surveys { BuyPhase, Listing, Phase }
 import ./answer_panel { AnswerPanel, InvitationToAnswer }
 import ./designer_panel { DesignerPanel, GroupBuyOffer }
@@ -24,6 +25,7 @@ view SurveyScreen(id: Text, edit posts_before: Text = "") at "/ic/{id}" in Layou
   live answer = await Server.answers.mine(id)
   live was_left_out = await Server.answers.was_left_out(id)
   live report = await Server.closing.report(id)
+  live pledge = await Server.pledges.mine(id)
   live thread = await Server.discussion.thread(id, @posts_before)
   live me = await Server.account.me()
   live board = @listing.proposal
@@ -52,7 +54,7 @@ view SurveyScreen(id: Text, edit posts_before: Text = "") at "/ic/{id}" in Layou
     </p>
   }
   if @listing.group_buy is some(buy) {
-    <GroupBuy listing={@listing} phase={buy}/>
+    <GroupBuy listing={@listing} phase={buy} me={@me} answer={@answer} pledge={@pledge}/>
     <hgroup class="earlier">
       <h2>"The interest check"</h2>
       <ClosingTime phase={@listing.phase}/>
@@ -79,7 +81,7 @@ view SurveyScreen(id: Text, edit posts_before: Text = "") at "/ic/{id}" in Layou
       <Gallery listing={@listing}/>
     </div>
     <aside class="stack">
-      <PriceLadder listing={@listing} answer={@answer}/>
+      <PriceLadder listing={@listing} answer={if @listing.group_buy is none { @answer } else { @pledge }}/>
       if @listing.is_mine {
         <DesignerPanel listing={@listing}/>
       } else if @listing.phase is :open(_) {

@@ -83,7 +83,7 @@ export mutation set_role(staff: Staff, edit _db: State, edit tx: Tx, id: Text, r
 }
 
 // For someone who has left. They're signed out and can't sign in, and their rows stay. An interest
-// check that closes meanwhile leaves out their answer.
+// check or a group buy that closes meanwhile leaves them out.
 export mutation set_disabled(
   staff: Staff,
   edit _db: State,

@@ -1,9 +1,11 @@
-// Everything that a member has answered, and how it turned out.
+// Everything that a member has answered or pledged, and how it turned out.
 import fields
 import extra/data_table
 import ../../share/tally
 import ../../src/answers { Answered }
+import ../../src/pledges
 import ./layout { Layout }
+import ./pledges_table { PledgesTable }
 import ./wording { describe_answer, money, time_with_zone }
 
 table Status | label: Str         | tone: Literal {
@@ -28,6 +30,7 @@ Row is fields.Fields
 
 view MyAnswers() at "/answers" in Layout {
   live answered = await Server.answers.all_mine()
+  live pledged = await Server.pledges.all_mine()
   live columns = [
     data_table.column("name", "Keyboard"),
     data_table.column("answer", "Your answer", sortable: false),
@@ -39,6 +42,14 @@ view MyAnswers() at "/answers" in Layout {
 
   <title>"My answers"</title>
   <hgroup><h1>"My answers"</h1><p>"Only you can see these."</p></hgroup>
+  if not @pledged.is_empty() {
+    <hgroup>
+      <h2>"Group buys"</h2>
+      <p>"Where you're in, the designer has your name, email address and quantity."</p>
+    </hgroup>
+    <PledgesTable pledged={@pledged}/>
+    <h2>"Interest checks"</h2>
+  }
   if @answered.is_empty() {
     <div class="empty">
       <p>"You haven't answered an interest check yet."</p>

@@ -3,10 +3,10 @@ import ../../share/tally { Answer }
 import ../../src/account { Me }
 import ../../src/surveys { BuyPhase, Listing }
 import ./designer_panel { GroupBuyControls }
-import ./outcome { BuyVerdict }
+import ./outcome { BuyVerdict, PledgeStanding }
 import ./pledge_panel { InvitationToPledge, PledgePanel }
 
-pub view GroupBuy(listing: Listing, phase: BuyPhase, me: Me?, answer: Answer?, pledge: Answer?) {
+pub view GroupBuy(listing: Listing, phase: BuyPhase, me: Me?, answer: Answer?, pledge: Answer?, was_left_out: Bool) {
   <h2>"The group buy"</h2>
   <div class="group-buy">
     <BuyVerdict phase={phase} currency={listing.proposal.currency} is_hidden={listing.is_hidden}/>
@@ -18,6 +18,8 @@ pub view GroupBuy(listing: Listing, phase: BuyPhase, me: Me?, answer: Answer?, p
       } else {
         <InvitationToPledge/>
       }
+    } else if pledge is some(mine) {
+      <PledgeStanding phase={phase} pledge={mine} was_left_out={was_left_out} currency={listing.proposal.currency}/>
     }
   </div>
 }

@@ -2,6 +2,7 @@
 import ../../share/pricing { Currency }
 import ../../share/tally { Answer }
 import ../../src/surveys { BuyPhase, Run }
+import ./pledge_status
 import ./wording { describe_answer, money, units }
 
 pub view Outcome(run: Run?, answer: Answer?, was_left_out: Bool, currency: Currency) {
@@ -28,7 +29,7 @@ view MyStanding(run: Run?, answer: Answer, was_left_out: Bool, currency: Currenc
   standing = tally.standing(answer, was_left_out, run?.price)
 
   <section class="standing" class.included={standing is :included}>
-    <h2>"For you"</h2>
+    <h2>"Your answer"</h2>
     if standing is :included and run is some(won) {
       <strong>"You'd be in"</strong>
       <p>
@@ -81,6 +82,26 @@ pub view BuyVerdict(phase: BuyPhase, currency: Currency, is_hidden: Bool) {
         <strong>"It was called off"</strong>
         <p>"The pledges were never counted, so the designer got no totals or names."</p>
       }
+    }
+  </section>
+}
+
+pub view PledgeStanding(phase: BuyPhase, pledge: Answer, was_left_out: Bool, currency: Currency) {
+  status = pledge_status.status_of(phase, pledge, was_left_out)
+
+  <section class="pledge-standing" class.included={status is :included}>
+    <h2>"Your pledge"</h2>
+    <strong>{status.label}</strong>
+    if status is :included and phase is :closed(_, some(run)) {
+      <p>"That's {units(pledge.quantity)} for {money(run.price * pledge.quantity, currency)} in all."</p>
+      <p>
+        "The designer has your name, email address and quantity, so expect to hear from them. You pay nothing here."
+      </p>
+    } else {
+      if status is :left_out {
+        <p>"Your pledge wasn't counted, because your account was disabled when this closed."</p>
+      }
+      <p>"You pledged {describe_answer(pledge, currency)}. The designer didn't get your name."</p>
     }
   </section>
 }

@@ -24,6 +24,7 @@ view PeopleScreen() at "/people" in Layout {
     <p>
       "A disabled member's answers are kept, but aren't counted in any interest check that closes while they're disabled."
     </p>
+    <p>"The same goes for their pledges to group buys."</p>
   </hgroup>
   <DataTable table={@table} label="People">
     view cell(person, field) {

@@ -26,6 +26,7 @@ view SurveyScreen(id: Text, edit posts_before: Text = "") at "/ic/{id}" in Layou
   live was_left_out = await Server.answers.was_left_out(id)
   live report = await Server.closing.report(id)
   live pledge = await Server.pledges.mine(id)
+  live pledge_left_out = await Server.pledges.was_left_out(id)
   live thread = await Server.discussion.thread(id, @posts_before)
   live me = await Server.account.me()
   live board = @listing.proposal
@@ -54,7 +55,7 @@ view SurveyScreen(id: Text, edit posts_before: Text = "") at "/ic/{id}" in Layou
     </p>
   }
   if @listing.group_buy is some(buy) {
-    <GroupBuy listing={@listing} phase={buy} me={@me} answer={@answer} pledge={@pledge}/>
+    <GroupBuy listing={@listing} phase={buy} me={@me} answer={@answer} pledge={@pledge} was_left_out={@pledge_left_out}/>
     <hgroup class="earlier">
       <h2>"The interest check"</h2>
       <ClosingTime phase={@listing.phase}/>

@@ -15,7 +15,7 @@ with scenarios, test_tabs
 const not_counted =
   "Your answer wasn't counted, because your account was disabled when this closed."
 
-// What the interest check says under "For you".
+// What the interest check says under "Your answer".
 fn standing(member: TestClient, id: Str) -> List<Text> {
   member.open_tab("/ic/{id}").texts(css(".standing strong, .standing p"))
 }

@@ -5,5 +5,5 @@
 .bar.reached { background: var(--success) }
 
 @media (min-width: 48rem) {
-  .report :global(.progress-cell) { width: 50% }
+  .report :global(.progress-cell), .shortfalls :global(.progress-cell) { width: 50% }
 }

@@ -1,4 +1,4 @@
-// The designer's view of a closed interest check: how each price break fared.
+// The designer's view of a closed interest check, or of a group buy that fell short: how each price break fared.
 import fields
 import locale
 import extra/data_table
@@ -23,15 +23,6 @@ fn rows_of(totals: [BreakTotal]) -> List<Row> {
 }
 
 pub view DesignerReport(report: Report, currency: Currency) {
-  live columns = [
-    data_table.column("price", "Price each"),
-    data_table.column("minimum", "Minimum"),
-    data_table.column("wanted", "Wanted"),
-    data_table.column("progress", "Progress", cell_class: "progress-cell", has_data: false),
-    data_table.column("shortfall", "Result"),
-  ]
-  live table = data_table.table(rows_of(report.totals), row => "{row.minimum}", @columns)
-
   <div class="stack report">
     <hgroup>
       <h2>"How each break did"</h2>
@@ -39,18 +30,41 @@ pub view DesignerReport(report: Report, currency: Currency) {
         "From {report.answer_count.with_noun("answer", "answers")}. Only you can see these totals."
       </p>
     </hgroup>
-    <data_table.Table table={@table} label="How each break did">
-      view cell(row, field) {
-        match field {
-          "price" => <strong>{money(row.price, currency)}</strong>
-          "minimum" => "{locale.number(row.minimum)}"
-          "wanted" => "{locale.number(row.wanted)}"
-          "progress" => <Progress row={row}/>
-          else => <Verdict row={row}/>
-        }
-      }
-    </data_table.Table>
+    <BreaksTable label="How each break did" totals={report.totals} currency={currency}/>
   </div>
+}
+
+pub view Shortfalls(totals: List<BreakTotal>, currency: Currency) {
+  <div class="stack shortfalls">
+    <hgroup>
+      <h3>"How far the pledges fell short"</h3>
+      <p>"Only you can see this. To try other prices, draft another round."</p>
+    </hgroup>
+    <BreaksTable label="How far the pledges fell short" totals={totals} currency={currency}/>
+  </div>
+}
+
+view BreaksTable(label: Str, totals: List<BreakTotal>, currency: Currency) {
+  live columns = [
+    data_table.column("price", "Price each"),
+    data_table.column("minimum", "Minimum"),
+    data_table.column("wanted", "Wanted"),
+    data_table.column("progress", "Progress", cell_class: "progress-cell", has_data: false),
+    data_table.column("shortfall", "Result"),
+  ]
+  live table = data_table.table(rows_of(totals), row => "{row.minimum}", @columns)
+
+  <data_table.Table table={@table} label={label}>
+    view cell(row, field) {
+      match field {
+        "price" => <strong>{money(row.price, currency)}</strong>
+        "minimum" => "{locale.number(row.minimum)}"
+        "wanted" => "{locale.number(row.wanted)}"
+        "progress" => <Progress row={row}/>
+        else => <Verdict row={row}/>
+      }
+    }
+  </data_table.Table>
 }
 
 view Progress(row: Row) {

@@ -5,10 +5,12 @@ import ../../src/account
 import ../../src/answers
 import ../../src/closing
 import ../../src/discussion
+import ../../src/group_buys
 import ../../src/moderation
 import ../../src/pledges
 import ../../src/surveys { BuyPhase, Listing, Phase }
 import ./answer_panel { AnswerPanel, InvitationToAnswer }
+import ./buyer_list { Buyers }
 import ./designer_panel { DesignerPanel, GroupBuyOffer }
 import ./discussion_panel { Discussion }
 import ./gallery { Gallery }
@@ -16,7 +18,7 @@ import ./group_buy { GroupBuy }
 import ./layout { Layout }
 import ./outcome { Outcome }
 import ./price_ladder { PriceLadder }
-import ./report { DesignerReport }
+import ./report { DesignerReport, Shortfalls }
 import ./survey_cards { BuyBadge, PhaseBadge }
 import ./wording { time_with_zone }
 
@@ -27,6 +29,7 @@ view SurveyScreen(id: Text, edit posts_before: Text = "") at "/ic/{id}" in Layou
   live report = await Server.closing.report(id)
   live pledge = await Server.pledges.mine(id)
   live pledge_left_out = await Server.pledges.was_left_out(id)
+  live shortfalls = await Server.group_buys.shortfalls(id)
   live thread = await Server.discussion.thread(id, @posts_before)
   live me = await Server.account.me()
   live board = @listing.proposal
@@ -56,6 +59,8 @@ view SurveyScreen(id: Text, edit posts_before: Text = "") at "/ic/{id}" in Layou
   }
   if @listing.group_buy is some(buy) {
     <GroupBuy listing={@listing} phase={buy} me={@me} answer={@answer} pledge={@pledge} was_left_out={@pledge_left_out}/>
+    if @listing.is_mine and buy is :closed(_, some(_)) { <Buyers id={id}/> }
+    if @shortfalls is some(totals) { <Shortfalls totals={totals} currency={@board.currency}/> }
     <hgroup class="earlier">
       <h2>"The interest check"</h2>
       <ClosingTime phase={@listing.phase}/>

@@ -55,6 +55,48 @@ test "a designer opens a group buy, extends it and closes it, and both results s
   })
 }
 
+test "at the deadline the designer gets the buyer list, with its totals and nobody's limit" {
+  play(() => {
+    (dee, eve) = (joined("dee"), joined("eve"))
+    id = taking_pledges(dee)
+    pledge_all(id, [("eve", 2, 250), ("cy", 4, 417.93), ("ann", 3, 320), ("bo", 1, 249.99)])
+    wait(179m)
+    tab = dee.open_tab("/ic/{id}")
+    expect tab.count(css(".buyers")) == 0
+    expect becomes_true(2m, () => tab.is_visible("9 units at $250, which is $2,250 in all"))
+    expect tab.texts(css(".buyers tbody td")).chunks(4).map(cells => cells.join(" | ")) == [
+      "ann | ann@example.com | 3 | $750",
+      "cy | cy@example.com | 4 | $1,000",
+      "eve | eve@example.com | 2 | $500",
+    ]
+
+    expect tab.count(css(".shortfalls")) == 0
+    expect not ["417.93", "249.99", "bo@"].any(secret => tab.received_text().contains(secret))
+    expect tab.attribute("Download as CSV", "href") == "/buyer-lists/{id}"
+    for other in [eve, signed_in("admin")] {
+      expect other.open_tab("/ic/{id}").count(css(".buyers")) == 0
+    }
+  })
+}
+
+test "if it falls short the designer sees by how much, and if it's called off, nothing" {
+  play(() => {
+    (dee, eve) = (joined("dee"), joined("eve"))
+    id = taking_pledges(dee)
+    pledge_all(id, [("ann", 3, 320), ("eve", 2, 250)])
+    is_called_off = each(false, true)
+    if is_called_off { dee.send(Server.group_buys.call_off(id)) }
+    wait(3h)
+
+    tab = dee.open_tab("/ic/{id}")
+    expected: List<Text> = if is_called_off { [] } else { ["2 units short", "3 units short"] }
+    expect tab.texts(css(".shortfalls .badge")) == expected
+    expect tab.texts(css(".report .badge")) == ["Reached", "Winning price"]
+    expect tab.count(css(".buyers")) == 0 and not tab.received_text().contains("@example.com")
+    expect eve.open_tab("/ic/{id}").count(css(".shortfalls")) == 0
+  })
+}
+
 test "only the designer of a run that isn't hidden is offered a group buy" {
   play(() => {
     dee = joined("dee")

@@ -24,6 +24,7 @@ data Row {
   closing: Moment?,
   winning_price: Text,
   status: Status,
+  is_taking_pledges: Bool,
 }
 
 Row is fields.Fields
@@ -59,7 +60,10 @@ view MyAnswers() at "/answers" in Layout {
     <data_table.Table table={@table} label="My answers">
       view cell(row, field) {
         match field {
-          "name" => <a class="row-link" href="/ic/{row.id}">{row.name}</a>
+          "name" => {
+            <a class="row-link" href="/ic/{row.id}">{row.name}</a>
+            if row.is_taking_pledges { " " <span class="badge primary">"Group buy open"</span> }
+          }
           "closing" => if row.closing is some(at) { {time_with_zone(at)} }
           "status" => <span class="badge {row.status.tone}">{row.status.label}</span>
           else => "{@table.cell_text(row, field)}"
@@ -87,6 +91,7 @@ fn row_for(answered: Answered) -> Row {
       ""
     },
     status: status_of(answered),
+    is_taking_pledges: listing.group_buy is some(:open(_)) and not listing.is_hidden,
   }
 }
 

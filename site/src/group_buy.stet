@@ -5,11 +5,15 @@ import ../../src/surveys { BuyPhase, Listing }
 import ./designer_panel { GroupBuyControls }
 import ./outcome { BuyVerdict, PledgeStanding }
 import ./pledge_panel { InvitationToPledge, PledgePanel }
+import ./price_ladder { PriceLadder }
 
 pub view GroupBuy(listing: Listing, phase: BuyPhase, me: Me?, answer: Answer?, pledge: Answer?, was_left_out: Bool) {
   <h2>"The group buy"</h2>
   <div class="group-buy">
-    <BuyVerdict phase={phase} currency={listing.proposal.currency} is_hidden={listing.is_hidden}/>
+    <div class="public">
+      <BuyVerdict phase={phase} currency={listing.proposal.currency} is_hidden={listing.is_hidden}/>
+      if phase is :open(_) { <PriceLadder listing={listing} answer={pledge}/> }
+    </div>
     if phase is :open(deadline) {
       if listing.is_mine {
         <GroupBuyControls id={listing.id} deadline={deadline}/>

@@ -5,7 +5,7 @@ import ../../src/surveys { BuyPhase, Run }
 import ./pledge_status
 import ./wording { describe_answer, money, units }
 
-pub view Outcome(run: Run?, answer: Answer?, was_left_out: Bool, currency: Currency) {
+pub view Outcome(run: Run?, answer: Answer?, was_left_out: Bool, currency: Currency, has_group_buy: Bool) {
   <div class="outcome">
     <section class="verdict">
       <h2>"The interest check's result"</h2>
@@ -20,15 +20,15 @@ pub view Outcome(run: Run?, answer: Answer?, was_left_out: Bool, currency: Curre
       }
     </section>
     if answer is some(mine) {
-      <MyStanding run={run} answer={mine} was_left_out={was_left_out} currency={currency}/>
+      <MyStanding run={run} answer={mine} was_left_out={was_left_out} currency={currency} has_group_buy={has_group_buy}/>
     }
   </div>
 }
 
-view MyStanding(run: Run?, answer: Answer, was_left_out: Bool, currency: Currency) {
+view MyStanding(run: Run?, answer: Answer, was_left_out: Bool, currency: Currency, has_group_buy: Bool) {
   standing = tally.standing(answer, was_left_out, run?.price)
 
-  <section class="standing" class.included={standing is :included}>
+  <section class="standing" class.included={standing is :included and not has_group_buy}>
     <h2>"Your answer"</h2>
     if standing is :included and run is some(won) {
       <strong>"You'd be in"</strong>
@@ -36,6 +36,7 @@ view MyStanding(run: Run?, answer: Answer, was_left_out: Bool, currency: Currenc
         "That's {units(answer.quantity)} for {money(won.price * answer.quantity, currency)} in all. "
         "Your limit was {money(answer.limit, currency)} each."
       </p>
+      if has_group_buy { <p>"That goes by your answer. Only a pledge puts you in the group buy."</p> }
     } else if standing is :left_out {
       <strong>"Not counted"</strong>
       <p>"Your answer wasn't counted, because your account was disabled when this closed."</p>

@@ -68,7 +68,7 @@ view SurveyScreen(id: Text, edit posts_before: Text = "") at "/ic/{id}" in Layou
     </hgroup>
   }
   if @listing.phase is :closed(_, run) {
-    <Outcome run={run} answer={@answer} was_left_out={@was_left_out} currency={@board.currency}/>
+    <Outcome run={run} answer={@answer} was_left_out={@was_left_out} currency={@board.currency} has_group_buy={@listing.group_buy is not none}/>
   }
   if @listing.phase is :closed(_, some(_)) and @listing.group_buy is none {
     if @listing.is_mine {
@@ -87,7 +87,11 @@ view SurveyScreen(id: Text, edit posts_before: Text = "") at "/ic/{id}" in Layou
       <Gallery listing={@listing}/>
     </div>
     <aside class="stack">
-      <PriceLadder listing={@listing} answer={if @listing.group_buy is none { @answer } else { @pledge }}/>
+      match @listing.group_buy {
+        none => <PriceLadder listing={@listing} answer={@answer}/>
+        some(:open(_)) => {}  // It's beside the pledge form.
+        some(_) => <PriceLadder listing={@listing} answer={@pledge}/>
+      }
       if @listing.is_mine {
         <DesignerPanel listing={@listing}/>
       } else if @listing.phase is :open(_) {

@@ -30,6 +30,18 @@ test "the form starts from the member's answer, which isn't a pledge until they 
   })
 }
 
+test "a member who has only answered isn't led to think that they're in" {
+  play(() => {
+    _ = taking_pledges(joined("dee"))
+    tab = signed_in("ann").open_tab("/answers")
+    expect tab.texts(css("tbody .badge")) == ["Group buy open", "You'd be in"]
+    tab.click("Heron")
+    expect tab.has_text(css(".standing"), "Only a pledge puts you in the group buy.")
+    expect tab.has_text(css(".group-buy"), "You haven't pledged yet.")
+      and tab.count(css(".included")) == 0
+  })
+}
+
 test "a visitor joins on the spot, finds no limit filled in, and types one with its sign" {
   play(() => {
     id = taking_pledges(joined("dee"))

@@ -7,9 +7,11 @@ import ./main { play }
 import ./people { invited }
 import ./prying { pry, run_their_own }
 import ./renders { tagged_png, uploading }
-import ./samples { answering, as_seen, board, march, opened }
+import ./samples { answering, as_seen, board, march, opened, pledging }
 import ./designs
 import ./discussion
+import ./buyers
+import ./group_buys { another_run }
 import ./moderation
 import ./surveys
 import ./closing
@@ -22,9 +24,10 @@ test "each route keeps users apart" with scenarios {
     :shared("/_calls/account/join"),
     :shared("/_calls/reset/*"),
 
-    // Once an interest check opens, anyone may read it, and add an answer or a post of their own.
+    // Once an interest check opens, anyone may read it, and add an answer, a pledge or a post of
+    // their own.
     :shared("/_calls/catalog/browse /_calls/surveys/one /_calls/discussion/thread /renders/*"),
-    :shared_input("/_calls/answers/* /_calls/discussion/*", "id"),
+    :shared_input("/_calls/answers/* /_calls/pledges/* /_calls/discussion/*", "id"),
   ])
 }
 
@@ -114,6 +117,7 @@ fn set_up_users(name: Str) -> Customer {
     (invited("clerk-{name}", :staff), invited("left-{name}", :staff))
   add_closed(user, name, clerk)
   add_designs(user, name)
+  add_group_buys(user, clerk)
   answered = opened(clerk)
   _ = user.send(answering(answered, 2, 320))
   _ = leaver.send(answering(answered, 1, 400))
@@ -128,12 +132,37 @@ fn set_up_users(name: Str) -> Customer {
 }
 
 // closing/report accepts any id, and gives none for most. The test only tries it on one that has a
-// report if that's the designer's first, and the set-up has asked for it.
+// report if that's the designer's first, and the set-up has asked for it. The same goes for
+// group_buys/shortfalls.
 fn add_closed(designer: TestClient, name: Str, member: TestClient) {
   id = opened(designer, board("{name}'s first round"))
   _ = member.send(answering(id, 3, 400))
   designer.send(Server.closing.close_early(id))
   expect designer.send(Server.closing.report(id))?.answer_count == 1
+
+  designer.send(Server.group_buys.open(id, march(10)))
+  _ = member.send(pledging(id, 2, 400))
+  designer.send(Server.group_buys.close_early(id))
+  expect designer.send(Server.group_buys.shortfalls(id)) is not none
+}
+
+// Gives a designer a run with no group buy yet, one that's open and one that went ahead. They also
+// pledge to one of the member's.
+fn add_group_buys(designer: TestClient, member: TestClient) {
+  [went_ahead, still_open, _] = List.filled_by(3, _ => another_run(designer, member)) else never
+  for id in [went_ahead, still_open] {
+    designer.send(Server.group_buys.open(id, march(10)))
+    designer.send(Server.group_buys.extend(id, march(20)))
+    _ = member.send(pledging(id, 5, 300))
+  }
+
+  designer.send(Server.group_buys.close_early(went_ahead))
+  expect designer.send(Server.buyers.list(went_ahead)).buyers.size == 1
+  expect designer.get("/buyer-lists/{went_ahead}").status() == 200
+
+  theirs = another_run(member, designer)
+  member.send(Server.group_buys.open(theirs, march(10)))
+  _ = designer.send(pledging(theirs, 2, 320))
 }
 
 // Gives a designer a draft and an open interest check.

@@ -37,7 +37,7 @@ pub table Query   | route: Str {
   my_pledges      | "pledges/all_mine"
   pledge_left_out | "pledges/was_left_out"
   shortfalls      | "group_buys/shortfalls"
-  buyers | "buyers/list"
+  buyers          | "buyers/list"
   thread          | "discussion/thread"
   me              | "account/me"
   is_admin        | "account/is_admin"

@@ -1,10 +1,12 @@
 import server/scenarios { anonymous, served_routes }
 import server/two_worlds
 import ./account { joined, signed_in }
+import ./group_buys { taking_pledges }
 import ./main { play }
 import ./people { disable, enabled }
+import ./pledges { pledge_all }
 import ./prying { pry }
-import ./samples { answering, march, opened }
+import ./samples { answering, march, opened, pledging }
 
 with scenarios
 
@@ -47,8 +49,9 @@ test "no query is left out of the privacy proof" {
 }
 
 // ## Two worlds
-// These play a scene twice on the whole server, changing only Ann's answer, and fail if any route
-// then sends an outsider something different. Unlike the proof, they also try every mutation.
+// These play a scene twice on the whole server, changing only one member's answer or pledge, and
+// fail if any route then sends an outsider something different. Unlike the proof, they also try
+// every mutation.
 
 // Closing is meant to reveal the totals, so that's left to the next test.
 test "before closing, nobody can tell that Ann has answered" {
@@ -129,5 +132,84 @@ test "nobody else can tell that an answer was left out" {
     dee.send(Server.closing.close_early(id))
     _ = enabled("cy")
     pry(outsiders, id)
+  })
+}
+
+// ## Group buys
+
+// Closing is meant to reveal who is in, but calling it off is tried.
+test "until the deadline, nobody can tell that anyone has pledged" {
+  set_time_limit(15m)
+  two_worlds.run(
+    play,
+    worlds => {
+      (dee, eve) = (joined("dee"), joined("eve"))
+      id = taking_pledges(dee)
+      (ann, cy) = (signed_in("ann"), signed_in("cy"))
+      outsiders = [dee, signed_in("admin"), anonymous()]
+      _ = worlds.secretly(owner: eve, outsiders: outsiders, () => {
+        _ = ann.send(pledging(id, 3, 320))
+        _ = cy.send(pledging(id, 4, 400))
+        eve.post_call(pledging(id, 2, 250))
+      })
+
+      pry(outsiders, id)
+    },
+    except: ["POST /_calls/group_buys/close_early"],
+  )
+}
+
+// 5 units earn 300 either way. Eve adds only to the number of pledges, and to the total at 250.
+test "when it goes ahead, nobody can tell that someone pledged below its price" {
+  set_time_limit(15m)
+  two_worlds.run(play, worlds => {
+    (dee, eve) = (joined("dee"), joined("eve"))
+    id = taking_pledges(dee)
+    pledge_all(id, [("ann", 3, 320), ("bo", 2, 300)])
+    outsiders = [dee, signed_in("admin"), anonymous()]
+    _ = worlds.secretly(owner: eve, outsiders: outsiders, () => eve.post_call(pledging(id, 2, 250)))
+    dee.send(Server.group_buys.close_early(id))
+    pry(outsiders, id)
+  })
+}
+
+test "when it goes ahead, the designer can't tell a buyer's limit" {
+  set_time_limit(15m)
+  two_worlds.run(play, worlds => {
+    dee = joined("dee")
+    id = taking_pledges(dee)
+    pledge_all(id, [("bo", 2, 300)])
+    ann = signed_in("ann")
+    _ = worlds.secretly_either(
+      owner: ann,
+      outsiders: [dee],
+      () => ann.post_call(pledging(id, 3, 300)),
+      () => ann.post_call(pledging(id, 3, 900)),
+    )
+
+    dee.send(Server.group_buys.close_early(id))
+    pry([dee], id)
+  })
+}
+
+// The same units are wanted in each world, by Ann alone or by Eve and Bo.
+test "when it falls short, the designer can't tell who pledged, or how many did" {
+  set_time_limit(15m)
+  two_worlds.run(play, worlds => {
+    (dee, eve) = (joined("dee"), joined("eve"))
+    id = taking_pledges(dee)
+    (ann, bo) = (signed_in("ann"), signed_in("bo"))
+    _ = worlds.secretly_either(
+      owner: ann,
+      outsiders: [dee],
+      () => {
+        _ = eve.send(pledging(id, 2, 300))
+        bo.post_call(pledging(id, 1, 300))
+      },
+      () => ann.post_call(pledging(id, 3, 300)),
+    )
+
+    dee.send(Server.group_buys.close_early(id))
+    pry([dee], id)
   })
 }

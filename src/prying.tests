@@ -4,15 +4,18 @@ import calls { Seen }
 import server/scenarios { TestClient, checkpoint }
 import ./account { mailed_code, signed_in }
 import ./answers
+import ./buyers
 import ./catalog { Shelf }
 import ./designs { Contents }
 import ./discussion
+import ./group_buys { another_run }
 import ./people
+import ./pledges
 import ./renders { tagged_png, uploading }
 import ./reset
-import ./samples { as_seen, board, march }
+import ./samples { answering, as_seen, board, march, opened, pledging }
 
-// `id` is the interest check that the secret is about.
+// `id` is the interest check that the secret is about. The first outsider has to be signed in.
 pub fn pry(outsiders: [TestClient], id: Str, render_id: Str = "missing") {
   seen = Seen.of(Contents { proposal: board(), render_ids: [render_id] })
   for i, outsider in outsiders {
@@ -25,6 +28,9 @@ pub fn pry(outsiders: [TestClient], id: Str, render_id: Str = "missing") {
     if outsider.send(Server.account.me()) is not none { run_their_own(outsider) }
     set_a_password(outsider, "newcomer-{i}")
   }
+
+  // This takes many calls, and every scene is played many times, so only one of them does it.
+  run_group_buys(outsiders[0], signed_in("newcomer-0"))
 }
 
 fn search(outsider: TestClient) {
@@ -38,6 +44,10 @@ fn search(outsider: TestClient) {
 fn look_at(outsider: TestClient, id: Str, render_id: Str) {
   _ = outsider.post_call(Server.discussion.thread(id, ""))
   _ = outsider.post_call(Server.answers.was_left_out(id))
+  _ = outsider.post_call(Server.pledges.was_left_out(id))
+  _ = outsider.post_call(Server.group_buys.shortfalls(id))
+  _ = outsider.post_call(Server.buyers.list(id))
+  _ = outsider.get("/buyer-lists/{id}")
   for folder in ["renders", "restricted-renders"] { _ = outsider.get("/{folder}/{id}/{render_id}") }
 }
 
@@ -45,6 +55,8 @@ fn look_at(outsider: TestClient, id: Str, render_id: Str) {
 fn extend(outsider: TestClient, id: Str) {
   for closes_at in [march(1) - 24h, march(1), march(1) + 24h * 200, march(9)] {
     _ = outsider.post_call(Server.designs.extend(id, closes_at))
+    _ = outsider.post_call(Server.group_buys.open(id, closes_at))
+    _ = outsider.post_call(Server.group_buys.extend(id, closes_at + 1h))
   }
 }
 
@@ -58,6 +70,23 @@ pub fn run_their_own(designer: TestClient) {
 
   scrapped = designer.send(Server.designs.add(board()))
   designer.send(Server.designs.delete(scrapped, as_seen(designer, scrapped)))
+}
+
+// They close one of their own, call off another, and withdraw a pledge and an answer.
+fn run_group_buys(outsider: TestClient, newcomer: TestClient) {
+  (closed, called_off) = (another_run(outsider, newcomer), another_run(outsider, newcomer))
+  for id in [closed, called_off] { outsider.send(Server.group_buys.open(id, march(2))) }
+  outsider.send(Server.group_buys.extend(closed, march(9)))
+  outsider.send(Server.group_buys.close_early(closed))
+  outsider.send(Server.group_buys.call_off(called_off))
+
+  theirs = another_run(newcomer, outsider)
+  newcomer.send(Server.group_buys.open(theirs, march(2)))
+  pledge = outsider.send(pledging(theirs, 1, 300)) else never
+  outsider.send(Server.pledges.withdraw(theirs, Seen.of(pledge)))
+  still_open = opened(newcomer)
+  answer = outsider.send(answering(still_open, 1, 300)) else never
+  outsider.send(Server.answers.withdraw(still_open, Seen.of(answer)))
 }
 
 // This signs its account out, so it's done for a new one.

@@ -5,14 +5,18 @@ import server/scenarios { TestClient, anonymous, checkpoint, kill, start, wait }
 import ../share/pricing { Price, RunSize, breaks_of }
 import ../share/proposal { Proposal }
 import ../share/tally { Answer }
-import ./account { joined }
+import ./account { joined, signed_in }
 import ./answers
+import ./buyers { listed }
 import ./closing
 import ./designs
+import ./group_buys { buy_phase }
 import ./main { play }
+import ./moderation
 import ./people { disable, enabled }
-import ./samples { board, opened }
-import ./survey_mail { last_mail_to }
+import ./pledges
+import ./samples { answering, board, march, opened }
+import ./survey_mail { after_earlier_mail, last_mail_to, mails_to }
 import ./surveys { Run }
 
 const breaks: [(RunSize, Price)] = [(2, 400), (4, 320), (6, 250)]
@@ -69,6 +73,12 @@ fn Model.run(self) -> Run? {
   none
 }
 
+fn Model.disable_or_enable(edit self, who: Member, edit members: List<TestClient>) {
+  if not @is_open { wait(2m) }  // for the mail, which skips whoever is disabled as it goes
+  if @is_disabled[Int(who)] { members[Int(who)] = enabled(who.name) } else { disable(who.name) }
+  @is_disabled[Int(who)] = not @is_disabled[Int(who)]
+}
+
 fn Model.play_step(edit self, step: Step, id: Str, edit members: List<TestClient>) {
   since = checkpoint()
   match step {
@@ -85,11 +95,7 @@ fn Model.play_step(edit self, step: Step, id: Str, edit members: List<TestClient
       expect members[Int(who)].post_call(withdrawing).status() == status
       if status == 200 { @answers[Int(who)] = none }
     }
-    :disable_or_enable(who) => {
-      if not @is_open { wait(2m) }  // for the mail, which skips whoever is disabled as it goes
-      if @is_disabled[Int(who)] { members[Int(who)] = enabled(who.name) } else { disable(who.name) }
-      @is_disabled[Int(who)] = not @is_disabled[Int(who)]
-    }
+    :disable_or_enable(who) => @disable_or_enable(who, edit members)
     :crash => {
       kill()
       start([])
@@ -166,4 +172,142 @@ fn news(ending: Ending, winner: Run?) -> Text {
   if ending is :canceled { return "Heron has been called off." }
   run = winner else return "Heron didn't reach any of its price breaks."
   "A run of Heron works at {run.price} USD each."
+}
+
+// ## Group buys
+
+type BuyStep = as_for_answers(Step) | hide_or_show
+type BuySteps = List<BuyStep> where it.size <= 8
+
+// Pledges follow the rules for answers, so `pledges.answers` holds them. Only Ann has answered.
+data BuyModel { pledges: Model = Model {}, is_hidden: Bool = false }
+
+fn BuyModel.sees(self, who: Member) -> Bool {
+  not @is_hidden or who is :ann or @pledges.answers[Int(who)] is not none
+}
+
+fn BuyModel.status(self, who: Member, is_fair: Bool) -> Int {
+  status = @pledges.status(who, @pledges.is_open and is_fair)
+  if status == 401 or @sees(who) { status } else { 404 }
+}
+
+// Each one's name, address, units and amount.
+fn BuyModel.buyers(self, price: Price) -> List<Text> {
+  var lines = List<Text>()
+  for i, given in @pledges.counted {
+    if given is some(pledge) and pledge.limit >= price {
+      name = Member.all[i].name
+      lines.push("{name} {name}@example.com {pledge.quantity} {price * pledge.quantity}")
+    }
+  }
+
+  lines
+}
+
+fn BuyModel.play_step(edit self, step: BuyStep, id: Str, edit members: List<TestClient>) {
+  match step {
+    :as_for_answers(:give(who, quantity, limit)) => {
+      pledge = Answer { quantity, limit: limit.price }
+      giving = Server.pledges.give(id, Edit.of(@pledges.answers[Int(who)], some(pledge)))
+      status = @status(who, not @is_hidden and quantity <= max_per_person)
+      expect members[Int(who)].post_call(giving).status() == status
+      if status == 200 { @pledges.answers[Int(who)] = pledge }
+    }
+    :as_for_answers(:withdraw(who)) => if @pledges.answers[Int(who)] is some(pledge) {
+      withdrawing = Server.pledges.withdraw(id, Seen.of(pledge))
+      status = @status(who, true)
+      expect members[Int(who)].post_call(withdrawing).status() == status
+      if status == 200 { @pledges.answers[Int(who)] = none }
+    }
+    :as_for_answers(:disable_or_enable(who)) => @pledges.disable_or_enable(who, edit members)
+    :as_for_answers(:crash) => {
+      kill()
+      start([])
+    }
+    :hide_or_show => {
+      @is_hidden = not @is_hidden
+      signed_in("admin").send(Server.moderation.set_hidden(id, @is_hidden))
+    }
+  }
+
+  expect members.map(member => member.send(Server.pledges.mine(id)))
+    == @pledges.answers_of_enabled()
+  for i, member in members {
+    if @pledges.is_disabled[i] { continue }
+    expect (member.post_call(Server.surveys.one(id)).status() == 200) == @sees(Member.all[i])
+  }
+}
+
+test "a group buy turns out as a plain model says" (
+  first_pledges: [(Units, Limit); 3],
+  changes: BuySteps,
+  ending: Ending,
+  too_late: BuySteps,
+) with scenarios {
+  set_time_limit(5m)
+  play(() => {
+    dee = joined("dee")
+    var members = Member.all.map(member => joined(member.name))
+    id = opened(dee, Proposal { ..board(), breaks: breaks_of(breaks), max_per_person })
+    answer = members[0].send(answering(id, 4, 320))
+    dee.send(Server.closing.close_early(id))
+    (phase, report) = (dee.send(Server.surveys.one(id)).phase, dee.send(Server.closing.report(id)))
+    dee.send(Server.group_buys.open(id, march(1)))
+
+    since = after_earlier_mail()
+    var model = BuyModel {}
+    for i, (quantity, limit) in first_pledges {
+      model.play_step(:as_for_answers(:give(Member.all[i], quantity, limit)), id, edit members)
+    }
+
+    for step in changes { model.play_step(step, id, edit members) }
+    match ending {
+      :on_time => wait(3h)
+      :early => dee.send(Server.group_buys.close_early(id))
+      :canceled => dee.send(Server.group_buys.call_off(id))
+    }
+
+    model.pledges.is_open = false
+    model.pledges.counted = model.pledges.answers_of_enabled()
+    for step in too_late { model.play_step(step, id, edit members) }
+    wait(2m)
+
+    run = if ending is :canceled { none } else { model.pledges.run() }
+    expect match buy_phase(dee, id) {
+      some(:closed(_, shown)) => ending is not :canceled and shown == run
+      some(:called_off) => ending is :canceled
+      else => false
+    }
+
+    expect (some(listed(dee, id)) catch _ { none }) == run.map(won => model.buyers(won.price))
+    short_by = breaks.map(((minimum, price)) => minimum - model.pledges.wanted_at(price))
+    expect dee.send(Server.group_buys.shortfalls(id))
+        .map(totals => totals.map(it => it.shortfall()))
+      == if ending is :canceled or run is not none { none } else { some(short_by) }
+
+    mail: Text = "The group buy for Heron {buy_news(ending, run)}.\n\nSee what that means for you:\nhttps://app.example/ic/{id}\n"
+    expect mails_to("dee", since) == [mail]
+    for i, pledge in model.pledges.answers {
+      (name, counted) = (Member.all[i].name, model.pledges.counted[i])
+      expect mails_to(name, since) == List.filled(if counted is none { 0 } else { 1 }, mail)
+      member = if model.pledges.is_disabled[i] { enabled(name) } else { members[i] }
+      was_left_out = ending is not :canceled and pledge != counted
+      expect member.send(Server.pledges.was_left_out(id)) == was_left_out
+      expect member.send(Server.pledges.all_mine()).map(it => (it.pledge, it.was_left_out)).first()
+        == pledge.map(given => (given, was_left_out))
+
+      // The interest check is as it was.
+      expect member.send(Server.answers.mine(id)) == if i == 0 { answer } else { none }
+      expect not member.send(Server.answers.was_left_out(id))
+    }
+
+    expect dee.send(Server.surveys.one(id)).phase == phase
+    expect dee.send(Server.closing.report(id)) == report
+  })
+}
+
+fn buy_news(ending: Ending, winner: Run?) -> Text {
+  if ending is :canceled { return "has been called off" }
+  run = winner else return "fell short"
+  "goes ahead at {run.price} USD each, for {run.units} units"
 }

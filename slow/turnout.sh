@@ -1,6 +1,6 @@
 #!/bin/sh
-# Tries each ending with 400,000 answers, whose mail is more than the store can save in one change.
-# It takes a few minutes, so run it by hand.
+# Tries each ending with 400,000 answers or pledges, whose mail is more than the store can save in
+# one change. It takes several minutes, so run it by hand.
 set -e
 cd "$(dirname "$0")/.."
 stet build

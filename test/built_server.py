@@ -23,6 +23,12 @@ class Client:
         assert status == 200, (route, status, result)
         return result
 
+    def download(self, path):
+        self.connection.request("GET", path, headers=self.headers)
+        reply = self.connection.getresponse()
+        assert reply.status == 200, (path, reply.status)
+        return reply.read().decode("utf-8-sig")
+
 
 def wait_for_log(pattern):
     for _ in range(3000):

@@ -52,6 +52,7 @@ def replies_to(client, id):
         "discussion/thread": {"id": id, "cursor": ""},
     }
     by_id = "surveys/one designs/draft answers/mine answers/was_left_out closing/report"
+    by_id += " pledges/mine pledges/was_left_out group_buys/shortfalls buyers/list"
     for route in by_id.split():
         arguments[route] = {"id": id}
 

@@ -1,7 +1,7 @@
 #!/usr/bin/env python3
-# Has the built server end an interest check that a great many members have answered. A scene would
-# take too long to get that many answers. Given a number, it tries each ending with that many.
-import collections, os, pathlib, re, shutil, subprocess, sys, time
+# Has the built server end an interest check or a group buy with a great many members in it. A scene
+# would take too long to get that many. Given a number, it tries each ending with that many.
+import collections, csv, datetime, io, os, pathlib, re, shutil, subprocess, sys, time
 from built_server import PASSWORD, Client, running
 
 ID = "0123456789abcdef0123456789abcdef"
@@ -15,9 +15,10 @@ def build_seed():
     subprocess.run(command, cwd=PROJECT, check=True)
 
 
-def seed(answer_count, disabled_count, closes_in):
+def seed(answer_count, disabled_count, closes_in, as_pledges):
     shutil.rmtree("data", ignore_errors=True)
     numbers = {"ANSWERS": answer_count, "DISABLED": disabled_count, "CLOSES_IN": closes_in}
+    numbers["AS_PLEDGES"] = int(as_pledges)
     settings = {name: str(number) for name, number in numbers.items()} | {"SURVEY_ID": ID}
     subprocess.run(["./seed"], env=os.environ | settings, check=True, capture_output=True)
 
@@ -38,9 +39,14 @@ def mails_in(log):
     return re.findall(r'mail: not sent, to "(\w+)@.*\n.* mail:   "(.*)"', log)
 
 
-def end(ending, answer_count):
+def signed_in_as_dee():
     dee = Client()
     dee.send("account/sign_in", email="dee@example.com", password=PASSWORD)
+    return dee
+
+
+def end_interest_check(ending, names):
+    dee, answer_count = signed_in_as_dee(), len(names)
     if ending == "canceled":
         dee.send("designs/cancel", id=ID)
         return "Heron has been called off."
@@ -55,23 +61,47 @@ def end(ending, answer_count):
     return "A run of Heron works at 250.00 USD each."
 
 
-def check(ending, answer_count, disabled_count=0):
-    print(f"{ending}, with {answer_count} answers", flush=True)
-    counted = range(disabled_count, answer_count)
-    seed(answer_count, disabled_count, closes_in=2 if ending == "on_time" else 3600)
-    with running():
-        news = end(ending, len(counted))
+def end_group_buy(ending, names):
+    dee = signed_in_as_dee()
+    if ending == "canceled":
+        dee.send("group_buys/call_off", id=ID)
+        return "The group buy for Heron has been called off."
 
-    # The server was stopped as soon as it had ended, so most of the mail has to outlast that.
+    if ending == "early":
+        dee.send("group_buys/close_early", id=ID)
+    within(30, lambda: "closed" in dee.send("surveys/one", id=ID)["group_buy"])
+    _, run = dee.send("surveys/one", id=ID)["group_buy"]["closed"]
+    assert run == {"minimum": 8, "price": 250, "units": len(names)}, run
+
+    in_order = sorted(names)
+    assert [buyer["name"] for buyer in dee.send("buyers/list", id=ID)["buyers"]] == in_order
+    header, *rows = csv.reader(io.StringIO(dee.download(f"/buyer-lists/{ID}")))
+    assert header == ["name", "email", "units", "price", "amount", "currency"], header
+    assert rows == [[n, f"{n}@example.com", "1", "250.00", "250.00", "USD"] for n in in_order]
+    return f"The group buy for Heron goes ahead at 250.00 USD each, for {len(names):,} units."
+
+
+def open_group_buy():
+    tomorrow = datetime.datetime.now(datetime.timezone.utc) + datetime.timedelta(days=1)
+    noon = tomorrow.replace(hour=12, minute=0, second=0, microsecond=0)
+    signed_in_as_dee().send("group_buys/open", id=ID, closes_at=noon.isoformat())
+    return f"A group buy for Heron is open until {noon:%b} {noon.day}, {noon.year}, 12:00 PM (UTC)."
+
+
+# `make_news` returns the first line of the mail, which everyone has to get once.
+def check_mail(make_news, everyone):
+    with running():
+        news = make_news()
+
+    # The server was stopped as soon as there was news, so most of the mail has to outlast that.
     earlier = read_log()
     with running():
-        unsent = len(counted) + 1 - len(mails_in(earlier))
+        unsent = len(everyone) - len(mails_in(earlier))
         within(600, lambda: read_log().count("mail: not sent") >= unsent)
         time.sleep(0.5)  # for any that would be sent twice
 
     log = earlier + read_log()
-    everyone = ["dee"] + [f"member{number}" for number in counted]
-    assert collections.Counter(mails_in(log)) == {(name, news): 1 for name in everyone}
+    assert collections.Counter(mails_in(log)) == {(name, news): 1 for name in everyone}, log[-1000:]
 
     # A change that grows with the turnout would meet one of the store's limits at some size. The
     # store warns of one long before that.
@@ -79,11 +109,30 @@ def check(ending, answer_count, disabled_count=0):
     assert not warnings, warnings
 
 
+# Returns the names of those who were counted.
+def check(end, ending, turnout, disabled_count=0):
+    print(f"{end.__name__}, {ending}, with {turnout} members", flush=True)
+    counted = [f"member{number}" for number in range(disabled_count, turnout)]
+    closes_in = 2 if ending == "on_time" else 3600
+    seed(turnout, disabled_count, closes_in, as_pledges=end is end_group_buy)
+    check_mail(lambda: end(ending, counted), ["dee"] + counted)
+    return counted
+
+
 build_seed()
 if sys.argv[1:]:
-    for ending in ["on_time", "early", "canceled"]:
-        check(ending, int(sys.argv[1]))
+    for end in [end_interest_check, end_group_buy]:
+        for ending in ["on_time", "early", "canceled"]:
+            counted = check(end, ending, int(sys.argv[1]))
+            if end is end_interest_check and ending == "early":
+                check_mail(open_group_buy, counted)
 else:
-    check("early", 20_001, disabled_count=2_500)  # Whole batches of mail are then left out.
-    check("canceled", 19_999)
-    check("on_time", 100_000)
+    # Whole batches of mail are left out here.
+    counted = check(end_interest_check, "early", 20_001, disabled_count=2_500)
+    check_mail(open_group_buy, counted)
+    check(end_interest_check, "canceled", 19_999)
+    check(end_interest_check, "on_time", 100_000)
+
+    check(end_group_buy, "on_time", 10_000)
+    check(end_group_buy, "early", 3_001, disabled_count=1_500)
+    check(end_group_buy, "canceled", 2_000)

@@ -21,7 +21,9 @@ pub view Buyers(id: Text) {
     <div class="row">
       <hgroup>
         <h3>"Your buyers"</h3>
-        <p>"Only you can see this list. Next, write to them about payment, as none is taken here."</p>
+        <p>
+          "Only you can see this list. Next, write to them about payment, as none is taken here."
+        </p>
       </hgroup>
       <a class="button primary end" href="/buyer-lists/{id}" download>
         <Icon name={icons.download}/>"Download as CSV"
@@ -38,7 +40,13 @@ view BuyerTable(list: BuyerList) {
     data_table.column("units", "Units"),
     data_table.column("amount", "Amount"),
   ]
-  live rows = list.buyers.map(it => Row { name: it.name, email: it.email, units: it.units, amount: it.amount })
+  live rows = list.buyers.map(it => Row {
+    name: it.name,
+    email: it.email,
+    units: it.units,
+    amount: it.amount,
+  })
+
   live table = data_table.table(@rows, row => row.email, @columns)
 
   <strong class="total">
@@ -46,7 +54,11 @@ view BuyerTable(list: BuyerList) {
   </strong>
   <data_table.Table table={@table} label="Your buyers">
     view cell(row, field) {
-      if field == "amount" { {money(row.amount, list.currency)} } else { "{@table.cell_text(row, field)}" }
+      if field == "amount" {
+        {money(row.amount, list.currency)}
+      } else {
+        "{@table.cell_text(row, field)}"
+      }
     }
   </data_table.Table>
   <data_table.Footer table={@table}/>

@@ -69,7 +69,12 @@ view OpenControls(id: Text, closes_at: Moment) {
     <button class="ghost" on.click={await cancel(id)}>"Call it off"</button>
   </div>
   if @is_extending {
-    <ExtendDialog id={id} closes_at={closes_at} is_group_buy={false} on.close={@is_extending = false}/>
+    <ExtendDialog
+      id={id}
+      closes_at={closes_at}
+      is_group_buy={false}
+      on.close={@is_extending = false}
+    />
   }
 }
 
@@ -185,7 +190,12 @@ pub view GroupBuyControls(id: Text, deadline: Moment) {
       <button class="ghost" on.click={await call_off_group_buy(id)}>"Call it off"</button>
     </div>
     if @is_extending {
-      <ExtendDialog id={id} closes_at={deadline} is_group_buy={true} on.close={@is_extending = false}/>
+      <ExtendDialog
+        id={id}
+        closes_at={deadline}
+        is_group_buy={true}
+        on.close={@is_extending = false}
+      />
     }
   </section>
 }

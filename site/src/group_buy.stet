@@ -7,7 +7,14 @@ import ./outcome { BuyVerdict, PledgeStanding }
 import ./pledge_panel { InvitationToPledge, PledgePanel }
 import ./price_ladder { PriceLadder }
 
-pub view GroupBuy(listing: Listing, phase: BuyPhase, me: Me?, answer: Answer?, pledge: Answer?, was_left_out: Bool) {
+pub view GroupBuy(
+  listing: Listing,
+  phase: BuyPhase,
+  me: Me?,
+  answer: Answer?,
+  pledge: Answer?,
+  was_left_out: Bool,
+) {
   <h2>"The group buy"</h2>
   <div class="group-buy">
     <div class="public">
@@ -23,7 +30,12 @@ pub view GroupBuy(listing: Listing, phase: BuyPhase, me: Me?, answer: Answer?, p
         <InvitationToPledge/>
       }
     } else if pledge is some(mine) {
-      <PledgeStanding phase={phase} pledge={mine} was_left_out={was_left_out} currency={listing.proposal.currency}/>
+      <PledgeStanding
+        phase={phase}
+        pledge={mine}
+        was_left_out={was_left_out}
+        currency={listing.proposal.currency}
+      />
     }
   </div>
 }

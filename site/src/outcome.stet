@@ -1,11 +1,18 @@
-// What everyone learns when an interest check or its group buy closes, and what that means for the viewer.
+// What everyone learns when an interest check or its group buy closes, and what that means for the
+// viewer.
 import ../../share/pricing { Currency }
 import ../../share/tally { Answer }
 import ../../src/surveys { BuyPhase, Run }
 import ./pledge_status
 import ./wording { describe_answer, money, units }
 
-pub view Outcome(run: Run?, answer: Answer?, was_left_out: Bool, currency: Currency, has_group_buy: Bool) {
+pub view Outcome(
+  run: Run?,
+  answer: Answer?,
+  was_left_out: Bool,
+  currency: Currency,
+  has_group_buy: Bool,
+) {
   <div class="outcome">
     <section class="verdict">
       <h2>"The interest check's result"</h2>
@@ -20,12 +27,24 @@ pub view Outcome(run: Run?, answer: Answer?, was_left_out: Bool, currency: Curre
       }
     </section>
     if answer is some(mine) {
-      <MyStanding run={run} answer={mine} was_left_out={was_left_out} currency={currency} has_group_buy={has_group_buy}/>
+      <MyStanding
+        run={run}
+        answer={mine}
+        was_left_out={was_left_out}
+        currency={currency}
+        has_group_buy={has_group_buy}
+      />
     }
   </div>
 }
 
-view MyStanding(run: Run?, answer: Answer, was_left_out: Bool, currency: Currency, has_group_buy: Bool) {
+view MyStanding(
+  run: Run?,
+  answer: Answer,
+  was_left_out: Bool,
+  currency: Currency,
+  has_group_buy: Bool,
+) {
   standing = tally.standing(answer, was_left_out, run?.price)
 
   <section class="standing" class.included={standing is :included and not has_group_buy}>
@@ -36,7 +55,9 @@ view MyStanding(run: Run?, answer: Answer, was_left_out: Bool, currency: Currenc
         "That's {units(answer.quantity)} for {money(won.price * answer.quantity, currency)} in all. "
         "Your limit was {money(answer.limit, currency)} each."
       </p>
-      if has_group_buy { <p>"That goes by your answer. Only a pledge puts you in the group buy."</p> }
+      if has_group_buy {
+        <p>"That goes by your answer. Only a pledge puts you in the group buy."</p>
+      }
     } else if standing is :left_out {
       <strong>"Not counted"</strong>
       <p>"Your answer wasn't counted, because your account was disabled when this closed."</p>
@@ -94,7 +115,9 @@ pub view PledgeStanding(phase: BuyPhase, pledge: Answer, was_left_out: Bool, cur
     <h2>"Your pledge"</h2>
     <strong>{status.label}</strong>
     if status is :included and phase is :closed(_, some(run)) {
-      <p>"That's {units(pledge.quantity)} for {money(run.price * pledge.quantity, currency)} in all."</p>
+      <p>
+        "That's {units(pledge.quantity)} for {money(run.price * pledge.quantity, currency)} in all."
+      </p>
       <p>
         "The designer has your name, email address and quantity, so expect to hear from them. You pay nothing here."
       </p>

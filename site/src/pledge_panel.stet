@@ -37,7 +37,12 @@ pub view PledgePanel(listing: Listing, pledge: Answer?, answer: Answer?, is_staf
     } else if listing.is_hidden {
       <p>"Nobody can pledge while this is hidden."</p>
     } else {
-      <PledgeForm listing={listing} pledge={pledge} answer={answer} on.close={@is_changing = false}/>
+      <PledgeForm
+        listing={listing}
+        pledge={pledge}
+        answer={answer}
+        on.close={@is_changing = false}
+      />
     }
     <PrivacyNote text={privacy_note}/>
   </section>
@@ -64,9 +69,9 @@ view GivenPledge(listing: Listing, pledge: Answer, would_still_see: Bool, on.rev
 }
 
 table withdrawal_warning(is_hidden: Bool, would_still_see: Bool) -> Str {
-  false | _ => "You won't be counted, unless you pledge again before the deadline."
-  true | true => "You won't be counted. While this is hidden, you won't be able to pledge again."
-  true | false => "You won't be counted. While this is hidden, you won't be able to see it or pledge again."
+  false | _     => "You won't be counted, unless you pledge again before the deadline."
+  true  | true  => "You won't be counted. While this is hidden, you won't be able to pledge again."
+  true  | false => "You won't be counted. While this is hidden, you won't be able to see it or pledge again."
 }
 
 view PledgeForm(listing: Listing, pledge: Answer?, answer: Answer?, on.close) {

@@ -2,13 +2,13 @@
 import ../../share/tally { Answer }
 import ../../src/surveys { BuyPhase }
 
-pub table PledgeStatus | label: Str | tone: Literal {
-  waiting    | "Still open"       | "primary"
-  included   | "You're in"        | "success"
-  priced_out | "Above your limit" | "warning"
-  fell_short | "Fell short"       | ""
-  left_out   | "Not counted"      | "warning"
-  called_off | "Called off"       | ""
+pub table PledgeStatus | label: Str         | tone: Literal {
+  waiting              | "Still open"       | "primary"
+  included             | "You're in"        | "success"
+  priced_out           | "Above your limit" | "warning"
+  fell_short           | "Fell short"       | ""
+  left_out             | "Not counted"      | "warning"
+  called_off           | "Called off"       | ""
 }
 
 pub fn status_of(phase: BuyPhase, pledge: Answer, was_left_out: Bool) -> PledgeStatus {

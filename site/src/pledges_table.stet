@@ -58,7 +58,11 @@ fn row_for(pledged: Pledged) -> Row {
       :called_off => none
     },
     price: price.map(each_one => money(each_one, currency)) else "",
-    amount: if status is :included and price is some(won) { money(won * pledge.quantity, currency) } else { "" },
+    amount: if status is :included and price is some(won) {
+      money(won * pledge.quantity, currency)
+    } else {
+      ""
+    },
     status,
   }
 }

@@ -17,7 +17,8 @@ pub view PriceLadder(listing: Listing, answer: Answer?) {
 
 view Rung(listing: Listing, offer: PriceBreak, answer: Answer?) {
   is_winner = listing.phase is :closed(_, some(run)) and run.minimum == offer.minimum
-  is_buy_price = listing.group_buy is some(:closed(_, some(bought))) and bought.minimum == offer.minimum
+  is_buy_price =
+    listing.group_buy is some(:closed(_, some(bought))) and bought.minimum == offer.minimum
   has_group_buy = listing.group_buy is not none
   saving = listing.proposal.breaks[0].price - offer.price
 

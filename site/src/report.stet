@@ -1,4 +1,5 @@
-// The designer's view of a closed interest check, or of a group buy that fell short: how each price break fared.
+// The designer's view of a closed interest check, or of a group buy that fell short: how each price
+// break fared.
 import fields
 import locale
 import extra/data_table

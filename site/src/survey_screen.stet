@@ -58,7 +58,14 @@ view SurveyScreen(id: Text, edit posts_before: Text = "") at "/ic/{id}" in Layou
     </p>
   }
   if @listing.group_buy is some(buy) {
-    <GroupBuy listing={@listing} phase={buy} me={@me} answer={@answer} pledge={@pledge} was_left_out={@pledge_left_out}/>
+    <GroupBuy
+      listing={@listing}
+      phase={buy}
+      me={@me}
+      answer={@answer}
+      pledge={@pledge}
+      was_left_out={@pledge_left_out}
+    />
     if @listing.is_mine and buy is :closed(_, some(_)) { <Buyers id={id}/> }
     if @shortfalls is some(totals) { <Shortfalls totals={totals} currency={@board.currency}/> }
     <hgroup class="earlier">
@@ -68,7 +75,13 @@ view SurveyScreen(id: Text, edit posts_before: Text = "") at "/ic/{id}" in Layou
     </hgroup>
   }
   if @listing.phase is :closed(_, run) {
-    <Outcome run={run} answer={@answer} was_left_out={@was_left_out} currency={@board.currency} has_group_buy={@listing.group_buy is not none}/>
+    <Outcome
+      run={run}
+      answer={@answer}
+      was_left_out={@was_left_out}
+      currency={@board.currency}
+      has_group_buy={@listing.group_buy is not none}
+    />
   }
   if @listing.phase is :closed(_, some(_)) and @listing.group_buy is none {
     if @listing.is_mine {

@@ -78,6 +78,9 @@ fn count_enabled(
   responses: [Response],
   accounts: members.Members,
 ) -> Results {
+  claim result.in_full().answer_count
+    == responses.count(response => accounts.get(response.member_id)?.disabled != true)
+
   disabled = responses.map(it => copy it.member_id).filter(id => accounts.get(id)?.disabled == true)
   left_out = Set.of(disabled)
   prove every response in responses {

@@ -12,6 +12,18 @@ import ./state { database, State }
 // By name ignoring case, and then by address. The order that they're saved in would show who joined
 // first.
 export query list(user: User, db: State, id: Text) -> BuyerList {
+  claim if db.surveys.row(id) is some(saved)
+      and saved.designer_id == user.id
+      and saved.group_buy is some(:closed(_, counted))
+      and counted.winner() is some(run) {
+    succeeds
+      and result.price == run.price
+      and result.currency == saved.proposal.currency
+      and is_permutation(result.buyers, db.buyers(id))
+  } else {
+    fails
+  }
+
   var found = access.buyer_list(db, user, id)
   found.buyers.sort_by(buyer => (unicode.fold_full(buyer.name), buyer.email[..]))
   found

@@ -62,6 +62,12 @@ pub fn close_each_when_due() {
 
 // This runs late if the server was down, but no pledge has been taken since the deadline.
 fn close_if_due(edit db: State, edit tx: Tx, id: Str) {
+  claim if (old db).surveys.row(id)?.group_buy is some(:open(due))
+      and due <= old tx.now
+      and succeeds {
+    db.surveys.row(id)?.group_buy is some(:closed(at, _)) and at == due
+  }
+
   saved = db.surveys.get(id) else panic("a survey that's due exists")
   if saved.group_buy is some(:open(deadline)) and deadline <= tx.now {
     close(edit db, edit tx, id, saved, deadline)
@@ -69,6 +75,20 @@ fn close_if_due(edit db: State, edit tx: Tx, id: Str) {
 }
 
 fn close(edit db: State, edit tx: Tx, id: Str, saved: Survey, at: Moment) {
+  // The designer is never sent to the factory with too small an order.
+  claim if succeeds {
+    db.surveys.row(id)?.group_buy is some(:closed(_, counted))
+      and if counted.winner() is some(run) {
+        db.buyers(id).sum(buyer => Int(buyer.units)) == run.wanted
+          and every buyer in db.buyers(id) { buyer.amount == run.price * buyer.units }
+          and any offer in saved.proposal.breaks {
+            offer.price == run.price and offer.minimum <= run.wanted
+          }
+      } else {
+        db.buyers(id).is_empty()
+      }
+  }
+
   results = db.count_pledges(id, saved.proposal.breaks, tx.members)
   db.surveys.put(id, Survey { ..saved, group_buy: :closed(at, results) })
   survey_mail.queue(db, edit tx, id, saved.designer_id, :group_buy_ended)
@@ -76,5 +96,14 @@ fn close(edit db: State, edit tx: Tx, id: Str, saved: Survey, at: Moment) {
 
 // How each break did. This is none unless it fell short, and for anyone but its designer.
 export query shortfalls(user: User?, db: State, id: Text) -> List<BreakTotal>? by anyone {
+  claim if db.surveys.row(id) is some(saved)
+      and saved.group_buy is some(:closed(_, counted))
+      and user?.id == saved.designer_id
+      and every total in counted.in_full().totals { total.wanted < total.minimum } {
+    succeeds and result == counted.in_full().totals
+  } else {
+    succeeds and result is none
+  }
+
   access.shortfalls(db, user, id)
 }

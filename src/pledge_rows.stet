@@ -34,12 +34,42 @@ pub fn State.count_pledges(
   breaks: [PriceBreak],
   accounts: members.Members,
 ) -> Results {
+  // `State.rules` and closing both call this, so only these claims would notice a mistake in it.
+  spec rows = @pledges.all().under(survey_id).values()
+  claim result.in_full().totals.size == breaks.size
+  claim every i in 0..breaks.size {
+    total = result.in_full().totals[i]
+    total.minimum == breaks[i].minimum and total.price == breaks[i].price
+  }
+
+  claim every i in 0..breaks.size {
+    result.in_full().totals[i].wanted == rows.sum(row => {
+      found = row.read(private_rows.read_as(row.owner))?.pledge
+      is_enabled = accounts.get(row.owner)?.disabled != true
+      if is_enabled and found is some(given) and given.limit >= breaks[i].price {
+        Int(given.quantity)
+      } else {
+        0
+      }
+    })
+  }
+
+  claim every member_id: Text {
+    result.leaves_out(member_id)
+      == (accounts.get(member_id)?.disabled == true and rows.any(row => row.owner == member_id))
+  }
+
+  claim every total in result.in_full().totals {
+    total.wanted == @units_in(survey_id, result, total.price)
+  }
+
   responses = @pledges.all().under(survey_id).values().map(stored => Response {
     member_id: stored.owner,
     answer: stored.read(private_rows.read_as(stored.owner))?.pledge
       else panic("its owner can read it"),
   })
 
+  prove every i in 0..rows.size { responses[i].member_id == rows[i].owner }
   count_enabled(breaks, responses, accounts)
 }
 
@@ -49,13 +79,49 @@ pub data Buyer { name: Text, email: Text, units: Quantity, amount: Money }
 // Those who are in, if its group buy went ahead. The list isn't saved at closing, since one change
 // can only save so much. It needn't be, as neither the result nor the pledges change after that.
 pub fn State.buyers(self, survey_id: Str) -> List<Buyer> {
+  spec pledged = @pledges.all().under(survey_id).values()
+  claim if @surveys.row(survey_id)?.group_buy is some(:closed(_, counted))
+      and counted.winner() is some(won) {
+    result == pledged.filter_map(row => as_buyer(row, counted, won.price))
+      and result.sum(buyer => Int(buyer.units)) == @units_in(survey_id, counted, won.price)
+      and every buyer in result { buyer.amount == won.price * buyer.units }
+  } else {
+    result.is_empty()
+  }
+
   some(:closed(_, results)) = @surveys.get(survey_id)?.group_buy else return []
   run = results.winner() else return []
-  @pledges.all().under(survey_id).values().filter_map(stored => {
+  rows = @pledges.all().under(survey_id).values()
+  proof buyers_add_up(rows, results, run.price)
+  rows.filter_map(stored => {
     saved = stored.read(private_rows.read_as(stored.owner)) else panic("its owner can read it")
     standing = tally.standing(saved.pledge, results.leaves_out(stored.owner), run.price)
     if standing is not :included { return none }
     units = saved.pledge.quantity
     Buyer { name: saved.name, email: saved.email, units, amount: run.price * units }
   })
+}
+
+// The rule from NOTES.md: they were counted, and the price is within their limit.
+spec fn as_buyer(row: Private<SavedPledge>, counted: Results, price: Price) -> Buyer? {
+  SavedPledge { pledge, name, email } = try row.read(private_rows.read_as(row.owner))
+  if counted.leaves_out(row.owner) or pledge.limit < price { return none }
+  Buyer { name, email, units: pledge.quantity, amount: price * pledge.quantity }
+}
+
+// The units of those who would be in, if this price won.
+pub spec fn State.units_in(self, survey_id: Str, counted: Results, price: Price) -> Int {
+  @pledges.all().under(survey_id).values().sum(row => units_of(row, counted, price))
+}
+
+spec fn units_of(row: Private<SavedPledge>, counted: Results, price: Price) -> Int {
+  pledge = row.read(private_rows.read_as(row.owner))?.pledge else return 0
+  if not counted.leaves_out(row.owner) and pledge.limit >= price { Int(pledge.quantity) } else { 0 }
+}
+
+proof fn buyers_add_up(rows: [Private<SavedPledge>], counted: Results, price: Price) {
+  claim rows.filter_map(row => as_buyer(row, counted, price)).sum(buyer => Int(buyer.units))
+    == rows.sum(row => units_of(row, counted, price))
+
+  if rows.size > 0 { buyers_add_up(rows[..rows.size - 1], counted, price) }
 }

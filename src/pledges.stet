@@ -11,6 +11,15 @@ pub data Pledged { listing: Listing, pledge: Answer, was_left_out: Bool }
 
 // Every group buy that the user has pledged to, from the newest interest check to the oldest.
 export query all_mine(user: User, db: State) -> List<Pledged> {
+  claim if succeeds {
+    every item in result {
+      item.listing.is_true_to(db)
+        and access.may_see(db, user, item.listing.id)
+        and db.own_pledge(user, item.listing.id) == item.pledge
+        and item.was_left_out == result_leaves_out(db, item.listing.id, user.id)
+    }
+  }
+
   ids = db.surveys.all_by(it => it.with_group_buy).reversed().keys()
   ids.map(id => pledged(db, user, id)).filter_map(it => it)
 }
@@ -30,7 +39,21 @@ export query mine(user: User?, db: State, id: Text) -> Answer? by anyone {
 
 // Whether the user's pledge wasn't counted, because their account was disabled at the time.
 export query was_left_out(user: User?, db: State, id: Text) -> Bool by anyone {
+  claim succeeds and result == (user is some(asker) and result_leaves_out(db, id, asker.id))
+
   user is some(member) and access.pledge_was_left_out(db, member, id)
+}
+
+spec fn result_leaves_out(db: State, id: Str, member_id: Str) -> Bool {
+  db.surveys.row(id)?.group_buy is some(:closed(_, counted)) and counted.leaves_out(member_id)
+}
+
+// This is the change that privacy.stet proves nobody else can see, so `give` and `withdraw` claim
+// to make no other.
+spec fn with_pledge(db: State, user: User, id: Str, given: SavedPledge?) -> State {
+  var changed = copy db
+  changed.set_own_pledge(user, id, given)
+  changed
 }
 
 // Makes a pledge, or changes it. The edit starts from none if there isn't one yet.
@@ -41,6 +64,25 @@ export mutation give(
   id: Text,
   change: Edit<Answer?>,
 ) -> Answer? {
+  // A server that refused every pledge would keep `State.rules` too.
+  spec sent = change.over((old db).own_pledge(user, id)) catch _ { none }
+  spec address = (old tx).members.get(user.id)?.name
+  claim succeeds
+    == (sent is some(wish)
+      and address is not none
+      and access.may_see(old db, user, id)
+      and (old db).surveys.row(id) is some(saved)
+      and saved.designer_id != user.id
+      and not saved.is_hidden
+      and saved.group_buy is some(:open(deadline))
+      and old tx.now < deadline
+      and wish.quantity <= saved.proposal.max_per_person)
+  claim if succeeds { db.own_pledge(user, id) == sent and result == sent }
+  claim if succeeds and sent is some(wish) and address is some(theirs) {
+    made = SavedPledge { pledge: wish, name: account.name_of(old db, user.id), email: theirs }
+    identical(db, with_pledge(old db, user, id, made))
+  }
+
   survey = access.survey_to_pledge_to(db, user, id)
   survey.check_group_buy_open(tx.now)
   if survey.is_hidden {
@@ -57,6 +99,11 @@ export mutation give(
 }
 
 export mutation withdraw(user: User, edit db: State, edit tx: Tx, id: Text, seen: Seen<Answer>) {
+  claim if succeeds { db.own_pledge(user, id) is none }
+  claim if succeeds {
+    identical(db, old db) or identical(db, with_pledge(old db, user, id, none))
+  }
+
   access.survey_to_pledge_to(db, user, id).check_group_buy_open(tx.now)
   saved = db.own_pledge(user, id) else return
   seen.check_unchanged(saved)

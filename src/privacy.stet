@@ -1,5 +1,5 @@
-// Proves that replies don't give away someone else's answer, or the totals. Nothing calls this
-// code, and main.stet imports it only so that it's proved.
+// Proves that replies don't give away someone else's answer or pledge, or the totals. Nothing
+// calls this code, and main.stet imports it only so that it's proved.
 import calls { CallError, Edit, Seen }
 import error
 import server/backend { Staff, Tx, User }
@@ -17,7 +17,7 @@ import ./group_buys
 import ./moderation
 import ./pledges { Pledged }
 import ./results { Results }
-import ./state { State, Survey }
+import ./state { SavedPledge, State, Survey }
 import ./surveys { Listing }
 
 // ## Queries
@@ -121,14 +121,39 @@ pub fn an_answer_changes_no_one_elses_reply(
   proof_only(identical(before, after))
 }
 
+// Nor does a pledge, except in the buyer list. `buyers.list` claims who gets that, and
+// `State.buyers` what's in it.
+pub fn a_pledge_changes_no_one_elses_reply(
+  edit db: State,
+  viewer: User?,
+  asked: Query,
+  arguments: Arguments,
+  survey_id: Str,
+  pledger: User,
+  new_pledge: SavedPledge?,
+) -> ProofOnly<Bool> fails nothing {
+  claim result
+
+  if viewer?.id == pledger.id or asked is :buyers { return proof_only(true) }
+
+  before = reply_to(db, viewer, asked, arguments)
+  db.set_own_pledge(pledger, survey_id, new_pledge)
+  after = reply_to(db, viewer, asked, arguments)
+  prove identical(before, after) by { cases asked }
+  proof_only(identical(before, after))
+}
+
 // ## Mutations
 
-// What a designer or a member can do over and over while answers are coming in.
+// What a designer or a member can do over and over while answers or pledges are coming in.
 pub type Mutation =
   | extend(closes_at: Moment)
   | give(change: Edit<Answer?>)
   | withdraw(seen: Seen<Answer>)
   | post(text: PostText)
+  | extend_group_buy(closes_at: Moment)
+  | pledge(change: Edit<Answer?>)
+  | withdraw_pledge(seen: Seen<Answer>)
 
 fn make(edit db: State, edit tx: Tx, user: User, id: Text, asked: Mutation) -> Reply {
   match asked {
@@ -136,6 +161,9 @@ fn make(edit db: State, edit tx: Tx, user: User, id: Text, asked: Mutation) -> R
     :give(change) => return :answer(answers.give(user, edit db, edit tx, id, change))
     :withdraw(seen) => answers.withdraw(user, edit db, edit tx, id, seen)
     :post(text) => discussion.post(user, edit db, edit tx, id, text)
+    :extend_group_buy(closes_at) => group_buys.extend(user, edit db, edit tx, id, closes_at)
+    :pledge(change) => return :answer(pledges.give(user, edit db, edit tx, id, change))
+    :withdraw_pledge(seen) => pledges.withdraw(user, edit db, edit tx, id, seen)
   }
 
   :done
@@ -175,6 +203,27 @@ pub fn an_answer_changes_no_one_elses_refusal(
   proof_only(identical(before, after))
 }
 
+pub fn a_pledge_changes_no_one_elses_refusal(
+  edit db: State,
+  tx: Tx,
+  caller: User,
+  id: Text,
+  asked: Mutation,
+  survey_id: Str,
+  pledger: User,
+  new_pledge: SavedPledge?,
+) -> ProofOnly<Bool> fails nothing {
+  claim result
+
+  if caller.id == pledger.id { return proof_only(true) }
+
+  before = reply_to_trial(db, tx, caller, id, asked)
+  db.set_own_pledge(pledger, survey_id, new_pledge)
+  after = reply_to_trial(db, tx, caller, id, asked)
+  prove identical(before, after) by { cases asked }
+  proof_only(identical(before, after))
+}
+
 // ## Totals
 
 // If the same run won, a listing is the same, however many answered and however the other breaks
@@ -192,5 +241,10 @@ pub proof fn a_listing_shows_only_the_winner(
   claim identical(
     surveys.listing(db, viewer, id, Survey { ..saved, stage: :closed(at, one) }),
     surveys.listing(db, viewer, id, Survey { ..saved, stage: :closed(at, other) }),
+  )
+
+  claim identical(
+    surveys.listing(db, viewer, id, Survey { ..saved, group_buy: :closed(at, one) }),
+    surveys.listing(db, viewer, id, Survey { ..saved, group_buy: :closed(at, other) }),
   )
 }

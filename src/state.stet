@@ -12,7 +12,7 @@ import server/members
 import server/private_rows { Private }
 import server/saved_state
 import server/store
-import ../share/pricing { Money, PriceBreak, Quantity }
+import ../share/pricing { Money, Price, PriceBreak, Quantity }
 import ../share/proposal { Proposal }
 import ../share/tally { Answer }
 import ./quotas

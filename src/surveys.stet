@@ -28,11 +28,20 @@ pub data Listing {
   group_buy: BuyPhase?,
 }
 
-// It has the proposal and the stage that are saved under its id, and its run is the one that won.
-// Each query that sends a Listing claims this.
+// It has the proposal, the stage and the group buy that are saved under its id, and each run is the
+// one that won. Each query that sends a Listing claims this.
 pub spec fn Listing.is_true_to(self, db: State) -> Bool {
   saved = db.surveys.row(@id) else return false
-  @proposal == saved.proposal and match saved.stage {
+  has_group_buy = match saved.group_buy {
+    none => @group_buy is none
+    some(:open(deadline)) => @group_buy is some(:open(shown)) and shown == deadline
+    some(:closed(at, counted)) => @group_buy is some(:closed(shown_at, run))
+      and shown_at == at
+      and is_cheapest_reached(run, counted.in_full().totals)
+    some(:called_off) => @group_buy is some(:called_off)
+  }
+
+  @proposal == saved.proposal and has_group_buy and match saved.stage {
     :draft => @phase is :draft
     :open(closes_at) => @phase == :open(closes_at)
     :closed(at, counted) => @phase is :closed(shown_at, run)

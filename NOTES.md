@@ -26,7 +26,7 @@
 
 ### Group buys
 - An interest check that found a run may have one group buy, ever. Only its designer opens it, and not while it's hidden. Only they extend it, close it early or call it off.
-- Pledges follow the rules above for answers, with the deadline as their closing time. I needn't have answered to pledge, and an answer never becomes a pledge by itself.
+- Pledges follow the rules above for answers, with the deadline as their closing time, apart from what the designer learns at the end. I needn't have answered to pledge, and an answer never becomes a pledge by itself.
 - While the interest check is hidden, a pledge can only be withdrawn.
 - The pledges alone are counted, once, as answers are, against the same breaks. A group buy that's called off is never counted, and nobody gets totals or names.
 - The buyers are those who are in. Their units add up to exactly the group buy's, which reach its price's minimum, and they all get that one price.
@@ -63,7 +63,8 @@
 - When a group buy closes or is called off, its designer and everyone who pledged are mailed as they are for an interest check. Being left out of the interest check doesn't leave someone out of its group buy.
 - Browse lists the open group buys that aren't hidden, soonest deadline first.
 - The pledge form starts from the member's answer, and says what the designer would get.
-- Someone who pledged sees "You're in" with their amount, "Above your limit", "Fell short", "Not counted" or "Called off", on the page and in My answers. The interest check's results stay on show, under their own heading.
+- Someone who pledged sees "You're in" with their amount, "Above your limit", "Fell short", "Not counted" or "Called off", on the page and in My answers. The interest check's results stay on show, under their own heading, and say that an answer isn't a pledge.
+- Once there's a group buy, the price ladder marks each result's price, and goes by the member's pledge and not their answer. My answers marks an interest check whose group buy is taking pledges.
 - The buyer list has each buyer's name and email address as they were when they last saved their pledge, and their units and amount, with totals. It's sorted by name ignoring case, and then by address.
 - The list's CSV file has the columns name, email, units, price, amount and currency, and a row for each buyer, with no row of totals. A name that a spreadsheet would run or change has a ' put before it.
 - A draft takes up to six renders, as PNGs of up to 10 MB, whose metadata is removed. A render keeps its color profile, though that can name a device. Each designer may keep 300 files, or 500 MB.

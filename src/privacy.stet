@@ -134,9 +134,10 @@ pub fn a_pledge_changes_no_one_elses_reply(
 ) -> ProofOnly<Bool> fails nothing {
   claim result
 
-  if viewer?.id == pledger.id or asked is :buyers { return proof_only(true) }
+  if viewer?.id == pledger.id { return proof_only(true) }
 
   before = reply_to(db, viewer, asked, arguments)
+  if before is :buyers(_) { return proof_only(true) }
   db.set_own_pledge(pledger, survey_id, new_pledge)
   after = reply_to(db, viewer, asked, arguments)
   prove identical(before, after) by { cases asked }

@@ -1,5 +1,8 @@
 # Notes
 
+## Open question
+- What should happen when dropping out would leave fewer units than the price's minimum? The ticket lets any buyer drop out and keeps the price, but the factory wouldn't give that price for so few. For now the rule that the units reach the minimum wins, and that buyer is refused and told why. So an early leaver can use up the room that a later one needed, and nobody can leave a group buy that only just reached its minimum.
+
 ## Rules that always hold
 
 ### Counting
@@ -33,14 +36,22 @@
 - The designer learns who I am only if I pledged, was counted, and it went ahead within my limit. Nobody else does. The list never shows my limit, or whether I answered.
 - If it goes ahead, everyone sees its price and units. The designer gets no other break's total, and no count of pledges.
 - If it falls short, only the designer sees each break's shortfall. They get no names, and no count of pledges.
-- Nothing changes a group buy's result or its buyer list afterwards.
+- Nothing changes a group buy's result or its buyer list afterwards, except a buyer's dropping out.
 - Nothing in a group buy changes an interest check's answers or results.
+
+### Dropping out
+- Only I can drop out of my place, and only in the 48 hours after the closing time of a group buy that went ahead. At exactly 48 hours it's too late. It works while the interest check is hidden.
+- It's for all of my units, and can't be undone. I leave the buyer list, and my units come off the group buy's. The price stays, and nobody takes my place.
+- It's refused if the units that are left wouldn't reach the price's minimum. A refusal says why, and changes nothing.
+- Nobody but the designer can tell that it was me.
+- Someone else's dropping out never changes whether I'm in, my units or my price.
+- The page, the buyer list and its file always agree.
 
 ### Who may do what
 | Who | May |
 |-|-|
 | A visitor | Read interest checks that have opened, their winning prices, their group buys' prices and units, and their discussions |
-| A member | Also answer, pledge, post in a discussion, remove their own posts, and propose a keyboard, which makes them its designer |
+| A member | Also answer, pledge, drop out, post in a discussion, remove their own posts, and propose a keyboard, which makes them its designer |
 | Staff | Also hide an interest check, remove anyone's post, and invite or disable members |
 | An admin | Also give roles |
 
@@ -55,7 +66,7 @@
 - The note about privacy beside an answer warns that the totals can give it away if very few people answer. It reads the same whatever the turnout.
 - An interest check closes on time however many answered. When it closes or is canceled, its designer and everyone who answered get the same mail, once, which says only what's public. Someone who was left out gets none, and nor does anyone who's disabled when it's sent.
 - A canceled interest check leaves the public lists, but its link still works.
-- A hidden one is seen only by staff, its designer and those who have answered or pledged and haven't withdrawn. Withdrawing warns of that. It still closes as usual, and so does its group buy.
+- A hidden one is seen only by staff, its designer and those who have answered or pledged and haven't withdrawn, even if they've dropped out. Withdrawing warns of that. It still closes as usual, and so does its group buy.
 - Disabling deletes no answer or pledge, so it counts as usual if the account is enabled again before the count. The People screen tells staff so.
 - A member who was left out, and is enabled later, still sees what they asked for. The interest check says that it wasn't counted, and why, and My answers says "Not counted", whether or not a run won.
 - Nobody was left out of an interest check that closed before there was a rule about disabled accounts.
@@ -63,7 +74,11 @@
 - When a group buy closes or is called off, its designer and everyone who pledged are mailed as they are for an interest check. Being left out of the interest check doesn't leave someone out of its group buy.
 - Browse lists the open group buys that aren't hidden, soonest deadline first.
 - The pledge form starts from the member's answer, and says what the designer would get.
-- Someone who pledged sees "You're in" with their amount, "Above your limit", "Fell short", "Not counted" or "Called off", on the page and in My answers. The interest check's results stay on show, under their own heading, and say that an answer isn't a pledge.
+- Someone who pledged sees "You're in" with their amount, "Dropped out" with none, "Above your limit", "Fell short", "Not counted" or "Called off", on the page and in My answers. The interest check's results stay on show, under their own heading, and say that an answer isn't a pledge.
+- While a group buy is open, the keyboard's picture and details come after it, and before the interest check's results.
+- Beside "You're in" are a "Drop out" button, which asks first, and the time when that ends. The designer's list gives that time too, and afterwards says that it's final. Both go by the server's clock, and not the device's.
+- The 48 hours run from the deadline, or from when the designer closed it early, even if the server was down or the buyer was disabled for some of them.
+- Nobody is mailed about a dropping out. The mail about the closing gives the units that it closed with, even if it's sent after someone has dropped out.
 - Once there's a group buy, the price ladder marks each result's price, and goes by the member's pledge and not their answer. My answers marks an interest check whose group buy is taking pledges.
 - The buyer list has each buyer's name and email address as they were when they last saved their pledge, and their units and amount, with totals. It's sorted by name ignoring case, and then by address.
 - The list's CSV file has the columns name, email, units, price, amount and currency, and a row for each buyer, with no row of totals. A name that a spreadsheet would run or change has a ' put before it.

@@ -3,7 +3,7 @@
 import calls
 import server/backend { Staff, User }
 import ../share/pricing { Currency, Price }
-import ../share/tally { BreakTotal }
+import ../share/tally { Answer, BreakTotal }
 import ./results { FullResults }
 import ./roles { Role }
 import ./state { Buyer, Post, State, Survey }
@@ -106,6 +106,16 @@ pub fn survey_to_pledge_to(db: State, user: User, id: Str) -> Survey {
 
 pub fn pledge_was_left_out(db: State, user: User, id: Str) -> Bool {
   db.surveys.get(id) is some(saved) and saved.pledge_left_out(user.id)
+}
+
+// The pledge that has the user in a group buy that went ahead at `price`.
+pub fn own_place(db: State, user: User, id: Str, price: Price) -> Answer {
+  not_in = "You aren't in this group buy, so there's nothing to drop out of."
+  pledge = db.own_pledge(user, id) else fail calls.forbidden(not_in)
+  standing = tally.standing(pledge, pledge_was_left_out(db, user, id), price)
+  if standing is not :included { fail calls.forbidden(not_in) }
+  if db.has_dropped_out(user, id) { fail calls.invalid("You've already dropped out.") }
+  pledge
 }
 
 // ## Totals

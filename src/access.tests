@@ -1,4 +1,4 @@
-import calls { Edit }
+import calls { Edit, Seen }
 import server/access_test { Customer }
 import server/scenarios { TestClient, anonymous }
 import server/two_worlds
@@ -15,6 +15,7 @@ import ./group_buys { another_run }
 import ./moderation
 import ./surveys
 import ./closing
+import ./pledges
 
 // This fails if a user can see or change what's another's, or use what's only for staff. It finds
 // each export by itself. What the app is meant to share is listed here.
@@ -117,7 +118,7 @@ fn set_up_users(name: Str) -> Customer {
     (invited("clerk-{name}", :staff), invited("left-{name}", :staff))
   add_closed(user, name, clerk)
   add_designs(user, name)
-  add_group_buys(user, clerk)
+  add_group_buys(user, clerk, leaver)
   answered = opened(clerk)
   _ = user.send(answering(answered, 2, 320))
   _ = leaver.send(answering(answered, 1, 400))
@@ -147,8 +148,8 @@ fn add_closed(designer: TestClient, name: Str, member: TestClient) {
 }
 
 // Gives a designer a run with no group buy yet, one that's open and one that went ahead. They also
-// pledge to one of the member's.
-fn add_group_buys(designer: TestClient, member: TestClient) {
+// pledge to one of the member's, and are in another that has room for them to drop out.
+fn add_group_buys(designer: TestClient, member: TestClient, other: TestClient) {
   [went_ahead, still_open, _] = List.filled_by(3, _ => another_run(designer, member)) else never
   for id in [went_ahead, still_open] {
     designer.send(Server.group_buys.open(id, march(10)))
@@ -162,7 +163,15 @@ fn add_group_buys(designer: TestClient, member: TestClient) {
 
   theirs = another_run(member, designer)
   member.send(Server.group_buys.open(theirs, march(10)))
+  pledge = designer.send(pledging(theirs, 2, 320)) else never
+  designer.send(Server.pledges.withdraw(theirs, Seen.of(pledge)))
   _ = designer.send(pledging(theirs, 2, 320))
+
+  bought = another_run(member, designer)
+  member.send(Server.group_buys.open(bought, march(10)))
+  _ = designer.send(pledging(bought, 2, 320))
+  _ = other.send(pledging(bought, 5, 300))
+  member.send(Server.group_buys.close_early(bought))
 }
 
 // Gives a designer a draft and an open interest check.

@@ -19,7 +19,7 @@ pub fn listed(designer: TestClient, id: Str) -> List<Text> {
 }
 
 // The file's rows as a spreadsheet would split them, with | between the cells.
-fn downloaded(designer: TestClient, id: Str) -> List<Text> {
+pub fn downloaded(designer: TestClient, id: Str) -> List<Text> {
   reply = designer.get("/buyer-lists/{id}")
   expect reply.status() == 200 and reply.header("content-type") == "text/csv; charset=utf-8"
   expect reply.header("content-disposition").starts_with("attachment")

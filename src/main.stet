@@ -27,6 +27,8 @@ claim never uses private_rows.read_as except [
   state.State.own_answer,
   state.State.count_answers,
   state.State.own_pledge,
+  state.State.has_dropped_out,
+  state.State.drop_out,
   state.State.count_pledges,
   state.State.buyers,
   state.State.rules,
@@ -45,12 +47,13 @@ claim never uses state.State.buyers except [access.buyer_list]
 claim never uses state.State.respondents except [survey_mail.queue_batch]
 claim never uses state.State.pledgers except [survey_mail.queue_batch]
 
-// Whether someone was left out is only looked up for them, and to keep them off the buyer list
-// and spare them the mail.
+// Whether someone was left out is only looked up for them, to keep them off the buyer list and
+// from dropping out, and to spare them the mail.
 claim never uses results.Results.leaves_out except [
   access.was_left_out,
   access.pledge_was_left_out,
   state.State.buyers,
+  state.State.rules,
   survey_mail.queue_batch,
 ]
 

@@ -15,7 +15,7 @@ import ./surveys { BuyPhase, Run }
 with scenarios
 
 // Everyone is sent this, and it's none if it fell short.
-fn run_of(viewer: TestClient, id: Str) -> Run? {
+pub fn run_of(viewer: TestClient, id: Str) -> Run? {
   some(:closed(_, run)) = buy_phase(viewer, id) else never
   run
 }

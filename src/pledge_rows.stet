@@ -19,6 +19,22 @@ pub fn State.set_own_pledge(edit self, user: User, survey_id: Str, given: SavedP
   }
 }
 
+pub fn State.has_dropped_out(self, user: User, survey_id: Str) -> Bool {
+  @saved_pledge(survey_id, user.id)?.has_dropped_out == true
+}
+
+// Their pledge stays, so they can still see a hidden interest check.
+pub fn State.drop_out(edit self, user: User, survey_id: Str) {
+  saved = @saved_pledge(survey_id, user.id) else panic("only someone who pledged drops out")
+  @set_own_pledge(user, survey_id, SavedPledge { ..saved, has_dropped_out: true })
+  _ = @surveys.update(survey_id, survey => { survey.dropped_units += saved.pledge.quantity })
+}
+
+fn State.saved_pledge(self, survey_id: Str, member_id: Str) -> SavedPledge? {
+  stored = try @pledges.get((survey_id, member_id))
+  stored.read(private_rows.read_as(member_id))
+}
+
 // ## Everyone's
 
 // The ids of the next `most` members who have pledged, in order. To start, `after_id` is "".
@@ -77,7 +93,7 @@ pub fn State.count_pledges(
 pub data Buyer { name: Text, email: Text, units: Quantity, amount: Money }
 
 // Those who are in, if its group buy went ahead. The list isn't saved at closing, since one change
-// can only save so much. It needn't be, as neither the result nor the pledges change after that.
+// can only save so much. It needn't be, as all that changes after that is who has dropped out.
 pub fn State.buyers(self, survey_id: Str) -> List<Buyer> {
   spec pledged = @pledges.all().under(survey_id).values()
   claim if @surveys.row(survey_id)?.group_buy is some(:closed(_, counted))
@@ -96,16 +112,18 @@ pub fn State.buyers(self, survey_id: Str) -> List<Buyer> {
   rows.filter_map(stored => {
     saved = stored.read(private_rows.read_as(stored.owner)) else panic("its owner can read it")
     standing = tally.standing(saved.pledge, results.leaves_out(stored.owner), run.price)
-    if standing is not :included { return none }
+    if standing is not :included or saved.has_dropped_out { return none }
     units = saved.pledge.quantity
     Buyer { name: saved.name, email: saved.email, units, amount: run.price * units }
   })
 }
 
-// The rule from NOTES.md: they were counted, and the price is within their limit.
+// The rule from NOTES.md: they were counted, the price is within their limit, and they haven't
+// dropped out.
 spec fn as_buyer(row: Private<SavedPledge>, counted: Results, price: Price) -> Buyer? {
-  SavedPledge { pledge, name, email } = try row.read(private_rows.read_as(row.owner))
-  if counted.leaves_out(row.owner) or pledge.limit < price { return none }
+  SavedPledge { pledge, name, email, has_dropped_out } =
+    try row.read(private_rows.read_as(row.owner))
+  if counted.leaves_out(row.owner) or pledge.limit < price or has_dropped_out { return none }
   Buyer { name, email, units: pledge.quantity, amount: price * pledge.quantity }
 }
 

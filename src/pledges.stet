@@ -1,4 +1,5 @@
-// A member's own pledges. As with answers, nothing here depends on anyone else's.
+// A member's own pledges. As with answers, nothing here depends on anyone else's, except through a
+// group buy's public result.
 import calls { Edit, Seen }
 import server/backend { Tx, User }
 import ../share/tally { Answer }
@@ -7,7 +8,7 @@ import ./account
 import ./state { SavedPledge, State }
 import ./surveys { Listing }
 
-pub data Pledged { listing: Listing, pledge: Answer, was_left_out: Bool }
+pub data Pledged { listing: Listing, pledge: Answer, was_left_out: Bool, has_dropped_out: Bool }
 
 // Every group buy that the user has pledged to, from the newest interest check to the oldest.
 export query all_mine(user: User, db: State) -> List<Pledged> {
@@ -17,6 +18,7 @@ export query all_mine(user: User, db: State) -> List<Pledged> {
         and access.may_see(db, user, item.listing.id)
         and db.own_pledge(user, item.listing.id) == item.pledge
         and item.was_left_out == result_leaves_out(db, item.listing.id, user.id)
+        and item.has_dropped_out == db.has_dropped_out(user, item.listing.id)
     }
   }
 
@@ -30,6 +32,7 @@ fn pledged(db: State, user: User, id: Str) -> Pledged? {
     listing: surveys.listing(db, user, id, try access.visible_survey(db, user, id)),
     pledge,
     was_left_out: access.pledge_was_left_out(db, user, id),
+    has_dropped_out: db.has_dropped_out(user, id),
   }
 }
 
@@ -42,6 +45,10 @@ export query was_left_out(user: User?, db: State, id: Text) -> Bool by anyone {
   claim succeeds and result == (user is some(asker) and result_leaves_out(db, id, asker.id))
 
   user is some(member) and access.pledge_was_left_out(db, member, id)
+}
+
+export query has_dropped_out(user: User?, db: State, id: Text) -> Bool by anyone {
+  user is some(member) and db.has_dropped_out(member, id)
 }
 
 spec fn result_leaves_out(db: State, id: Str, member_id: Str) -> Bool {
@@ -108,4 +115,20 @@ export mutation withdraw(user: User, edit db: State, edit tx: Tx, id: Text, seen
   saved = db.own_pledge(user, id) else return
   seen.check_unchanged(saved)
   db.set_own_pledge(user, id, none)
+}
+
+// Gives up the user's place in a group buy that went ahead.
+export mutation drop_out(user: User, edit db: State, edit tx: Tx, id: Text) {
+  survey = access.survey(db, user, id)
+  run = survey.run_to_drop_out_of(tx.now)
+  pledge = access.own_place(db, user, id, run.price)
+
+  // The price stays, and the factory wouldn't give it for fewer.
+  if run.wanted - survey.dropped_units - pledge.quantity < run.minimum {
+    fail calls.invalid(
+      "You can't drop out, since that would leave fewer than the {run.minimum.with_noun("unit", "units")} that the factory needs for this price."
+    )
+  }
+
+  db.drop_out(user, id)
 }

@@ -36,6 +36,7 @@ pub table Query   | route: Str {
   my_pledge       | "pledges/mine"
   my_pledges      | "pledges/all_mine"
   pledge_left_out | "pledges/was_left_out"
+  dropped_out     | "pledges/has_dropped_out"
   shortfalls      | "group_buys/shortfalls"
   buyers          | "buyers/list"
   thread          | "discussion/thread"
@@ -54,6 +55,7 @@ type Reply =
   | answer(Answer?)
   | answered(List<Answered>)
   | was_left_out(Bool)
+  | has_dropped_out(Bool)
   | report(Report?)
   | pledged(List<Pledged>)
   | shortfalls(List<BreakTotal>?)
@@ -82,6 +84,7 @@ fn run(db: State, user: User?, asked: Query, arguments: Arguments) -> Reply {
     :my_pledge => :answer(pledges.mine(user, db, id))
     :my_pledges => :pledged(pledges.all_mine(member(user), db))
     :pledge_left_out => :was_left_out(pledges.was_left_out(user, db, id))
+    :dropped_out => :has_dropped_out(pledges.has_dropped_out(user, db, id))
     :shortfalls => :shortfalls(group_buys.shortfalls(user, db, id))
     :buyers => :buyers(buyers.list(member(user), db, id))
     :thread => :thread(discussion.thread(user, db, id, cursor))

@@ -21,7 +21,7 @@ const mutations = """
   group_buys/call_off group_buys/close_early group_buys/extend group_buys/open
   moderation/set_hidden
   people/invite people/set_disabled people/set_role people/withdraw
-  pledges/give pledges/withdraw
+  pledges/drop_out pledges/give pledges/withdraw
   renders/add renders/remove
   reset/send_link reset/set_password
   """
@@ -211,5 +211,26 @@ test "when it falls short, the designer can't tell who pledged, or how many did"
 
     dee.send(Server.group_buys.close_early(id))
     pry([dee], id)
+  })
+}
+
+// Ann and Bo each pledged 3 units, so 8 are left whichever of them drops out.
+test "nobody but the designer can tell who dropped out" {
+  set_time_limit(15m)
+  two_worlds.run(play, worlds => {
+    dee = joined("dee")
+    id = taking_pledges(dee)
+    pledge_all(id, [("ann", 3, 320), ("bo", 3, 300), ("cy", 5, 400)])
+    dee.send(Server.group_buys.close_early(id))
+    (ann, bo) = (signed_in("ann"), signed_in("bo"))
+    outsiders = [signed_in("cy"), signed_in("admin"), anonymous()]
+    _ = worlds.secretly_either(
+      owner: dee,
+      outsiders: outsiders,
+      () => ann.post_call(Server.pledges.drop_out(id)),
+      () => bo.post_call(Server.pledges.drop_out(id)),
+    )
+
+    pry(outsiders, id)
   })
 }

@@ -22,6 +22,7 @@ pub fn pry(outsiders: [TestClient], id: Str, render_id: Str = "missing") {
     search(outsider)
     look_at(outsider, id, render_id)
     extend(outsider, id)
+    _ = outsider.post_call(Server.pledges.drop_out(id))
     _ = outsider.post_call(uploading(id, tagged_png()))
     _ = outsider.post_call(Server.designs.delete(id, seen))
     _ = outsider.post_call(Server.designs.open(id, seen, march(9)))
@@ -45,6 +46,7 @@ fn look_at(outsider: TestClient, id: Str, render_id: Str) {
   _ = outsider.post_call(Server.discussion.thread(id, ""))
   _ = outsider.post_call(Server.answers.was_left_out(id))
   _ = outsider.post_call(Server.pledges.was_left_out(id))
+  _ = outsider.post_call(Server.pledges.has_dropped_out(id))
   _ = outsider.post_call(Server.group_buys.shortfalls(id))
   _ = outsider.post_call(Server.buyers.list(id))
   _ = outsider.get("/buyer-lists/{id}")
@@ -72,7 +74,7 @@ pub fn run_their_own(designer: TestClient) {
   designer.send(Server.designs.delete(scrapped, as_seen(designer, scrapped)))
 }
 
-// They close one of their own, call off another, and withdraw a pledge and an answer.
+// They close one of their own, call off another, withdraw a pledge and an answer, and drop out.
 fn run_group_buys(outsider: TestClient, newcomer: TestClient) {
   (closed, called_off) = (another_run(outsider, newcomer), another_run(outsider, newcomer))
   for id in [closed, called_off] { outsider.send(Server.group_buys.open(id, march(2))) }
@@ -84,6 +86,11 @@ fn run_group_buys(outsider: TestClient, newcomer: TestClient) {
   newcomer.send(Server.group_buys.open(theirs, march(2)))
   pledge = outsider.send(pledging(theirs, 1, 300)) else never
   outsider.send(Server.pledges.withdraw(theirs, Seen.of(pledge)))
+  _ = outsider.send(pledging(theirs, 1, 300))
+  _ = signed_in("admin").send(pledging(theirs, 5, 300))
+  newcomer.send(Server.group_buys.close_early(theirs))
+  outsider.send(Server.pledges.drop_out(theirs))
+
   still_open = opened(newcomer)
   answer = outsider.send(answering(still_open, 1, 300)) else never
   outsider.send(Server.answers.withdraw(still_open, Seen.of(answer)))

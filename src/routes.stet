@@ -25,7 +25,8 @@ pub fn config() -> http.Config { http.Config {} }
 
 // A file's add_routes serves its queries and mutations.
 pub fn add(edit router: backend.Router) {
-  // The log names each mutation's caller, so with its id it would say who answered or pledged what.
+  // The log names each mutation's caller, so with its id it would say who answered or pledged what,
+  // or who dropped out of it.
   answers.add_routes(edit router)
   pledges.add_routes(edit router)
 

@@ -12,9 +12,10 @@ import server/members
 import server/private_rows { Private }
 import server/saved_state
 import server/store
+import ../share/dropping_out
 import ../share/pricing { Money, Price, PriceBreak, Quantity }
 import ../share/proposal { Proposal }
-import ../share/tally { Answer }
+import ../share/tally { Answer, BreakTotal }
 import ./quotas
 import ./results { Response, Results }
 import ./roles { Role }
@@ -39,6 +40,9 @@ pub data Survey {
   stage: Stage = :draft,
   is_hidden: Bool = false,
   group_buy: GroupBuy? = none,
+
+  // The units of the buyers who have dropped out. The group buy's result stays as it was counted.
+  dropped_units: Size = 0,
 }
 
 // Refuses, and says why, unless it's taking answers.
@@ -60,6 +64,27 @@ pub fn Survey.check_group_buy_open(self, now: Moment) {
   match @group_buy {
     some(:open(deadline)) if now < deadline => {}
     some(:open(_)) | some(:closed(_, _)) => fail calls.invalid("This group buy has closed.")
+    some(:called_off) => fail calls.invalid("The designer has called off this group buy.")
+    none => fail calls.invalid("This interest check has no group buy.")
+  }
+}
+
+// The break that its group buy went ahead at. This refuses, and says why, unless buyers may still
+// drop out of it.
+pub fn Survey.run_to_drop_out_of(self, now: Moment) -> BreakTotal {
+  match @group_buy {
+    some(:closed(at, results)) => {
+      run = results.winner()
+        else fail calls.invalid("This group buy fell short, so there's nothing to drop out of.")
+      if now >= dropping_out.ends_at(at) {
+        fail calls.invalid("The 48 hours for dropping out are over, and the buyer list is final.")
+      }
+
+      run
+    }
+    some(:open(_)) => fail calls.invalid(
+      "This group buy hasn't gone ahead yet. Until its deadline, a pledge can be withdrawn."
+    )
     some(:called_off) => fail calls.invalid("The designer has called off this group buy.")
     none => fail calls.invalid("This interest check has no group buy.")
   }
@@ -121,7 +146,7 @@ pub data SavedAnswer { answer: Answer }
 
 // A pledge asks for what an answer does. Its member's name and address are saved with it, so that
 // nothing that happens to their account can change a buyer list.
-pub data SavedPledge { pledge: Answer, name: Text, email: Text }
+pub data SavedPledge { pledge: Answer, name: Text, email: Text, has_dropped_out: Bool = false }
 
 pub type PostText = Text
   where not it.is_blank() and it.char_count() <= 2_000, "Write up to 2,000 characters."
@@ -251,7 +276,8 @@ pub State is saved_state.Stored {
 
     only_own_pledges = pledges.all_changes(before.pledges, ((survey_id, member_id), _, next) => {
       member_id == tx.user_id
-        and rules.takes_pledge(before.surveys.get(survey_id), member_id, tx.now, next is none)
+        and (rules.takes_pledge(before.surveys.get(survey_id), member_id, tx.now, next is none)
+          or drops_out(before, after, survey_id, member_id, tx.now))
     })
 
     kept_pledges =
@@ -261,6 +287,10 @@ pub State is saved_state.Stored {
     are_fair_pledges = pledges.all_changes(before.pledges, ((survey_id, member_id), _, next) => {
       stored = next else return true
       saved = stored.read(private_rows.read_as(member_id)) else return false
+      if saved.has_dropped_out {
+        return drops_out(before, after, survey_id, member_id, tx.now)
+      }
+
       saved.name == (names.get(member_id) else "")
         and tx.members.get(member_id)?.name == saved.email
         and surveys.get(survey_id) is some(survey)
@@ -280,6 +310,15 @@ pub State is saved_state.Stored {
 
     kept_buys = tx.keeps_rule("a group buy's result is the count of its pledges", are_true_buys)
     proved require kept_buys
+
+    only_by_dropping_out = surveys.all_changes(before.surveys, (id, was, next) => {
+      survey = next else return true
+      survey.dropped_units == (was?.dropped_units else 0)
+        or drops_out(before, after, id, tx.user_id, tx.now)
+    })
+
+    kept_units = tx.keeps_rule("units come off only as their buyer drops out", only_by_dropping_out)
+    proved require kept_units
 
     only_own_posts = posts.all_changes(before.posts, (_, was, next) => {
       rules.keeps_author(was, next, tx.user_id, is_staff)
@@ -307,4 +346,22 @@ pub State is saved_state.Stored {
     kept_post_quota = tx.keeps_rule("nobody posts too often in a day", are_few_posts)
     proved require kept_post_quota
   }
+}
+
+// Whether this change is a fair dropping out by that member: they were in, it's in time, their
+// pledge is only marked, just its units come off, and those that are left still earn the price.
+fn drops_out(before: State, after: State, survey_id: Str, member_id: Str, now: Moment) -> Bool {
+  (some(was), some(next)) =
+    (before.surveys.get(survey_id), after.surveys.get(survey_id)) else return false
+  some(:closed(at, results)) = was.group_buy else return false
+  run = results.winner() else return false
+  saved = before.saved_pledge(survey_id, member_id) else return false
+
+  not saved.has_dropped_out
+    and not results.leaves_out(member_id)
+    and saved.pledge.limit >= run.price
+    and now < at + 48h
+    and after.saved_pledge(survey_id, member_id) == SavedPledge { ..saved, has_dropped_out: true }
+    and next.dropped_units == was.dropped_units + saved.pledge.quantity
+    and run.wanted - next.dropped_units >= run.minimum
 }

@@ -308,3 +308,102 @@ test "an interest check that closed earlier keeps its results, and has yet to op
   bytes.write_row(earlier, edit saved)
   expect bytes.read_row<Survey>(saved) == with_run(none)
 }
+
+// ## Dropping out
+
+// It closed at noon on the 4th with 9 units at 320, whose minimum is 6. Cy was left out, Eve's
+// limit is below the price, and Flo has dropped out with 1 unit. Bo's 3 would now leave too few.
+fn with_buyers() -> State {
+  var sample = sample_state()
+  results = results_of(board().breaks, 5, [0, 9, 10], left_out: ["cy"])
+  sample.surveys.put("bought", Survey { ..with_run(:closed(march(4), results)), dropped_units: 1 })
+  made: [(Str, Quantity, Price)] = [
+    ("ann", 2, 320), ("bo", 3, 320), ("cy", 1, 320), ("eve", 1, 319.99), ("flo", 1, 320),
+  ]
+  for (name, quantity, limit) in made {
+    pledge = Answer { quantity, limit }
+    saved = SavedPledge { pledge, name, email: "", has_dropped_out: name == "flo" }
+    put_pledge(edit sample, "bought", name, saved)
+  }
+
+  sample
+}
+
+// Whether the rules let `user_id` edit that member's pledge, and take `units` off the group buy's.
+fn may_drop(
+  user_id: Str,
+  member_id: Str,
+  units: Int,
+  now: Moment = march(5),
+  make_edit: fn(edit SavedPledge),
+) -> Bool {
+  before = with_buyers()
+  var after = copy before, tx = saved_state.fake_tx(user_id, now, Role.admin.rank())
+  var saved = before.saved_pledge("bought", member_id) else never
+  make_edit(edit saved)
+  put_pledge(edit after, "bought", member_id, saved)
+  _ = after.surveys.update("bought", survey => { survey.dropped_units = Size(1 + units) })
+  saved_state.run_rules(before, after, edit tx)
+  tx.broken_rule is none
+}
+
+fn mark(edit saved: SavedPledge) { saved.has_dropped_out = true }
+
+test "only a buyer drops out of their place, and at exactly 48 hours it's too late" {
+  (user_id, is_in_time) = (each("ann", "bo", "dee", ""), each(true, false))
+  now = if is_in_time { march(6) - 1ms } else { march(6) }
+  expect may_drop(user_id, "ann", 2, now, saved => mark(edit saved))
+    == (user_id == "ann" and is_in_time)
+  survey = with_buyers().surveys.get("bought") else never
+  run = some(survey.run_to_drop_out_of(now)) catch _ { none }
+  expect (run is not none) == is_in_time
+}
+
+test "they have to be in, and to leave enough units for the price" {
+  (name, units) = each(("bo", 3), ("cy", 1), ("eve", 1), ("flo", 1))
+  expect not may_drop(name, name, units, saved => mark(edit saved))
+}
+
+test "just their own units come off, nothing else in their pledge changes, and it's for good" {
+  expect not may_drop("ann", "ann", each(0, 1), saved => mark(edit saved))
+  expect not may_drop("ann", "ann", 2, _ => {})
+  expect not may_drop("ann", "ann", 2, saved => {
+    mark(edit saved)
+    saved.name = "Bo"
+  })
+
+  expect not may_drop("flo", "flo", each(0, -1), saved => { saved.has_dropped_out = false })
+}
+
+test "nobody has dropped out before it closes" {
+  marked = SavedPledge { ..anns_pledge(), has_dropped_out: true }
+  expect not may_change_pledges((db, ann) => put_pledge(edit db, "buying", ann, marked))
+  expect not is_allowed("dee", db => {
+    _ = db.surveys.update("buying", survey => { survey.dropped_units = 1 })
+  })
+}
+
+// What was saved before buyers could drop out.
+data EarlierPledge { pledge: Answer, name: Text, email: Text }
+
+data EarlierBuy {
+  designer_id: Text,
+  proposal: Proposal,
+  renders: List<Render> = [],
+  stage: Stage = :draft,
+  is_hidden: Bool = false,
+  group_buy: GroupBuy? = none,
+}
+
+test "a group buy that closed earlier has all its buyers, and goes by its own closing time" {
+  Survey { designer_id, proposal, stage, group_buy, .. } = with_run(counted(1, [5, 5, 5]))
+  SavedPledge { pledge, name, email, .. } = anns_pledge()
+  var saved_survey = List<u8>(), saved_pledge = List<u8>()
+  bytes.write_row(EarlierBuy { designer_id, proposal, stage, group_buy }, edit saved_survey)
+  bytes.write_row(EarlierPledge { pledge, name, email }, edit saved_pledge)
+  expect bytes.read_row<SavedPledge>(saved_pledge)?.has_dropped_out == false
+
+  survey = bytes.read_row<Survey>(saved_survey) else never
+  expect survey.dropped_units == 0 and survey.run_to_drop_out_of(march(4) + 1h).wanted == 5
+  expect survey.run_to_drop_out_of(march(7)) fails e and e.message.contains("are over")
+}

@@ -29,7 +29,8 @@ pub data Listing {
 }
 
 // It has the proposal, the stage and the group buy that are saved under its id, and each run is the
-// one that won. Each query that sends a Listing claims this.
+// one that won, less the units of any buyers who have dropped out. Each query that sends a Listing
+// claims this.
 pub spec fn Listing.is_true_to(self, db: State) -> Bool {
   saved = db.surveys.row(@id) else return false
   has_group_buy = match saved.group_buy {
@@ -37,7 +38,7 @@ pub spec fn Listing.is_true_to(self, db: State) -> Bool {
     some(:open(deadline)) => @group_buy is some(:open(shown)) and shown == deadline
     some(:closed(at, counted)) => @group_buy is some(:closed(shown_at, run))
       and shown_at == at
-      and is_cheapest_reached(run, counted.in_full().totals)
+      and is_cheapest_reached(run, counted.in_full().totals, saved.dropped_units)
     some(:called_off) => @group_buy is some(:called_off)
   }
 
@@ -46,16 +47,17 @@ pub spec fn Listing.is_true_to(self, db: State) -> Bool {
     :open(closes_at) => @phase == :open(closes_at)
     :closed(at, counted) => @phase is :closed(shown_at, run)
       and shown_at == at
-      and is_cheapest_reached(run, counted.in_full().totals)
+      and is_cheapest_reached(run, counted.in_full().totals, 0)
     :canceled => @phase is :canceled
   }
 }
 
-spec fn is_cheapest_reached(sent: Run?, totals: [BreakTotal]) -> Bool {
+spec fn is_cheapest_reached(sent: Run?, totals: [BreakTotal], dropped_units: Int) -> Bool {
   run = sent else return every total in totals { total.wanted < total.minimum }
-  run.units >= run.minimum
+  counted_units = run.units + dropped_units
+  counted_units >= run.minimum
     and any total in totals {
-      total.minimum == run.minimum and total.price == run.price and total.wanted == run.units
+      total.minimum == run.minimum and total.price == run.price and total.wanted == counted_units
     }
     and every total in totals { total.price >= run.price or total.wanted < total.minimum }
 }
@@ -80,15 +82,15 @@ pub fn listing(db: State, user: User?, id: Str, saved: Survey) -> Listing {
     group_buy: match saved.group_buy {
       none => none
       some(:open(deadline)) => :open(deadline)
-      some(:closed(at, results)) => :closed(at, winning_run(results))
+      some(:closed(at, results)) => :closed(at, winning_run(results, saved.dropped_units))
       some(:called_off) => :called_off
     },
   }
 }
 
-fn winning_run(results: Results) -> Run? {
+fn winning_run(results: Results, dropped_units: Size = 0) -> Run? {
   won = try results.winner()
-  Run { minimum: won.minimum, price: won.price, units: won.wanted }
+  Run { minimum: won.minimum, price: won.price, units: Int(won.wanted) - dropped_units }
 }
 
 export query one(user: User?, db: State, id: Text) -> Listing by anyone {

@@ -44,7 +44,7 @@ pub view PledgesTable(pledged: List<Pledged>) {
 }
 
 fn row_for(pledged: Pledged) -> Row {
-  Pledged { listing, pledge, was_left_out } = pledged
+  Pledged { listing, pledge, was_left_out, .. } = pledged
   currency = listing.proposal.currency
   phase = listing.group_buy else panic("a pledge is to a group buy")
   status = pledge_status.status_of(phase, pledge, was_left_out)

@@ -1,8 +1,9 @@
 // What a designer does with the group buy that follows their interest check. It goes by that
 // interest check's id.
 import calls
-import server/backend { Tx, User }
+import server/backend { Now, Tx, User }
 import server/jobs
+import ../share/dropping_out
 import ../share/tally { BreakTotal }
 import ./access
 import ./designs
@@ -106,4 +107,16 @@ export query shortfalls(user: User?, db: State, id: Text) -> List<BreakTotal>? b
   }
 
   access.shortfalls(db, user, id)
+}
+
+// Whether it has closed, and the time for dropping out is over. The page asks, since a device's own
+// clock may be wrong.
+export query is_final(user: User?, db: State, now: Now, id: Text) -> Bool by anyone {
+  claim succeeds == access.may_see(db, user, id)
+  claim if succeeds {
+    result
+      == (db.surveys.row(id)?.group_buy is some(:closed(closed_at, _)) and now >= closed_at + 48h)
+  }
+
+  access.survey(db, user, id).group_buy is some(:closed(at, _)) and now >= dropping_out.ends_at(at)
 }

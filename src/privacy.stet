@@ -2,7 +2,7 @@
 // calls this code, and main.stet imports it only so that it's proved.
 import calls { CallError, Edit, Seen }
 import error
-import server/backend { Staff, Tx, User }
+import server/backend { Now, Staff, Tx, User }
 import ../share/proposal { Proposal }
 import ../share/tally { Answer, BreakTotal }
 import ./access { BuyerList }
@@ -38,6 +38,7 @@ pub table Query   | route: Str {
   pledge_left_out | "pledges/was_left_out"
   dropped_out     | "pledges/has_dropped_out"
   shortfalls      | "group_buys/shortfalls"
+  is_final        | "group_buys/is_final"
   buyers          | "buyers/list"
   thread          | "discussion/thread"
   me              | "account/me"
@@ -45,7 +46,7 @@ pub table Query   | route: Str {
 }
 
 // Each query takes the ones that it needs.
-pub data Arguments { id: Text, shelf: Shelf, search: Search, cursor: Text, staff: Staff }
+pub data Arguments { id: Text, shelf: Shelf, search: Search, cursor: Text, staff: Staff, now: Now }
 
 type Reply =
   | page(CatalogPage)
@@ -59,6 +60,7 @@ type Reply =
   | report(Report?)
   | pledged(List<Pledged>)
   | shortfalls(List<BreakTotal>?)
+  | is_final(Bool)
   | buyers(BuyerList)
   | thread(Thread)
   | me(Me?)
@@ -70,7 +72,7 @@ type Reply =
 fn member(user: User?) -> User { user else fail calls.refusal(:signed_out) }
 
 fn run(db: State, user: User?, asked: Query, arguments: Arguments) -> Reply {
-  Arguments { id, shelf, search, cursor, staff } = arguments
+  Arguments { id, shelf, search, cursor, staff, now } = arguments
   match asked {
     :browse => :page(catalog.browse(user, db, shelf, search, cursor))
     :one_survey => :listing(surveys.one(user, db, id))
@@ -86,6 +88,7 @@ fn run(db: State, user: User?, asked: Query, arguments: Arguments) -> Reply {
     :pledge_left_out => :was_left_out(pledges.was_left_out(user, db, id))
     :dropped_out => :has_dropped_out(pledges.has_dropped_out(user, db, id))
     :shortfalls => :shortfalls(group_buys.shortfalls(user, db, id))
+    :is_final => :is_final(group_buys.is_final(user, db, now, id))
     :buyers => :buyers(buyers.list(member(user), db, id))
     :thread => :thread(discussion.thread(user, db, id, cursor))
     :me => :me(account.me(user, db))

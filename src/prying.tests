@@ -48,6 +48,7 @@ fn look_at(outsider: TestClient, id: Str, render_id: Str) {
   _ = outsider.post_call(Server.pledges.was_left_out(id))
   _ = outsider.post_call(Server.pledges.has_dropped_out(id))
   _ = outsider.post_call(Server.group_buys.shortfalls(id))
+  _ = outsider.post_call(Server.group_buys.is_final(id))
   _ = outsider.post_call(Server.buyers.list(id))
   _ = outsider.get("/buyer-lists/{id}")
   for folder in ["renders", "restricted-renders"] { _ = outsider.get("/{folder}/{id}/{render_id}") }

@@ -14,6 +14,7 @@ pub view GroupBuy(
   answer: Answer?,
   pledge: Answer?,
   was_left_out: Bool,
+  has_dropped_out: Bool,
 ) {
   <h2>"The group buy"</h2>
   <div class="group-buy">
@@ -31,9 +32,11 @@ pub view GroupBuy(
       }
     } else if pledge is some(mine) {
       <PledgeStanding
+        id={listing.id}
         phase={phase}
         pledge={mine}
         was_left_out={was_left_out}
+        has_dropped_out={has_dropped_out}
         currency={listing.proposal.currency}
       />
     }

@@ -1,10 +1,14 @@
 // What everyone learns when an interest check or its group buy closes, and what that means for the
 // viewer.
-import ../../share/pricing { Currency }
+import widgets/dialog
+import ../../share/dropping_out
+import ../../share/pricing { Currency, Quantity }
 import ../../share/tally { Answer }
+import ../../src/group_buys
+import ../../src/pledges
 import ../../src/surveys { BuyPhase, Run }
-import ./pledge_status
-import ./wording { describe_answer, money, units }
+import ./pledge_status { PledgeStatus }
+import ./wording { describe_answer, money, time_with_zone, units }
 
 pub view Outcome(
   run: Run?,
@@ -108,24 +112,62 @@ pub view BuyVerdict(phase: BuyPhase, currency: Currency, is_hidden: Bool) {
   </section>
 }
 
-pub view PledgeStanding(phase: BuyPhase, pledge: Answer, was_left_out: Bool, currency: Currency) {
-  status = pledge_status.status_of(phase, pledge, was_left_out)
+pub view PledgeStanding(
+  id: Text,
+  phase: BuyPhase,
+  pledge: Answer,
+  was_left_out: Bool,
+  has_dropped_out: Bool,
+  currency: Currency,
+) {
+  status = pledge_status.status_of(phase, pledge, was_left_out, has_dropped_out)
 
-  <section class="pledge-standing" class.included={status is :included}>
+  <section class="pledge-standing" class.included={status is :included} tabindex="-1">
     <h2>"Your pledge"</h2>
-    <strong>{status.label}</strong>
-    if status is :included and phase is :closed(_, some(run)) {
-      <p>
-        "That's {units(pledge.quantity)} for {money(run.price * pledge.quantity, currency)} in all."
-      </p>
-      <p>
-        "The designer has your name, email address and quantity, so expect to hear from them. You pay nothing here."
-      </p>
+    if status is :included and phase is :closed(at, some(run)) {
+      <Place id={id} quantity={pledge.quantity} run={run} closed_at={at} currency={currency}/>
+    } else if status is :dropped_out {
+      <strong>{status.label}</strong>
+      <p>"You gave up your {units(pledge.quantity)}, and are no longer on the designer's list."</p>
     } else {
+      <strong>{status.label}</strong>
       if status is :left_out {
         <p>"Your pledge wasn't counted, because your account was disabled when this closed."</p>
       }
       <p>"You pledged {describe_answer(pledge, currency)}. The designer didn't get your name."</p>
     }
   </section>
+}
+
+// A buyer's place, which they can give up until the list is final.
+view Place(id: Text, quantity: Quantity, run: Run, closed_at: Moment, currency: Currency) {
+  live is_final = Server.group_buys.is_final(id)
+
+  <div class="row">
+    <strong>{PledgeStatus.included.label}</strong>
+    if @is_final == false {
+      <button class="end" on.click={await drop_out(id, quantity)}>"Drop out"</button>
+    }
+  </div>
+  <p>"That's {units(quantity)} for {money(run.price * quantity, currency)} in all."</p>
+  <p>
+    "The designer has your name, email address and quantity, so expect to hear from them. You pay nothing here."
+  </p>
+  if @is_final == false {
+    <small class="muted">
+      "You can drop out until {time_with_zone(dropping_out.ends_at(closed_at))}, if that leaves at least {units(run.minimum)}."
+    </small>
+  }
+}
+
+fn drop_out(id: Text, quantity: Quantity) {
+  is_sure = await dialog.confirm(
+    "Drop out of this group buy?",
+    detail: "You'll give up your whole place, which is {units(quantity)}. This can't be undone.",
+    accept: "Yes, drop out",
+    decline: "Stay in",
+    is_destructive: true,
+  )
+
+  if is_sure { await Server.pledges.drop_out(id) }
 }

@@ -5,22 +5,36 @@ import ../../src/surveys { BuyPhase }
 pub table PledgeStatus | label: Str         | tone: Literal {
   waiting              | "Still open"       | "primary"
   included             | "You're in"        | "success"
+  dropped_out          | "Dropped out"      | ""
   priced_out           | "Above your limit" | "warning"
   fell_short           | "Fell short"       | ""
   left_out             | "Not counted"      | "warning"
   called_off           | "Called off"       | ""
 }
 
-pub fn status_of(phase: BuyPhase, pledge: Answer, was_left_out: Bool) -> PledgeStatus {
+pub fn status_of(
+  phase: BuyPhase,
+  pledge: Answer,
+  was_left_out: Bool,
+  has_dropped_out: Bool,
+) -> PledgeStatus {
   claim (result == :included)
-    == (not was_left_out and phase is :closed(_, some(won)) and won.price <= pledge.limit)
+    == (not was_left_out
+      and not has_dropped_out
+      and phase is :closed(_, some(won))
+      and won.price <= pledge.limit)
+  claim (result == :dropped_out)
+    == (not was_left_out
+      and has_dropped_out
+      and phase is :closed(_, some(won))
+      and won.price <= pledge.limit)
   claim (result == :left_out) == (was_left_out and phase is :closed(_, _))
 
   match phase {
     :open(_) => :waiting
     :called_off => :called_off
     :closed(_, run) => match tally.standing(pledge, was_left_out, run?.price) {
-      :included => :included
+      :included => if has_dropped_out { :dropped_out } else { :included }
       :priced_out => :priced_out
       :no_run => :fell_short
       :left_out => :left_out

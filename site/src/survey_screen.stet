@@ -29,6 +29,7 @@ view SurveyScreen(id: Text, edit posts_before: Text = "") at "/ic/{id}" in Layou
   live report = await Server.closing.report(id)
   live pledge = await Server.pledges.mine(id)
   live pledge_left_out = await Server.pledges.was_left_out(id)
+  live has_dropped_out = await Server.pledges.has_dropped_out(id)
   live shortfalls = await Server.group_buys.shortfalls(id)
   live thread = await Server.discussion.thread(id, @posts_before)
   live me = await Server.account.me()
@@ -65,6 +66,7 @@ view SurveyScreen(id: Text, edit posts_before: Text = "") at "/ic/{id}" in Layou
       answer={@answer}
       pledge={@pledge}
       was_left_out={@pledge_left_out}
+      has_dropped_out={@has_dropped_out}
     />
     if @listing.is_mine and buy is :closed(_, some(_)) { <Buyers id={id}/> }
     if @shortfalls is some(totals) { <Shortfalls totals={totals} currency={@board.currency}/> }

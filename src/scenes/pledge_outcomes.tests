@@ -11,12 +11,12 @@ import ../samples { march }
 with scenarios, test_tabs
 
 // What the page says under "Your pledge".
-fn standing(member: TestClient, id: Str) -> List<Text> {
+pub fn standing(member: TestClient, id: Str) -> List<Text> {
   member.open_tab("/ic/{id}").texts(css(".pledge-standing strong, .pledge-standing p"))
 }
 
 // The group buys in My answers.
-fn listed(member: TestClient) -> List<Text> {
+pub fn listed(member: TestClient) -> List<Text> {
   member.open_tab("/answers")
     .texts(css(".pledges tbody td"))
     .chunks(6)

@@ -1,0 +1,88 @@
+// A buyer drops out, and everyone's screens follow.
+import test_tabs { BrowserTab, css, open_tab }
+import server/scenarios { becomes_true, move_clock, wait }
+import ../account { joined, signed_in }
+import ../dropping_out { drop_out, went_ahead }
+import ../main { play }
+import ../moderation
+import ./pledge_outcomes { listed, standing }
+
+with scenarios, test_tabs
+
+fn status(tab: BrowserTab) -> List<Text> { tab.texts(css(".pledge-standing strong")) }
+
+fn shows_units(tab: BrowserTab, count: Int) -> Bool {
+  tab.is_visible("It goes ahead at $250")
+    and tab.is_visible(
+      "People pledged {count} units at that price, and the factory's minimum is 8 units."
+    )
+}
+
+test "a buyer is asked first, and then sees that they've dropped out, as the units fall for all" {
+  play(() => {
+    id = went_ahead(joined("dee"))
+    (bo, flo, visitors) = (signed_in("bo"), signed_in("flo"), open_tab("/ic/{id}"))
+    tab = bo.open_tab("/ic/{id}")
+    expect tab.is_visible(
+      "You can drop out until Mar 3, 2027, 9:00 AM (UTC), if that leaves at least 8 units."
+    )
+
+    tab.click("Drop out")
+    expect tab.has_text(css("dialog"), "whole place, which is 2 units. This can't be undone.")
+    tab.click("Stay in")
+    expect status(tab) == ["You're in"] and shows_units(tab, 14)
+
+    tab.click("Drop out")
+    tab.set_network(each(:ok, :lost_reply(1)))
+    tab.click("Yes, drop out")
+    expect becomes_true(10s, () => status(tab) == ["Dropped out"] and shows_units(visitors, 12))
+    expect not tab.is_visible("Drop out") and not tab.screen().contains("already")
+    expect standing(bo, id)
+      == ["Dropped out", "You gave up your 2 units, and are no longer on the designer's list."]
+    expect listed(bo)
+      == ["Heron | 2 units at up to $300 each | Mar 1, 2027, 9:00 AM (UTC) | $250 |  | Dropped out"]
+
+    expect standing(signed_in("ann"), id)[..2] == ["You're in", "That's 3 units for $750 in all."]
+    flos = flo.open_tab("/ic/{id}")
+    expect status(flos) == ["Above your limit"] and not flos.is_visible("Drop out")
+    visitors.visit("/?shelf=closed")
+    expect visitors.texts(css(".card .price")) == ["10 units at $250", "12 units at $250"]
+  })
+}
+
+test "a screen that's left open stops offering it after 48 hours" {
+  play(() => {
+    id = went_ahead(joined("dee"))
+    move_clock(47h + 59m)
+    tab = signed_in("bo").open_tab("/ic/{id}")
+    expect tab.is_visible("Drop out")
+    wait(1m + 3s)
+    expect status(tab) == ["You're in"] and not tab.screen().lower_ascii().contains("drop out")
+  })
+}
+
+test "a buyer who never answered drops out of a hidden one, and still sees it" {
+  play(() => {
+    dee = joined("dee")
+    id = went_ahead(dee)
+    signed_in("admin").send(Server.moderation.set_hidden(id, true))
+    tab = signed_in("eve").open_tab("/ic/{id}")
+    tab.click("Drop out")
+    tab.click("Yes, drop out")
+    tab.reload()
+    expect status(tab) == ["Dropped out"] and shows_units(dee.open_tab("/ic/{id}"), 10)
+  })
+}
+
+test "a buyer is told why, if someone else has just left too few units for them to go" {
+  play(() => {
+    id = went_ahead(joined("dee"))
+    tab = signed_in("ann").open_tab("/ic/{id}")
+    tab.click("Drop out")
+    drop_out("cy", id)
+    wait(1s)
+    tab.click("Yes, drop out")
+    expect tab.screen().contains("would leave fewer than the 8 units that the factory needs")
+    expect status(tab) == ["You're in"] and shows_units(tab, 9)
+  })
+}

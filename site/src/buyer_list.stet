@@ -2,20 +2,29 @@
 import fields
 import icons { Icon }
 import extra/data_table
+import ../../share/dropping_out
 import ../../share/pricing { Money }
 import ../../src/access { BuyerList }
 import ../../src/buyers
-import ./wording { money, units }
+import ../../src/group_buys
+import ./wording { money, time_with_zone, units }
 
 data Row { name: Text, email: Text, units: Int, amount: Money }
 
 Row is fields.Fields
 
-pub view Buyers(id: Text) {
+// `run_units` is what the rest of the page shows for the group buy.
+pub view Buyers(id: Text, closed_at: Moment, run_units: Int) {
   var found: BuyerList? = none
+  live is_final = Server.group_buys.is_final(id)
 
-  // It's long and never changes, so it isn't a live value, which would run after everyone's saves.
-  task load { @found = await Server.buyers.list(id) }
+  // It's long, so it isn't a live value, which would run after everyone's saves. It only changes
+  // when someone drops out, and then so do the units.
+  task load {
+    restart on run_units
+
+    @found = await Server.buyers.list(id)
+  }
 
   <div class="stack buyers">
     <div class="row">
@@ -29,11 +38,20 @@ pub view Buyers(id: Text) {
         <Icon name={icons.download}/>"Download as CSV"
       </a>
     </div>
-    if @found is some(list) { <BuyerTable list={list}/> }
+    if @is_final is some(is_final) {
+      <p class="finality">
+        if is_final {
+          "This list is final."
+        } else {
+          "This list becomes final on {time_with_zone(dropping_out.ends_at(closed_at))}. Until then, buyers may drop out."
+        }
+      </p>
+    }
+    if @found is some(list) { <BuyerTable list={list} run_units={run_units}/> }
   </div>
 }
 
-view BuyerTable(list: BuyerList) {
+view BuyerTable(list: BuyerList, run_units: Int) {
   live columns = [
     data_table.column("name", "Name"),
     data_table.column("email", "Email"),
@@ -47,10 +65,16 @@ view BuyerTable(list: BuyerList) {
     amount: it.amount,
   })
 
-  live table = data_table.table(@rows, row => row.email, @columns)
+  // The list and the units arrive separately, and the rows aren't shown while the two disagree.
+  live is_current = @rows.sum(row => row.units) == run_units
+  live table = data_table.table(if @is_current { @rows } else { none }, row => row.email, @columns)
 
   <strong class="total">
-    "{units(@rows.sum(row => row.units))} at {money(list.price, list.currency)}, which is {money(@rows.sum(row => row.amount), list.currency)} in all"
+    if @is_current {
+      "{units(run_units)} at {money(list.price, list.currency)}, which is {money(@rows.sum(row => row.amount), list.currency)} in all"
+    } else {
+      "Bringing the list up to date…"
+    }
   </strong>
   <data_table.Table table={@table} label="Your buyers">
     view cell(row, field) {

@@ -86,3 +86,46 @@ test "a buyer is told why, if someone else has just left too few units for them 
     expect status(tab) == ["You're in"] and shows_units(tab, 9)
   })
 }
+
+// ## The designer's list
+
+fn rows(tab: BrowserTab) -> List<Text> {
+  tab.texts(css(".buyers tbody td")).chunks(4).map(cells => cells.join(" | "))
+}
+
+test "a list that's left open follows a dropping out, and never disagrees with the page" {
+  play(() => {
+    dee = joined("dee")
+    id = went_ahead(dee)
+    tab = dee.open_tab("/ic/{id}")
+    expect tab.is_visible("14 units at $250, which is $3,500 in all") and rows(tab).size == 4
+
+    tab.set_network(:late_reply(5s), only: "/_calls/buyers/list")
+    drop_out("bo", id)
+    expect becomes_true(2s, () => shows_units(tab, 12))
+    expect not ["bo@example.com", "14 units"].any(stale => tab.screen().contains(stale))
+
+    expect becomes_true(10s, () => tab.is_visible("12 units at $250, which is $3,000 in all"))
+    expect rows(tab) == [
+      "ann | ann@example.com | 3 | $750",
+      "cy | cy@example.com | 5 | $1,250",
+      "eve | eve@example.com | 4 | $1,000",
+    ]
+  })
+}
+
+test "the list says when it becomes final, and then that it is" {
+  play(() => {
+    dee = joined("dee")
+    id = went_ahead(dee)
+    move_clock(47h + 59m)
+    tab = dee.open_tab("/ic/{id}")
+    drop_out("eve", id)
+    expect tab.texts(css(".finality"))
+      == ["This list becomes final on Mar 3, 2027, 9:00 AM (UTC). Until then, buyers may drop out."]
+
+    wait(1m + 3s)
+    expect tab.texts(css(".finality")) == ["This list is final."]
+    expect tab.is_visible("10 units at $250, which is $2,500 in all")
+  })
+}

@@ -54,7 +54,7 @@ pub view Buyers(id: Text, closed_at: Moment, run_units: Int) {
 view BuyerTable(list: BuyerList, run_units: Int) {
   live columns = [
     data_table.column("name", "Name"),
-    data_table.column("email", "Email"),
+    data_table.column("email", "Email", cell_class: "email-cell"),
     data_table.column("units", "Units"),
     data_table.column("amount", "Amount"),
   ]

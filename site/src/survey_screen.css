@@ -1,6 +1,7 @@
 h1 { font-size: 2.3rem; letter-spacing: -0.02em }
 hgroup p { font-size: 1.1rem }
 .earlier { margin-top: 2.5rem }
+.details .earlier { margin-top: 0 }
 .earlier p { font-size: 1rem }
 header + .row { margin-top: -1rem }
 

@@ -3,7 +3,7 @@ import avatar { Avatar }
 import ../../share/tally { Answer }
 import ../../src/account
 import ../../src/answers
-import ../../src/closing
+import ../../src/closing { Report }
 import ../../src/discussion
 import ../../src/group_buys
 import ../../src/moderation
@@ -34,6 +34,7 @@ view SurveyScreen(id: Text, edit posts_before: Text = "") at "/ic/{id}" in Layou
   live thread = await Server.discussion.thread(id, @posts_before)
   live me = await Server.account.me()
   live board = @listing.proposal
+  live is_taking_pledges = @listing.group_buy is some(:open(_))
 
   <title>"{@board.name} · Interest check"</title>
   <header>
@@ -70,32 +71,9 @@ view SurveyScreen(id: Text, edit posts_before: Text = "") at "/ic/{id}" in Layou
     />
     if @listing.is_mine and buy is :closed(at, some(run)) { <Buyers id={id} closed_at={at} run_units={run.units}/> }
     if @shortfalls is some(totals) { <Shortfalls totals={totals} currency={@board.currency}/> }
-    <hgroup class="earlier">
-      <h2>"The interest check"</h2>
-      <ClosingTime phase={@listing.phase}/>
-      <p>"This came first. Its answers aren't pledges, and don't decide the group buy."</p>
-    </hgroup>
   }
-  if @listing.phase is :closed(_, run) {
-    <Outcome
-      run={run}
-      answer={@answer}
-      was_left_out={@was_left_out}
-      currency={@board.currency}
-      has_group_buy={@listing.group_buy is not none}
-    />
-  }
-  if @listing.phase is :closed(_, some(_)) and @listing.group_buy is none {
-    if @listing.is_mine {
-      <GroupBuyOffer listing={@listing}/>
-    } else {
-      <p class="muted">
-        "Nothing has been ordered. The designer may open a group buy next, where members can pledge."
-      </p>
-    }
-  }
-  if @report is some(report) {
-    <DesignerReport report={report} currency={@board.currency}/>
+  if not @is_taking_pledges {
+    <Results listing={@listing} answer={@answer} was_left_out={@was_left_out} report={@report}/>
   }
   <div class="survey">
     <div class="stack showcase">
@@ -119,6 +97,11 @@ view SurveyScreen(id: Text, edit posts_before: Text = "") at "/ic/{id}" in Layou
     </aside>
     <div class="stack details">
       <About listing={@listing}/>
+
+      // Someone who is deciding whether to pledge wants to see the keyboard before these.
+      if @is_taking_pledges {
+        <Results listing={@listing} answer={@answer} was_left_out={@was_left_out} report={@report}/>
+      }
       if @listing.phase is not :draft {
         <Discussion
           id={id}
@@ -129,6 +112,38 @@ view SurveyScreen(id: Text, edit posts_before: Text = "") at "/ic/{id}" in Layou
       }
     </div>
   </div>
+}
+
+// The interest check's results, once it has closed.
+view Results(listing: Listing, answer: Answer?, was_left_out: Bool, report: Report?) {
+  if listing.group_buy is not none {
+    <hgroup class="earlier">
+      <h2>"The interest check"</h2>
+      <ClosingTime phase={listing.phase}/>
+      <p>"This came first. Its answers aren't pledges, and don't decide the group buy."</p>
+    </hgroup>
+  }
+  if listing.phase is :closed(_, run) {
+    <Outcome
+      run={run}
+      answer={answer}
+      was_left_out={was_left_out}
+      currency={listing.proposal.currency}
+      has_group_buy={listing.group_buy is not none}
+    />
+  }
+  if listing.phase is :closed(_, some(_)) and listing.group_buy is none {
+    if listing.is_mine {
+      <GroupBuyOffer listing={listing}/>
+    } else {
+      <p class="muted">
+        "Nothing has been ordered. The designer may open a group buy next, where members can pledge."
+      </p>
+    }
+  }
+  if report is some(counted) {
+    <DesignerReport report={counted} currency={listing.proposal.currency}/>
+  }
 }
 
 view ClosingTime(phase: Phase) {

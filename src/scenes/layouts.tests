@@ -1,5 +1,5 @@
 // Where things are on the screen, which takes a real browser.
-import test_tabs { css }
+import test_tabs { BrowserTab, css, open_tab }
 import server/scenarios
 import ../account { joined }
 import ../dropping_out { pledged_by_five }
@@ -24,5 +24,32 @@ test "on a phone a buyer's address stays on one line, unless it's wider than the
       expect heights.size == 6 and heights[..5].all(height => height <= line)
       expect not tab.overflows_horizontally(css("main"))
     }
+  })
+}
+
+// Whether each of these ends before the next begins.
+fn is_top_to_bottom(tab: BrowserTab, selectors: [Str]) -> Bool {
+  boxes = selectors.map(selector => tab.bounding_box(css(selector)))
+  for i in 1..boxes.size {
+    if boxes[i - 1].y + boxes[i - 1].height > boxes[i].y { return false }
+  }
+
+  true
+}
+
+test "the keyboard is above the interest check's results only while the group buy is open" {
+  set_time_limit(2m)
+  play(() => {
+    dee = joined("dee")
+    id = pledged_by_five(dee)
+    (visitors, designers) = (open_tab("/ic/{id}"), dee.open_tab("/ic/{id}"))
+    visitors.resize(390, 800)
+    keyboard_first: [Str] = [".group-buy", ".showcase", ".specs", ".earlier", ".verdict"]
+    expect is_top_to_bottom(visitors, keyboard_first + [".discussion"])
+    expect is_top_to_bottom(designers, keyboard_first + [".report", ".discussion"])
+
+    dee.send(Server.group_buys.close_early(id))
+    visitors.reload()
+    expect is_top_to_bottom(visitors, [".group-buy", ".earlier", ".verdict", ".showcase", ".specs"])
   })
 }

@@ -55,7 +55,7 @@ view BreaksTable(label: Str, totals: List<BreakTotal>, currency: Currency) {
   ]
   live table = data_table.table(rows_of(totals), row => "{row.minimum}", @columns)
 
-  <data_table.Table table={@table} label={label}>
+  <data_table.Table table={@table} label={label} class="in-pane">
     view cell(row, field) {
       match field {
         "price" => <strong>{money(row.price, currency)}</strong>

@@ -48,6 +48,13 @@ test "the keyboard is above the interest check's results only while the group bu
     expect is_top_to_bottom(visitors, keyboard_first + [".discussion"])
     expect is_top_to_bottom(designers, keyboard_first + [".report", ".discussion"])
 
+    // On a tablet the report is now in a narrow column, which mustn't cut it off.
+    designers.resize(940, 800)
+    report = designers.bounding_box(css(".report"))
+    for badge in designers.bounding_boxes(css(".report .badge")) {
+      expect badge.x + badge.width <= report.x + report.width + 1.0
+    }
+
     dee.send(Server.group_buys.close_early(id))
     visitors.reload()
     expect is_top_to_bottom(visitors, [".group-buy", ".earlier", ".verdict", ".showcase", ".specs"])

@@ -14,4 +14,5 @@ h2 { color: var(--muted-foreground); font-size: 0.8rem; letter-spacing: 0.06em; 
 strong { font-size: 1.7rem; line-height: 1.25; letter-spacing: -0.02em }
 .included { border-color: var(--success); background: color-mix(in oklab, var(--success) 9%, var(--card)) }
 .included strong { color: var(--success) }
+.included button { box-shadow: 0 0 0 1px var(--border); background: var(--card) }
 section > * { margin: 0 }

@@ -153,9 +153,14 @@ view Place(id: Text, quantity: Quantity, run: Run, closed_at: Moment, currency: 
   <p>
     "The designer has your name, email address and quantity, so expect to hear from them. You pay nothing here."
   </p>
-  if @is_final == false {
+  if @is_final is some(is_final) {
+    ends = time_with_zone(dropping_out.ends_at(closed_at))
     <small class="muted">
-      "You can drop out until {time_with_zone(dropping_out.ends_at(closed_at))}, if that leaves at least {units(run.minimum)}."
+      if is_final {
+        "The time for dropping out ended on {ends}."
+      } else {
+        "You can drop out until {ends}, if that leaves at least {units(run.minimum)}."
+      }
     </small>
   }
 }

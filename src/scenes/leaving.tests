@@ -61,6 +61,19 @@ test "a screen that's left open stops offering it after 48 hours" {
   })
 }
 
+test "a question that's left unanswered goes when the time is up, and the page says why" {
+  play(() => {
+    id = went_ahead(joined("dee"))
+    move_clock(47h + 59m)
+    tab = signed_in("bo").open_tab("/ic/{id}")
+    tab.click("Drop out")
+    wait(1m + 3s)
+    expect not tab.is_visible("Yes, drop out")
+    expect tab.is_visible("The time for dropping out ended on Mar 3, 2027, 9:00 AM (UTC).")
+    expect status(tab) == ["You're in"] and shows_units(tab, 14)
+  })
+}
+
 test "a buyer who never answered drops out of a hidden one, and still sees it" {
   play(() => {
     dee = joined("dee")

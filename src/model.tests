@@ -1,7 +1,7 @@
 // Plays generated steps on the server and on a plain model of NOTES.md, and compares what everyone
 // is then sent. The model calls none of the app's own counting.
 import calls { Edit, Seen }
-import server/scenarios { TestClient, anonymous, checkpoint, kill, start, wait }
+import server/scenarios { TestClient, anonymous, checkpoint, kill, move_clock, start, wait }
 import ../share/pricing { Price, RunSize, breaks_of }
 import ../share/proposal { Proposal }
 import ../share/tally { Answer }
@@ -176,11 +176,36 @@ fn news(ending: Ending, winner: Run?) -> Text {
 
 // ## Group buys
 
-type BuyStep = as_for_answers(Step) | hide_or_show
+type BuyStep = as_for_answers(Step) | hide_or_show | drop_out(Member) | wait_a_day
 type BuySteps = List<BuyStep> where it.size <= 8
 
 // Pledges follow the rules for answers, so `pledges.answers` holds them. Only Ann has answered.
-data BuyModel { pledges: Model = Model {}, is_hidden: Bool = false }
+data BuyModel {
+  pledges: Model = Model {},
+  is_hidden: Bool = false,
+  won: Run? = none,  // as it closed, if it went ahead
+  days_since_ending: Int = 0,
+  has_dropped_out: List<Bool> = [false, false, false],
+}
+
+// Their units, which are 0 unless they're in.
+fn BuyModel.units_of(self, who: Member) -> Int {
+  run = @won else return 0
+  pledge = @pledges.counted[Int(who)] else return 0
+  if pledge.limit >= run.price and not @has_dropped_out[Int(who)] { pledge.quantity } else { 0 }
+}
+
+fn BuyModel.run(self) -> Run? {
+  Run { ..try @won, units: Member.all.sum(who => @units_of(who)) }
+}
+
+fn BuyModel.may_drop_out(self, who: Member) -> Bool {
+  run = @run() else return false
+  not @pledges.is_disabled[Int(who)]
+    and @units_of(who) > 0
+    and @days_since_ending < 2
+    and run.units - @units_of(who) >= run.minimum
+}
 
 fn BuyModel.sees(self, who: Member) -> Bool {
   not @is_hidden or who is :ann or @pledges.answers[Int(who)] is not none
@@ -195,7 +220,7 @@ fn BuyModel.status(self, who: Member, is_fair: Bool) -> Int {
 fn BuyModel.buyers(self, price: Price) -> List<Text> {
   var lines = List<Text>()
   for i, given in @pledges.counted {
-    if given is some(pledge) and pledge.limit >= price {
+    if given is some(pledge) and pledge.limit >= price and not @has_dropped_out[i] {
       name = Member.all[i].name
       lines.push("{name} {name}@example.com {pledge.quantity} {price * pledge.quantity}")
     }
@@ -228,6 +253,16 @@ fn BuyModel.play_step(edit self, step: BuyStep, id: Str, edit members: List<Test
       @is_hidden = not @is_hidden
       signed_in("admin").send(Server.moderation.set_hidden(id, @is_hidden))
     }
+    :drop_out(who) => {
+      status = members[Int(who)].post_call(Server.pledges.drop_out(id)).status()
+      expect if @may_drop_out(who) { status == 200 } else { 400 <= status <= 404 }
+      if status == 200 { @has_dropped_out[Int(who)] = true }
+    }
+    :wait_a_day => if not @pledges.is_open {
+      wait(2m)  // for the mail
+      move_clock(24h)
+      @days_since_ending += 1
+    }
   }
 
   expect members.map(member => member.send(Server.pledges.mine(id)))
@@ -242,7 +277,8 @@ test "a group buy turns out as a plain model says" (
   first_pledges: [(Units, Limit); 3],
   changes: BuySteps,
   ending: Ending,
-  too_late: BuySteps,
+  afterwards: BuySteps,
+  last_to_leave: [Member; 2],
 ) with scenarios {
   set_time_limit(5m)
   play(() => {
@@ -269,10 +305,12 @@ test "a group buy turns out as a plain model says" (
 
     model.pledges.is_open = false
     model.pledges.counted = model.pledges.answers_of_enabled()
-    for step in too_late { model.play_step(step, id, edit members) }
+    model.won = if ending is :canceled { none } else { model.pledges.run() }
+    for step in afterwards { model.play_step(step, id, edit members) }
+    for who in last_to_leave { model.play_step(:drop_out(who), id, edit members) }
     wait(2m)
 
-    run = if ending is :canceled { none } else { model.pledges.run() }
+    run = model.run()
     expect match buy_phase(dee, id) {
       some(:closed(_, shown)) => ending is not :canceled and shown == run
       some(:called_off) => ending is :canceled
@@ -285,7 +323,7 @@ test "a group buy turns out as a plain model says" (
         .map(totals => totals.map(it => it.shortfall()))
       == if ending is :canceled or run is not none { none } else { some(short_by) }
 
-    mail: Text = "The group buy for Heron {buy_news(ending, run)}.\n\nSee what that means for you:\nhttps://app.example/ic/{id}\n"
+    mail: Text = "The group buy for Heron {buy_news(ending, model.won)}.\n\nSee what that means for you:\nhttps://app.example/ic/{id}\n"
     expect mails_to("dee", since) == [mail]
     for i, pledge in model.pledges.answers {
       (name, counted) = (Member.all[i].name, model.pledges.counted[i])
@@ -295,6 +333,7 @@ test "a group buy turns out as a plain model says" (
       expect member.send(Server.pledges.was_left_out(id)) == was_left_out
       expect member.send(Server.pledges.all_mine()).map(it => (it.pledge, it.was_left_out)).first()
         == pledge.map(given => (given, was_left_out))
+      expect member.send(Server.pledges.has_dropped_out(id)) == model.has_dropped_out[i]
 
       // The interest check is as it was.
       expect member.send(Server.answers.mine(id)) == if i == 0 { answer } else { none }

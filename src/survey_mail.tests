@@ -6,6 +6,7 @@ import ./account { joined, signed_in }
 import ./closing
 import ./designs
 import ./disabling { answered_by_three }
+import ./dropping_out { drop_out, pledged_by_five }
 import ./group_buys { found_run, taking_pledges }
 import ./main { play }
 import ./people { disable, enabled, invited }
@@ -204,6 +205,29 @@ test "someone whose pledge was left out gets no mail, even if they're enabled be
     set_peer("smtp", :ok)
     wait(5m)
     expect mails_to("ann", since).size == 1 and mails_to("eve", since) == []
+  })
+}
+
+test "everyone gets the same mail about the closing, even if a buyer drops out before it goes" {
+  play(() => {
+    dee = joined("dee")
+    id = pledged_by_five(dee)
+    since = after_earlier_mail()
+
+    // Other mail takes up the queue's eight places, so that theirs has to wait.
+    set_peer("smtp", :slow(10s))
+    for _ in 0..8 { dee.send(Server.designs.cancel(opened(dee, board("Wren")))) }
+    dee.send(Server.group_buys.close_early(id))
+    drop_out("bo", id)
+    expect mails_to("ann", since) == []
+    set_peer("smtp", :ok)
+    wait(5m)
+    for name in ["ann", "bo", "flo"] {
+      [text] = mails_to(name, since) else never
+      expect text.starts_with(
+        "The group buy for Heron goes ahead at 250.00 USD each, for 14 units."
+      )
+    }
   })
 }
 

@@ -77,7 +77,7 @@ fn close_if_due(edit db: State, edit tx: Tx, id: Str) {
 
 fn close(edit db: State, edit tx: Tx, id: Str, saved: Survey, at: Moment) {
   // The designer is never sent to the factory with too small an order.
-  claim if succeeds {
+  claim if succeeds and (old db).nobody_has_dropped_out(id) {
     db.surveys.row(id)?.group_buy is some(:closed(_, counted))
       and if counted.winner() is some(run) {
         db.buyers(id).sum(buyer => Int(buyer.units)) == run.wanted

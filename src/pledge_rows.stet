@@ -75,8 +75,10 @@ pub fn State.count_pledges(
       == (accounts.get(member_id)?.disabled == true and rows.any(row => row.owner == member_id))
   }
 
-  claim every total in result.in_full().totals {
-    total.wanted == @units_in(survey_id, result, total.price)
+  claim if @nobody_has_dropped_out(survey_id) {
+    every total in result.in_full().totals {
+      total.wanted == @units_in(survey_id, result, total.price)
+    }
   }
 
   responses = @pledges.all().under(survey_id).values().map(stored => Response {
@@ -133,8 +135,17 @@ pub spec fn State.units_in(self, survey_id: Str, counted: Results, price: Price)
 }
 
 spec fn units_of(row: Private<SavedPledge>, counted: Results, price: Price) -> Int {
-  pledge = row.read(private_rows.read_as(row.owner))?.pledge else return 0
-  if not counted.leaves_out(row.owner) and pledge.limit >= price { Int(pledge.quantity) } else { 0 }
+  SavedPledge { pledge, has_dropped_out, .. } =
+    row.read(private_rows.read_as(row.owner)) else return 0
+  is_in = not counted.leaves_out(row.owner) and pledge.limit >= price and not has_dropped_out
+  if is_in { Int(pledge.quantity) } else { 0 }
+}
+
+// `State.rules` keeps this true until it has closed.
+pub spec fn State.nobody_has_dropped_out(self, survey_id: Str) -> Bool {
+  every row in @pledges.all().under(survey_id).values() {
+    row.read(private_rows.read_as(row.owner))?.has_dropped_out != true
+  }
 }
 
 proof fn buyers_add_up(rows: [Private<SavedPledge>], counted: Results, price: Price) {

@@ -117,8 +117,33 @@ export mutation withdraw(user: User, edit db: State, edit tx: Tx, id: Text, seen
   db.set_own_pledge(user, id, none)
 }
 
+// This is the change that privacy.stet proves its harms of, so `drop_out` claims to make no other.
+spec fn with_drop_out(db: State, user: User, id: Str) -> State {
+  var changed = copy db
+  changed.drop_out(user, id)
+  changed
+}
+
 // Gives up the user's place in a group buy that went ahead.
 export mutation drop_out(user: User, edit db: State, edit tx: Tx, id: Text) {
+  // A server that refused everyone would keep `State.rules` too.
+  claim succeeds
+    == ((old db).surveys.row(id) is some(saved)
+      and access.may_see(old db, user, id)
+      and saved.group_buy is some(:closed(at, counted))
+      and old tx.now < at + 48h
+      and counted.winner() is some(won)
+      and (old db).own_pledge(user, id) is some(mine)
+      and mine.limit >= won.price
+      and not counted.leaves_out(user.id)
+      and not (old db).has_dropped_out(user, id)
+      and won.wanted - saved.dropped_units - mine.quantity >= won.minimum)
+  claim if fails { identical(db, old db) } else { identical(db, with_drop_out(old db, user, id)) }
+  claim identical(tx, old tx)
+  claim if succeeds {
+    db.has_dropped_out(user, id) and access.may_see(db, user, id)
+  }
+
   survey = access.survey(db, user, id)
   run = survey.run_to_drop_out_of(tx.now)
   pledge = access.own_place(db, user, id, run.price)

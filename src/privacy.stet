@@ -152,7 +152,8 @@ pub fn a_pledge_changes_no_one_elses_reply(
 
 // ## Mutations
 
-// What a designer or a member can do over and over while answers or pledges are coming in.
+// What a designer or a member can do over and over while answers or pledges are coming in, and
+// dropping out.
 pub type Mutation =
   | extend(closes_at: Moment)
   | give(change: Edit<Answer?>)
@@ -161,6 +162,7 @@ pub type Mutation =
   | extend_group_buy(closes_at: Moment)
   | pledge(change: Edit<Answer?>)
   | withdraw_pledge(seen: Seen<Answer>)
+  | drop_out
 
 fn make(edit db: State, edit tx: Tx, user: User, id: Text, asked: Mutation) -> Reply {
   match asked {
@@ -171,6 +173,7 @@ fn make(edit db: State, edit tx: Tx, user: User, id: Text, asked: Mutation) -> R
     :extend_group_buy(closes_at) => group_buys.extend(user, edit db, edit tx, id, closes_at)
     :pledge(change) => return :answer(pledges.give(user, edit db, edit tx, id, change))
     :withdraw_pledge(seen) => pledges.withdraw(user, edit db, edit tx, id, seen)
+    :drop_out => pledges.drop_out(user, edit db, edit tx, id)
   }
 
   :done

@@ -69,7 +69,9 @@ view SurveyScreen(id: Text, edit posts_before: Text = "") at "/ic/{id}" in Layou
       was_left_out={@pledge_left_out}
       has_dropped_out={@has_dropped_out}
     />
-    if @listing.is_mine and buy is :closed(at, some(run)) { <Buyers id={id} closed_at={at} run_units={run.units}/> }
+    if @listing.is_mine and buy is :closed(at, some(run)) {
+      <Buyers id={id} closed_at={at} run_units={run.units}/>
+    }
     if @shortfalls is some(totals) { <Shortfalls totals={totals} currency={@board.currency}/> }
   }
   if not @is_taking_pledges {

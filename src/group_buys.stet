@@ -90,6 +90,10 @@ fn close(edit db: State, edit tx: Tx, id: Str, saved: Survey, at: Moment) {
       }
   }
 
+  claim if succeeds and (old db).nobody_has_dropped_out(id) and saved.dropped_units == 0 {
+    db.buyers_fill_the_run(id)
+  }
+
   results = db.count_pledges(id, saved.proposal.breaks, tx.members)
   db.surveys.put(id, Survey { ..saved, group_buy: :closed(at, results) })
   survey_mail.queue(db, edit tx, id, saved.designer_id, :group_buy_ended)

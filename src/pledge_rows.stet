@@ -26,8 +26,22 @@ pub fn State.has_dropped_out(self, user: User, survey_id: Str) -> Bool {
 // Their pledge stays, so they can still see a hidden interest check.
 pub fn State.drop_out(edit self, user: User, survey_id: Str) {
   saved = @saved_pledge(survey_id, user.id) else panic("only someone who pledged drops out")
-  @set_own_pledge(user, survey_id, SavedPledge { ..saved, has_dropped_out: true })
   _ = @surveys.update(survey_id, survey => { survey.dropped_units += saved.pledge.quantity })
+  @set_own_pledge(user, survey_id, SavedPledge { ..saved, has_dropped_out: true })
+}
+
+// Whether all that differs from `before` is that their units have come off, and their pledge is
+// marked. privacy.stet proves that a change to a pledge shows to others only in the buyer list.
+pub spec fn State.is_after_drop_out(self, before: State, user: User, survey_id: Str) -> Bool {
+  (some(was), some(next)) =
+    (before.surveys.row(survey_id), @surveys.row(survey_id)) else return false
+  saved = before.saved_pledge(survey_id, user.id) else return false
+  var expected = State { ..before, surveys: @surveys }
+  expected.set_own_pledge(user, survey_id, SavedPledge { ..saved, has_dropped_out: true })
+  identical(self, expected)
+    and @surveys.differs_only_at(before.surveys, survey_id)
+    and identical(next, Survey { ..was, dropped_units: next.dropped_units })
+    and next.dropped_units == was.dropped_units + saved.pledge.quantity
 }
 
 fn State.saved_pledge(self, survey_id: Str, member_id: Str) -> SavedPledge? {

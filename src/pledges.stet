@@ -117,13 +117,6 @@ export mutation withdraw(user: User, edit db: State, edit tx: Tx, id: Text, seen
   db.set_own_pledge(user, id, none)
 }
 
-// This is the change that privacy.stet proves its harms of, so `drop_out` claims to make no other.
-spec fn with_drop_out(db: State, user: User, id: Str) -> State {
-  var changed = copy db
-  changed.drop_out(user, id)
-  changed
-}
-
 // Gives up the user's place in a group buy that went ahead.
 export mutation drop_out(user: User, edit db: State, edit tx: Tx, id: Text) {
   // A server that refused everyone would keep `State.rules` too.
@@ -138,10 +131,27 @@ export mutation drop_out(user: User, edit db: State, edit tx: Tx, id: Text) {
       and not counted.leaves_out(user.id)
       and not (old db).has_dropped_out(user, id)
       and won.wanted - saved.dropped_units - mine.quantity >= won.minimum)
-  claim if fails { identical(db, old db) } else { identical(db, with_drop_out(old db, user, id)) }
-  claim identical(tx, old tx)
+  claim if fails { identical(db, old db) } else { db.is_after_drop_out(old db, user, id) }
+  claim identical(tx, old tx)  // So nobody is mailed.
   claim if succeeds {
     db.has_dropped_out(user, id) and access.may_see(db, user, id)
+  }
+
+  // Nobody else's place, units or price change.
+  claim db.surveys.row(id)?.group_buy == (old db).surveys.row(id)?.group_buy
+  claim every other: User {
+    other.id == user.id
+      or (db.own_pledge(other, id) == (old db).own_pledge(other, id)
+        and db.has_dropped_out(other, id) == (old db).has_dropped_out(other, id))
+  }
+
+  // The designer is never sent to the factory with too small an order, or a different one from the
+  // page's.
+  claim if succeeds
+      and (old db).can_list_pledges(id)
+      and db.can_list_pledges(id)
+      and (old db).buyers_fill_the_run(id) {
+    db.buyers_fill_the_run(id)
   }
 
   survey = access.survey(db, user, id)
@@ -155,5 +165,13 @@ export mutation drop_out(user: User, edit db: State, edit tx: Tx, id: Text) {
     )
   }
 
+  spec before = db
   db.drop_out(user, id)
+  proof {
+    if before.can_list_pledges(id)
+        and db.can_list_pledges(id)
+        and survey.group_buy is some(:closed(_, results)) {
+      state.one_pledge_changes(before, db, (id, user.id), results, run.price)
+    }
+  }
 }

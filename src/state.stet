@@ -2,6 +2,7 @@
 // synced to a log on disk before the reply is sent.
 part answer_rows
 part pledge_rows
+part pledge_sums
 
 import calls
 import time

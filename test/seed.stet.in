@@ -2,7 +2,7 @@
 // and closes in CLOSES_IN seconds. ANSWERS members each want 1 at up to 300, and the first
 // DISABLED of them are disabled. It would take hours for them all to join, since each needs a
 // password hash and a mailed code. If AS_PLEDGES is 1, it has found a run, and all that is true of
-// its group buy instead.
+// its group buy instead. Dee can sign in, and so can the last SIGNING_IN members.
 //
 // The script builds a copy of this in tmp/. If it were one of the project's programs, stet would
 // ask to record its saved types, and the server would then take its store for another release's.
@@ -43,9 +43,17 @@ const offered = Proposal {
 
 fn number(name: Literal) -> Int { Env.get(name)?.to_int() else panic("a number is missing") }
 
-fn add_answer(edit db: Rows, edit tx: Tx, id: Str, name: Str, is_disabled: Bool, is_pledge: Bool) {
+fn add_answer(
+  edit db: Rows,
+  edit tx: Tx,
+  id: Str,
+  name: Str,
+  password: members.PasswordHash,
+  is_disabled: Bool,
+  is_pledge: Bool,
+) {
   email: Text = "{name}@example.com"
-  member = members.add_account(edit tx, email, members.no_password(), database)
+  member = members.add_account(edit tx, email, password, database)
   if is_disabled { members.disable(edit tx, member.id, members.allowed_by_app(), database) }
   answer = Answer { quantity: 1, limit: 300 }
   if is_pledge {
@@ -66,16 +74,18 @@ fn main() {
   (answer_count, disabled_count) = (number("ANSWERS"), number("DISABLED"))
   closes_in = 1s * number("CLOSES_IN")
   as_pledges = number("AS_PLEDGES") == 1
+  first_with_password = answer_count - number("SIGNING_IN")
   with saved_state.Store = database.open(store_options) {
+    password = members.hash_password("a-password", database)
     for first in 0..answer_count by batch_size {
       database.change(rules.no_caller(), (db, tx) => {
         for i in first..min(first + batch_size, answer_count) {
-          add_answer(edit db, edit tx, id, "member{i}", i < disabled_count, as_pledges)
+          theirs = if i >= first_with_password { password } else { members.no_password() }
+          add_answer(edit db, edit tx, id, "member{i}", theirs, i < disabled_count, as_pledges)
         }
       })
     }
 
-    password = members.hash_password("a-password", database)
     database.change(rules.no_caller(), (db, tx) => {
       dee = members.add_account(edit tx, "dee@example.com", password, database)
       closes_at = tx.now + closes_in

@@ -1,10 +1,11 @@
 #!/usr/bin/env python3
 # Has the built server end an interest check or a group buy with a great many members in it. A scene
 # would take too long to get that many. Given a number, it tries each ending with that many.
-import collections, csv, datetime, io, os, pathlib, re, shutil, subprocess, sys, time
+import collections, concurrent.futures, csv, datetime, io, os, pathlib, re, shutil, subprocess, sys, time
 from built_server import PASSWORD, Client, running
 
 ID = "0123456789abcdef0123456789abcdef"
+LEAVER_COUNT = 100
 PROJECT = pathlib.Path(__file__).resolve().parent.parent
 
 
@@ -18,7 +19,7 @@ def build_seed():
 def seed(answer_count, disabled_count, closes_in, as_pledges):
     shutil.rmtree("data", ignore_errors=True)
     numbers = {"ANSWERS": answer_count, "DISABLED": disabled_count, "CLOSES_IN": closes_in}
-    numbers["AS_PLEDGES"] = int(as_pledges)
+    numbers |= {"AS_PLEDGES": int(as_pledges), "SIGNING_IN": LEAVER_COUNT}
     settings = {name: str(number) for name, number in numbers.items()} | {"SURVEY_ID": ID}
     subprocess.run(["./seed"], env=os.environ | settings, check=True, capture_output=True)
 
@@ -39,10 +40,14 @@ def mails_in(log):
     return re.findall(r'mail: not sent, to "(\w+)@.*\n.* mail:   "(.*)"', log)
 
 
+def signed_in(name):
+    member = Client()
+    member.send("account/sign_in", email=f"{name}@example.com", password=PASSWORD)
+    return member
+
+
 def signed_in_as_dee():
-    dee = Client()
-    dee.send("account/sign_in", email="dee@example.com", password=PASSWORD)
-    return dee
+    return signed_in("dee")
 
 
 def end_interest_check(ending, names):
@@ -70,15 +75,34 @@ def end_group_buy(ending, names):
     if ending == "early":
         dee.send("group_buys/close_early", id=ID)
     within(30, lambda: "closed" in dee.send("surveys/one", id=ID)["group_buy"])
-    _, run = dee.send("surveys/one", id=ID)["group_buy"]["closed"]
-    assert run == {"minimum": 8, "price": 250, "units": len(names)}, run
+    check_buyers(dee, names)
+    return f"The group buy for Heron goes ahead at 250.00 USD each, for {len(names):,} units."
+
+
+def check_buyers(dee, names):
+    for viewer in [dee, Client()]:
+        _, run = viewer.send("surveys/one", id=ID)["group_buy"]["closed"]
+        assert run == {"minimum": 8, "price": 250, "units": len(names)}, run
 
     in_order = sorted(names)
     assert [buyer["name"] for buyer in dee.send("buyers/list", id=ID)["buyers"]] == in_order
     header, *rows = csv.reader(io.StringIO(dee.download(f"/buyer-lists/{ID}")))
     assert header == ["name", "email", "units", "price", "amount", "currency"], header
     assert rows == [[n, f"{n}@example.com", "1", "250.00", "250.00", "USD"] for n in in_order]
-    return f"The group buy for Heron goes ahead at 250.00 USD each, for {len(names):,} units."
+
+
+# The last of the buyers drop out, several at a time.
+def check_dropping_out(buyers):
+    print(f"{LEAVER_COUNT} of {len(buyers)} buyers drop out", flush=True)
+    staying, leaving = buyers[:-LEAVER_COUNT], buyers[-LEAVER_COUNT:]
+    with running():
+        with concurrent.futures.ThreadPoolExecutor(4) as pool:
+            list(pool.map(lambda name: signed_in(name).send("pledges/drop_out", id=ID), leaving))
+        check_buyers(signed_in_as_dee(), staying)
+
+    assert not mails_in(read_log())
+    with running():
+        check_buyers(signed_in_as_dee(), staying)
 
 
 def open_group_buy():
@@ -126,6 +150,8 @@ if sys.argv[1:]:
             counted = check(end, ending, int(sys.argv[1]))
             if end is end_interest_check and ending == "early":
                 check_mail(open_group_buy, counted)
+            if end is end_group_buy and ending == "early":
+                check_dropping_out(counted)
 else:
     # Whole batches of mail are left out here.
     counted = check(end_interest_check, "early", 20_001, disabled_count=2_500)
@@ -133,6 +159,6 @@ else:
     check(end_interest_check, "canceled", 19_999)
     check(end_interest_check, "on_time", 100_000)
 
-    check(end_group_buy, "on_time", 10_000)
+    check_dropping_out(check(end_group_buy, "on_time", 10_000))
     check(end_group_buy, "early", 3_001, disabled_count=1_500)
     check(end_group_buy, "canceled", 2_000)

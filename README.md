@@ -1,6 +1,6 @@
 # Keyboard Interest Check
 
-A designer proposes a custom keyboard, with the factory's price breaks. Members privately say how many they'd want, and the most they'd pay for each. At closing, the app finds the lowest price at which enough units are wanted to earn it. The designer sees how far each break fell short, and each member sees whether they'd be in. If a run wins, the designer can open a group buy, where members pledge afresh and the price is found again. If that goes ahead, the designer gets a list of buyers. [NOTES.md](NOTES.md) has the rules.
+A designer proposes a custom keyboard, with the factory's price breaks. Members privately say how many they'd want, and the most they'd pay for each. At closing, the app finds the lowest price at which enough units are wanted to earn it. The designer sees how far each break fell short, and each member sees whether they'd be in. If a run wins, the designer can open a group buy, where members pledge afresh and the price is found again. If that goes ahead, the designer gets a list of buyers, who have 48 hours to drop out. [NOTES.md](NOTES.md) has the rules.
 
     stet run --watch    # serves it at http://127.0.0.1:8081, and needs Node 22.15 or later
     stet prove --thorough && stet test --thorough --scripts
@@ -11,7 +11,7 @@ It starts with no settings. Choose "Sign in or join" and create an account, and 
 - **The count.** Each break's total is exactly the units of those who answered that interest check with a limit of its price or more, and whose accounts aren't disabled when it's counted. Its shortfall is what's missing from its minimum. Disabled accounts aren't in the number of answers either. Those figures are what's saved at closing, and what the designer is sent.
 - **Who was left out.** The results record just those who had answered and were disabled at the count. That's what each member is sent about themselves, whoever is disabled or enabled afterwards.
 - **The winner.** It's the cheapest break that reached its minimum, and there's none only if none did. That's the run that each query sends, and the price that the mail opens with. Someone is in exactly when they weren't left out and that price is within their limit. Those who are in want exactly the run's units, which is enough to earn its price. Drawing these on a screen is only tested, and so are the rest of the mail and who gets it.
-- **Private answers.** Giving, changing or withdrawing an answer makes no difference to anyone else's reply from any query about interest checks, except through the totals that are saved at closing. Nor does it change what someone else is told when they extend, answer, withdraw or post. A test fails if a new query is left out of that proof, which is in src/privacy.stet.
+- **Private answers.** Giving, changing or withdrawing an answer makes no difference to anyone else's reply from any query about interest checks, except through the totals that are saved at closing. Nor does it change what someone else is told when they extend, answer, withdraw, drop out or post. A test fails if a new query is left out of that proof, which is in src/privacy.stet.
 - **Private totals.** The report goes only to the designer, and only after closing. An interest check's listing, which is what everyone else gets, depends on nothing in its results but the winning run.
 - **Drafts and hidden interest checks.** No query shows a draft to anyone but its designer, or a hidden one or its discussion to anyone but its designer, staff and those who answered or pledged. Whoever may see one can fetch it by its id. These claims are on each query, as is the one about its run, so a new query needs its own. That a list leaves nothing out, and that the catalog's cursor names no hidden one, are only tested.
 - **Fair play, for every mutation and job.** Only a member changes their own answer, before the closing time, within the limit per person, and never on their own keyboard. Once an interest check opens, its proposal and renders can't be edited or deleted. Only its designer opens, extends or cancels it, or closes it early. Results never change, and a canceled one gets none. Only staff hide one, or remove another's post.
@@ -19,40 +19,50 @@ It starts with no settings. Choose "Sign in or join" and create an account, and 
 - **Quotas.** No mutation or job takes a member past their number of interest checks, or of posts in a day.
 
 For group buys:
-- **The count.** Each break's total is exactly the units pledged to that group buy with a limit of its price or more, by accounts that aren't disabled when it's counted. The result records just those who were left out, and that's what each member is sent about themselves. The run that each query sends is the cheapest that was reached.
-- **The buyer list.** It has just those who pledged, weren't left out, and have the price within their limit. Each comes with the name, address and units in their pledge, and an amount at that one price. As it closes, their units add up to exactly the group buy's, which reach that price's minimum. Only its designer is sent the list, and only if it went ahead. Its order, its CSV file and the totals on the page are only tested.
-- **Private pledges.** Making, changing or withdrawing a pledge makes no difference to anyone else's reply from any query about interest checks, except through the buyer list and the result that's saved at closing. Nor does it change what someone else is told when they extend, answer, pledge, withdraw or post.
+- **The count.** Each break's total is exactly the units pledged to that group buy with a limit of its price or more, by accounts that aren't disabled when it's counted. The result records just those who were left out, and that's what each member is sent about themselves. The run that each query sends is the cheapest that was reached, less the units that have been dropped.
+- **The buyer list.** It has just those who pledged, weren't left out, have the price within their limit, and haven't dropped out. Each comes with the name, address and units in their pledge, and an amount at that one price. As it closes, their units add up to exactly the group buy's, which reach that price's minimum. Only its designer is sent the list, and only if it went ahead. Its order, its CSV file and the totals on the page are only tested.
+- **Private pledges.** Making, changing or withdrawing a pledge makes no difference to anyone else's reply from any query about interest checks, except through the buyer list and the result that's saved at closing. Nor does it change what someone else is told when they extend, answer, pledge, withdraw, drop out or post.
 - **Private totals.** The breaks' totals go only to the designer, and only if every break fell short. A listing depends on nothing in the result but the winning run.
-- **Fair play, for every mutation and job.** Only its designer opens a group buy, once, on a run that isn't hidden. Only they extend it, call it off or close it early. Only a member changes their own pledge, before the deadline, within the limit per person, under their own name and address, and never on their own keyboard. While it's hidden they can only withdraw. Once it has ended, neither its result nor its pledges change, and the list is made from those alone. The rules above for answers and results hold throughout.
+- **Fair play, for every mutation and job.** Only its designer opens a group buy, once, on a run that isn't hidden. Only they extend it, call it off or close it early. Only a member changes their own pledge, before the deadline, within the limit per person, under their own name and address, and never on their own keyboard. While it's hidden they can only withdraw. Once it has ended, neither its result nor its pledges change, apart from dropping out, and the list is made from those alone. The rules above for answers and results hold throughout.
 - **A fair pledge is accepted,** and saved as it was sent, unless it comes from a screen that's out of date. Making or withdrawing one changes nothing else.
+
+For dropping out:
+- **Fair play, for every mutation and job.** Only a buyer drops out of their own place, once, and less than 48 hours after the closing time. Just their units come off, those that are left still reach the price's minimum, and it's never undone. Nothing else takes units off.
+- **Any such buyer may,** even while it's hidden, and can still see it afterwards. A refusal changes nothing. Dropping out queues no mail, and changes nobody else's pledge or place, or the price.
+- **The list and the units agree.** They do as it closes, and each dropping out keeps it so. That's proved of the server's list and figure, for those two changes. That the file and the page show them, and that the page keeps up, are only tested.
+- **Nobody else can tell who it was.** It changes the public units by that buyer's quantity, and marks their pledge. The mark makes no difference to anyone else's reply from any query about interest checks, except the designer's list.
+- **The server says that a list is final** from exactly 48 hours after the closing time.
 
 The proofs take Stet's own store and sign-in on trust. They say nothing about how long a reply takes, or about a call that panics.
 
 ## What the compiler checks
 These cover all of the server's code, including what's added later, apart from the small modules that hold the data: src/state.stet with its parts src/answer_rows.stet and src/pledge_rows.stet, and src/results.stet. So review any change to those with care.
 - A query or a mutation can reach only its caller's answer. Everyone's are counted only by the code that closes an interest check, and who gave them is looked up only to mail them. A new mutation could still run that code on a copy of the data, to see the totals early, which only the tests would catch.
-- The same goes for pledges, apart from the lookup for the designer's buyer list.
+- The same goes for pledges, and for who has dropped out, apart from the lookup for the designer's buyer list.
 - Only the lookups for the designer's report and shortfalls can read each break's total, and only the first can read how many answered.
-- Whether someone was left out is looked up only for that member, to spare them the mail, and to keep them off the buyer list.
+- Whether someone was left out is looked up only for that member, to spare them the mail, and to keep them off the buyer list and from dropping out.
 
 ## What's only tested
-- That other fair requests are accepted, and what each refusal says. Generated answers, pledges, disablings, crashes and endings are compared with a plain model, down to the mail.
-- That the other mutations, the routes for renders and for the CSV file, and the queries about accounts don't give away an answer, a pledge, a total, a draft or what goes on in a hidden interest check, and that disabling and enabling a member doesn't give away that they answered. Each is tried in a scene that's played with the secret and without it. Closing early is left out while answers or pledges are coming in, since it's meant to show the result.
-- That no limit reaches a mail or the log, and that the log doesn't name what a member answered or pledged to.
+- That other fair requests are accepted, and what each refusal says. Generated answers, pledges, disablings, crashes, endings and droppings out are compared with a plain model, down to the mail.
+- That the other mutations, the routes for renders and for the CSV file, and the queries about accounts don't give away an answer, a pledge, who dropped out, a total, a draft or what goes on in a hidden interest check, and that disabling and enabling a member doesn't give away that they answered. Each is tried in a scene that's played with the secret and without it. Closing early is left out while answers or pledges are coming in, since it's meant to show the result.
+- That no limit reaches a mail or the log, and that the log doesn't name what a member answered, pledged to or dropped out of.
 - What a group buy's mail says and who gets it, and that a deadline is at most 180 days off.
 - That a name stays in one cell of the CSV file, and is marked so as not to run as a formula. No real spreadsheet was tried.
 - That a draft is opened or deleted only as its designer saw it.
 - That the built server still works once 50 accounts have saved all the interest checks that they may, in test/crowd.py.
-- That an interest check with 100,000 answers closes on time, and that each ending of a large one mails everyone once across a restart, in test/turnout.py. That also closes a group buy with 10,000 pledges, and reads its file. slow/turnout.sh tries 400,000 of each, and is run by hand.
-- Closing on time, including after a restart and while answers or pledges are racing in. Closing early while staff disable someone.
-- That results saved before disabled accounts were left out still open, with nobody left out. That interest checks and mail from before group buys still open.
+- That an interest check with 100,000 answers closes on time, and that each ending of a large one mails everyone once across a restart, in test/turnout.py. That also closes a group buy with 10,000 pledges, has 100 of them drop out, and reads its file. slow/turnout.sh tries 400,000 of each, and is run by hand.
+- Closing on time, including after a restart and while answers or pledges are racing in. Closing early while staff disable someone. Buyers dropping out at the same moment.
+- That results saved before disabled accounts were left out still open, with nobody left out. That interest checks and mail from before group buys still open, and so do group buys from before dropping out.
 - Accounts, roles, mail, renders and search. That only staff set another's name is also checked at run time, on every change.
-- What the page draws and does, including lost replies, screens that are out of date, currency signs and time zones.
+- What the page draws and does, including lost replies, screens that are out of date, currency signs, time zones and its layout on a phone.
 
 ## Its limits
-- Nothing hides an answer or a pledge from whoever can read the server's disk, and its log shows when each member answers or pledges, though not which interest check, or their limit.
+- Nothing hides an answer or a pledge from whoever can read the server's disk, and its log shows when each member answers, pledges or drops out, though not which interest check, or their limit.
 - If very few people answer, the totals can give an answer away, as members are warned. With one answer, and breaks at 300.01 and 300, the designer learns its quantity and its exact limit.
 - Being on a buyer list shows that one's limit was at least the price.
+- Anyone who watches the units fall learns how many a leaver had, and could guess who it was if that buyer has told people their quantity.
+- Dropping out can't take back a name that the designer has seen, or change a file that they've already downloaded.
+- The 48 hours go by the server's clock, so setting that back would reopen a final list.
 - If very few people answer, a designer may match a buyer's quantity to the interest check's totals, and so guess whose answer those gave away.
 - Nothing can tell that two accounts are one person, so a designer can join again and fill their own run, or make their group buy go ahead to get its names. The remedy is for staff to disable that account before the count.
 - Staff are trusted here. By disabling people they can sway a result, or thin a turnout until the totals give an answer away.
@@ -61,7 +71,7 @@ These cover all of the server's code, including what's added later, apart from t
 ## Finding your way
 - share/tally.stet does the counting. Start there.
 - src/state.stet and src/rules.stet have the saved data and its rules, and src/access.stet says who may see what. Most other files in src/ export what the page calls.
-- src/group_buys.stet, src/pledges.stet and src/buyers.stet are the group buy. It's saved in its interest check's row, and counted by the same code.
+- src/group_buys.stet, src/pledges.stet and src/buyers.stet are the group buy. It's saved in its interest check's row, and counted by the same code. Dropping out marks a pledge and adds to that row's `dropped_units`, and src/pledge_sums.stet proves that the two stay in step.
 - site/src/ is the page, which starts in app.stet. src/scenes/ tests it as several people.
 - Run `stet accept` after changing a saved type.
 - test/turnout.py needs python3, as test/crowd.py does. It also builds test/seed.stet.in, which has to match the saved tables.

@@ -30,7 +30,7 @@ For dropping out:
 - **Fair play, for every mutation and job.** Only a buyer drops out of their own place, once, and less than 48 hours after the closing time. Just their units come off, those that are left still reach the price's minimum, and it's never undone. Nothing else takes units off.
 - **Any such buyer may,** even while it's hidden, and can still see it afterwards. A refusal changes nothing. Dropping out queues no mail, and changes nobody else's pledge or place, or the price.
 - **The list and the units agree.** They do as it closes, and each dropping out keeps it so. That's proved of the server's list and figure, for those two changes. That the file and the page show them, and that the page keeps up, are only tested.
-- **Nobody else can tell who it was.** It changes the public units by that buyer's quantity, and marks their pledge. The mark makes no difference to anyone else's reply from any query about interest checks, except the designer's list.
+- **No reply names who it was.** It changes the public units by that buyer's quantity, and marks their pledge. The mark makes no difference to anyone else's reply from any query about interest checks, except the designer's list.
 - **The server says that a list is final** from exactly 48 hours after the closing time.
 
 The proofs take Stet's own store and sign-in on trust. They say nothing about how long a reply takes, or about a call that panics.

@@ -1,0 +1,30 @@
+# Reviews
+
+## 2027-01-08, at 0f8b969
+One small bug, in the page. I found no wrong count, price or list, no lost data, and no leak beyond those that README.md names.
+
+On the built server, I tried strangers, seven buyers dropping out at once, a restart, odd names and addresses in mail and in the CSV file, a relay that refuses some recipients, invitations, and group buys of 10,000, 100,000 and 400,000 pledges. On the page, in scenes, I tried lost, late and repeated calls, outages, Back, a second device changing a pledge or a draft, typed prices in English and German, disabling a buyer, and the phone layout. I didn't try uploading renders, or setting the server's clock back.
+
+"The example" below is the ticket's. Dee's breaks are 5 units at 300 and 8 at 250, and her group buy went ahead at 250 with Ann's 3 units, Bo's 2, Cy's 5 and Eve's 4.
+
+### Bug: after a few seconds' outage, the designer's buyer list doesn't come back
+- **Input.** In the example, Dee has the page open, and Bo drops out. While her page is fetching the new list, the server stops, and it starts again 2 seconds later.
+- **Right answer.** Once the server is back, the list has Ann, Cy and Eve, and "12 units at $250, which is $3,000 in all". The page, the list and its file must always agree, and the rest of the page catches up by itself.
+- **What it did.** Ten minutes later the page says 12 units, but the list has no rows, and still says "Bringing the list up to date…" and "Loading…". A notice says "The server can't be reached. Please try again.", though the server is up and the list has no button for that. Reloading the page brings it back, and nothing is lost.
+- **Another way to it.** Dee goes to My designs, loses her connection, presses Back, and is online 5 seconds later. "Your buyers" then has no table and no total. Two days later it says "This list is final." over nothing.
+
+To see both, give these lines to `stet eval src/scenes/leaving.tests --scene play`:
+
+    dee = joined("dee"); id = went_ahead(dee); tab = dee.open_tab("/ic/{id}")
+      tab.set_network(:late_request(2s), only: "/_calls/buyers/list"); drop_out("bo", id); wait(1s); kill(); wait(2s); start([]); wait(10m); tab.texts(css(".total"))
+      tab.click("My designs"); tab.set_network(:offline); tab.back(); wait(5s); tab.set_network(:ok); wait(10m); tab.texts(css(".total"))
+
+### For the owner to decide
+I saw each of these. They look deliberate, but could hurt someone.
+1. **A buyer can be refused within their 48 hours.** In the example, once Cy has gone, Bo is still offered "Drop out", confirms, and is refused, since 7 units are under the minimum of 8. The ticket has no such exception, and here Cy's leaving is what keeps Bo in. In a group buy that only just reached its minimum, nobody can leave. This is the open question in NOTES.md.
+2. **Hiding doesn't keep addresses from a designer.** Staff hid the example while it was taking pledges. Dee closed it at once, and got all four buyers' addresses. So hiding a scam doesn't protect those who have pledged.
+3. **A designer's second account can get them a member's address.** Ann alone pledged 3 at up to 250, and a second account pledged 5. It went ahead, Dee got Ann's address, and by the first point Ann couldn't drop out.
+4. **A lone pledge's limit can be read, and its form doesn't warn of that.** With breaks at 300.01 and 300, one pledge of 2 at up to 300 fell short, and the designer saw totals of 0 and 2. That's its quantity and exact limit, though with no name. A lone answer shows the same, but the answer's form warns of it. Staff can bring that about by disabling the others.
+5. **A buyer can lose all 48 hours,** if their account is disabled for that time, or the server is down from before the deadline. They're then told that the time has ended.
+6. **The log says who dropped out,** by account id, though the ticket says that only the designer can tell. It doesn't name the group buy, but there may be only one that it could be. Anyone can also see a leaver's quantity, from the fall in the units.
+7. **The file changes an address that starts with + or -.** The list has `+bo@example.com`, and the file has `'+bo@example.com`, which is another address to a program that sends mail from it. That keeps it from running as a formula, but NOTES.md says so only of names.

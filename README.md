@@ -1,6 +1,6 @@
 # Keyboard Interest Check
 
-A designer proposes a custom keyboard, with the factory's price breaks. Members privately say how many they'd want, and the most they'd pay for each. At closing, the app finds the lowest price at which enough units are wanted to earn it. The designer sees how far each break fell short, and each member sees whether they'd be in. If a run wins, the designer can open a group buy, where members pledge afresh and the price is found again. If that goes ahead, the designer gets a list of buyers, who have 48 hours to drop out. [NOTES.md](NOTES.md) has the rules.
+A designer proposes a custom keyboard, with the factory's price breaks. Members privately say how many they'd want, and the most they'd pay for each. At closing, the app finds the lowest price at which enough units are wanted to earn it. The designer sees how far each break fell short, and each member sees whether they'd be in. If a run wins, the designer can open a group buy, where members pledge afresh and the price is found again. If that goes ahead, the designer gets a list of buyers, who have 48 hours to drop out, as long as enough units are left to earn the price. [NOTES.md](NOTES.md) has the rules.
 
     stet run --watch    # serves it at http://127.0.0.1:8081, and needs Node 22.15 or later
     stet prove --thorough && stet test --thorough --scripts
@@ -8,32 +8,36 @@ A designer proposes a custom keyboard, with the factory's price breaks. Members 
 It starts with no settings. Choose "Sign in or join" and create an account, and it prints the code that it would have mailed. You'll need a second account to answer your own proposal.
 
 ## What's proved
-- **The count.** Each break's total is exactly the units of those who answered that interest check with a limit of its price or more, and whose accounts aren't disabled when it's counted. Its shortfall is what's missing from its minimum. Disabled accounts aren't in the number of answers either. Those figures are what's saved at closing, and what the designer is sent.
-- **Who was left out.** The results record just those who had answered and were disabled at the count. That's what each member is sent about themselves, whoever is disabled or enabled afterwards.
-- **The winner.** It's the cheapest break that reached its minimum, and there's none only if none did. That's the run that each query sends, and the price that the mail opens with. Someone is in exactly when they weren't left out and that price is within their limit. Those who are in want exactly the run's units, which is enough to earn its price. Drawing these on a screen is only tested, and so are the rest of the mail and who gets it.
-- **Private answers.** Giving, changing or withdrawing an answer makes no difference to anyone else's reply from any query about interest checks, except through the totals that are saved at closing. Nor does it change what someone else is told when they extend, answer, withdraw, drop out or post. A test fails if a new query is left out of that proof, which is in src/privacy.stet.
-- **Private totals.** The report goes only to the designer, and only after closing. An interest check's listing, which is what everyone else gets, depends on nothing in its results but the winning run.
-- **Drafts and hidden interest checks.** No query shows a draft to anyone but its designer, or a hidden one or its discussion to anyone but its designer, staff and those who answered or pledged. Whoever may see one can fetch it by its id. These claims are on each query, as is the one about its run, so a new query needs its own. That a list leaves nothing out, and that the catalog's cursor names no hidden one, are only tested.
-- **Fair play, for every mutation and job.** Only a member changes their own answer, before the closing time, within the limit per person, and never on their own keyboard. Once an interest check opens, its proposal and renders can't be edited or deleted. Only its designer opens, extends or cancels it, or closes it early. Results never change, and a canceled one gets none. Only staff hide one, or remove another's post.
-- **A fair answer is accepted,** and saved as it was sent, unless it comes from a screen that's out of date. Giving or withdrawing one changes nothing else.
-- **Quotas.** No mutation or job takes a member past their number of interest checks, or of posts in a day.
+These rules are proved of what the server saves, and of its replies to the page's calls. What the page draws, the CSV file, the pictures, the log and the mail are only tested, unless a rule mentions them. The proofs take Stet's own store and sign-in on trust, and say nothing about how long a reply takes, or about a call that panics.
+
+For interest checks:
+- **The count.** Each break's total is exactly the units of those who answered with a limit of its price or more. Its shortfall is what's missing from its minimum. Those figures are saved at closing, and are what the designer is sent.
+- **Disabled accounts.** If your account is disabled at the count, your answer is left out of the totals and of the number of answers. You're told whether it was, and disabling or enabling you later doesn't change that.
+- **The winner.** It's the cheapest break that reached its minimum, and there's none only if none did. That's the run that everyone is sent, and the price in the first line of the mail.
+- **Who's in.** You're in exactly when you weren't left out and the winning price is within your limit. Those who are in want exactly the run's units, which is enough to earn its price.
+- **Private answers.** Your answer makes no difference to anything that someone else reads about interest checks, except through the totals at closing. Nor does it change what they're told when they extend, answer, withdraw, drop out or post.
+- **Private totals.** Only the designer gets each break's total, and only after closing. Everyone else gets just the winning run.
+- **Drafts and hidden interest checks.** Only its designer can read a draft. Only its designer, staff and those who answered or pledged can read a hidden one or its discussion. Whoever may see one can open its link. It's only tested that lists leave nothing out, and that Browse's link to its next page names no hidden one.
+- **Fair answers.** Only you can change your answer, and only before the closing time. It's within the limit per person, and never on your own keyboard. Such an answer is accepted and saved as you sent it, unless your screen was out of date. Giving or withdrawing it changes nothing else that's saved, though the few lines that write it are only tested.
+- **Fair play.** Once an interest check opens, its proposal and renders can't be edited or deleted. Only its designer opens, extends or cancels it, or closes it early. Results never change, and a canceled one gets none. Only staff hide one, or remove someone else's post.
+- **Quotas.** Nobody gets past their number of interest checks, or of posts in a day.
 
 For group buys:
-- **The count.** Each break's total is exactly the units pledged to that group buy with a limit of its price or more, by accounts that aren't disabled when it's counted. The result records just those who were left out, and that's what each member is sent about themselves. The run that each query sends is the cheapest that was reached, less the units that have been dropped.
-- **The buyer list.** It has just those who pledged, weren't left out, have the price within their limit, and haven't dropped out. Each comes with the name, address and units in their pledge, and an amount at that one price. As it closes, their units add up to exactly the group buy's, which reach that price's minimum. Only its designer is sent the list, and only if it went ahead. Its order, its CSV file and the totals on the page are only tested.
-- **Private pledges.** Making, changing or withdrawing a pledge makes no difference to anyone else's reply from any query about interest checks, except through the buyer list and the result that's saved at closing. Nor does it change what someone else is told when they extend, answer, pledge, withdraw, drop out or post.
-- **Private totals.** The breaks' totals go only to the designer, and only if every break fell short. A listing depends on nothing in the result but the winning run.
-- **Fair play, for every mutation and job.** Only its designer opens a group buy, once, on a run that isn't hidden. Only they extend it, call it off or close it early. Only a member changes their own pledge, before the deadline, within the limit per person, under their own name and address, and never on their own keyboard. While it's hidden they can only withdraw. Once it has ended, neither its result nor its pledges change, apart from dropping out, and the list is made from those alone. The rules above for answers and results hold throughout.
-- **A fair pledge is accepted,** and saved as it was sent, unless it comes from a screen that's out of date. Making or withdrawing one changes nothing else.
+- **The count.** Pledges are counted as answers are, with disabled accounts left out and told so. Everyone is sent the cheapest break that was reached, with its units less those of anyone who has dropped out.
+- **The buyer list.** It has just those who pledged, weren't left out, have the price within their limit, and haven't dropped out. Each has the name, address and units of their pledge, and an amount at that one price. Only the designer is sent it, and only if the group buy went ahead. Its order is only tested.
+- **The list adds up.** Its units are exactly the group buy's, and reach the price's minimum, both at closing and after each dropping out.
+- **Private pledges.** Your pledge is as private as an answer, except through the buyer list and the result at closing. Nor does it change what someone else is told when they pledge.
+- **Private totals.** Only the designer gets each break's total, and only if every break fell short. Everyone else gets just the winning run.
+- **Fair pledges.** The rules for fair answers hold for pledges too, up to the deadline. A pledge is under your own name and address. While the interest check is hidden, you can only withdraw it.
+- **Fair play.** Only the designer opens a group buy, once, on an interest check that found a run and isn't hidden. Only they extend it, call it off or close it early. Once it has ended, nothing changes its result, pledges or list but dropping out.
 
 For dropping out:
-- **Fair play, for every mutation and job.** Only a buyer drops out of their own place, once, and less than 48 hours after the closing time. Just their units come off, those that are left still reach the price's minimum, and it's never undone. Nothing else takes units off.
-- **Any such buyer may,** even while it's hidden, and can still see it afterwards. A refusal changes nothing. Dropping out queues no mail, and changes nobody else's pledge or place, or the price.
-- **The list and the units agree.** They do as it closes, and each dropping out keeps it so. That's proved of the server's list and figure, for those two changes. That the file and the page show them, and that the page keeps up, are only tested.
-- **No reply names who it was.** It changes the public units by that buyer's quantity, and marks their pledge. The mark makes no difference to anyone else's reply from any query about interest checks, except the designer's list.
-- **The server says that a list is final** from exactly 48 hours after the closing time.
+- **Who may.** You can drop out exactly when you're on the buyer list, less than 48 hours have passed since closing, and the units that you'd leave still reach the price's minimum. Nobody else can do it for you. It works while the interest check is hidden, and you can still see that afterwards.
+- **What changes.** Just your units come off, and it's never undone. The price and everyone else's place stay as they were, and nobody is mailed. A refusal changes nothing.
+- **Who can tell.** Everyone can see the units fall. Of all that others read about interest checks, only the designer's list shows that it was you.
+- **When it's final.** The server says that a list is final from exactly 48 hours after closing. Both this and who may drop out go by the saved closing time. That's proved to be the deadline if it closed on time. That closing early saves the moment when the designer did so is only tested.
 
-The proofs take Stet's own store and sign-in on trust. They say nothing about how long a reply takes, or about a call that panics.
+When you add a query, give it its own claims about drafts, hidden interest checks and the winning run, since those are proved one query at a time. A test fails if it's left out of the privacy proof, in src/privacy.stet. The rules on who may change what hold for every mutation and job, including new ones.
 
 ## What the compiler checks
 These cover all of the server's code, including what's added later, apart from the small modules that hold the data: src/state.stet with its parts src/answer_rows.stet and src/pledge_rows.stet, and src/results.stet. So review any change to those with care.

@@ -26,7 +26,7 @@ pub fn downloaded(designer: TestClient, id: Str) -> List<Text> {
   csv.rows(reply.body, ',').map(cells => cells.join("|"))
 }
 
-fn is_refused(asker: TestClient, id: Str, status: Int) -> Bool {
+pub fn is_refused(asker: TestClient, id: Str, status: Int) -> Bool {
   replies = [asker.post_call(Server.buyers.list(id)), asker.get("/buyer-lists/{id}")]
   replies.all(reply => reply.status() == status and not reply.contains("@example.com"))
 }

@@ -11,7 +11,7 @@ with scenarios, test_tabs
 
 fn status(tab: BrowserTab) -> List<Text> { tab.texts(css(".pledge-standing strong")) }
 
-fn shows_units(tab: BrowserTab, count: Int) -> Bool {
+pub fn shows_units(tab: BrowserTab, count: Int) -> Bool {
   tab.is_visible("It goes ahead at $250")
     and tab.is_visible(
       "People pledged {count} units at that price, and the factory's minimum is 8 units."
@@ -102,7 +102,7 @@ test "a buyer is told why, if someone else has just left too few units for them 
 
 // ## The designer's list
 
-fn rows(tab: BrowserTab) -> List<Text> {
+pub fn rows(tab: BrowserTab) -> List<Text> {
   tab.texts(css(".buyers tbody td")).chunks(4).map(cells => cells.join(" | "))
 }
 

@@ -23,7 +23,7 @@ pub fn listed(member: TestClient) -> List<Text> {
     .map(cells => cells.join(" | "))
 }
 
-const what_next = "The designer has your name, email address and quantity, so expect to hear from them. You pay nothing here."
+pub const what_next = "The designer has your name, email address and quantity, so expect to hear from them. You pay nothing here."
 
 test "those who are in see their amount, and someone with a lower limit is told so" {
   play(() => {

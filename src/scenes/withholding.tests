@@ -1,0 +1,100 @@
+// While an interest check is hidden, its buyer list is withheld.
+import test_tabs { BrowserTab, css }
+import server/scenarios { becomes_true, kill, move_clock, start, wait }
+import ../account { joined, signed_in }
+import ../buyers { downloaded, is_refused }
+import ../dropping_out { drop_out, pledged_by_five, went_ahead }
+import ../group_buys
+import ../main { play }
+import ../moderation
+import ./leaving { rows, shows_units }
+import ./pledge_outcomes { standing, what_next }
+
+with scenarios, test_tabs
+
+fn set_hidden(id: Str, is_hidden: Bool) {
+  signed_in("admin").send(Server.moderation.set_hidden(id, is_hidden))
+}
+
+fn says_withheld(tab: BrowserTab) -> Bool {
+  tab.is_visible(
+    "The buyer list and its file are withheld while this is hidden. They'll be back if staff show it again."
+  )
+    and not tab.screen().contains("@example.com")
+    and not tab.is_visible("Download as CSV")
+}
+
+test "one that closes while it's hidden gives no list until staff show it again" {
+  play(() => {
+    dee = joined("dee")
+    id = pledged_by_five(dee)
+    set_hidden(id, true)
+    if each(true, false) {
+      dee.send(Server.group_buys.close_early(id))
+    } else {
+      move_clock(24h * 7 + 3h)
+      wait(2m)
+    }
+
+    expect is_refused(dee, id, 403)
+    tab = dee.open_tab("/ic/{id}")
+    expect shows_units(tab, 14) and says_withheld(tab)
+    expect not tab.received_text().contains("@example.com")
+    expect standing(signed_in("ann"), id) == [
+      "You're in",
+      "That's 3 units for $750 in all.",
+      "The buyer list is withheld while this is hidden, though the designer may have seen it earlier. You pay nothing here.",
+    ]
+
+    drop_out("bo", id)
+    set_hidden(id, false)
+    expect becomes_true(5s, () => tab.is_visible("12 units at $250, which is $3,000 in all"))
+    expect rows(tab) == [
+      "ann | ann@example.com | 3 | $750",
+      "cy | cy@example.com | 5 | $1,250",
+      "eve | eve@example.com | 4 | $1,000",
+    ]
+
+    expect downloaded(dee, id)[1..] == [
+      "ann|ann@example.com|3|250.00|750.00|USD",
+      "cy|cy@example.com|5|250.00|1250.00|USD",
+      "eve|eve@example.com|4|250.00|1000.00|USD",
+    ]
+
+    expect standing(signed_in("ann"), id)[2] == what_next
+  })
+}
+
+test "a list that's on screen goes when it's hidden, and can come back after it's final" {
+  play(() => {
+    dee = joined("dee")
+    id = went_ahead(dee)
+    tab = dee.open_tab("/ic/{id}")
+    before = rows(tab)
+    set_hidden(id, true)
+    expect becomes_true(2s, () => says_withheld(tab)) and is_refused(dee, id, 403)
+    kill()
+    start([])
+    expect is_refused(dee, id, 403) and is_refused(signed_in("admin"), id, 403)
+
+    move_clock(49h)
+    wait(1m)
+    expect says_withheld(tab)
+    set_hidden(id, false)
+    expect becomes_true(5s, () => tab.is_visible("14 units at $250, which is $3,500 in all"))
+    expect rows(tab) == before and before.size == 4 and tab.is_visible("This list is final.")
+  })
+}
+
+test "My answers doesn't say that the designer has a list that's withheld" {
+  play(() => {
+    id = went_ahead(joined("dee"))
+    tab = signed_in("ann").open_tab("/answers")
+    usual = "Where you're in, the designer has your name, email address and quantity."
+    expect tab.is_visible(usual)
+    set_hidden(id, true)
+    expect becomes_true(2s, () => not tab.is_visible(usual))
+    expect tab.has_text(css("main"), "The buyer list for Heron is withheld while it's hidden")
+    expect tab.texts(css(".pledges .badge")) == ["You're in"]
+  })
+}

@@ -142,6 +142,9 @@ pub fn shortfalls(db: State, user: User?, id: Str) -> List<BreakTotal>? {
 pub data BuyerList { price: Price, currency: Currency, buyers: List<Buyer> }
 
 pub fn buyer_list(db: State, user: User, id: Str) -> BuyerList {
+  // main.stet lets no other code look up the buyers, so this covers every query, file and mail.
+  claim if db.surveys.row(id)?.is_hidden == true { fails }
+
   no_list = "There's a buyer list only once a group buy has gone ahead."
   saved = own_survey(db, user, id)
   some(:closed(_, counted)) = saved.group_buy else fail calls.not_found(no_list)

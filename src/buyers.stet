@@ -14,6 +14,7 @@ import ./state { database, State }
 export query list(user: User, db: State, id: Text) -> BuyerList {
   claim if db.surveys.row(id) is some(saved)
       and saved.designer_id == user.id
+      and not saved.is_hidden
       and saved.group_buy is some(:closed(_, counted))
       and counted.winner() is some(run) {
     succeeds

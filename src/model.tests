@@ -317,7 +317,13 @@ test "a group buy turns out as a plain model says" (
       else => false
     }
 
-    expect (some(listed(dee, id)) catch _ { none }) == run.map(won => model.buyers(won.price))
+    // The list is tried both hidden and shown.
+    for _ in 0..2 {
+      expected = if model.is_hidden { none } else { run.map(won => model.buyers(won.price)) }
+      expect (some(listed(dee, id)) catch _ { none }) == expected
+      model.play_step(:hide_or_show, id, edit members)
+    }
+
     short_by = breaks.map(((minimum, price)) => minimum - model.pledges.wanted_at(price))
     expect dee.send(Server.group_buys.shortfalls(id))
         .map(totals => totals.map(it => it.shortfall()))

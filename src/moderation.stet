@@ -14,6 +14,14 @@ export query hidden(staff: Staff, db: State) -> List<Listing> {
 }
 
 export mutation set_hidden(staff: Staff, edit db: State, id: Text, is_hidden: Bool) {
+  // Who's in, their units and the price are as they were.
+  claim db.buyers(id) == (old db).buyers(id)
+  claim if succeeds {
+    (old db).surveys.row(id) is some(was)
+      and db.surveys.row(id) is some(next)
+      and identical(next, Survey { ..was, is_hidden })
+  }
+
   saved = access.survey_to_moderate(db, staff, id)
   db.surveys.put(id, Survey { ..saved, is_hidden })
 }

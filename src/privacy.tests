@@ -3,6 +3,7 @@ import server/two_worlds
 import ./account { joined, signed_in }
 import ./group_buys { taking_pledges }
 import ./main { play }
+import ./moderation
 import ./people { disable, enabled }
 import ./pledges { pledge_all }
 import ./prying { pry }
@@ -190,6 +191,30 @@ test "when it goes ahead, the designer can't tell a buyer's limit" {
     dee.send(Server.group_buys.close_early(id))
     pry([dee], id)
   })
+}
+
+// It goes ahead with the same units in each world. Showing it again is meant to reveal whose.
+test "while it's hidden, nobody can tell who its buyers are" {
+  set_time_limit(15m)
+  two_worlds.run(
+    play,
+    worlds => {
+      (dee, eve, admin) = (joined("dee"), joined("eve"), signed_in("admin"))
+      id = taking_pledges(dee)
+      ann = signed_in("ann")
+      _ = worlds.secretly_either(
+        owner: ann,
+        outsiders: [dee, admin],
+        () => eve.post_call(pledging(id, 5, 300)),
+        () => ann.post_call(pledging(id, 5, 300)),
+      )
+
+      admin.send(Server.moderation.set_hidden(id, true))
+      dee.send(Server.group_buys.close_early(id))
+      pry([dee, admin], id)
+    },
+    except: ["POST /_calls/moderation/set_hidden"],
+  )
 }
 
 // The same units are wanted in each world, by Ann alone or by Eve and Bo.

@@ -34,6 +34,7 @@
 - The pledges alone are counted, once, as answers are, against the same breaks. A group buy that's called off is never counted, and nobody gets totals or names.
 - The buyers are those who are in. Their units add up to exactly the group buy's, which reach its price's minimum, and they all get that one price.
 - The designer learns who I am only if I pledged, was counted, and it went ahead within my limit. Nobody else does. The list never shows my limit, or whether I answered.
+- While an interest check is hidden, nobody is sent any part of its buyer list, whenever it was hidden. Hiding or showing it never changes who's in, their units or the price.
 - If it goes ahead, everyone sees its price and units. The designer gets no other break's total, and no count of pledges.
 - If it falls short, only the designer sees each break's shortfall. They get no names, and no count of pledges.
 - Nothing changes a group buy's result or its buyer list afterwards, except a buyer's dropping out.
@@ -80,6 +81,7 @@
 - The 48 hours run from the deadline, or from when the designer closed it early, even if the server was down or the buyer was disabled for some of them.
 - Nobody is mailed about a dropping out. The mail about the closing gives the units that it closed with, even if it's sent after someone has dropped out.
 - Once there's a group buy, the price ladder marks each result's price, and goes by the member's pledge and not their answer. My answers marks an interest check whose group buy is taking pledges.
+- While a buyer list is withheld, the designer's page says why in its place. A buyer still sees "You're in", but isn't told to expect to hear. The page and My answers tell them that the list is withheld, and that the designer may have seen it earlier, whenever it was hidden. The 48 hours run on meanwhile.
 - The buyer list has each buyer's name and email address as they were when they last saved their pledge, and their units and amount, with totals. It's sorted by name ignoring case, and then by address.
 - The list's CSV file has the columns name, email, units, price, amount and currency, and a row for each buyer, with no row of totals. A name that a spreadsheet would run or change has a ' put before it.
 - A draft takes up to six renders, as PNGs of up to 10 MB, whose metadata is removed. A render keeps its color profile, though that can name a device. Each designer may keep 300 files, or 500 MB.

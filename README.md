@@ -1,6 +1,6 @@
 # Keyboard Interest Check
 
-A designer proposes a custom keyboard, with the factory's price breaks. Members privately say how many they'd want, and the most they'd pay for each. At closing, the app finds the lowest price at which enough units are wanted to earn it. The designer sees how far each break fell short, and each member sees whether they'd be in. If a run wins, the designer can open a group buy, where members pledge afresh and the price is found again. If that goes ahead, the designer gets a list of buyers, who have 48 hours to drop out, as long as enough units are left to earn the price. [NOTES.md](NOTES.md) has the rules.
+A designer proposes a custom keyboard, with the factory's price breaks. Members privately say how many they'd want, and the most they'd pay for each. At closing, the app finds the lowest price at which enough units are wanted to earn it. The designer sees how far each break fell short, and each member sees whether they'd be in. If a run wins, the designer can open a group buy, where members pledge afresh and the price is found again. If that goes ahead, the designer gets a list of buyers, who have 48 hours to drop out, as long as enough units are left to earn the price. The list is withheld while staff have the interest check hidden. [NOTES.md](NOTES.md) has the rules.
 
     stet run --watch    # serves it at http://127.0.0.1:8081, and needs Node 22.15 or later
     stet prove --thorough && stet test --thorough --scripts
@@ -25,6 +25,7 @@ For interest checks:
 For group buys:
 - **The count.** Pledges are counted as answers are, with disabled accounts left out and told so. Everyone is sent the cheapest break that was reached, with its units less those of anyone who has dropped out.
 - **The buyer list.** It has just those who pledged, weren't left out, have the price within their limit, and haven't dropped out. Each has the name, address and units of their pledge, and an amount at that one price. Only the designer is sent it, and only if the group buy went ahead. Its order is only tested.
+- **A withheld list.** While the interest check is hidden, the lookup behind the list and its file refuses everyone. Hiding or showing it changes neither who's on the list, their units nor the price.
 - **The list adds up.** Its units are exactly the group buy's, and reach the price's minimum, both at closing and after each dropping out.
 - **Private pledges.** Your pledge is as private as an answer, except through the buyer list and the result at closing. Nor does it change what someone else is told when they pledge.
 - **Private totals.** Only the designer gets each break's total, and only if every break fell short. Everyone else gets just the winning run.
@@ -48,7 +49,7 @@ These cover all of the server's code, including what's added later, apart from t
 
 ## What's only tested
 - That other fair requests are accepted, and what each refusal says. Generated answers, pledges, disablings, crashes, endings and droppings out are compared with a plain model, down to the mail.
-- That the other mutations, the routes for renders and for the CSV file, and the queries about accounts don't give away an answer, a pledge, who dropped out, a total, a draft or what goes on in a hidden interest check, and that disabling and enabling a member doesn't give away that they answered. Each is tried in a scene that's played with the secret and without it. Closing early is left out while answers or pledges are coming in, since it's meant to show the result.
+- That the other mutations, the routes for renders and for the CSV file, and the queries about accounts don't give away an answer, a pledge, who dropped out, a withheld list, a total, a draft or what goes on in a hidden interest check, and that disabling and enabling a member doesn't give away that they answered. Each is tried in a scene that's played with the secret and without it. Closing early is left out while answers or pledges are coming in, since it's meant to show the result.
 - That no limit reaches a mail or the log, and that the log doesn't name what a member answered, pledged to or dropped out of.
 - What a group buy's mail says and who gets it, and that a deadline is at most 180 days off.
 - That a name stays in one cell of the CSV file, and is marked so as not to run as a formula. No real spreadsheet was tried.
@@ -65,7 +66,7 @@ These cover all of the server's code, including what's added later, apart from t
 - If very few people answer, the totals can give an answer away, as members are warned. With one answer, and breaks at 300.01 and 300, the designer learns its quantity and its exact limit.
 - Being on a buyer list shows that one's limit was at least the price.
 - Anyone who watches the units fall learns how many a leaver had, and could guess who it was if that buyer has told people their quantity.
-- Dropping out can't take back a name that the designer has seen, or change a file that they've already downloaded.
+- Neither dropping out nor hiding can take back a name that the designer has seen, or change a file that they've already downloaded.
 - The 48 hours go by the server's clock, so setting that back would reopen a final list.
 - If very few people answer, a designer may match a buyer's quantity to the interest check's totals, and so guess whose answer those gave away.
 - Nothing can tell that two accounts are one person, so a designer can join again and fill their own run, or make their group buy go ahead to get its names. The remedy is for staff to disable that account before the count.

@@ -92,7 +92,10 @@ test "someone who was left out isn't on it, and nothing changes it afterwards" {
 
     for name in ["eve", "fay"] { _ = enabled(name) }
     disable("cy")
-    signed_in("admin").send(Server.moderation.set_hidden(id, true))
+    for is_hidden in [true, false] {
+      signed_in("admin").send(Server.moderation.set_hidden(id, is_hidden))
+    }
+
     expect withdraw_pledge("ann", id) fails e and e.message.contains("has closed")
     expect listed(dee, id) == expected and downloaded(dee, id) == file
   })

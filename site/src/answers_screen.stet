@@ -5,7 +5,7 @@ import ../../share/tally
 import ../../src/answers { Answered }
 import ../../src/pledges
 import ./layout { Layout }
-import ./pledges_table { PledgesTable }
+import ./pledges_table { PledgesTable, WhatDesignersHave }
 import ./wording { describe_answer, money, time_with_zone }
 
 table Status | label: Str         | tone: Literal {
@@ -46,7 +46,7 @@ view MyAnswers() at "/answers" in Layout {
   if not @pledged.is_empty() {
     <hgroup>
       <h2>"Group buys"</h2>
-      <p>"Where you're in, the designer has your name, email address and quantity."</p>
+      <WhatDesignersHave pledged={@pledged}/>
     </hgroup>
     <PledgesTable pledged={@pledged}/>
     <h2>"Interest checks"</h2>

@@ -87,3 +87,12 @@ view BuyerTable(list: BuyerList, run_units: Int) {
   </data_table.Table>
   <data_table.Footer table={@table}/>
 }
+
+pub view BuyersWithheld() {
+  <hgroup>
+    <h3>"Your buyers"</h3>
+    <p>
+      "The buyer list and its file are withheld while this is hidden. They'll be back if staff show it again."
+    </p>
+  </hgroup>
+}

@@ -37,6 +37,7 @@ pub view GroupBuy(
         pledge={mine}
         was_left_out={was_left_out}
         has_dropped_out={has_dropped_out}
+        is_hidden={listing.is_hidden}
         currency={listing.proposal.currency}
       />
     }

@@ -118,6 +118,7 @@ pub view PledgeStanding(
   pledge: Answer,
   was_left_out: Bool,
   has_dropped_out: Bool,
+  is_hidden: Bool,
   currency: Currency,
 ) {
   status = pledge_status.status_of(phase, pledge, was_left_out, has_dropped_out)
@@ -125,7 +126,7 @@ pub view PledgeStanding(
   <section class="pledge-standing" class.included={status is :included} tabindex="-1">
     <h2>"Your pledge"</h2>
     if status is :included and phase is :closed(at, some(run)) {
-      <Place id={id} quantity={pledge.quantity} run={run} closed_at={at} currency={currency}/>
+      <Place id={id} quantity={pledge.quantity} run={run} closed_at={at} is_hidden={is_hidden} currency={currency}/>
     } else if status is :dropped_out {
       <strong>{status.label}</strong>
       <p>"You gave up your {units(pledge.quantity)}, and are no longer on the designer's list."</p>
@@ -140,7 +141,7 @@ pub view PledgeStanding(
 }
 
 // A buyer's place, which they can give up until the list is final.
-view Place(id: Text, quantity: Quantity, run: Run, closed_at: Moment, currency: Currency) {
+view Place(id: Text, quantity: Quantity, run: Run, closed_at: Moment, is_hidden: Bool, currency: Currency) {
   live is_final = Server.group_buys.is_final(id)
 
   <div class="row">
@@ -151,7 +152,12 @@ view Place(id: Text, quantity: Quantity, run: Run, closed_at: Moment, currency: 
   </div>
   <p>"That's {units(quantity)} for {money(run.price * quantity, currency)} in all."</p>
   <p>
-    "The designer has your name, email address and quantity, so expect to hear from them. You pay nothing here."
+    if is_hidden {
+      "The buyer list is withheld while this is hidden, though the designer may have seen it earlier. "
+    } else {
+      "The designer has your name, email address and quantity, so expect to hear from them. "
+    }
+    "You pay nothing here."
   </p>
   if @is_final is some(is_final) {
     ends = time_with_zone(dropping_out.ends_at(closed_at))

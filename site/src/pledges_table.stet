@@ -43,6 +43,18 @@ pub view PledgesTable(pledged: List<Pledged>) {
   </div>
 }
 
+pub view WhatDesignersHave(pledged: List<Pledged>) {
+  withheld = pledged.filter(it => it.listing.is_hidden and row_for(it).status is :included)
+
+  <p>
+    "Where you're in, the designer has your name, email address and quantity"
+    if withheld.is_empty() { "." } else { ", unless the list is withheld." }
+    for item in withheld key item.listing.id {
+      " The buyer list for {item.listing.proposal.name} is withheld while it's hidden, though its designer may have seen it earlier."
+    }
+  </p>
+}
+
 fn row_for(pledged: Pledged) -> Row {
   Pledged { listing, pledge, was_left_out, has_dropped_out } = pledged
   currency = listing.proposal.currency

@@ -10,7 +10,7 @@ import ../../src/moderation
 import ../../src/pledges
 import ../../src/surveys { BuyPhase, Listing, Phase }
 import ./answer_panel { AnswerPanel, InvitationToAnswer }
-import ./buyer_list { Buyers }
+import ./buyer_list { Buyers, BuyersWithheld }
 import ./designer_panel { DesignerPanel, GroupBuyOffer }
 import ./discussion_panel { Discussion }
 import ./gallery { Gallery }
@@ -70,7 +70,11 @@ view SurveyScreen(id: Text, edit posts_before: Text = "") at "/ic/{id}" in Layou
       has_dropped_out={@has_dropped_out}
     />
     if @listing.is_mine and buy is :closed(at, some(run)) {
-      <Buyers id={id} closed_at={at} run_units={run.units}/>
+      if @listing.is_hidden {
+        <BuyersWithheld/>
+      } else {
+        <Buyers id={id} closed_at={at} run_units={run.units}/>
+      }
     }
     if @shortfalls is some(totals) { <Shortfalls totals={totals} currency={@board.currency}/> }
   }

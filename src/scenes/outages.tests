@@ -1,10 +1,12 @@
 // A page that's left open catches up by itself after an outage.
+import test_server
 import test_tabs { BrowserTab, css }
 import server/scenarios { becomes_true, kill, start, wait }
-import ../account { joined }
+import ../account { joined, signed_in }
 import ../dropping_out { drop_out, went_ahead }
 import ../main { play }
 import ./leaving { rows }
+import ./withholding { set_hidden }
 
 with scenarios, test_tabs
 
@@ -39,5 +41,44 @@ test "it comes back after Back was pressed with no connection" {
     wait(1m)
     expect tab.is_visible("14 units at $250, which is $3,500 in all")
     expect names(tab) == ["ann", "bo", "cy", "eve"]
+  })
+}
+
+// What gives the page something to fetch.
+type Cause = drop_out | hiding | showing | back
+type Outage = server_stops | offline | calls_lost
+type Seconds = Int where 1 <= it <= 120
+
+const words = "main p, main strong, main small, main td, main a, .group-buy button"
+
+test "a minute after any outage, a page reads as it would after a reload" (seconds: Seconds) {
+  set_time_limit(5m)
+  (viewer, cause, outage) = (each("dee", "ann"), each(Cause.all), each(Outage.all))
+  play(() => {
+    id = went_ahead(joined("dee"))
+    set_hidden(id, cause is :showing)
+    tab = signed_in(viewer).open_tab("/ic/{id}")
+    tab.set_network(:late_request(2s), only: "/_calls/buyers/list")
+    match cause {
+      :drop_out => drop_out("bo", id)
+      :hiding | :showing => set_hidden(id, cause is :hiding)
+      :back => tab.click("My designs")
+    }
+
+    wait(1s)
+    match outage {
+      :server_stops => kill()
+      :offline => tab.set_network(:offline)
+      :calls_lost => tab.set_network(:lost_request(test_server.every_time), only: "/_calls/")
+    }
+
+    if cause is :back { tab.back() }
+    wait(1s * seconds)
+    if outage is :server_stops { start([]) } else { tab.set_network(:ok) }
+    wait(1m)
+    shown = tab.texts(css(words))
+    tab.set_network(:ok)
+    tab.reload()
+    expect shown == tab.texts(css(words))
   })
 }

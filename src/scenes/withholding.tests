@@ -12,7 +12,7 @@ import ./pledge_outcomes { standing, what_next }
 
 with scenarios, test_tabs
 
-fn set_hidden(id: Str, is_hidden: Bool) {
+pub fn set_hidden(id: Str, is_hidden: Bool) {
   signed_in("admin").send(Server.moderation.set_hidden(id, is_hidden))
 }
 

@@ -83,6 +83,7 @@
 - Once there's a group buy, the price ladder marks each result's price, and goes by the member's pledge and not their answer. My answers marks an interest check whose group buy is taking pledges.
 - While a buyer list is withheld, the designer's page says why in its place. A buyer still sees "You're in", but isn't told to expect to hear. The page and My answers tell them that the list is withheld, and that the designer may have seen it earlier, whenever it was hidden. The 48 hours run on meanwhile.
 - The buyer list has each buyer's name and email address as they were when they last saved their pledge, and their units and amount, with totals. It's sorted by name ignoring case, and then by address.
+- If the page can't fetch the buyer list, it says so and keeps trying. The list is back within a minute of the server's being reachable, with no reload or click.
 - The list's CSV file has the columns name, email, units, price, amount and currency, and a row for each buyer, with no row of totals. A name that a spreadsheet would run or change has a ' put before it.
 - A draft takes up to six renders, as PNGs of up to 10 MB, whose metadata is removed. A render keeps its color profile, though that can name a device. Each designer may keep 300 files, or 500 MB.
 - A designer may keep 200 interest checks, including drafts and those that have ended. A member may have 200 posts from any one day, by UTC.

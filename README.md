@@ -59,7 +59,7 @@ These cover all of the server's code, including what's added later, apart from t
 - Closing on time, including after a restart and while answers or pledges are racing in. Closing early while staff disable someone. Buyers dropping out at the same moment.
 - That results saved before disabled accounts were left out still open, with nobody left out. That interest checks and mail from before group buys still open, and so do group buys from before dropping out.
 - Accounts, roles, mail, renders and search. That only staff set another's name is also checked at run time, on every change.
-- What the page draws and does, including lost replies, screens that are out of date, currency signs, time zones and its layout on a phone.
+- What the page draws and does, including lost replies, catching up after an outage, screens that are out of date, currency signs, time zones and its layout on a phone.
 
 ## Its limits
 - Nothing hides an answer or a pledge from whoever can read the server's disk, and its log shows when each member answers, pledges or drops out, though not which interest check, or their limit.

@@ -9,6 +9,8 @@ import ../../src/buyers
 import ../../src/group_buys
 import ./wording { money, time_with_zone, units }
 
+const retry_delay = 10s
+
 data Row { name: Text, email: Text, units: Int, amount: Money }
 
 Row is fields.Fields
@@ -16,14 +18,25 @@ Row is fields.Fields
 // `run_units` is what the rest of the page shows for the group buy.
 pub view Buyers(id: Text, closed_at: Moment, run_units: Int) {
   var found: BuyerList? = none
+  var has_failed = false
   live is_final = Server.group_buys.is_final(id)
 
   // It's long, so it isn't a live value, which would run after everyone's saves. It only changes
-  // when someone drops out, and then so do the units.
+  // when someone drops out, and then so do the units. Stet doesn't repeat a task's call after an
+  // outage, so this does.
   task load {
     restart on run_units
 
-    @found = await Server.buyers.list(id)
+    loop {
+      @found = await Server.buyers.list(id) catch _ {
+        @has_failed = true
+        await sleep(retry_delay)
+        continue
+      }
+
+      @has_failed = false
+      return
+    }
   }
 
   <div class="stack buyers">
@@ -46,6 +59,9 @@ pub view Buyers(id: Text, closed_at: Moment, run_units: Int) {
           "This list becomes final on {time_with_zone(dropping_out.ends_at(closed_at))}. Until then, buyers may drop out."
         }
       </p>
+    }
+    if @has_failed {
+      <p class="alert warning">"The list couldn't be fetched. This page will keep trying."</p>
     }
     if @found is some(list) { <BuyerTable list={list} run_units={run_units}/> }
   </div>

@@ -13,6 +13,7 @@ with scenarios, test_tabs
 fn names(tab: BrowserTab) -> List<Text> { rows(tab).map(row => Text(row.cut(' ').0)) }
 
 test "the buyer list comes back if the server stops while it's being fetched" {
+  set_time_limit(2m)
   play(() => {
     dee = joined("dee")
     id = went_ahead(dee)
@@ -25,7 +26,8 @@ test "the buyer list comes back if the server stops while it's being fetched" {
     start([])
     wait(1m)
     expect tab.is_visible("12 units at $250, which is $3,000 in all")
-    expect names(tab) == ["ann", "cy", "eve"] and not tab.screen().contains("can't be reached")
+    expect names(tab) == ["ann", "cy", "eve"]
+    expect not tab.is_visible("The server can't be reached. Please try again.")
   })
 }
 
@@ -37,6 +39,7 @@ test "it comes back after Back was pressed with no connection" {
     tab.set_network(:offline)
     tab.back()
     wait(5s)
+    expect tab.is_visible("The list couldn't be fetched. This page will keep trying.")
     tab.set_network(:ok)
     wait(1m)
     expect tab.is_visible("14 units at $250, which is $3,500 in all")

@@ -161,6 +161,42 @@ test "someone who was left out of the interest check isn't invited, but may pled
   })
 }
 
+fn first_lines_to(name: Str, since: Checkpoint) -> List<Text> {
+  mails_to(name, since).map(text => Text(text.cut('\n').0))
+}
+
+table Choice | first_line: Str {
+  call_off   | "The group buy for Heron has been called off."
+  close      | "The group buy for Heron goes ahead at 300.00 USD each, for 5 units."
+  leave_open | "A group buy for Heron is open until Mar 8, 2027, 12:00 PM (UTC)."
+}
+
+test "once the relay is back, the opening mail goes only if the group buy is still open" {
+  choice = each(Choice.all)
+  play(() => {
+    dee = joined("dee")
+    id = found_run(dee)
+    wait(1m)
+    set_peer("smtp", :down)
+    dee.send(Server.group_buys.open(id, march(8)))
+    pledge_all(id, [("ann", 5, 300)])
+    wait(5m)
+    match choice {
+      :call_off => dee.send(Server.group_buys.call_off(id))
+      :close => dee.send(Server.group_buys.close_early(id))
+      :leave_open => {}
+    }
+
+    wait(10s)
+    since = checkpoint()
+    set_peer("smtp", :ok)
+    wait(1h)
+    told: List<Text> = if choice is :leave_open { ["ann", "bo", "cy"] } else { ["ann", "dee"] }
+    for name in told { expect first_lines_to(name, since) == [choice.first_line] }
+    expect since.outgoing_calls("MAIL").size == told.size
+  })
+}
+
 table Ending | news: Str {
   goes_ahead | "goes ahead at 250.00 USD each, for 9 units"
   fell_short | "fell short"

@@ -98,7 +98,8 @@ fn send(job: jobs.Job<Notice>) {
     any saved_state.Database<State>.state(_) returned db {
       db.surveys.row(job.value.survey_id) is some(ended) and match job.value.news {
         :ended => sent.text.starts_with(summary(ended))
-        :group_buy_opened(_) => true
+        :group_buy_opened(_) => ended.group_buy is some(:open(deadline))
+          and any Clock.now() returned now { now < deadline }
         :group_buy_ended => sent.text.starts_with(group_buy_summary(ended))
       }
     }

@@ -9,6 +9,7 @@ import ./disabling { answered_by_three }
 import ./dropping_out { drop_out, pledged_by_five }
 import ./group_buys { found_run, taking_pledges }
 import ./main { play }
+import ./moderation
 import ./people { disable, enabled, invited }
 import ./pledges { pledge_all, three_pledges, withdraw_pledge }
 import ./samples { answering, board, march, opened, pledging }
@@ -194,6 +195,33 @@ test "once the relay is back, the opening mail goes only if the group buy is sti
     told: List<Text> = if choice is :leave_open { ["ann", "bo", "cy"] } else { ["ann", "dee"] }
     for name in told { expect first_lines_to(name, since) == [choice.first_line] }
     expect since.outgoing_calls("MAIL").size == told.size
+  })
+}
+
+type HoldUp = relay_down | server_down
+
+// The first deadline is three hours off, and the mail is held up for four.
+test "an opening mail that's held up past the deadline goes only if that was extended" {
+  (hold_up, is_extended, is_hidden) = (each(HoldUp.all), each(false, true), each(false, true))
+  play(() => {
+    dee = joined("dee")
+    id = found_run(dee)
+    wait(1m)
+    set_peer("smtp", :down)
+    dee.send(Server.group_buys.open(id, march(1)))
+    if is_extended { dee.send(Server.group_buys.extend(id, march(8))) }
+    signed_in("admin").send(Server.moderation.set_hidden(id, is_hidden))
+    if hold_up is :server_down { kill() }
+    wait(4h)
+
+    since = checkpoint()
+    set_peer("smtp", :ok)
+    if hold_up is :server_down { start([]) }
+    wait(1h)
+    opening: Text = "A group buy for Heron is open until Mar 1, 2027, 12:00 PM (UTC)."
+    for name in ["ann", "bo", "cy"] {
+      expect first_lines_to(name, since) == List.filled(if is_extended { 1 } else { 0 }, opening)
+    }
   })
 }
 

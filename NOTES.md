@@ -38,6 +38,7 @@
 - If it goes ahead, everyone sees its price and units. The designer gets no other break's total, and no count of pledges.
 - If it falls short, only the designer sees each break's shortfall. They get no names, and no count of pledges.
 - Nothing changes a group buy's result or its buyer list afterwards, except a buyer's dropping out.
+- No mail sets out to tell me that a group buy is open once it has ended, on a first try or a later one.
 - Nothing in a group buy changes an interest check's answers or results.
 
 ### Dropping out
@@ -71,7 +72,7 @@
 - Disabling deletes no answer or pledge, so it counts as usual if the account is enabled again before the count. The People screen tells staff so.
 - A member who was left out, and is enabled later, still sees what they asked for. The interest check says that it wasn't counted, and why, and My answers says "Not counted", whether or not a run won.
 - Nobody was left out of an interest check that closed before there was a rule about disabled accounts.
-- When a group buy opens, everyone whose answer was counted gets one mail, unless they're disabled when it's sent. It has a link, and the deadline that it opened with. Extending it mails nobody.
+- When a group buy opens, everyone whose answer was counted gets one mail, unless they're disabled or it has ended by the time that's sent. A hidden one is still open, so its mail goes. It has a link, and the deadline that it opened with. Extending it mails nobody.
 - When a group buy closes or is called off, its designer and everyone who pledged are mailed as they are for an interest check. Being left out of the interest check doesn't leave someone out of its group buy.
 - Browse lists the open group buys that aren't hidden, soonest deadline first.
 - The pledge form starts from the member's answer, and says what the designer would get.

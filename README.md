@@ -31,6 +31,7 @@ For group buys:
 - **Private totals.** Only the designer gets each break's total, and only if every break fell short. Everyone else gets just the winning run.
 - **Fair pledges.** The rules for fair answers hold for pledges too, up to the deadline. A pledge is under your own name and address. While the interest check is hidden, you can only withdraw it.
 - **Fair play.** Only the designer opens a group buy, once, on an interest check that found a run and isn't hidden. Only they extend it, call it off or close it early. Once it has ended, nothing changes its result, pledges or list but dropping out.
+- **The opening mail.** Each try at sending it starts only after finding the group buy open, and its deadline still ahead. That it does go while it's open is only tested.
 
 For dropping out:
 - **Who may.** You can drop out exactly when you're on the buyer list, less than 48 hours have passed since closing, and the units that you'd leave still reach the price's minimum. Nobody else can do it for you. It works while the interest check is hidden, and you can still see that afterwards.
@@ -71,7 +72,7 @@ These cover all of the server's code, including what's added later, apart from t
 - If very few people answer, a designer may match a buyer's quantity to the interest check's totals, and so guess whose answer those gave away.
 - Nothing can tell that two accounts are one person, so a designer can join again and fill their own run, or make their group buy go ahead to get its names. The remedy is for staff to disable that account before the count.
 - Staff are trusted here. By disabling people they can sway a result, or thin a turnout until the totals give an answer away.
-- A mail can arrive twice if the server is killed just as the relay takes it.
+- A mail can arrive twice if the server is killed just as the relay takes it. An opening mail that's already on its way when the group buy ends still arrives.
 
 ## Finding your way
 - share/tally.stet does the counting. Start there.

@@ -58,12 +58,17 @@ pub fn Survey.check_open(self, now: Moment) {
   }
 }
 
+// It ends at its deadline, even if the closing hasn't been saved yet.
+pub fn Survey.is_group_buy_open(self, now: Moment) -> Bool {
+  @group_buy is some(:open(deadline)) and now < deadline
+}
+
 // Refuses, and says why, unless its group buy is open.
 pub fn Survey.check_group_buy_open(self, now: Moment) {
   claim succeeds == (@group_buy is some(:open(until)) and now < until)
 
+  if @is_group_buy_open(now) { return }
   match @group_buy {
-    some(:open(deadline)) if now < deadline => {}
     some(:open(_)) | some(:closed(_, _)) => fail calls.invalid("This group buy has closed.")
     some(:called_off) => fail calls.invalid("The designer has called off this group buy.")
     none => fail calls.invalid("This interest check has no group buy.")

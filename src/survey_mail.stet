@@ -109,6 +109,7 @@ fn send(job: jobs.Job<Notice>) {
   survey = database.state().surveys.get(survey_id) else panic("an ended survey is never deleted")
   member = database.members().get(member_id) else return
   if member.disabled { return }
+  if news is :group_buy_opened(_) and not survey.is_group_buy_open(Clock.now()) { return }
 
   mailer = mail_settings.mailer()
   link: Href = "{mail_settings.site_url()}/ic/{survey_id}"

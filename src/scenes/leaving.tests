@@ -100,6 +100,40 @@ test "a buyer is told why, if someone else has just left too few units for them 
   })
 }
 
+const no_room = "You can't drop out, since your leaving would take the run below its minimum of 8 units. If you can't pay, tell the designer."
+
+test "the button goes as others use up the room, even while its buyer is being asked" {
+  play(() => {
+    dee = joined("dee")
+    id = went_ahead(dee)
+    [ann, bo, cy, eve] =
+      ["ann", "bo", "cy", "eve"].map(name => signed_in(name).open_tab("/ic/{id}")) else never
+    bo.click("Drop out")
+    bo.click("Yes, drop out")
+    wait(2s)
+    expect [ann, cy, eve].map(tab => tab.is_visible("Drop out")) == [true, false, true]
+    expect [ann, cy, eve].map(tab => tab.is_visible(no_room)) == [false, true, false]
+
+    ann.click("Drop out")
+    eve.click("Drop out")
+    eve.click("Yes, drop out")
+    wait(2s)
+    expect status(ann) == ["You're in"] and ann.is_visible(no_room)
+    expect not ann.is_visible("Drop out") and not ann.is_visible("Yes, drop out")
+    overtaken = "Someone else dropped out first, so you're still in."
+    expect ann.is_visible(overtaken) and not cy.is_visible(overtaken)
+
+    list = dee.open_tab("/ic/{id}")
+    expect rows(list) == ["ann | ann@example.com | 3 | $750", "cy | cy@example.com | 5 | $1,250"]
+    expect list.is_visible("8 units at $250, which is $2,000 in all")
+
+    move_clock(48h)
+    wait(1m)
+    expect not ann.is_visible(no_room) and not ann.is_visible(overtaken)
+    expect ann.is_visible("The time for dropping out ended on Mar 3, 2027, 9:00 AM (UTC).")
+  })
+}
+
 // ## The designer's list
 
 pub fn rows(tab: BrowserTab) -> List<Text> {

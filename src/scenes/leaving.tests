@@ -3,8 +3,11 @@ import test_tabs { BrowserTab, css, open_tab }
 import server/scenarios { becomes_true, move_clock, wait }
 import ../account { joined, signed_in }
 import ../dropping_out { drop_out, went_ahead }
+import ../group_buys { taking_pledges }
 import ../main { play }
 import ../moderation
+import ../pledges
+import ../samples { pledging }
 import ./pledge_outcomes { listed, standing }
 
 with scenarios, test_tabs
@@ -131,6 +134,30 @@ test "the button goes as others use up the room, even while its buyer is being a
     wait(1m)
     expect not ann.is_visible(no_room) and not ann.is_visible(overtaken)
     expect ann.is_visible("The time for dropping out ended on Mar 3, 2027, 9:00 AM (UTC).")
+  })
+}
+
+type Units = Int where 2 <= it <= 5
+
+// The three of them always earn one of the two prices.
+test "a buyer is offered the button exactly when the server would let them go" (
+  quantities: [Units; 3],
+) {
+  set_time_limit(5m)
+  play(() => {
+    dee = joined("dee")
+    id = taking_pledges(dee)
+    buyers = ["ann", "bo", "cy"].map(name => signed_in(name))
+    for i, buyer in buyers { _ = buyer.send(pledging(id, quantities[i], 300)) }
+    dee.send(Server.group_buys.close_early(id))
+
+    tabs = buyers.map(buyer => buyer.open_tab("/ic/{id}"))
+    for i, tab in tabs {
+      wait(2s)
+      is_offered = tab.is_visible("Drop out")
+      expect tab.has_text(css(".pledge-standing"), "tell the designer") != is_offered
+      expect (buyers[i].post_call(Server.pledges.drop_out(id)).status() == 200) == is_offered
+    }
   })
 }
 

@@ -1,7 +1,7 @@
 # Notes
 
 ## Open question
-- What should happen when dropping out would leave fewer units than the price's minimum? The ticket lets any buyer drop out and keeps the price, but the factory wouldn't give that price for so few. For now the rule that the units reach the minimum wins, and that buyer is refused and told why. So an early leaver can use up the room that a later one needed, and nobody can leave a group buy that only just reached its minimum.
+- Should a buyer who can't leave a hidden group buy still be told to tell the designer if they can't pay? The ticket makes no exception, so they are. But if it was hidden as a scam, writing to its designer would give away the address that hiding keeps back.
 
 ## Rules that always hold
 
@@ -44,7 +44,7 @@
 ### Dropping out
 - Only I can drop out of my place, and only in the 48 hours after the closing time of a group buy that went ahead. At exactly 48 hours it's too late. It works while the interest check is hidden.
 - It's for all of my units, and can't be undone. I leave the buyer list, and my units come off the group buy's. The price stays, and nobody takes my place.
-- It's refused if the units that are left wouldn't reach the price's minimum. A refusal says why, and changes nothing.
+- It's refused if the units that are left wouldn't reach the price's minimum, and whoever asks first gets the room. A refusal says why, and changes nothing.
 - Nobody but the designer can tell that it was me.
 - Someone else's dropping out never changes whether I'm in, my units or my price.
 - The page, the buyer list and its file always agree.
@@ -78,7 +78,8 @@
 - The pledge form starts from the member's answer, and says what the designer would get.
 - Someone who pledged sees "You're in" with their amount, "Dropped out" with none, "Above your limit", "Fell short", "Not counted" or "Called off", on the page and in My answers. The interest check's results stay on show, under their own heading, and say that an answer isn't a pledge.
 - While a group buy is open, the keyboard's picture and details come after it, and before the interest check's results.
-- Beside "You're in" are a "Drop out" button, which asks first, and the time when that ends. The designer's list gives that time too, and afterwards says that it's final. Both go by the server's clock, and not the device's.
+- Beside "You're in", a buyer who could leave has a "Drop out" button, which asks first, and the time when that ends. The designer's list gives that time too, and afterwards says that it's final. Both go by the server's clock, and not the device's.
+- For the rest of the 48 hours, any other buyer is told that their leaving would take the run below its minimum, and to tell the designer if they can't pay. An open page follows as others leave. If the room goes while a buyer is being asked, the question goes, and the page says why they're still in.
 - The 48 hours run from the deadline, or from when the designer closed it early, even if the server was down or the buyer was disabled for some of them.
 - Nobody is mailed about a dropping out. The mail about the closing gives the units that it closed with, even if it's sent after someone has dropped out.
 - Once there's a group buy, the price ladder marks each result's price, and goes by the member's pledge and not their answer. My answers marks an interest check whose group buy is taking pledges.

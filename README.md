@@ -54,6 +54,7 @@ These cover all of the server's code, including what's added later, apart from t
 - That no limit reaches a mail or the log, and that the log doesn't name what a member answered, pledged to or dropped out of.
 - What a group buy's mail says and who gets it, and that a deadline is at most 180 days off.
 - That a name stays in one cell of the CSV file, and is marked so as not to run as a formula. No real spreadsheet was tried.
+- That the page offers "Drop out" to just the buyers whom the server would let go.
 - That a draft is opened or deleted only as its designer saw it.
 - That the built server still works once 50 accounts have saved all the interest checks that they may, in test/crowd.py.
 - That an interest check with 100,000 answers closes on time, and that each ending of a large one mails everyone once across a restart, in test/turnout.py. That also closes a group buy with 10,000 pledges, has 100 of them drop out, and reads its file. slow/turnout.sh tries 400,000 of each, and is run by hand.

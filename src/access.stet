@@ -149,7 +149,10 @@ pub fn buyer_list(db: State, user: User, id: Str) -> BuyerList {
   saved = own_survey(db, user, id)
   some(:closed(_, counted)) = saved.group_buy else fail calls.not_found(no_list)
   run = counted.winner() else fail calls.not_found(no_list)
-  if saved.is_hidden { fail calls.forbidden("The buyer list is withheld while this is hidden.") }
+  if saved.is_hidden {
+    fail calls.forbidden("The buyer list is withheld while this is hidden.")
+  }
+
   BuyerList { price: run.price, currency: saved.proposal.currency, buyers: db.buyers(id) }
 }
 

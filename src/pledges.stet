@@ -2,6 +2,7 @@
 // group buy's public result.
 import calls { Edit, Seen }
 import server/backend { Tx, User }
+import ../share/dropping_out
 import ../share/tally { Answer }
 import ./access
 import ./account
@@ -157,11 +158,10 @@ export mutation drop_out(user: User, edit db: State, edit tx: Tx, id: Text) {
   survey = access.survey(db, user, id)
   run = survey.run_to_drop_out_of(tx.now)
   pledge = access.own_place(db, user, id, run.price)
-
-  // The price stays, and the factory wouldn't give it for fewer.
-  if run.wanted - survey.dropped_units - pledge.quantity < run.minimum {
+  units = Int(run.wanted) - survey.dropped_units
+  if not dropping_out.leaves_enough(units, pledge.quantity, run.minimum) {
     fail calls.invalid(
-      "You can't drop out, since that would leave fewer than the {run.minimum.with_noun("unit", "units")} that the factory needs for this price."
+      "You can't drop out, since that would leave fewer than the {run.minimum.with_noun("unit", "units")} that the factory needs for this price. If you can't pay, tell the designer."
     )
   }
 

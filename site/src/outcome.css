@@ -16,3 +16,4 @@ strong { font-size: 1.7rem; line-height: 1.25; letter-spacing: -0.02em }
 .included strong { color: var(--success) }
 .included button { box-shadow: 0 0 0 1px var(--border); background: var(--card) }
 section > * { margin: 0 }
+.alert { margin-top: 0.5rem }

@@ -126,7 +126,14 @@ pub view PledgeStanding(
   <section class="pledge-standing" class.included={status is :included} tabindex="-1">
     <h2>"Your pledge"</h2>
     if status is :included and phase is :closed(at, some(run)) {
-      <Place id={id} quantity={pledge.quantity} run={run} closed_at={at} is_hidden={is_hidden} currency={currency}/>
+      <Place
+        id={id}
+        quantity={pledge.quantity}
+        run={run}
+        closed_at={at}
+        is_hidden={is_hidden}
+        currency={currency}
+      />
     } else if status is :dropped_out {
       <strong>{status.label}</strong>
       <p>"You gave up your {units(pledge.quantity)}, and are no longer on the designer's list."</p>
@@ -140,13 +147,21 @@ pub view PledgeStanding(
   </section>
 }
 
-// A buyer's place, which they can give up until the list is final.
-view Place(id: Text, quantity: Quantity, run: Run, closed_at: Moment, is_hidden: Bool, currency: Currency) {
+// A buyer's place, which they can give up until the list is final, if that leaves enough units.
+view Place(
+  id: Text,
+  quantity: Quantity,
+  run: Run,
+  closed_at: Moment,
+  is_hidden: Bool,
+  currency: Currency,
+) {
   live is_final = Server.group_buys.is_final(id)
+  live has_room = dropping_out.leaves_enough(run.units, quantity, run.minimum)
 
   <div class="row">
     <strong>{PledgeStatus.included.label}</strong>
-    if @is_final == false {
+    if @is_final == false and @has_room {
       <button class="end" on.click={await drop_out(id, quantity)}>"Drop out"</button>
     }
   </div>
@@ -159,7 +174,11 @@ view Place(id: Text, quantity: Quantity, run: Run, closed_at: Moment, is_hidden:
     }
     "You pay nothing here."
   </p>
-  if @is_final is some(is_final) {
+  if @is_final == false and not @has_room {
+    <div class="alert" role="status">
+      "You can't drop out, since your leaving would take the run below its minimum of {units(run.minimum)}. If you can't pay, tell the designer."
+    </div>
+  } else if @is_final is some(is_final) {
     ends = time_with_zone(dropping_out.ends_at(closed_at))
     <small class="muted">
       if is_final {

@@ -1,5 +1,5 @@
 // A buyer drops out, and everyone's screens follow.
-import test_tabs { BrowserTab, css, open_tab }
+import test_tabs { BrowserTab, css, open_tab, role }
 import server/scenarios { becomes_true, move_clock, wait }
 import ../account { joined, signed_in }
 import ../dropping_out { drop_out, went_ahead }
@@ -95,11 +95,16 @@ test "a buyer is told why, if someone else has just left too few units for them 
     id = went_ahead(joined("dee"))
     tab = signed_in("ann").open_tab("/ic/{id}")
     tab.click("Drop out")
+    tab.set_network(:offline)  // so that her page doesn't hear of it
     drop_out("cy", id)
-    wait(1s)
     tab.click("Yes, drop out")
-    expect tab.screen().contains("would leave fewer than the 8 units that the factory needs")
+    tab.set_network(:ok)
+    wait(10s)
+    expect tab.screen().contains(
+      "would leave fewer than the 8 units that the factory needs for this price. If you can't pay, tell the designer."
+    )
     expect status(tab) == ["You're in"] and shows_units(tab, 9)
+    expect tab.is_visible(no_room) and not tab.is_visible(role(:button, "Drop out"))
   })
 }
 
@@ -122,9 +127,8 @@ test "the button goes as others use up the room, even while its buyer is being a
     eve.click("Yes, drop out")
     wait(2s)
     expect status(ann) == ["You're in"] and ann.is_visible(no_room)
-    expect not ann.is_visible("Drop out") and not ann.is_visible("Yes, drop out")
-    overtaken = "Someone else dropped out first, so you're still in."
-    expect ann.is_visible(overtaken) and not cy.is_visible(overtaken)
+    expect not ann.is_visible(role(:button, "Drop out")) and not ann.is_visible("Yes, drop out")
+    expect ann.has_text(css("body"), "This page changed before you could answer")
 
     list = dee.open_tab("/ic/{id}")
     expect rows(list) == ["ann | ann@example.com | 3 | $750", "cy | cy@example.com | 5 | $1,250"]
@@ -132,7 +136,7 @@ test "the button goes as others use up the room, even while its buyer is being a
 
     move_clock(48h)
     wait(1m)
-    expect not ann.is_visible(no_room) and not ann.is_visible(overtaken)
+    expect not ann.is_visible(no_room)
     expect ann.is_visible("The time for dropping out ended on Mar 3, 2027, 9:00 AM (UTC).")
   })
 }

@@ -1,10 +1,10 @@
 import calls { ExportCall }
-import test_tabs
+import test_tabs { css }
 import server/scenarios { anonymous, wait }
 import ./account { joined, signed_in }
 import ./main { play }
 import ./moderation
-import ./png { png_of }
+import ./png { exif_of, png_of, png_with_exif }
 import ./samples { as_seen, board, march }
 import ./surveys
 
@@ -79,5 +79,45 @@ test "a render that's added while the designer is confirming isn't published uns
     wait(2s)
     tab.click("Open it")
     expect anonymous().send(Server.surveys.one(id)) fails e and e.kind is :not_found
+  })
+}
+
+const turned = "This PNG is tagged as rotated or flipped. Save it the right way up, without the tag, and add it again."
+
+test "a PNG that's tagged as rotated is refused with the reason, and the draft is unchanged"
+    with test_tabs {
+  play(() => {
+    dee = joined("dee")
+    id = dee.send(Server.designs.add(board()))
+    draft = dee.send(Server.surveys.one(id))
+    for orientation in 2..=8 {
+      for is_big_endian in [false, true] {
+        file = png_with_exif(exif_of([(274, orientation)], is_big_endian))
+        expect dee.send(uploading(id, file)) fails e and e.message == turned
+      }
+    }
+
+    tab = dee.open_tab("/ic/{id}")
+    tab.add_file("side.png", "image/png", png_with_exif(exif_of([(274, 6)], true)))
+    tab.drop_files(css(".uploader"), ["side.png"])
+    wait(5s)
+    expect tab.has_text(css(".uploader"), turned) and dee.send(Server.surveys.one(id)) == draft
+  })
+}
+
+test "one whose Orientation is 1, missing or unreadable is served with no Exif" {
+  file = each(
+    png_with_exif(exif_of([(274, 1)], false)),
+    png_with_exif(exif_of([(274, 1)], true)),
+    png_of([("IHDR", "size"), ("IDAT", "pixels"), ("IEND", "")]),
+    png_with_exif("my home"),
+  )
+
+  play(() => {
+    dee = joined("dee")
+    id = dee.send(Server.designs.add(board()))
+    dee.send(uploading(id, file))
+    served = dee.get("/restricted-renders/{id}/{dee.send(Server.surveys.one(id)).render_ids[0]}")
+    expect served.contains("pixels") and not served.contains("eXIf")
   })
 }

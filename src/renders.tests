@@ -121,3 +121,29 @@ test "one whose Orientation is 1, missing or unreadable is served with no Exif" 
     expect served.contains("pixels") and not served.contains("eXIf")
   })
 }
+
+type OtherTag = u16 where it != 274
+type Gap = Int where 0 <= it <= 300
+
+test "wherever its tag is, a PNG is accepted exactly when losing that wouldn't turn it" (
+  earlier_tags: List<OtherTag>,
+  later_tags: List<OtherTag>,
+  gap: Gap,
+) {
+  (is_big_endian, is_after_pixels) = (each(false, true), each(false, true))
+  play(() => {
+    dee = joined("dee")
+    id = dee.send(Server.designs.add(board()))
+    for orientation in [0, 1, 2, 3, 4, 5, 6, 7, 8, 9, 0x600] {
+      // The other tags have a value that would turn it, if one were taken for Orientation.
+      tags = earlier_tags.map(it => Int(it)) + [274] + later_tags.map(it => Int(it))
+      entries = tags.map(tag => (tag, if tag == 274 { orientation } else { 6 }))
+      file = png_with_exif(exif_of(entries, is_big_endian, gap), is_after_pixels)
+      if 2 <= orientation <= 8 {
+        expect dee.send(uploading(id, file)) fails e and e.message == turned
+      } else {
+        dee.send(uploading(id, file))
+      }
+    }
+  })
+}

@@ -88,5 +88,6 @@
 - If the page can't fetch the buyer list, it says so and keeps trying. The list is back within a minute of the server's being reachable, with no reload or click.
 - The list's CSV file has the columns name, email, units, price, amount and currency, and a row for each buyer, with no row of totals. A name that a spreadsheet would run or change has a ' put before it.
 - A draft takes up to six renders, as PNGs of up to 10 MB, whose metadata is removed. A render keeps its color profile, though that can name a device. Each designer may keep 300 files, or 500 MB.
+- A PNG whose Exif Orientation is 2 to 8 is refused, and its designer is told to save it the right way up, without the tag. Any other Orientation is accepted, and so is one that's missing or unreadable. Only the PNG's own Exif chunks are read, and not a copy in its text or XMP.
 - A designer may keep 200 interest checks, including drafts and those that have ended. A member may have 200 posts from any one day, by UTC.
 - A discussion starts when its interest check opens, and carries on after it ends. A designer can't remove other people's posts.

@@ -16,11 +16,16 @@ pub type RenderUpload = calls.Upload<10_000_000>
 export mutation add(_user: User, id: Text, picture: RenderUpload) -> After<NewRender, ()> {
   run in background
 
-  bytes = png.without_metadata(picture.bytes) else fail calls.invalid("Choose a PNG file.")
+  bytes = png.without_metadata(picture.bytes) catch refusal { fail calls.invalid(advice(refusal)) }
   After(NewRender {
     survey_id: id,
     picture: calls.Upload { ..picture, client_file_name: "render.png", bytes },
   })
+}
+
+table advice(refusal: png.Refusal) -> Str {
+  :not_png => "Choose a PNG file."
+  :turned  => "This PNG is tagged as rotated or flipped. Save it the right way up, without the tag, and add it again."
 }
 
 data NewRender { survey_id: Text, picture: RenderUpload }

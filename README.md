@@ -57,7 +57,7 @@ These cover all of the server's code, including what's added later, apart from t
 - That the page offers "Drop out" to just the buyers whom the server would let go.
 - That a draft is opened or deleted only as its designer saw it.
 - That the built server still works once 50 accounts have saved all the interest checks that they may, in test/crowd.py.
-- That an interest check with 100,000 answers closes on time, and that each ending of a large one mails everyone once across a restart, in test/turnout.py. That also closes a group buy with 10,000 pledges, has 100 of them drop out, and reads its file. slow/turnout.sh tries 400,000 of each, and is run by hand.
+- That an interest check with 100,000 answers closes on time, and that each ending of a large one mails everyone once across a restart, in test/turnout.py. That also closes a group buy with 10,000 pledges, hides and shows it, has 100 buyers drop out, and reads its file. slow/turnout.sh tries 400,000 of each, and is run by hand.
 - Closing on time, including after a restart and while answers or pledges are racing in. Closing early while staff disable someone. Buyers dropping out at the same moment.
 - That results saved before disabled accounts were left out still open, with nobody left out. That interest checks and mail from before group buys still open, and so do group buys from before dropping out.
 - Accounts, roles, mail, search and renders, including which PNGs are refused as rotated. That only staff set another's name is also checked at run time, on every change.

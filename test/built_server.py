@@ -23,10 +23,10 @@ class Client:
         assert status == 200, (route, status, result)
         return result
 
-    def download(self, path):
+    def download(self, path, status=200):
         self.connection.request("GET", path, headers=self.headers)
         reply = self.connection.getresponse()
-        assert reply.status == 200, (path, reply.status)
+        assert reply.status == status, (path, reply.status)
         return reply.read().decode("utf-8-sig")
 
 

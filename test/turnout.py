@@ -91,6 +91,17 @@ def check_buyers(dee, names):
     assert rows == [[n, f"{n}@example.com", "1", "250.00", "250.00", "USD"] for n in in_order]
 
 
+def check_withholding(buyers):
+    print(f"the list of {len(buyers)} buyers is withheld", flush=True)
+    with running(ADMIN_EMAIL="admin@example.com", ADMIN_PASSWORD=PASSWORD):
+        admin, dee = signed_in("admin"), signed_in_as_dee()
+        admin.send("moderation/set_hidden", id=ID, is_hidden=True)
+        assert dee.post("buyers/list", id=ID)[0] == 403
+        assert "@" not in dee.download(f"/buyer-lists/{ID}", status=403)
+        admin.send("moderation/set_hidden", id=ID, is_hidden=False)
+        check_buyers(dee, buyers)
+
+
 # The last of the buyers drop out, several at a time.
 def check_dropping_out(buyers):
     print(f"{LEAVER_COUNT} of {len(buyers)} buyers drop out", flush=True)
@@ -151,6 +162,7 @@ if sys.argv[1:]:
             if end is end_interest_check and ending == "early":
                 check_mail(open_group_buy, counted)
             if end is end_group_buy and ending == "early":
+                check_withholding(counted)
                 check_dropping_out(counted)
 else:
     # Whole batches of mail are left out here.
@@ -159,6 +171,8 @@ else:
     check(end_interest_check, "canceled", 19_999)
     check(end_interest_check, "on_time", 100_000)
 
-    check_dropping_out(check(end_group_buy, "on_time", 10_000))
+    buyers = check(end_group_buy, "on_time", 10_000)
+    check_withholding(buyers)
+    check_dropping_out(buyers)
     check(end_group_buy, "early", 3_001, disabled_count=1_500)
     check(end_group_buy, "canceled", 2_000)

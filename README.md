@@ -73,6 +73,15 @@ These cover all of the server's code, including what's added later, apart from t
 - If very few people answer, a designer may match a buyer's quantity to the interest check's totals, and so guess whose answer those gave away.
 - Nothing can tell that two accounts are one person, so a designer can join again and fill their own run, or make their group buy go ahead to get its names. The remedy is for staff to disable that account before the count.
 - Staff are trusted here. By disabling people they can sway a result, or thin a turnout until the totals give an answer away.
+- A buyer who can't leave a hidden group buy is still told to tell the designer if they can't pay. Doing so can reveal who they are.
+- A designer's 301st file is refused as if the site were full, and a PNG with no picture in it is accepted.
+- A lone pledge's limit can be read from the shortfalls, and its form doesn't warn of that.
+- A disabled designer's group buy carries on.
+- Anyone can post under the designer's name, though without the badge.
+- The closing mail doesn't mention the 48 hours, and mail is given up after three days.
+- The file puts ' before an address that starts with + or -.
+- In English, a comma is a decimal mark only beside a currency's sign.
+- While an open group buy is hidden, its designer's panel still promises the list.
 - A mail can arrive twice if the server is killed just as the relay takes it. An opening mail that's already on its way when the group buy ends still arrives.
 
 ## Finding your way

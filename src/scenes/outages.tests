@@ -50,18 +50,24 @@ test "it comes back after Back was pressed with no connection" {
 // What gives the page something to fetch.
 type Cause = drop_out | hiding | showing | back
 type Outage = server_stops | offline | calls_lost
-type Seconds = Int where 1 <= it <= 120
 
 const words = "main p, main strong, main small, main td, main a, .group-buy button"
 
-test "a minute after any outage, a page reads as it would after a reload" (seconds: Seconds) {
+// A call is sent again for 30 seconds, so one outage is shorter than that and one is longer.
+test "a minute after any outage, a page reads as it would after a reload" {
   set_time_limit(5m)
-  (viewer, cause, outage) = (each("dee", "ann"), each(Cause.all), each(Outage.all))
+  (viewer, cause) = (each("dee", "ann"), each(Cause.all))
+  (outage, length) = (each(Outage.all), each(3s, 2m))
   play(() => {
     id = went_ahead(joined("dee"))
     set_hidden(id, cause is :showing)
     tab = signed_in(viewer).open_tab("/ic/{id}")
-    tab.set_network(:late_request(2s), only: "/_calls/buyers/list")
+    fetches_list_first = viewer == "dee" and cause is :drop_out | :showing
+    tab.set_network(
+      :late_request(2s),
+      only: "/_calls/buyers/list",
+      optional: not fetches_list_first,
+    )
     match cause {
       :drop_out => drop_out("bo", id)
       :hiding | :showing => set_hidden(id, cause is :hiding)
@@ -72,11 +78,15 @@ test "a minute after any outage, a page reads as it would after a reload" (secon
     match outage {
       :server_stops => kill()
       :offline => tab.set_network(:offline)
-      :calls_lost => tab.set_network(:lost_request(test_server.every_time), only: "/_calls/")
+      :calls_lost => {
+        // Only after Back is the page sure to start a call during the outage.
+        every_call = test_server.every_time
+        tab.set_network(:lost_request(every_call), only: "/_calls/", optional: cause is not :back)
+      }
     }
 
     if cause is :back { tab.back() }
-    wait(1s * seconds)
+    wait(length)
     if outage is :server_stops { start([]) } else { tab.set_network(:ok) }
     wait(1m)
     shown = tab.texts(css(words))

@@ -3,19 +3,21 @@ import server/access_test { Customer }
 import server/scenarios { TestClient, anonymous }
 import server/two_worlds
 import ./account { joined, signed_in }
-import ./main { play }
-import ./people { invited }
-import ./prying { pry, run_their_own }
-import ./renders { tagged_png, uploading }
-import ./samples { answering, as_seen, board, march, opened, pledging }
+import ./buyers
+import ./closing
 import ./designs
 import ./discussion
-import ./buyers
-import ./group_buys { another_run }
+import ./group_buys
+import ./helpers/actions { answering, as_seen, pledging }
+import ./helpers/prying { pry, run_their_own }
+import ./helpers/samples { board, march }
+import ./helpers/stages { another_run, opened }
+import ./main { play }
 import ./moderation
-import ./surveys
-import ./closing
+import ./people { invited }
 import ./pledges
+import ./renders { tagged_png, uploading }
+import ./surveys
 
 // This fails if a user can see or change what's another's, or use what's only for staff. It finds
 // each export by itself. What the app is meant to share is listed here.

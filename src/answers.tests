@@ -1,8 +1,10 @@
 import server/scenarios { anonymous, checkpoint, kill, start, wait }
 import ./account { joined, signed_in }
 import ./designs
+import ./helpers/actions { answering }
+import ./helpers/samples { board }
+import ./helpers/stages { opened }
 import ./main { play }
-import ./samples { answering, board, opened }
 
 with scenarios
 

@@ -1,12 +1,12 @@
 import server/scenarios { TestClient, anonymous, checkpoint, kill, start, wait }
 import ../share/pricing { Price, Quantity }
 import ./account { joined, mailed_code, signed_in }
-import ./group_buys { another_run, found_run, taking_pledges }
+import ./group_buys
+import ./helpers/actions { disable, enabled, pledge_all, pledging, withdraw_pledge }
+import ./helpers/samples { march, three_pledges }
+import ./helpers/stages { another_run, found_run, taking_pledges }
 import ./main { play }
 import ./moderation
-import ./people { disable, enabled }
-import ./pledges { pledge_all, three_pledges, withdraw_pledge }
-import ./samples { march, pledging }
 
 with scenarios
 

@@ -2,8 +2,10 @@ import tasks
 import server/scenarios { anonymous, becomes_true, kill, start, wait }
 import ./account { joined, signed_in }
 import ./designs
+import ./helpers/actions { answering }
+import ./helpers/samples { march }
+import ./helpers/stages { opened }
 import ./main { play }
-import ./samples { answering, march, opened }
 import ./surveys { Run }
 
 with scenarios

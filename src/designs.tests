@@ -1,7 +1,9 @@
 import server/scenarios { anonymous }
 import ./account { joined, signed_in }
+import ./helpers/actions { as_seen }
+import ./helpers/samples { board, march }
+import ./helpers/stages { opened }
 import ./main { play }
-import ./samples { as_seen, board, march, opened }
 
 with scenarios
 

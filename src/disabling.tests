@@ -1,32 +1,18 @@
 // What disabling an account does to the count.
 import tasks
 import server/scenarios { TestClient, anonymous, checkpoint, kill, start, wait }
-import ../share/pricing { breaks_of }
-import ../share/proposal { Proposal }
 import ./account { joined, signed_in }
 import ./answers
 import ./closing
+import ./helpers/actions { disable, enabled }
+import ./helpers/stages { answered_by_three }
 import ./main { play }
 import ./moderation
-import ./people { disable, enabled, id_of }
-import ./samples { answering, board, opened }
+import ./people { id_of }
 import ./survey_mail { last_mail_to }
 import ./surveys { Run }
 
 with scenarios
-
-pub fn two_breaks() -> Proposal {
-  Proposal { ..board(), breaks: breaks_of([(5, 300), (8, 250)]) }
-}
-
-// With Cy, 10 units earn the price of 250. Without Cy, 5 earn 300. It closes in three hours.
-pub fn answered_by_three(dee: TestClient) -> Text {
-  id = opened(dee, two_breaks(), closing_day: 1)
-  _ = joined("ann").send(answering(id, 3, 320))
-  _ = joined("bo").send(answering(id, 2, 300))
-  _ = joined("cy").send(answering(id, 5, 400))
-  id
-}
 
 // What the designer learns. Each break has its units, and its shortfall.
 data Count { answers: Int, breaks: List<(Int, Int)>, run: Run? }

@@ -2,9 +2,10 @@ import test_tabs { css, open_tab }
 import server/scenarios { anonymous, becomes_true, wait }
 import ./account { joined }
 import ./designs
+import ./helpers/samples { board }
+import ./helpers/stages { opened }
 import ./main { play }
 import ./people { invited }
-import ./samples { board, opened }
 
 with scenarios
 

@@ -1,45 +1,22 @@
 // Dropping out of a group buy that went ahead.
 import tasks
-import server/scenarios { TestClient, anonymous, checkpoint, kill, move_clock, start, wait }
-import ../share/pricing { Price, Quantity }
+import server/scenarios { TestClient, anonymous, kill, move_clock, start, wait }
 import ./account { joined, signed_in }
 import ./buyers { downloaded, listed }
 import ./catalog
 import ./closing
-import ./group_buys { another_run, buy_phase, found_run }
+import ./group_buys { buy_phase }
+import ./helpers/actions { disable, drop_out, enabled, pledging, withdraw_pledge }
+import ./helpers/samples { march }
+import ./helpers/stages { another_run, pledged_by_five, went_ahead }
 import ./main { play }
 import ./moderation
-import ./people { disable, enabled }
 import ./pledge_count { run_of }
-import ./pledges { pledge_all, withdraw_pledge }
-import ./samples { march, pledging }
+import ./pledges
 import ./survey_mail { after_earlier_mail }
 import ./surveys { Run }
 
 with scenarios
-
-// All but Flo are in, and 14 units earn the price of 250. Eve and Flo didn't answer.
-const five_pledges: [(Str, Quantity, Price)] = [
-  ("ann", 3, 320), ("bo", 2, 300), ("cy", 5, 400), ("eve", 4, 250), ("flo", 1, 200),
-]
-
-// Returns the id of a group buy with those pledges, whose deadline is a week off.
-pub fn pledged_by_five(dee: TestClient) -> Text {
-  id = found_run(dee)
-  for name in ["eve", "flo"] { _ = joined(name) }
-  dee.send(Server.group_buys.open(id, march(8)))
-  pledge_all(id, five_pledges)
-  id
-}
-
-// The same, which Dee has just closed early.
-pub fn went_ahead(dee: TestClient) -> Text {
-  id = pledged_by_five(dee)
-  dee.send(Server.group_buys.close_early(id))
-  id
-}
-
-pub fn drop_out(name: Str, id: Str) { signed_in(name).send(Server.pledges.drop_out(id)) }
 
 fn at_250(units: Int) -> Run { Run { minimum: 8, price: 250, units } }
 

@@ -1,37 +1,15 @@
-import calls { ExportCall }
 import server/scenarios { TestClient, anonymous }
 import ./account { joined, signed_in }
 import ./catalog
 import ./closing
-import ./disabling { answered_by_three, two_breaks }
+import ./helpers/actions { answering, changes_to }
+import ./helpers/samples { march, two_breaks }
+import ./helpers/stages { another_run, found_run, opened }
 import ./main { play }
 import ./moderation
-import ./samples { answering, march, opened }
 import ./surveys { BuyPhase }
 
 with scenarios
-
-// Ann answered 3 at up to 320, Bo 2 at up to 300 and Cy 5 at up to 400, so 10 units earned 250.
-pub fn found_run(dee: TestClient) -> Text {
-  id = answered_by_three(dee)
-  dee.send(Server.closing.close_early(id))
-  id
-}
-
-// Returns the id of that interest check, whose group buy closes in three hours.
-pub fn taking_pledges(dee: TestClient) -> Text {
-  id = found_run(dee)
-  dee.send(Server.group_buys.open(id, march(1)))
-  id
-}
-
-// For a scene with several. Its one answer is `fan`'s.
-pub fn another_run(designer: TestClient, fan: TestClient) -> Text {
-  id = opened(designer, two_breaks())
-  _ = fan.send(answering(id, 5, 300))
-  designer.send(Server.closing.close_early(id))
-  id
-}
 
 pub fn buy_phase(viewer: TestClient, id: Str) -> BuyPhase? {
   viewer.send(Server.surveys.one(id)).group_buy
@@ -39,15 +17,6 @@ pub fn buy_phase(viewer: TestClient, id: Str) -> BuyPhase? {
 
 pub fn open_group_buys() -> List<Text> {
   anonymous().send(Server.catalog.browse(:group_buys, "", "")).listings.map(it => copy it.id)
-}
-
-// What a designer can do while it's open.
-pub fn changes_to(id: Str) -> List<ExportCall<()>> {
-  [
-    Server.group_buys.extend(id, march(20)),
-    Server.group_buys.close_early(id),
-    Server.group_buys.call_off(id),
-  ]
 }
 
 test "a designer opens a group buy, moves its deadline later, and calls it off for good" {

@@ -11,11 +11,12 @@ import ./buyers { listed }
 import ./closing
 import ./designs
 import ./group_buys { buy_phase }
+import ./helpers/actions { answering, disable, enabled }
+import ./helpers/samples { board, march }
+import ./helpers/stages { opened }
 import ./main { play }
 import ./moderation
-import ./people { disable, enabled }
 import ./pledges
-import ./samples { answering, board, march, opened }
 import ./survey_mail { after_earlier_mail, last_mail_to, mails_to }
 import ./surveys { Run }
 

@@ -6,9 +6,11 @@ import ./answers
 import ./catalog
 import ./designs
 import ./discussion
+import ./helpers/actions { answering }
+import ./helpers/samples { board }
+import ./helpers/stages { opened }
 import ./main { play }
 import ./people { invited }
-import ./samples { answering, board, opened }
 import ./surveys
 
 with scenarios

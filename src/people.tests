@@ -1,4 +1,4 @@
-import test_tabs { open_tab }
+import test_tabs
 import server/scenarios { TestClient, anonymous, checkpoint }
 import ./account { mailed_code, signed_in }
 import ./main { play }
@@ -12,19 +12,6 @@ pub fn invited(name: Str, role: Role = :member) -> (TestClient, Text) {
   admin.send(Server.people.invite(name, "{name}@example.com", role))
   anonymous().send(Server.reset.set_password(mailed_code(name, since), "a-password"))
   (signed_in(name), id_of(admin, name))
-}
-
-pub fn disable(name: Str) { set_account(name, is_disabled: true) }
-
-// They've been signed out, so this returns a client for them that's signed in again.
-pub fn enabled(name: Str) -> TestClient {
-  set_account(name, is_disabled: false)
-  signed_in(name)
-}
-
-fn set_account(name: Str, is_disabled: Bool = false) {
-  admin = signed_in("admin")
-  admin.send(Server.people.set_disabled(id_of(admin, name), is_disabled))
 }
 
 pub fn id_of(staff: TestClient, name: Str) -> Text {

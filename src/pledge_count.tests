@@ -4,12 +4,13 @@ import server/scenarios { TestClient, anonymous, kill, start, wait }
 import ./account { joined, signed_in }
 import ./answers
 import ./closing
-import ./group_buys { buy_phase, changes_to, open_group_buys, taking_pledges }
+import ./group_buys { buy_phase, open_group_buys }
+import ./helpers/actions { changes_to, disable, enabled, pledge_all, pledging, withdraw_pledge }
+import ./helpers/samples { march, three_pledges }
+import ./helpers/stages { taking_pledges }
 import ./main { play }
 import ./moderation
-import ./people { disable, enabled }
-import ./pledges { pledge_all, three_pledges, withdraw_pledge }
-import ./samples { march, pledging }
+import ./pledges
 import ./surveys { BuyPhase, Run }
 
 with scenarios

@@ -1,30 +1,15 @@
 import server/scenarios { anonymous, checkpoint, wait }
-import ../share/pricing { Price, Quantity }
 import ./account { joined, signed_in }
 import ./answers
 import ./discussion
-import ./group_buys { buy_phase, found_run, open_group_buys, taking_pledges }
+import ./group_buys { buy_phase, open_group_buys }
+import ./helpers/actions { pledge_all, pledging, withdraw_pledge }
+import ./helpers/samples { march, three_pledges }
+import ./helpers/stages { found_run, taking_pledges }
 import ./main { play }
 import ./moderation
-import ./samples { march, pledging }
 
 with scenarios
-
-// Each is made by someone who has joined.
-pub fn pledge_all(id: Str, made: [(Str, Quantity, Price)]) {
-  for (name, quantity, limit) in made { _ = signed_in(name).send(pledging(id, quantity, limit)) }
-}
-
-// With Eve, who didn't answer, 9 units earn the price of 250. Without her, 7 earn 300.
-pub const three_pledges: [(Str, Quantity, Price)] = [
-  ("ann", 3, 320), ("cy", 4, 400), ("eve", 2, 250),
-]
-
-pub fn withdraw_pledge(name: Str, id: Str) {
-  member = signed_in(name)
-  pledge = member.send(Server.pledges.mine(id)) else never
-  member.send(Server.pledges.withdraw(id, Seen.of(pledge)))
-}
 
 test "a member pledges, changes it and withdraws it, and their answer stays as it was" {
   play(() => {

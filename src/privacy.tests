@@ -1,13 +1,15 @@
 import server/scenarios { anonymous, served_routes }
 import server/two_worlds
 import ./account { joined, signed_in }
-import ./group_buys { taking_pledges }
+import ./group_buys
+import ./helpers/actions { answering, disable, enabled, pledge_all, pledging }
+import ./helpers/prying { pry }
+import ./helpers/samples { march }
+import ./helpers/stages { opened, taking_pledges }
 import ./main { play }
 import ./moderation
-import ./people { disable, enabled }
-import ./pledges { pledge_all }
-import ./prying { pry }
-import ./samples { answering, march, opened, pledging }
+import ./people
+import ./pledges
 
 with scenarios
 

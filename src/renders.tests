@@ -2,10 +2,11 @@ import calls { ExportCall }
 import test_tabs { css }
 import server/scenarios { anonymous, wait }
 import ./account { joined, signed_in }
+import ./helpers/actions { as_seen }
+import ./helpers/samples { board, march }
 import ./main { play }
 import ./moderation
 import ./png { exif_of, png_of, png_with_exif }
-import ./samples { as_seen, board, march }
 import ./surveys
 
 with scenarios

@@ -2,7 +2,7 @@
 // would notice if a rule were weakened or removed.
 import bytes
 import ./results { results_of }
-import ./samples { board, march }
+import ./helpers/samples { board, march }
 
 // Dee has an interest check at each stage, whose id is that stage's name. Ann has answered the open
 // one. The rest found a run, and Cy has pledged to the group buy that's open.

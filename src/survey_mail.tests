@@ -5,14 +5,15 @@ import server/scenarios {
 import ./account { joined, signed_in }
 import ./closing
 import ./designs
-import ./disabling { answered_by_three }
-import ./dropping_out { drop_out, pledged_by_five }
-import ./group_buys { found_run, taking_pledges }
+import ./group_buys
+import ./helpers/actions {
+  answering, disable, drop_out, enabled, pledge_all, pledging, withdraw_pledge,
+}
+import ./helpers/samples { board, march, three_pledges }
+import ./helpers/stages { answered_by_three, found_run, opened, pledged_by_five, taking_pledges }
 import ./main { play }
 import ./moderation
-import ./people { disable, enabled, invited }
-import ./pledges { pledge_all, three_pledges, withdraw_pledge }
-import ./samples { answering, board, march, opened, pledging }
+import ./people { invited }
 
 with scenarios
 

@@ -5,11 +5,12 @@ import ../../share/tally { Answer }
 import ../account { join_by_form, joined, signed_in }
 import ../answers
 import ../closing
+import ../helpers/actions { answering }
+import ../helpers/stages { opened }
 import ../main { play }
 import ../moderation
 import ../people { invited }
 import ../roles { Role }
-import ../samples { answering, opened }
 
 with scenarios, test_tabs
 

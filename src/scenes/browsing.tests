@@ -6,8 +6,10 @@ import ../../share/proposal { Proposal }
 import ../account { joined }
 import ../closing
 import ../designs
+import ../helpers/actions { answering }
+import ../helpers/samples { board }
+import ../helpers/stages { opened }
 import ../main { play }
-import ../samples { answering, board, opened }
 
 with scenarios, test_tabs
 

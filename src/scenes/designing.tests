@@ -5,9 +5,10 @@ import ../../share/pricing { breaks_of }
 import ../../share/proposal { Proposal }
 import ../account { joined }
 import ../designs
+import ../helpers/samples { board }
+import ../helpers/stages { opened }
 import ../main { play }
 import ../renders { tagged_png }
-import ../samples { board, opened }
 
 with scenarios, test_tabs
 

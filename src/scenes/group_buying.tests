@@ -3,11 +3,11 @@ import test_tabs { BrowserTab, css, open_tab }
 import server/scenarios { becomes_true, wait }
 import ../account { joined, signed_in }
 import ../closing
-import ../group_buys { found_run, taking_pledges }
+import ../group_buys
+import ../helpers/actions { pledge_all }
+import ../helpers/stages { found_run, opened, taking_pledges }
 import ../main { play }
 import ../moderation
-import ../pledges { pledge_all }
-import ../samples { opened }
 
 with scenarios, test_tabs
 

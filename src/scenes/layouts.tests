@@ -2,10 +2,10 @@
 import test_tabs { BrowserTab, css, open_tab }
 import server/scenarios
 import ../account { joined }
-import ../dropping_out { pledged_by_five }
 import ../group_buys
+import ../helpers/actions { pledging }
+import ../helpers/stages { pledged_by_five }
 import ../main { play }
-import ../samples { pledging }
 
 with scenarios, test_tabs
 

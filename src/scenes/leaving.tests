@@ -2,12 +2,12 @@
 import test_tabs { BrowserTab, css, open_tab, role }
 import server/scenarios { becomes_true, move_clock, wait }
 import ../account { joined, signed_in }
-import ../dropping_out { drop_out, went_ahead }
-import ../group_buys { taking_pledges }
+import ../group_buys
+import ../helpers/actions { drop_out, pledging }
+import ../helpers/stages { taking_pledges, went_ahead }
 import ../main { play }
 import ../moderation
 import ../pledges
-import ../samples { pledging }
 import ./pledge_outcomes { listed, standing }
 
 with scenarios, test_tabs

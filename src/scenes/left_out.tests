@@ -5,10 +5,9 @@ import ../account { joined, signed_in }
 import ../answers
 import ../closing
 import ../designs
-import ../disabling { answered_by_three }
+import ../helpers/actions { disable, enabled }
+import ../helpers/stages { answered_by_three, opened }
 import ../main { play }
-import ../people { disable, enabled }
-import ../samples { opened }
 
 with scenarios, test_tabs
 

@@ -1,12 +1,12 @@
 // A page that's left open catches up by itself after an outage.
 import test_server
 import test_tabs { BrowserTab, css }
-import server/scenarios { becomes_true, kill, start, wait }
+import server/scenarios { kill, start, wait }
 import ../account { joined, signed_in }
-import ../dropping_out { drop_out, went_ahead }
+import ../helpers/actions { drop_out, set_hidden }
+import ../helpers/stages { went_ahead }
 import ../main { play }
 import ./leaving { rows }
-import ./withholding { set_hidden }
 
 with scenarios, test_tabs
 

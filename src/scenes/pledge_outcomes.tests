@@ -2,11 +2,11 @@
 import test_tabs { css }
 import server/scenarios { TestClient, becomes_true, wait }
 import ../account { joined, signed_in }
-import ../group_buys { another_run, taking_pledges }
+import ../group_buys
+import ../helpers/actions { disable, enabled, pledge_all, withdraw_pledge }
+import ../helpers/samples { march, three_pledges }
+import ../helpers/stages { another_run, taking_pledges }
 import ../main { play }
-import ../people { disable, enabled }
-import ../pledges { pledge_all, three_pledges, withdraw_pledge }
-import ../samples { march }
 
 with scenarios, test_tabs
 

@@ -3,10 +3,13 @@ import test_tabs { BrowserTab, css, open_tab }
 import server/scenarios { becomes_true, wait }
 import ../../share/tally { Answer }
 import ../account { join_by_form, joined, signed_in }
-import ../group_buys { taking_pledges }
+import ../group_buys
+import ../helpers/actions { pledge_all }
+import ../helpers/samples { three_pledges }
+import ../helpers/stages { taking_pledges }
 import ../main { play }
 import ../moderation
-import ../pledges { pledge_all, three_pledges }
+import ../pledges
 
 with scenarios, test_tabs
 

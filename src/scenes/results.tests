@@ -4,8 +4,10 @@ import server/scenarios { TestClient, becomes_true, wait }
 import ../account { joined, signed_in }
 import ../closing
 import ../designs
+import ../helpers/actions { answering }
+import ../helpers/samples { board }
+import ../helpers/stages { opened }
 import ../main { play }
-import ../samples { answering, board, opened }
 
 with scenarios, test_tabs
 

@@ -5,9 +5,11 @@ import server/scenarios { TestClient, becomes_true, wait }
 import ../account { joined }
 import ../closing
 import ../designs
+import ../helpers/actions { answering }
+import ../helpers/samples { board }
+import ../helpers/stages { opened }
 import ../main { play }
 import ../renders { tagged_png, uploading }
-import ../samples { answering, board, opened }
 import ../surveys
 
 with scenarios, test_tabs

@@ -3,18 +3,14 @@ import test_tabs { BrowserTab, css }
 import server/scenarios { becomes_true, kill, move_clock, start, wait }
 import ../account { joined, signed_in }
 import ../buyers { downloaded, is_refused }
-import ../dropping_out { drop_out, pledged_by_five, went_ahead }
 import ../group_buys
+import ../helpers/actions { drop_out, set_hidden }
+import ../helpers/stages { pledged_by_five, went_ahead }
 import ../main { play }
-import ../moderation
 import ./leaving { rows, shows_units }
 import ./pledge_outcomes { standing, what_next }
 
 with scenarios, test_tabs
-
-pub fn set_hidden(id: Str, is_hidden: Bool) {
-  signed_in("admin").send(Server.moderation.set_hidden(id, is_hidden))
-}
 
 fn says_withheld(tab: BrowserTab) -> Bool {
   tab.is_visible(

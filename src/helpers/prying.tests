@@ -2,18 +2,20 @@
 // their replies are compared too.
 import calls { Seen }
 import server/scenarios { TestClient, checkpoint }
-import ./account { mailed_code, signed_in }
-import ./answers
-import ./buyers
-import ./catalog { Shelf }
-import ./designs { Contents }
-import ./discussion
-import ./group_buys { another_run }
-import ./people
-import ./pledges
-import ./renders { tagged_png, uploading }
-import ./reset
-import ./samples { answering, as_seen, board, march, opened, pledging }
+import ../account { mailed_code, signed_in }
+import ../answers
+import ../buyers
+import ../catalog { Shelf }
+import ../designs { Contents }
+import ../discussion
+import ../group_buys
+import ../people
+import ../pledges
+import ../renders { tagged_png, uploading }
+import ../reset
+import ./actions { answering, as_seen, pledging }
+import ./samples { board, march }
+import ./stages { another_run, opened }
 
 // `id` is the interest check that the secret is about. The first outsider has to be signed in.
 pub fn pry(outsiders: [TestClient], id: Str, render_id: Str = "missing") {

@@ -8,7 +8,8 @@ import ./closing
 import ./designs
 import ./discussion
 import ./group_buys
-import ./helpers/actions { answering, as_seen, pledging }
+import ./helpers/actions { answering, as_seen, pledging, uploading }
+import ./helpers/pngs { tagged_png }
 import ./helpers/prying { pry, run_their_own }
 import ./helpers/samples { board, march }
 import ./helpers/stages { another_run, opened }
@@ -16,7 +17,6 @@ import ./main { play }
 import ./moderation
 import ./people { invited }
 import ./pledges
-import ./renders { tagged_png, uploading }
 import ./surveys
 
 // This fails if a user can see or change what's another's, or use what's only for staff. It finds

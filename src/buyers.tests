@@ -1,8 +1,9 @@
-import server/scenarios { TestClient, anonymous, checkpoint, kill, start, wait }
+import server/scenarios { anonymous, checkpoint, kill, start, wait }
 import ../share/pricing { Price, Quantity }
 import ./account { joined, mailed_code, signed_in }
 import ./group_buys
 import ./helpers/actions { disable, enabled, pledge_all, pledging, withdraw_pledge }
+import ./helpers/queries { buyer_lines, downloaded, list_is_refused }
 import ./helpers/samples { march, three_pledges }
 import ./helpers/stages { another_run, found_run, taking_pledges }
 import ./main { play }
@@ -11,25 +12,6 @@ import ./moderation
 with scenarios
 
 const header = "name|email|units|price|amount|currency"
-
-// Each buyer's name, address, units and amount.
-pub fn listed(designer: TestClient, id: Str) -> List<Text> {
-  found = designer.send(Server.buyers.list(id))
-  found.buyers.map(it => "{it.name} {it.email} {it.units} {it.amount}")
-}
-
-// The file's rows as a spreadsheet would split them, with | between the cells.
-pub fn downloaded(designer: TestClient, id: Str) -> List<Text> {
-  reply = designer.get("/buyer-lists/{id}")
-  expect reply.status() == 200 and reply.header("content-type") == "text/csv; charset=utf-8"
-  expect reply.header("content-disposition").starts_with("attachment")
-  csv.rows(reply.body, ',').map(cells => cells.join("|"))
-}
-
-pub fn is_refused(asker: TestClient, id: Str, status: Int) -> Bool {
-  replies = [asker.post_call(Server.buyers.list(id)), asker.get("/buyer-lists/{id}")]
-  replies.all(reply => reply.status() == status and not reply.contains("@example.com"))
-}
 
 // They join with this name, and `login` is the start of their address.
 fn pledge_as(name: Str, login: Str, id: Str, quantity: Quantity, limit: Price) {
@@ -53,7 +35,7 @@ test "the list has those who are in, all at the one price" {
     kill()
     start([])
     wait(3h)
-    expect listed(dee, id) == [
+    expect buyer_lines(dee, id) == [
       "ann ann@example.com 3 750.00",
       "cy cy@example.com 4 1000.00",
       "eve eve@example.com 2 500.00",
@@ -74,7 +56,7 @@ test "someone whose limit is below the price isn't on it, and one whose limit eq
     id = taking_pledges(dee)
     pledge_all(id, [("ann", 3, 320), ("bo", 2, 300), ("eve", 2, 250)])
     dee.send(Server.group_buys.close_early(id))
-    expect listed(dee, id) == ["ann ann@example.com 3 900.00", "bo bo@example.com 2 600.00"]
+    expect buyer_lines(dee, id) == ["ann ann@example.com 3 900.00", "bo bo@example.com 2 600.00"]
   })
 }
 
@@ -88,7 +70,7 @@ test "someone who was left out isn't on it, and nothing changes it afterwards" {
     dee.send(Server.group_buys.close_early(id))
     expected: List<Text> = ["ann ann@example.com 3 900.00", "cy cy@example.com 4 1200.00"]
     file = downloaded(dee, id)
-    expect listed(dee, id) == expected and file.size == 3
+    expect buyer_lines(dee, id) == expected and file.size == 3
 
     for name in ["eve", "fay"] { _ = enabled(name) }
     disable("cy")
@@ -97,7 +79,7 @@ test "someone who was left out isn't on it, and nothing changes it afterwards" {
     }
 
     expect withdraw_pledge("ann", id) fails e and e.message.contains("has closed")
-    expect listed(dee, id) == expected and downloaded(dee, id) == file
+    expect buyer_lines(dee, id) == expected and downloaded(dee, id) == file
   })
 }
 
@@ -148,8 +130,11 @@ test "only the designer gets the list or its file" {
     id = taking_pledges(dee)
     pledge_all(id, three_pledges)
     dee.send(Server.group_buys.close_early(id))
-    for other in [eve, signed_in("bo"), signed_in("admin")] { expect is_refused(other, id, 403) }
-    expect is_refused(anonymous(), id, 401)
+    for other in [eve, signed_in("bo"), signed_in("admin")] {
+      expect list_is_refused(other, id, 403)
+    }
+
+    expect list_is_refused(anonymous(), id, 401)
   })
 }
 
@@ -157,10 +142,10 @@ test "there's no list before it opens, while it's open, or if it falls short or 
   play(() => {
     (dee, _) = (joined("dee"), joined("eve"))
     id = found_run(dee)
-    expect is_refused(dee, id, 404)
+    expect list_is_refused(dee, id, 404)
     dee.send(Server.group_buys.open(id, march(1)))
     pledge_all(id, three_pledges)
-    expect is_refused(dee, id, 404)
+    expect list_is_refused(dee, id, 404)
 
     if each(true, false) {
       dee.send(Server.group_buys.call_off(id))
@@ -169,6 +154,6 @@ test "there's no list before it opens, while it's open, or if it falls short or 
     }
 
     wait(4h)
-    expect is_refused(dee, id, 404)
+    expect list_is_refused(dee, id, 404)
   })
 }

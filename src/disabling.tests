@@ -5,11 +5,11 @@ import ./account { joined, signed_in }
 import ./answers
 import ./closing
 import ./helpers/actions { disable, enabled }
+import ./helpers/mailbox { last_mail_to }
 import ./helpers/stages { answered_by_three }
 import ./main { play }
 import ./moderation
 import ./people { id_of }
-import ./survey_mail { last_mail_to }
 import ./surveys { Run }
 
 with scenarios

@@ -2,18 +2,18 @@
 import tasks
 import server/scenarios { TestClient, anonymous, kill, move_clock, start, wait }
 import ./account { joined, signed_in }
-import ./buyers { downloaded, listed }
+import ./buyers
 import ./catalog
 import ./closing
-import ./group_buys { buy_phase }
+import ./group_buys
 import ./helpers/actions { disable, drop_out, enabled, pledging, withdraw_pledge }
+import ./helpers/mailbox { after_earlier_mail }
+import ./helpers/queries { buy_phase, buyer_lines, downloaded, run_of }
 import ./helpers/samples { march }
 import ./helpers/stages { another_run, pledged_by_five, went_ahead }
 import ./main { play }
 import ./moderation
-import ./pledge_count { run_of }
 import ./pledges
-import ./survey_mail { after_earlier_mail }
 import ./surveys { Run }
 
 with scenarios
@@ -37,7 +37,7 @@ test "a buyer leaves the list and its file, their units come off, and nothing el
     expect run_of(anonymous(), id) == at_250(12)
     browsed = anonymous().send(Server.catalog.browse(:closed, "", "")).listings
     expect browsed.map(it => it.group_buy) == [buy_phase(dee, id)]
-    expect listed(dee, id) == [
+    expect buyer_lines(dee, id) == [
       "ann ann@example.com 3 750.00",
       "cy cy@example.com 5 1250.00",
       "eve eve@example.com 4 1000.00",
@@ -71,7 +71,7 @@ test "two drop out at the same moment, which outlasts a restart and can't be rep
     expect signed_in("bo").send(pledging(id, 2, 300)) fails e and e.message.contains("has closed")
     expect withdraw_pledge("bo", id) fails e and e.message.contains("has closed")
     expect run_of(anonymous(), id) == at_250(9)
-    expect listed(dee, id) == ["cy cy@example.com 5 1250.00", "eve eve@example.com 4 1000.00"]
+    expect buyer_lines(dee, id) == ["cy cy@example.com 5 1250.00", "eve eve@example.com 4 1000.00"]
   })
 }
 

@@ -1,8 +1,9 @@
-import server/scenarios { TestClient, anonymous }
+import server/scenarios { anonymous }
 import ./account { joined, signed_in }
 import ./catalog
 import ./closing
 import ./helpers/actions { answering, changes_to }
+import ./helpers/queries { buy_phase, open_group_buys }
 import ./helpers/samples { march, two_breaks }
 import ./helpers/stages { another_run, found_run, opened }
 import ./main { play }
@@ -10,14 +11,6 @@ import ./moderation
 import ./surveys { BuyPhase }
 
 with scenarios
-
-pub fn buy_phase(viewer: TestClient, id: Str) -> BuyPhase? {
-  viewer.send(Server.surveys.one(id)).group_buy
-}
-
-pub fn open_group_buys() -> List<Text> {
-  anonymous().send(Server.catalog.browse(:group_buys, "", "")).listings.map(it => copy it.id)
-}
 
 test "a designer opens a group buy, moves its deadline later, and calls it off for good" {
   play(() => {

@@ -7,17 +7,17 @@ import ../share/proposal { Proposal }
 import ../share/tally { Answer }
 import ./account { joined, signed_in }
 import ./answers
-import ./buyers { listed }
 import ./closing
 import ./designs
-import ./group_buys { buy_phase }
+import ./group_buys
 import ./helpers/actions { answering, disable, enabled }
+import ./helpers/mailbox { after_earlier_mail, last_mail_to, mails_to }
+import ./helpers/queries { buy_phase, buyer_lines }
 import ./helpers/samples { board, march }
 import ./helpers/stages { opened }
 import ./main { play }
 import ./moderation
 import ./pledges
-import ./survey_mail { after_earlier_mail, last_mail_to, mails_to }
 import ./surveys { Run }
 
 const breaks: [(RunSize, Price)] = [(2, 400), (4, 320), (6, 250)]
@@ -321,7 +321,7 @@ test "a group buy turns out as a plain model says" (
     // The list is tried both hidden and shown.
     for _ in 0..2 {
       expected = if model.is_hidden { none } else { run.map(won => model.buyers(won.price)) }
-      expect (some(listed(dee, id)) catch _ { none }) == expected
+      expect (some(buyer_lines(dee, id)) catch _ { none }) == expected
       model.play_step(:hide_or_show, id, edit members)
     }
 

@@ -4,8 +4,9 @@ import server/scenarios { TestClient, anonymous, kill, start, wait }
 import ./account { joined, signed_in }
 import ./answers
 import ./closing
-import ./group_buys { buy_phase, open_group_buys }
+import ./group_buys
 import ./helpers/actions { changes_to, disable, enabled, pledge_all, pledging, withdraw_pledge }
+import ./helpers/queries { buy_phase, open_group_buys, run_of }
 import ./helpers/samples { march, three_pledges }
 import ./helpers/stages { taking_pledges }
 import ./main { play }
@@ -14,12 +15,6 @@ import ./pledges
 import ./surveys { BuyPhase, Run }
 
 with scenarios
-
-// Everyone is sent this, and it's none if it fell short.
-pub fn run_of(viewer: TestClient, id: Str) -> Run? {
-  some(:closed(_, run)) = buy_phase(viewer, id) else never
-  run
-}
 
 fn shortfalls(viewer: TestClient, id: Str) -> List<Int>? {
   totals = try viewer.send(Server.group_buys.shortfalls(id))

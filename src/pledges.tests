@@ -2,8 +2,9 @@ import server/scenarios { anonymous, checkpoint, wait }
 import ./account { joined, signed_in }
 import ./answers
 import ./discussion
-import ./group_buys { buy_phase, open_group_buys }
+import ./group_buys
 import ./helpers/actions { pledge_all, pledging, withdraw_pledge }
+import ./helpers/queries { buy_phase, open_group_buys }
 import ./helpers/samples { march, three_pledges }
 import ./helpers/stages { found_run, taking_pledges }
 import ./main { play }

@@ -1,27 +1,14 @@
-import calls { ExportCall }
 import test_tabs { css }
 import server/scenarios { anonymous, wait }
 import ./account { joined, signed_in }
-import ./helpers/actions { as_seen }
+import ./helpers/actions { as_seen, uploading }
+import ./helpers/pngs { exif_of, png_of, png_with_exif, tagged_png }
 import ./helpers/samples { board, march }
 import ./main { play }
 import ./moderation
-import ./png { exif_of, png_of, png_with_exif }
 import ./surveys
 
 with scenarios
-
-pub fn tagged_png() -> List<u8> {
-  png_of([("IHDR", "size"), ("eXIf", "my home"), ("IDAT", "pixels"), ("IEND", "")])
-}
-
-pub fn uploading(id: Str, bytes: [u8]) -> ExportCall<()> {
-  Server.renders.add(id, calls.Upload {
-    client_file_name: "top.png",
-    client_content_type: "image/png",
-    bytes,
-  })
-}
 
 test "a render is shown to just those who may see its keyboard, without its metadata" {
   play(() => {

@@ -1,6 +1,6 @@
 import server/scenarios {
-  Checkpoint, becomes_true, checkpoint, kill, last_as_reply, program_is_running, send_sigterm,
-  set_peer, start, wait,
+  Checkpoint, becomes_true, checkpoint, kill, program_is_running, send_sigterm, set_peer, start,
+  wait,
 }
 import ./account { joined, signed_in }
 import ./closing
@@ -9,6 +9,7 @@ import ./group_buys
 import ./helpers/actions {
   answering, disable, drop_out, enabled, pledge_all, pledging, withdraw_pledge,
 }
+import ./helpers/mailbox { after_earlier_mail, hold_up_mail, last_mail_to, mails_to, release_mail }
 import ./helpers/samples { board, march, three_pledges }
 import ./helpers/stages { answered_by_three, found_run, opened, pledged_by_five, taking_pledges }
 import ./main { play }
@@ -17,29 +18,10 @@ import ./people { invited }
 
 with scenarios
 
-pub fn last_mail_to(name: Str, since: Checkpoint) -> Text? {
-  to_them: Text = "MAIL {name}@example.com"
-  sent = since.outgoing_calls(to_them)
-  if sent.is_empty() { none } else { last_as_reply(sent).body }
-}
-
-// If the server is killed just as the relay takes a mail, it sends that again with the same id.
-// Those count as one here, as they do in most mailboxes.
-pub fn mails_to(name: Str, since: Checkpoint) -> List<Text> {
-  to_them: Text = "MAIL {name}@example.com"
-  Map.of(since.outgoing_calls(to_them), sent => (sent.header("message-id"), sent.body)).values()
-}
-
 fn restart(is_crash: Bool) {
   if is_crash { kill() } else { send_sigterm() }
   expect becomes_true(1m, () => not program_is_running())
   start([])
-}
-
-// The mail that's already queued is sent first.
-pub fn after_earlier_mail() -> Checkpoint {
-  wait(1m)
-  checkpoint()
 }
 
 test "the designer and those who answered all get the same mail, even after a crash" {
@@ -84,13 +66,10 @@ test "a member who was left out gets no mail, even if they're enabled before it 
     admin.send(Server.people.set_disabled(ann_id, true))
     since = checkpoint()
 
-    // Other mail takes up the queue's eight places, so that theirs has to wait.
-    set_peer("smtp", :slow(10s))
-    for _ in 0..8 { dee.send(Server.designs.cancel(opened(dee, board("Wren")))) }
+    hold_up_mail(dee)
     dee.send(Server.closing.close_early(id))
     if each(false, true) { admin.send(Server.people.set_disabled(ann_id, false)) }
-    set_peer("smtp", :ok)
-    wait(5m)
+    release_mail()
     expect (last_mail_to("bo", since) else "").starts_with("A run of Heron works at 400.00")
     expect last_mail_to("ann", since) is none
   })
@@ -262,13 +241,10 @@ test "someone whose pledge was left out gets no mail, even if they're enabled be
     disable("eve")
     since = after_earlier_mail()
 
-    // Other mail takes up the queue's eight places, so that theirs has to wait.
-    set_peer("smtp", :slow(10s))
-    for _ in 0..8 { dee.send(Server.designs.cancel(opened(dee, board("Wren")))) }
+    hold_up_mail(dee)
     dee.send(Server.group_buys.close_early(id))
     _ = enabled("eve")
-    set_peer("smtp", :ok)
-    wait(5m)
+    release_mail()
     expect mails_to("ann", since).size == 1 and mails_to("eve", since) == []
   })
 }
@@ -279,14 +255,11 @@ test "everyone gets the same mail about the closing, even if a buyer drops out b
     id = pledged_by_five(dee)
     since = after_earlier_mail()
 
-    // Other mail takes up the queue's eight places, so that theirs has to wait.
-    set_peer("smtp", :slow(10s))
-    for _ in 0..8 { dee.send(Server.designs.cancel(opened(dee, board("Wren")))) }
+    hold_up_mail(dee)
     dee.send(Server.group_buys.close_early(id))
     drop_out("bo", id)
     expect mails_to("ann", since) == []
-    set_peer("smtp", :ok)
-    wait(5m)
+    release_mail()
     for name in ["ann", "bo", "flo"] {
       [text] = mails_to(name, since) else never
       expect text.starts_with(

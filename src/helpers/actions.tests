@@ -10,6 +10,7 @@ import ../group_buys
 import ../moderation
 import ../people { id_of }
 import ../pledges
+import ../renders
 import ../surveys
 import ./samples { march }
 
@@ -43,6 +44,14 @@ pub fn drop_out(name: Str, id: Str) { signed_in(name).send(Server.pledges.drop_o
 pub fn as_seen(designer: TestClient, id: Str) -> Seen<Contents> {
   shown = designer.send(Server.surveys.one(id))
   Seen.of(Contents { proposal: shown.proposal, render_ids: shown.render_ids })
+}
+
+pub fn uploading(id: Str, bytes: [u8]) -> ExportCall<()> {
+  Server.renders.add(id, calls.Upload {
+    client_file_name: "top.png",
+    client_content_type: "image/png",
+    bytes,
+  })
 }
 
 // What a designer can do while their group buy is open.

@@ -11,9 +11,9 @@ import ../discussion
 import ../group_buys
 import ../people
 import ../pledges
-import ../renders { tagged_png, uploading }
 import ../reset
-import ./actions { answering, as_seen, pledging }
+import ./actions { answering, as_seen, pledging, uploading }
+import ./pngs { tagged_png }
 import ./samples { board, march }
 import ./stages { another_run, opened }
 

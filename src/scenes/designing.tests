@@ -5,10 +5,10 @@ import ../../share/pricing { breaks_of }
 import ../../share/proposal { Proposal }
 import ../account { joined }
 import ../designs
+import ../helpers/pngs { tagged_png }
 import ../helpers/samples { board }
 import ../helpers/stages { opened }
 import ../main { play }
-import ../renders { tagged_png }
 
 with scenarios, test_tabs
 

@@ -5,11 +5,12 @@ import server/scenarios { TestClient, becomes_true, wait }
 import ../account { joined }
 import ../closing
 import ../designs
-import ../helpers/actions { answering }
+import ../helpers/actions { answering, uploading }
+import ../helpers/pngs { tagged_png }
 import ../helpers/samples { board }
 import ../helpers/stages { opened }
 import ../main { play }
-import ../renders { tagged_png, uploading }
+import ../renders
 import ../surveys
 
 with scenarios, test_tabs

@@ -2,9 +2,9 @@
 import test_tabs { BrowserTab, css }
 import server/scenarios { becomes_true, kill, move_clock, start, wait }
 import ../account { joined, signed_in }
-import ../buyers { downloaded, is_refused }
 import ../group_buys
 import ../helpers/actions { drop_out, set_hidden }
+import ../helpers/queries { downloaded, list_is_refused }
 import ../helpers/stages { pledged_by_five, went_ahead }
 import ../main { play }
 import ./leaving { rows, shows_units }
@@ -32,7 +32,7 @@ test "one that closes while it's hidden gives no list until staff show it again"
       wait(2m)
     }
 
-    expect is_refused(dee, id, 403)
+    expect list_is_refused(dee, id, 403)
     tab = dee.open_tab("/ic/{id}")
     expect shows_units(tab, 14) and says_withheld(tab)
     expect not tab.received_text().contains("@example.com")
@@ -68,10 +68,10 @@ test "a list that's on screen goes when it's hidden, and can come back after it'
     tab = dee.open_tab("/ic/{id}")
     before = rows(tab)
     set_hidden(id, true)
-    expect becomes_true(2s, () => says_withheld(tab)) and is_refused(dee, id, 403)
+    expect becomes_true(2s, () => says_withheld(tab)) and list_is_refused(dee, id, 403)
     kill()
     start([])
-    expect is_refused(dee, id, 403) and is_refused(signed_in("admin"), id, 403)
+    expect list_is_refused(dee, id, 403) and list_is_refused(signed_in("admin"), id, 403)
 
     move_clock(49h)
     wait(1m)

@@ -5,6 +5,7 @@ import ../account { joined, signed_in }
 import ../closing
 import ../group_buys
 import ../helpers/actions { pledge_all }
+import ../helpers/screens { buyer_rows }
 import ../helpers/stages { found_run, opened, taking_pledges }
 import ../main { play }
 import ../moderation
@@ -64,7 +65,7 @@ test "at the deadline the designer gets the buyer list, with its totals and nobo
     tab = dee.open_tab("/ic/{id}")
     expect tab.count(css(".buyers")) == 0
     expect becomes_true(2m, () => tab.is_visible("9 units at $250, which is $2,250 in all"))
-    expect tab.texts(css(".buyers tbody td")).chunks(4).map(cells => cells.join(" | ")) == [
+    expect buyer_rows(tab) == [
       "ann | ann@example.com | 3 | $750",
       "cy | cy@example.com | 4 | $1,000",
       "eve | eve@example.com | 2 | $500",

@@ -4,22 +4,15 @@ import server/scenarios { becomes_true, move_clock, wait }
 import ../account { joined, signed_in }
 import ../group_buys
 import ../helpers/actions { drop_out, pledging }
+import ../helpers/screens { buyer_rows, my_pledges, pledge_standing, shows_units }
 import ../helpers/stages { taking_pledges, went_ahead }
 import ../main { play }
 import ../moderation
 import ../pledges
-import ./pledge_outcomes { listed, standing }
 
 with scenarios, test_tabs
 
 fn status(tab: BrowserTab) -> List<Text> { tab.texts(css(".pledge-standing strong")) }
-
-pub fn shows_units(tab: BrowserTab, count: Int) -> Bool {
-  tab.is_visible("It goes ahead at $250")
-    and tab.is_visible(
-      "People pledged {count} units at that price, and the factory's minimum is 8 units."
-    )
-}
 
 test "a buyer is asked first, and then sees that they've dropped out, as the units fall for all" {
   play(() => {
@@ -40,12 +33,13 @@ test "a buyer is asked first, and then sees that they've dropped out, as the uni
     tab.click("Yes, drop out")
     expect becomes_true(10s, () => status(tab) == ["Dropped out"] and shows_units(visitors, 12))
     expect not tab.is_visible("Drop out") and not tab.screen().contains("already")
-    expect standing(bo, id)
+    expect pledge_standing(bo, id)
       == ["Dropped out", "You gave up your 2 units, and are no longer on the designer's list."]
-    expect listed(bo)
+    expect my_pledges(bo)
       == ["Heron | 2 units at up to $300 each | Mar 1, 2027, 9:00 AM (UTC) | $250 |  | Dropped out"]
 
-    expect standing(signed_in("ann"), id)[..2] == ["You're in", "That's 3 units for $750 in all."]
+    expect pledge_standing(signed_in("ann"), id)[..2]
+      == ["You're in", "That's 3 units for $750 in all."]
     flos = flo.open_tab("/ic/{id}")
     expect status(flos) == ["Above your limit"] and not flos.is_visible("Drop out")
     visitors.visit("/?shelf=closed")
@@ -131,7 +125,8 @@ test "the button goes as others use up the room, even while its buyer is being a
     expect ann.has_text(css("body"), "This page changed before you could answer")
 
     list = dee.open_tab("/ic/{id}")
-    expect rows(list) == ["ann | ann@example.com | 3 | $750", "cy | cy@example.com | 5 | $1,250"]
+    expect buyer_rows(list)
+      == ["ann | ann@example.com | 3 | $750", "cy | cy@example.com | 5 | $1,250"]
     expect list.is_visible("8 units at $250, which is $2,000 in all")
 
     move_clock(48h)
@@ -167,16 +162,12 @@ test "a buyer is offered the button exactly when the server would let them go" (
 
 // ## The designer's list
 
-pub fn rows(tab: BrowserTab) -> List<Text> {
-  tab.texts(css(".buyers tbody td")).chunks(4).map(cells => cells.join(" | "))
-}
-
 test "a list that's left open follows a dropping out, and never disagrees with the page" {
   play(() => {
     dee = joined("dee")
     id = went_ahead(dee)
     tab = dee.open_tab("/ic/{id}")
-    expect tab.is_visible("14 units at $250, which is $3,500 in all") and rows(tab).size == 4
+    expect tab.is_visible("14 units at $250, which is $3,500 in all") and buyer_rows(tab).size == 4
 
     tab.set_network(:late_reply(5s), only: "/_calls/buyers/list")
     drop_out("bo", id)
@@ -184,7 +175,7 @@ test "a list that's left open follows a dropping out, and never disagrees with t
     expect not ["bo@example.com", "14 units"].any(stale => tab.screen().contains(stale))
 
     expect becomes_true(10s, () => tab.is_visible("12 units at $250, which is $3,000 in all"))
-    expect rows(tab) == [
+    expect buyer_rows(tab) == [
       "ann | ann@example.com | 3 | $750",
       "cy | cy@example.com | 5 | $1,250",
       "eve | eve@example.com | 4 | $1,000",

@@ -6,6 +6,7 @@ import ../answers
 import ../closing
 import ../designs
 import ../helpers/actions { disable, enabled }
+import ../helpers/screens { answer_standing }
 import ../helpers/stages { answered_by_three, opened }
 import ../main { play }
 
@@ -14,13 +15,8 @@ with scenarios, test_tabs
 const not_counted =
   "Your answer wasn't counted, because your account was disabled when this closed."
 
-// What the interest check says under "Your answer".
-fn standing(member: TestClient, id: Str) -> List<Text> {
-  member.open_tab("/ic/{id}").texts(css(".standing strong, .standing p"))
-}
-
 // The answer, the winning price and the outcome in My answers.
-fn listed(member: TestClient) -> List<Text> {
+fn my_one_answer(member: TestClient) -> List<Text> {
   [_, answer, _, price, outcome] = member.open_tab("/answers").texts(css("tbody td")) else never
   [answer, price, outcome]
 }
@@ -37,12 +33,12 @@ test "a member who was left out is told so, and the others are in" {
       start([])
     }
 
-    expect standing(cy, id)
+    expect answer_standing(cy, id)
       == ["Not counted", not_counted, "You asked for 5 units at up to $400 each."]
-    expect listed(cy) == ["5 units at up to $400 each", "$300", "Not counted"]
-    expect standing(signed_in("ann"), id)
+    expect my_one_answer(cy) == ["5 units at up to $400 each", "$300", "Not counted"]
+    expect answer_standing(signed_in("ann"), id)
       == ["You'd be in", "That's 3 units for $900 in all. Your limit was $320 each."]
-    expect listed(signed_in("bo")) == ["2 units at up to $300 each", "$300", "You'd be in"]
+    expect my_one_answer(signed_in("bo")) == ["2 units at up to $300 each", "$300", "You'd be in"]
   })
 }
 
@@ -53,9 +49,9 @@ test "they're told so even if no run won" {
     for name in ["ann", "bo", "cy"] { disable(name) }
     dee.send(Server.closing.close_early(id))
     ann = enabled("ann")
-    expect standing(ann, id)
+    expect answer_standing(ann, id)
       == ["Not counted", not_counted, "You asked for 3 units at up to $320 each."]
-    expect listed(ann) == ["3 units at up to $320 each", "", "Not counted"]
+    expect my_one_answer(ann) == ["3 units at up to $320 each", "", "Not counted"]
   })
 }
 
@@ -68,10 +64,10 @@ test "a member who was only disabled before the count, or after it, is in" {
     dee.send(Server.closing.close_early(id))
     disable("cy")
     cy = enabled("cy")
-    expect standing(cy, id)
+    expect answer_standing(cy, id)
       == ["You'd be in", "That's 5 units for $1,250 in all. Your limit was $400 each."]
-    expect listed(cy) == ["5 units at up to $400 each", "$250", "You'd be in"]
-    expect listed(ann) == ["3 units at up to $320 each", "$250", "You'd be in"]
+    expect my_one_answer(cy) == ["5 units at up to $400 each", "$250", "You'd be in"]
+    expect my_one_answer(ann) == ["3 units at up to $320 each", "$250", "You'd be in"]
   })
 }
 
@@ -83,7 +79,7 @@ test "nobody is left out of one that was canceled, or that they didn't answer" {
     dee.send(Server.designs.cancel(canceled))
     dee.send(Server.closing.close_early(closed))
     cy = enabled("cy")
-    expect listed(cy) == ["5 units at up to $400 each", "", "Canceled"]
-    expect standing(cy, closed) == [] and not cy.send(Server.answers.was_left_out(closed))
+    expect my_one_answer(cy) == ["5 units at up to $400 each", "", "Canceled"]
+    expect answer_standing(cy, closed) == [] and not cy.send(Server.answers.was_left_out(closed))
   })
 }

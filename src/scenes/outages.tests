@@ -4,13 +4,13 @@ import test_tabs { BrowserTab, css }
 import server/scenarios { kill, start, wait }
 import ../account { joined, signed_in }
 import ../helpers/actions { drop_out, set_hidden }
+import ../helpers/screens { buyer_rows }
 import ../helpers/stages { went_ahead }
 import ../main { play }
-import ./leaving { rows }
 
 with scenarios, test_tabs
 
-fn names(tab: BrowserTab) -> List<Text> { rows(tab).map(row => Text(row.cut(' ').0)) }
+fn names(tab: BrowserTab) -> List<Text> { buyer_rows(tab).map(row => Text(row.cut(' ').0)) }
 
 test "the buyer list comes back if the server stops while it's being fetched" {
   set_time_limit(2m)

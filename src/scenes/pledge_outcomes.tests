@@ -1,29 +1,15 @@
 // What each member sees once a group buy has ended.
 import test_tabs { css }
-import server/scenarios { TestClient, becomes_true, wait }
+import server/scenarios { becomes_true, wait }
 import ../account { joined, signed_in }
 import ../group_buys
 import ../helpers/actions { disable, enabled, pledge_all, withdraw_pledge }
 import ../helpers/samples { march, three_pledges }
+import ../helpers/screens { my_pledges, pledge_standing, what_next }
 import ../helpers/stages { another_run, taking_pledges }
 import ../main { play }
 
 with scenarios, test_tabs
-
-// What the page says under "Your pledge".
-pub fn standing(member: TestClient, id: Str) -> List<Text> {
-  member.open_tab("/ic/{id}").texts(css(".pledge-standing strong, .pledge-standing p"))
-}
-
-// The group buys in My answers.
-pub fn listed(member: TestClient) -> List<Text> {
-  member.open_tab("/answers")
-    .texts(css(".pledges tbody td"))
-    .chunks(6)
-    .map(cells => cells.join(" | "))
-}
-
-pub const what_next = "The designer has your name, email address and quantity, so expect to hear from them. You pay nothing here."
 
 test "those who are in see their amount, and someone with a lower limit is told so" {
   play(() => {
@@ -33,18 +19,18 @@ test "those who are in see their amount, and someone with a lower limit is told 
     dee.send(Server.group_buys.close_early(id))
 
     (ann, cy) = (signed_in("ann"), signed_in("cy"))
-    expect standing(ann, id) == ["You're in", "That's 3 units for $900 in all.", what_next]
-    expect listed(ann) == [
+    expect pledge_standing(ann, id) == ["You're in", "That's 3 units for $900 in all.", what_next]
+    expect my_pledges(ann) == [
       "Heron | 3 units at up to $320 each | Mar 1, 2027, 9:00 AM (UTC) | $300 | $900 | You're in",
     ]
-    expect standing(eve, id) == [
+    expect pledge_standing(eve, id) == [
       "Above your limit",
       "You pledged 2 units at up to $250 each. The designer didn't get your name.",
     ]
-    expect listed(eve) == [
+    expect my_pledges(eve) == [
       "Heron | 2 units at up to $250 each | Mar 1, 2027, 9:00 AM (UTC) | $300 |  | Above your limit",
     ]
-    expect standing(cy, id) == [] and listed(cy) == []
+    expect pledge_standing(cy, id) == [] and my_pledges(cy) == []
 
     // Her answer stays on show, at the interest check's price.
     expect ann.open_tab("/ic/{id}").has_text(css(".standing"), "That's 3 units for $750 in all.")
@@ -61,8 +47,9 @@ test "a screen that's left open says at the deadline that it fell short" {
     tab = signed_in("ann").open_tab("/ic/{id}")
     expect tab.is_visible("Change my pledge")
     expect becomes_true(2m, () => tab.texts(css(".pledge-standing strong")) == ["Fell short"])
-    expect standing(eve, id)[0] == "Fell short" and standing(signed_in("bo"), id) == []
-    expect listed(eve)
+    expect pledge_standing(eve, id)[0] == "Fell short"
+      and pledge_standing(signed_in("bo"), id) == []
+    expect my_pledges(eve)
       == ["Heron | 2 units at up to $250 each | Mar 1, 2027, 12:00 PM (UTC) |  |  | Fell short"]
   })
 }
@@ -76,15 +63,15 @@ test "a member who was left out is told so, and one who was disabled later is st
     dee.send(Server.group_buys.close_early(id))
     eve = enabled("eve")
     disable("cy")
-    expect standing(eve, id) == [
+    expect pledge_standing(eve, id) == [
       "Not counted",
       "Your pledge wasn't counted, because your account was disabled when this closed.",
       "You pledged 2 units at up to $250 each. The designer didn't get your name.",
     ]
 
-    expect listed(eve)
+    expect my_pledges(eve)
       == ["Heron | 2 units at up to $250 each | Mar 1, 2027, 9:00 AM (UTC) | $300 |  | Not counted"]
-    expect standing(enabled("cy"), id)
+    expect pledge_standing(enabled("cy"), id)
       == ["You're in", "That's 4 units for $1,200 in all.", what_next]
   })
 }
@@ -99,8 +86,8 @@ test "a member's list has a group buy that's still open, and one that was called
     }
 
     dee.send(Server.group_buys.call_off(called_off))
-    expect standing(ann, called_off)[0] == "Called off"
-    expect listed(ann) == [
+    expect pledge_standing(ann, called_off)[0] == "Called off"
+    expect my_pledges(ann) == [
       "Heron | 5 units at up to $300 each | Mar 5, 2027, 12:00 PM (UTC) |  |  | Still open",
       "Heron | 5 units at up to $300 each |  |  |  | Called off",
     ]

@@ -6,6 +6,7 @@ import ../closing
 import ../designs
 import ../helpers/actions { answering }
 import ../helpers/samples { board }
+import ../helpers/screens { table_rows }
 import ../helpers/stages { opened }
 import ../main { play }
 
@@ -26,7 +27,7 @@ test "the designer sees how each break did, and nobody's limit" {
     dee = joined("dee")
     tab = dee.open_tab(closed_with_three_answers(dee))
     expect tab.is_visible("From 3 answers. Only you can see these totals.")
-    expect tab.texts(css(".report tbody td")).chunks(5).map(cells => cells.join(" | ")) == [
+    expect table_rows(tab, ".report", 5) == [
       "$400 | 3 | 3 | 100% | Reached",
       "$320 | 6 | 8 | 133% | Winning price",
       "$250 | 12 | 11 | 91% | 1 unit short",
@@ -100,7 +101,7 @@ test "a member's list has each of their answers, and how it turned out" {
     dee.send(Server.designs.cancel(ids[3]))
 
     tab.reload()
-    expect tab.texts(css("tbody td")).chunks(5).map(cells => cells.join(" | ")) == [
+    expect table_rows(tab, "main", 5) == [
       "Egret | 1 unit at up to $330 | Mar 2, 2027, 12:00 PM (UTC) |  | Still open",
       "Dodo | 1 unit at up to $330 |  |  | Canceled",
       "Crane | 1 unit at up to $330 | Mar 1, 2027, 9:00 AM (UTC) |  | No run",

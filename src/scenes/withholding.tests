@@ -5,10 +5,9 @@ import ../account { joined, signed_in }
 import ../group_buys
 import ../helpers/actions { drop_out, set_hidden }
 import ../helpers/queries { downloaded, list_is_refused }
+import ../helpers/screens { buyer_rows, pledge_standing, shows_units, what_next }
 import ../helpers/stages { pledged_by_five, went_ahead }
 import ../main { play }
-import ./leaving { rows, shows_units }
-import ./pledge_outcomes { standing, what_next }
 
 with scenarios, test_tabs
 
@@ -36,7 +35,7 @@ test "one that closes while it's hidden gives no list until staff show it again"
     tab = dee.open_tab("/ic/{id}")
     expect shows_units(tab, 14) and says_withheld(tab)
     expect not tab.received_text().contains("@example.com")
-    expect standing(signed_in("ann"), id) == [
+    expect pledge_standing(signed_in("ann"), id) == [
       "You're in",
       "That's 3 units for $750 in all.",
       "The buyer list is withheld while this is hidden, though the designer may have seen it earlier. You pay nothing here.",
@@ -45,7 +44,7 @@ test "one that closes while it's hidden gives no list until staff show it again"
     drop_out("bo", id)
     set_hidden(id, false)
     expect becomes_true(5s, () => tab.is_visible("12 units at $250, which is $3,000 in all"))
-    expect rows(tab) == [
+    expect buyer_rows(tab) == [
       "ann | ann@example.com | 3 | $750",
       "cy | cy@example.com | 5 | $1,250",
       "eve | eve@example.com | 4 | $1,000",
@@ -57,7 +56,7 @@ test "one that closes while it's hidden gives no list until staff show it again"
       "eve|eve@example.com|4|250.00|1000.00|USD",
     ]
 
-    expect standing(signed_in("ann"), id)[2] == what_next
+    expect pledge_standing(signed_in("ann"), id)[2] == what_next
   })
 }
 
@@ -66,7 +65,7 @@ test "a list that's on screen goes when it's hidden, and can come back after it'
     dee = joined("dee")
     id = went_ahead(dee)
     tab = dee.open_tab("/ic/{id}")
-    before = rows(tab)
+    before = buyer_rows(tab)
     set_hidden(id, true)
     expect becomes_true(2s, () => says_withheld(tab)) and list_is_refused(dee, id, 403)
     kill()
@@ -78,7 +77,7 @@ test "a list that's on screen goes when it's hidden, and can come back after it'
     expect says_withheld(tab)
     set_hidden(id, false)
     expect becomes_true(5s, () => tab.is_visible("14 units at $250, which is $3,500 in all"))
-    expect rows(tab) == before and before.size == 4 and tab.is_visible("This list is final.")
+    expect buyer_rows(tab) == before and before.size == 4 and tab.is_visible("This list is final.")
   })
 }
 

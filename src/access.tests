@@ -8,13 +8,12 @@ import ./closing
 import ./designs
 import ./discussion
 import ./group_buys
-import ./helpers/actions { answering, as_seen, pledging, uploading }
+import ./helpers/actions { answering, as_seen, pledging, set_hidden, uploading }
 import ./helpers/pngs { tagged_png }
 import ./helpers/prying { pry, run_their_own }
 import ./helpers/samples { board, march }
 import ./helpers/stages { another_run, opened }
 import ./main { play }
-import ./moderation
 import ./people { invited }
 import ./pledges
 import ./surveys
@@ -91,7 +90,7 @@ test "an outsider can't tell what goes on in a hidden interest check" with scena
     id = opened(dee)
     dee.send(Server.discussion.post(id, "News"))
     removing = Server.discussion.remove(id, bo.send(Server.discussion.thread(id, "")).posts[0].id)
-    signed_in("admin").send(Server.moderation.set_hidden(id, true))
+    set_hidden(id, true)
 
     outsiders = [bo, anonymous()]
     _ = worlds.secretly(owner: dee, outsiders: outsiders, () => {

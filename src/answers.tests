@@ -1,7 +1,7 @@
-import server/scenarios { anonymous, checkpoint, kill, start, wait }
+import server/scenarios { anonymous, checkpoint, wait }
 import ./account { joined, signed_in }
 import ./designs
-import ./helpers/actions { answering }
+import ./helpers/actions { answering, restart }
 import ./helpers/samples { board }
 import ./helpers/stages { opened }
 import ./main { play }
@@ -90,8 +90,7 @@ test "an answer survives a crash, and sending it again does no harm" {
     (id, ann) = (opened(joined("dee")), joined("ann"))
     same_call = ann.with_header("idempotency-key", "first-answer")
     _ = same_call.send(answering(id, 2, 320))
-    kill()
-    start([])
+    restart()
     expect same_call.send(answering(id, 2, 320)) == two_at_320
     expect ann.send(Server.answers.all_mine()).map(it => it.answer) == [two_at_320]
   })

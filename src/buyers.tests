@@ -1,13 +1,14 @@
-import server/scenarios { anonymous, checkpoint, kill, start, wait }
+import server/scenarios { anonymous, checkpoint, wait }
 import ../share/pricing { Price, Quantity }
 import ./account { joined, mailed_code, signed_in }
 import ./group_buys
-import ./helpers/actions { disable, enabled, pledge_all, pledging, withdraw_pledge }
+import ./helpers/actions {
+  disable, enabled, pledge_all, pledging, restart, set_hidden, withdraw_pledge,
+}
 import ./helpers/queries { buyer_lines, downloaded, list_is_refused }
 import ./helpers/samples { march, three_pledges }
 import ./helpers/stages { another_run, found_run, taking_pledges }
 import ./main { play }
-import ./moderation
 
 with scenarios
 
@@ -32,8 +33,7 @@ test "the list has those who are in, all at the one price" {
     dee.send(Server.group_buys.open(another, march(2)))
     pledge_all(another, [("bo", 5, 400)])
 
-    kill()
-    start([])
+    restart()
     wait(3h)
     expect buyer_lines(dee, id) == [
       "ann ann@example.com 3 750.00",
@@ -74,9 +74,7 @@ test "someone who was left out isn't on it, and nothing changes it afterwards" {
 
     for name in ["eve", "fay"] { _ = enabled(name) }
     disable("cy")
-    for is_hidden in [true, false] {
-      signed_in("admin").send(Server.moderation.set_hidden(id, is_hidden))
-    }
+    for is_hidden in [true, false] { set_hidden(id, is_hidden) }
 
     expect withdraw_pledge("ann", id) fails e and e.message.contains("has closed")
     expect buyer_lines(dee, id) == expected and downloaded(dee, id) == file

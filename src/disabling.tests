@@ -1,14 +1,13 @@
 // What disabling an account does to the count.
 import tasks
-import server/scenarios { TestClient, anonymous, checkpoint, kill, start, wait }
+import server/scenarios { TestClient, anonymous, checkpoint, wait }
 import ./account { joined, signed_in }
 import ./answers
 import ./closing
-import ./helpers/actions { disable, enabled }
+import ./helpers/actions { disable, enabled, restart, set_hidden }
 import ./helpers/mailbox { last_mail_to }
 import ./helpers/stages { answered_by_three }
 import ./main { play }
-import ./moderation
 import ./people { id_of }
 import ./surveys { Run }
 
@@ -34,11 +33,6 @@ fn count_of(dee: TestClient, id: Str) -> Count {
   :closed(_, run) = anonymous().send(Server.surveys.one(id)).phase else never
   breaks = report.totals.map(total => (Int(total.wanted), total.shortfall()))
   Count { answers: report.answer_count, breaks, run }
-}
-
-fn restart() {
-  kill()
-  start([])
 }
 
 test "a disabled account adds nothing, whether it closes early or on time after a restart" {
@@ -88,8 +82,8 @@ test "disabling an account after the count changes nothing" {
     expect count_of(dee, id) == with_cy
 
     // This saves its row again.
-    signed_in("admin").send(Server.moderation.set_hidden(id, true))
-    signed_in("admin").send(Server.moderation.set_hidden(id, false))
+    set_hidden(id, true)
+    set_hidden(id, false)
     _ = enabled("cy")
     expect count_of(dee, id) == with_cy
   })

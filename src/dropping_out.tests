@@ -6,13 +6,14 @@ import ./buyers
 import ./catalog
 import ./closing
 import ./group_buys
-import ./helpers/actions { disable, drop_out, enabled, pledging, withdraw_pledge }
+import ./helpers/actions {
+  disable, drop_out, enabled, pledging, restart, set_hidden, withdraw_pledge,
+}
 import ./helpers/mailbox { after_earlier_mail }
 import ./helpers/queries { buy_phase, buyer_lines, downloaded, run_of }
 import ./helpers/samples { march }
 import ./helpers/stages { another_run, pledged_by_five, went_ahead }
 import ./main { play }
-import ./moderation
 import ./pledges
 import ./surveys { Run }
 
@@ -65,8 +66,7 @@ test "two drop out at the same moment, which outlasts a restart and can't be rep
     id = went_ahead(dee)
     leavers = [signed_in("ann"), signed_in("bo")]
     _ = tasks.map_index(2, i => leavers[i].send(Server.pledges.drop_out(id)))
-    kill()
-    start([])
+    restart()
     expect drop_out("bo", id) fails e and e.message == "You've already dropped out."
     expect signed_in("bo").send(pledging(id, 2, 300)) fails e and e.message.contains("has closed")
     expect withdraw_pledge("bo", id) fails e and e.message.contains("has closed")
@@ -105,7 +105,7 @@ test "while it's hidden, a buyer who never answered drops out and still sees it"
   play(() => {
     dee = joined("dee")
     id = went_ahead(dee)
-    signed_in("admin").send(Server.moderation.set_hidden(id, true))
+    set_hidden(id, true)
     drop_out("eve", id)
     eve = signed_in("eve")
     expect run_of(eve, id) == at_250(10) and run_of(dee, id) == at_250(10)

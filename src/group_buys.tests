@@ -2,12 +2,11 @@ import server/scenarios { anonymous }
 import ./account { joined, signed_in }
 import ./catalog
 import ./closing
-import ./helpers/actions { answering, changes_to }
+import ./helpers/actions { answering, changes_to, set_hidden }
 import ./helpers/queries { buy_phase, open_group_buys }
 import ./helpers/samples { march, two_breaks }
 import ./helpers/stages { another_run, found_run, opened }
 import ./main { play }
-import ./moderation
 import ./surveys { BuyPhase }
 
 with scenarios
@@ -73,13 +72,13 @@ test "there's no group buy on a draft, or on one that's open, canceled, hidden o
     for id in [still_open, canceled] { _ = admin.send(answering(id, 5, 400)) }
     dee.send(Server.designs.cancel(canceled))
     dee.send(Server.closing.close_early(no_run))
-    admin.send(Server.moderation.set_hidden(hidden, true))
+    set_hidden(hidden, true)
     for id in [draft, still_open, canceled, no_run, hidden] {
       expect dee.send(Server.group_buys.open(id, march(5))) fails e and e.kind is :invalid
       expect dee.send(Server.group_buys.call_off(id)) fails e and e.message.contains("no group buy")
     }
 
-    admin.send(Server.moderation.set_hidden(hidden, false))
+    set_hidden(hidden, false)
     dee.send(Server.group_buys.open(hidden, march(5)))
   })
 }
@@ -95,7 +94,7 @@ test "the open group buys are listed with the soonest deadline first" {
 
     dee.send(Server.group_buys.extend(extended, march(7)))
     dee.send(Server.group_buys.call_off(called_off))
-    signed_in("admin").send(Server.moderation.set_hidden(hidden, true))
+    set_hidden(hidden, true)
     expect open_group_buys() == [soon, extended, late]
     expect anonymous().send(Server.catalog.browse(:closed, "", "")).listings.size == 5
   })

@@ -1,22 +1,21 @@
 // Plays generated steps on the server and on a plain model of NOTES.md, and compares what everyone
 // is then sent. The model calls none of the app's own counting.
 import calls { Edit, Seen }
-import server/scenarios { TestClient, anonymous, checkpoint, kill, move_clock, start, wait }
+import server/scenarios { TestClient, anonymous, checkpoint, move_clock, wait }
 import ../share/pricing { Price, RunSize, breaks_of }
 import ../share/proposal { Proposal }
 import ../share/tally { Answer }
-import ./account { joined, signed_in }
+import ./account { joined }
 import ./answers
 import ./closing
 import ./designs
 import ./group_buys
-import ./helpers/actions { answering, disable, enabled }
+import ./helpers/actions { answering, disable, enabled, restart, set_hidden }
 import ./helpers/mailbox { after_earlier_mail, last_mail_to, mails_to }
 import ./helpers/queries { buy_phase, buyer_lines }
 import ./helpers/samples { board, march }
 import ./helpers/stages { opened }
 import ./main { play }
-import ./moderation
 import ./pledges
 import ./surveys { Run }
 
@@ -97,10 +96,7 @@ fn Model.play_step(edit self, step: Step, id: Str, edit members: List<TestClient
       if status == 200 { @answers[Int(who)] = none }
     }
     :disable_or_enable(who) => @disable_or_enable(who, edit members)
-    :crash => {
-      kill()
-      start([])
-    }
+    :crash => restart()
   }
 
   expect members.map(member => member.send(Server.answers.mine(id))) == @answers_of_enabled()
@@ -246,13 +242,10 @@ fn BuyModel.play_step(edit self, step: BuyStep, id: Str, edit members: List<Test
       if status == 200 { @pledges.answers[Int(who)] = none }
     }
     :as_for_answers(:disable_or_enable(who)) => @pledges.disable_or_enable(who, edit members)
-    :as_for_answers(:crash) => {
-      kill()
-      start([])
-    }
+    :as_for_answers(:crash) => restart()
     :hide_or_show => {
       @is_hidden = not @is_hidden
-      signed_in("admin").send(Server.moderation.set_hidden(id, @is_hidden))
+      set_hidden(id, @is_hidden)
     }
     :drop_out(who) => {
       status = members[Int(who)].post_call(Server.pledges.drop_out(id)).status()

@@ -1,12 +1,12 @@
 import calls { Seen }
 import test_tabs { css }
 import server/scenarios { anonymous, wait }
-import ./account { joined, signed_in }
+import ./account { joined }
 import ./answers
 import ./catalog
 import ./designs
 import ./discussion
-import ./helpers/actions { answering }
+import ./helpers/actions { answering, set_hidden }
 import ./helpers/samples { board }
 import ./helpers/stages { opened }
 import ./main { play }
@@ -63,7 +63,7 @@ test "an answer to a hidden one can be withdrawn, and it still closes, but isn't
     id = opened(dee, closing_day: 1)
     _ = ann.send(answering(id, 3, 400))
     bos = bo.send(answering(id, 3, 320)) else never
-    signed_in("admin").send(Server.moderation.set_hidden(id, true))
+    set_hidden(id, true)
     bo.send(Server.answers.withdraw(id, Seen.of(bos)))
     wait(3h)
 
@@ -77,7 +77,7 @@ test "a hidden one takes no place on the catalog's pages, and is in no cursor" {
   play(() => {
     dee = joined("dee")
     hidden = opened(dee, closing_day: 24)
-    signed_in("admin").send(Server.moderation.set_hidden(hidden, true))
+    set_hidden(hidden, true)
     for day in 1..=23 { _ = opened(dee, closing_day: day) }
     last = opened(dee, closing_day: 25)
 
@@ -92,7 +92,7 @@ test "an outsider can't tell which posts a hidden one still has, but can remove 
     id = opened(dee)
     ann.send(Server.discussion.post(id, "Too heavy."))
     removing = Server.discussion.remove(id, bo.send(Server.discussion.thread(id, "")).posts[0].id)
-    signed_in("admin").send(Server.moderation.set_hidden(id, true))
+    set_hidden(id, true)
     expect bo.send(removing) fails e and e.kind is :not_found
 
     ann.send(removing)

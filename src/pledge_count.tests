@@ -5,12 +5,13 @@ import ./account { joined, signed_in }
 import ./answers
 import ./closing
 import ./group_buys
-import ./helpers/actions { changes_to, disable, enabled, pledge_all, pledging, withdraw_pledge }
+import ./helpers/actions {
+  changes_to, disable, enabled, pledge_all, pledging, set_hidden, withdraw_pledge,
+}
 import ./helpers/queries { buy_phase, open_group_buys, run_of }
 import ./helpers/samples { march, three_pledges }
 import ./helpers/stages { taking_pledges }
 import ./main { play }
-import ./moderation
 import ./pledges
 import ./surveys { BuyPhase, Run }
 
@@ -114,7 +115,7 @@ test "a hidden one closes as usual" {
     (dee, _) = (joined("dee"), joined("eve"))
     id = taking_pledges(dee)
     pledge_all(id, three_pledges)
-    signed_in("admin").send(Server.moderation.set_hidden(id, true))
+    set_hidden(id, true)
     withdraw_pledge("eve", id)
     wait(3h)
     expect run_of(dee, id) == Run { minimum: 5, price: 300, units: 7 }

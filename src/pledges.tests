@@ -3,12 +3,11 @@ import ./account { joined, signed_in }
 import ./answers
 import ./discussion
 import ./group_buys
-import ./helpers/actions { pledge_all, pledging, withdraw_pledge }
+import ./helpers/actions { pledge_all, pledging, set_hidden, withdraw_pledge }
 import ./helpers/queries { buy_phase, open_group_buys }
 import ./helpers/samples { march, three_pledges }
 import ./helpers/stages { found_run, taking_pledges }
 import ./main { play }
-import ./moderation
 
 with scenarios
 
@@ -68,7 +67,7 @@ test "while it's hidden, those who have pledged still see it, and can only withd
   play(() => {
     (id, eve) = (taking_pledges(joined("dee")), joined("eve"))
     pledge_all(id, three_pledges)
-    signed_in("admin").send(Server.moderation.set_hidden(id, true))
+    set_hidden(id, true)
     expect open_group_buys() == []
 
     pledge = eve.send(Server.pledges.mine(id)) else never

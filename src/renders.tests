@@ -1,11 +1,10 @@
 import test_tabs { css }
 import server/scenarios { anonymous, wait }
-import ./account { joined, signed_in }
-import ./helpers/actions { as_seen, uploading }
+import ./account { joined }
+import ./helpers/actions { as_seen, set_hidden, uploading }
 import ./helpers/pngs { exif_of, png_of, png_with_exif, tagged_png }
 import ./helpers/samples { board, march }
 import ./main { play }
-import ./moderation
 import ./surveys
 
 with scenarios
@@ -25,7 +24,7 @@ test "a render is shown to just those who may see its keyboard, without its meta
     expect anonymous().get(public).contains("pixels")
       and not anonymous().get(public).contains("my home")
 
-    signed_in("admin").send(Server.moderation.set_hidden(id, true))
+    set_hidden(id, true)
     expect bo.get(restricted).status() == 404 and anonymous().get(public).status() == 404
   })
 }

@@ -1,26 +1,18 @@
-import server/scenarios {
-  Checkpoint, becomes_true, checkpoint, kill, program_is_running, send_sigterm, set_peer, start,
-  wait,
-}
+import server/scenarios { Checkpoint, checkpoint, kill, set_peer, start, wait }
 import ./account { joined, signed_in }
 import ./closing
 import ./designs
 import ./group_buys
-import ./helpers/actions { answering, disable, drop_out, enabled, pledge_all, pledging, withdraw_pledge }
+import ./helpers/actions {
+  answering, disable, drop_out, enabled, pledge_all, pledging, restart, set_hidden, withdraw_pledge,
+}
 import ./helpers/mailbox { after_earlier_mail, hold_up_mail, last_mail_to, mails_to, release_mail }
 import ./helpers/samples { board, march, three_pledges }
 import ./helpers/stages { answered_by_three, found_run, opened, pledged_by_five, taking_pledges }
 import ./main { play }
-import ./moderation
 import ./people { invited }
 
 with scenarios
-
-fn restart(is_crash: Bool) {
-  if is_crash { kill() } else { send_sigterm() }
-  expect becomes_true(1m, () => not program_is_running())
-  start([])
-}
 
 test "the designer and those who answered all get the same mail, even after a crash" {
   play(() => {
@@ -30,8 +22,7 @@ test "the designer and those who answered all get the same mail, even after a cr
     _ = bo.send(answering(id, 1, 100))
     since = checkpoint()
     dee.send(Server.closing.close_early(id))
-    kill()
-    start([])
+    restart()
     wait(2m)
 
     text = last_mail_to("ann", since) else never
@@ -188,7 +179,7 @@ test "an opening mail that's held up past the deadline goes only if that was ext
     set_peer("smtp", :down)
     dee.send(Server.group_buys.open(id, march(1)))
     if is_extended { dee.send(Server.group_buys.extend(id, march(8))) }
-    signed_in("admin").send(Server.moderation.set_hidden(id, is_hidden))
+    set_hidden(id, is_hidden)
     if hold_up is :server_down { kill() }
     wait(4h)
 

@@ -1,6 +1,6 @@
 // What people do in a scene. Anyone who is given by name has already joined.
 import calls { Edit, ExportCall, Seen }
-import server/scenarios { TestClient }
+import server/scenarios { TestClient, becomes_true, kill, program_is_running, send_sigterm, start }
 import ../../share/pricing { Price, Quantity }
 import ../../share/tally { Answer }
 import ../account { signed_in }
@@ -80,4 +80,13 @@ pub fn enabled(name: Str) -> TestClient {
 fn set_account(name: Str, is_disabled: Bool = false) {
   admin = signed_in("admin")
   admin.send(Server.people.set_disabled(id_of(admin, name), is_disabled))
+}
+
+// ## Whoever runs the server
+
+// It's killed, or else asked to stop, and is started again at once.
+pub fn restart(is_crash: Bool = true) {
+  if is_crash { kill() } else { send_sigterm() }
+  expect becomes_true(1m, () => not program_is_running())
+  start([])
 }

@@ -2,13 +2,12 @@
 import test_tabs { BrowserTab, css, open_tab }
 import server/scenarios { becomes_true, wait }
 import ../../share/tally { Answer }
-import ../account { join_by_form, joined, signed_in }
+import ../account { join_by_form, joined }
 import ../answers
 import ../closing
-import ../helpers/actions { answering }
+import ../helpers/actions { answering, set_hidden }
 import ../helpers/stages { opened }
 import ../main { play }
-import ../moderation
 import ../people { invited }
 import ../roles { Role }
 
@@ -106,7 +105,7 @@ test "a member who withdraws from a hidden one is warned that there's no way bac
   play(() => {
     (id, ann) = (opened(joined("dee")), joined("ann"))
     _ = ann.send(answering(id, 1, 400))
-    signed_in("admin").send(Server.moderation.set_hidden(id, true))
+    set_hidden(id, true)
     tab = ann.open_tab("/ic/{id}")
     tab.click("Withdraw")
     expect tab.has_text(css("dialog"), "you won't be able to see it or answer again")
@@ -118,7 +117,7 @@ test "someone who withdraws is told that they can answer again just when they ca
   play(() => {
     (id, (ann, _)) = (opened(joined("dee")), invited("ann", role))
     _ = ann.send(answering(id, 1, 400))
-    signed_in("admin").send(Server.moderation.set_hidden(id, is_hidden))
+    set_hidden(id, is_hidden)
     tab = ann.open_tab("/ic/{id}")
     tab.click("Withdraw")
     was_promised = tab.has_text(css("dialog"), "unless you answer again")

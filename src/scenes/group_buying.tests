@@ -4,11 +4,10 @@ import server/scenarios { becomes_true, wait }
 import ../account { joined, signed_in }
 import ../closing
 import ../group_buys
-import ../helpers/actions { pledge_all }
+import ../helpers/actions { pledge_all, set_hidden }
 import ../helpers/screens { buyer_rows }
 import ../helpers/stages { found_run, opened, taking_pledges }
 import ../main { play }
-import ../moderation
 
 with scenarios, test_tabs
 
@@ -108,7 +107,7 @@ test "only the designer of a run that isn't hidden is offered a group buy" {
     expect members.has_text(css("main"), "The designer may open a group buy next")
     expect not members.is_visible("Open a group buy")
 
-    signed_in("admin").send(Server.moderation.set_hidden(id, true))
+    set_hidden(id, true)
     designers = dee.open_tab("/ic/{id}")
     expect designers.is_visible("A group buy can't open while this is hidden.")
     expect not designers.is_visible("Open a group buy")

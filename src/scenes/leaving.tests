@@ -3,11 +3,10 @@ import test_tabs { BrowserTab, css, open_tab, role }
 import server/scenarios { becomes_true, move_clock, wait }
 import ../account { joined, signed_in }
 import ../group_buys
-import ../helpers/actions { drop_out, pledging }
+import ../helpers/actions { drop_out, pledging, set_hidden }
 import ../helpers/screens { buyer_rows, my_pledges, pledge_standing, shows_units }
 import ../helpers/stages { taking_pledges, went_ahead }
 import ../main { play }
-import ../moderation
 import ../pledges
 
 with scenarios, test_tabs
@@ -75,7 +74,7 @@ test "a buyer who never answered drops out of a hidden one, and still sees it" {
   play(() => {
     dee = joined("dee")
     id = went_ahead(dee)
-    signed_in("admin").send(Server.moderation.set_hidden(id, true))
+    set_hidden(id, true)
     tab = signed_in("eve").open_tab("/ic/{id}")
     tab.click("Drop out")
     tab.click("Yes, drop out")

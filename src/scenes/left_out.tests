@@ -1,11 +1,11 @@
 // What a member sees if their account has been disabled, and is enabled again.
 import test_tabs { css }
-import server/scenarios { TestClient, kill, start }
+import server/scenarios { TestClient }
 import ../account { joined, signed_in }
 import ../answers
 import ../closing
 import ../designs
-import ../helpers/actions { disable, enabled }
+import ../helpers/actions { disable, enabled, restart }
 import ../helpers/screens { answer_standing }
 import ../helpers/stages { answered_by_three, opened }
 import ../main { play }
@@ -28,10 +28,7 @@ test "a member who was left out is told so, and the others are in" {
     disable("cy")
     dee.send(Server.closing.close_early(id))
     cy = enabled("cy")
-    if each(false, true) {
-      kill()
-      start([])
-    }
+    if each(false, true) { restart() }
 
     expect answer_standing(cy, id)
       == ["Not counted", not_counted, "You asked for 5 units at up to $400 each."]

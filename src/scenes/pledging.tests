@@ -4,11 +4,10 @@ import server/scenarios { becomes_true, wait }
 import ../../share/tally { Answer }
 import ../account { join_by_form, joined, signed_in }
 import ../group_buys
-import ../helpers/actions { pledge_all }
+import ../helpers/actions { pledge_all, set_hidden }
 import ../helpers/samples { three_pledges }
 import ../helpers/stages { taking_pledges }
 import ../main { play }
-import ../moderation
 import ../pledges
 
 with scenarios, test_tabs
@@ -83,7 +82,7 @@ test "while it's hidden, a member can only withdraw, and is told whether they'll
   play(() => {
     (id, _) = (taking_pledges(joined("dee")), joined("eve"))
     pledge_all(id, three_pledges + [("admin", 1, 300)])
-    signed_in("admin").send(Server.moderation.set_hidden(id, true))
+    set_hidden(id, true)
     name = each("ann", "eve", "admin")
     tab = signed_in(name).open_tab("/ic/{id}")
     expect tab.is_visible("Pledges can only be withdrawn")

@@ -1,9 +1,9 @@
 // While an interest check is hidden, its buyer list is withheld.
 import test_tabs { BrowserTab, css }
-import server/scenarios { becomes_true, kill, move_clock, start, wait }
+import server/scenarios { becomes_true, move_clock, wait }
 import ../account { joined, signed_in }
 import ../group_buys
-import ../helpers/actions { drop_out, set_hidden }
+import ../helpers/actions { drop_out, restart, set_hidden }
 import ../helpers/queries { downloaded, list_is_refused }
 import ../helpers/screens { buyer_rows, pledge_standing, shows_units, what_next }
 import ../helpers/stages { pledged_by_five, went_ahead }
@@ -68,8 +68,7 @@ test "a list that's on screen goes when it's hidden, and can come back after it'
     before = buyer_rows(tab)
     set_hidden(id, true)
     expect becomes_true(2s, () => says_withheld(tab)) and list_is_refused(dee, id, 403)
-    kill()
-    start([])
+    restart()
     expect list_is_refused(dee, id, 403) and list_is_refused(signed_in("admin"), id, 403)
 
     move_clock(49h)

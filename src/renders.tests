@@ -2,7 +2,7 @@ import test_tabs { css }
 import server/scenarios { anonymous, wait }
 import ./account { joined }
 import ./helpers/actions { as_seen, set_hidden, uploading }
-import ./helpers/pngs { exif_of, png_of, png_with_exif, tagged_png }
+import ./helpers/pngs { exif_of, png_of, png_of_size, png_with_exif, tagged_png }
 import ./helpers/samples { board, march }
 import ./main { play }
 import ./surveys
@@ -52,6 +52,19 @@ test "a draft takes six PNGs, and nothing else" {
     expect dee.send(uploading(id, "<svg/>")) fails e and e.message == "Choose a PNG file."
     for _ in 0..6 { dee.send(uploading(id, tagged_png())) }
     expect dee.send(uploading(id, tagged_png())) fails e and e.message.contains("room for 6")
+  })
+}
+
+test "a PNG of 10,000,000 bytes is accepted, and one that's a byte longer isn't" {
+  set_time_limit(2m)
+  play(() => {
+    dee = joined("dee")
+    id = dee.send(Server.designs.add(board()))
+    dee.send(uploading(id, png_of_size(10_000_000)))
+    kept = dee.send(Server.surveys.one(id)).render_ids
+    expect dee.send(uploading(id, png_of_size(10_000_001))) fails e
+      and e.message.contains("too large")
+    expect kept.size == 1 and dee.send(Server.surveys.one(id)).render_ids == kept
   })
 }
 

@@ -3,9 +3,7 @@ import ./account { joined, signed_in }
 import ./closing
 import ./designs
 import ./group_buys
-import ./helpers/actions {
-  answering, disable, drop_out, enabled, pledge_all, pledging, restart, set_hidden, withdraw_pledge,
-}
+import ./helpers/actions { answering, disable, drop_out, enabled, pledge_all, pledging, restart, set_hidden, withdraw_pledge }
 import ./helpers/mailbox { after_earlier_mail, hold_up_mail, last_mail_to, mails_to, release_mail }
 import ./helpers/samples { board, march, three_pledges }
 import ./helpers/stages { answered_by_three, found_run, opened, pledged_by_five, taking_pledges }

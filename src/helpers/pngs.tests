@@ -43,3 +43,8 @@ pub fn exif_of(entries: [(Int, Int)], is_big_endian: Bool, gap: Int = 0) -> List
   order = if is_big_endian { "MM" } else { "II" }
   concat([order, numbers.flat_map(((number, width)) => bytes_of(number, width, is_big_endian))])
 }
+
+pub fn png_of_size(bytes: Int) -> List<u8> {
+  around_pixels = png_of([("IHDR", "size"), ("IDAT", ""), ("IEND", "")]).size
+  png_of([("IHDR", "size"), ("IDAT", "p".repeat(bytes - around_pixels)), ("IEND", "")])
+}

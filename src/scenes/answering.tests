@@ -6,6 +6,8 @@ import ../account { join_by_form, joined }
 import ../answers
 import ../closing
 import ../helpers/actions { answering, set_hidden }
+import ../helpers/samples { two_breaks }
+import ../helpers/screens { answer_standing }
 import ../helpers/stages { opened }
 import ../main { play }
 import ../people { invited }
@@ -98,6 +100,23 @@ test "a member changes their answer, and then withdraws it" {
     tab.click("Withdraw")
     tab.click("Withdraw it")
     expect tab.is_visible("Would you buy one?") and ann.send(Server.answers.mine(id)) is none
+  })
+}
+
+test "unlike a pledge, an answer can still be changed while it's hidden" {
+  play(() => {
+    (dee, ann) = (joined("dee"), joined("ann"))
+    id = opened(dee, two_breaks())
+    _ = ann.send(answering(id, 3, 320))
+    set_hidden(id, true)
+    tab = ann.open_tab("/ic/{id}")
+    tab.click("Change my answer")
+    tab.type("How many", "5")
+    tab.click("Save my answer")
+    dee.send(Server.closing.close_early(id))
+    expect becomes_true(5s, () => tab.is_visible("A run works at $300"))
+    expect answer_standing(ann, id)
+      == ["You'd be in", "That's 5 units for $1,500 in all. Your limit was $320 each."]
   })
 }
 

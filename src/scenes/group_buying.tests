@@ -1,12 +1,17 @@
 // A designer takes a group buy from its opening to its end, and everyone else follows it.
 import test_tabs { BrowserTab, css, open_tab }
-import server/scenarios { becomes_true, wait }
+import server/scenarios { becomes_true, move_clock, wait }
+import ../../share/pricing { breaks_of }
+import ../../share/proposal { Proposal }
 import ../account { joined, signed_in }
 import ../closing
 import ../group_buys
-import ../helpers/actions { pledge_all, set_hidden }
+import ../helpers/actions { answering, disable, enabled, pledge_all, pledging, set_hidden }
+import ../helpers/mailbox { after_earlier_mail, last_mail_to, mails_to }
+import ../helpers/queries { downloaded, open_group_buys }
+import ../helpers/samples { board, march }
 import ../helpers/screens { buyer_rows }
-import ../helpers/stages { found_run, opened, taking_pledges }
+import ../helpers/stages { found_run, opened, pledged_by_five, taking_pledges }
 import ../main { play }
 
 with scenarios, test_tabs
@@ -34,6 +39,7 @@ test "a designer opens a group buy, extends it and closes it, and both results s
     tab.type("New deadline", "2027-03-22T10:00")
     tab.click("Extend it")
     expect tab.is_visible("Open until Mar 22, 2027, 10:00 AM (UTC)")
+    expect tab.is_visible("The deadline has been moved.")
 
     pledge_all(id, [("ann", 3, 320), ("cy", 4, 400)])
     tab.click("Close now")
@@ -137,5 +143,50 @@ test "a visitor finds an open group buy, and sees it fall short or be called off
     expect becomes_true(5s, () => verdicts(tab) == ["A run works at $250", verdict])
     tab.visit("/?shelf=group_buys")
     expect tab.is_visible("No group buy is open just now.")
+  })
+}
+
+test "prices with cents come to the same amounts on the page, in the file and in the mail" {
+  play(() => {
+    (dee, ann, bo) = (joined("dee"), joined("ann"), joined("bo"))
+    breaks = breaks_of([(5, 120.50), (8, 99.95)])
+    id = opened(dee, Proposal { ..board(), currency: :eur, breaks })
+    _ = ann.send(answering(id, 5, 130))
+    dee.send(Server.closing.close_early(id))
+    dee.send(Server.group_buys.open(id, march(8)))
+    pledge_all(id, [("ann", 5, 130)])
+    bos = bo.open_tab("/ic/{id}")
+    bos.type("How many", "3")
+    bos.type("Most you'd pay each (EUR)", "99,95 €")
+    bos.click("Save my pledge")
+
+    since = after_earlier_mail()
+    dee.send(Server.group_buys.close_early(id))
+    wait(1m)
+    expect bos.is_visible("That's 3 units for €299.85 in all.")
+    expect dee.open_tab("/ic/{id}").is_visible("8 units at €99.95, which is €799.60 in all")
+    expect downloaded(dee, id)[1..]
+      == ["ann|ann@example.com|5|99.95|499.75|EUR", "bo|bo@example.com|3|99.95|299.85|EUR"]
+    expect (last_mail_to("bo", since) else "").contains("goes ahead at 99.95 EUR each, for 8 units")
+  })
+}
+
+test "a disabled designer's group buy carries on, and she gets its list but not its mail" {
+  play(() => {
+    (id, gus) = (pledged_by_five(joined("dee")), joined("gus"))
+    since = after_earlier_mail()
+    disable("dee")
+    expect open_group_buys() == [id]
+    _ = gus.send(pledging(id, 1, 300))
+    move_clock(24h * 7 + 3h)
+    wait(2m)
+    [mail] = mails_to("gus", since) else never
+    expect mail.contains("goes ahead at 250.00 USD each, for 15 units")
+
+    dee = enabled("dee")
+    wait(1h)
+    expect mails_to("dee", since) == []
+    tab = dee.open_tab("/ic/{id}")
+    expect buyer_rows(tab).size == 5 and tab.is_visible("15 units at $250, which is $3,750 in all")
   })
 }

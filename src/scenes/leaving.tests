@@ -135,6 +135,18 @@ test "the button goes as others use up the room, even while its buyer is being a
   })
 }
 
+test "a buyer who can't leave a hidden one is still told to tell the designer" {
+  play(() => {
+    id = went_ahead(joined("dee"))
+    set_hidden(id, true)
+    drop_out("bo", id)
+    [ann, cy] = ["ann", "cy"].map(name => signed_in(name).open_tab("/ic/{id}")) else never
+    expect ann.is_visible("Drop out") and not cy.is_visible(role(:button, "Drop out"))
+    expect cy.has_text(css(".pledge-standing"), "The buyer list is withheld while this is hidden")
+    expect cy.is_visible(no_room)
+  })
+}
+
 type Units = Int where 2 <= it <= 5
 
 // The three of them always earn one of the two prices.

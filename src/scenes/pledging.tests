@@ -78,6 +78,25 @@ test "a change starts from the pledge, and after withdrawing, the form is back a
   })
 }
 
+test "a change that's canceled is forgotten, and one that's under way ends if it's hidden" {
+  play(() => {
+    (id, ann) = (taking_pledges(joined("dee")), signed_in("ann"))
+    pledge_all(id, [("ann", 3, 320)])
+    tab = ann.open_tab("/ic/{id}")
+    tab.click("Change my pledge")
+    tab.type("How many", "5")
+    tab.click("Cancel")
+    expect ann.send(Server.pledges.mine(id)) == Answer { quantity: 3, limit: 320 }
+    tab.click("Change my pledge")
+    expect in_form(tab) == ("3", "320.00")
+
+    set_hidden(id, true)
+    expect becomes_true(5s, () => tab.texts(css(".given")) == ["3 units at up to $320 each"])
+    expect tab.texts(css(".group-buy button")) == ["Withdraw"]
+    expect tab.count(css(".group-buy form")) == 0
+  })
+}
+
 test "while it's hidden, a member can only withdraw, and is told whether they'll still see it" {
   play(() => {
     (id, _) = (taking_pledges(joined("dee")), joined("eve"))

@@ -7,7 +7,7 @@ import ../closing
 import ../designs
 import ../helpers/actions { answering, uploading }
 import ../helpers/pngs { tagged_png }
-import ../helpers/samples { board }
+import ../helpers/samples { board, two_breaks }
 import ../helpers/stages { opened }
 import ../main { play }
 import ../renders
@@ -36,6 +36,24 @@ test "a designer opens a draft, extends it, closes it and drafts another round" 
     expect tab.is_visible("Edit Heron")
     tab.click("My designs")
     expect tab.texts(css(".card .badge")) == ["Draft", "Fell short"]
+  })
+}
+
+test "extending an interest check speaks of its closing time, and not of a deadline" {
+  play(() => {
+    dee = joined("dee")
+    tab = dee.open_tab("/ic/{opened(dee, two_breaks(), closing_day: 5)}")
+    tab.click("Extend")
+    tab.type("New closing time", "2027-03-04T12:00")
+    tab.click("Extend it")
+    expect tab.has_text(css(".field-error"), "Choose a time after the present closing time.")
+    expect not tab.screen().lower_ascii().contains("deadline")
+
+    tab.type("New closing time", "2027-03-09T12:00")
+    tab.click("Extend it")
+    expect tab.is_visible("The closing time has been moved.") and not tab.is_visible("Extend it")
+    expect tab.is_visible("Open until Mar 9, 2027, 12:00 PM (UTC)")
+    expect not tab.screen().lower_ascii().contains("deadline")
   })
 }
 

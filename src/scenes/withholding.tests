@@ -80,6 +80,24 @@ test "a list that's on screen goes when it's hidden, and can come back after it'
   })
 }
 
+test "a list that arrives after it's been hidden isn't shown" {
+  play(() => {
+    dee = joined("dee")
+    id = went_ahead(dee)
+    tab = dee.open_tab("/ic/{id}")
+    tab.set_network(:late_reply(5s), only: "/_calls/buyers/list")
+    drop_out("bo", id)
+    expect becomes_true(2s, () => shows_units(tab, 12))
+    wait(1s)
+    set_hidden(id, true)
+    wait(20s)
+    expect says_withheld(tab)
+
+    set_hidden(id, false)
+    expect becomes_true(10s, () => tab.is_visible("12 units at $250, which is $3,000 in all"))
+  })
+}
+
 test "My answers doesn't say that the designer has a list that's withheld" {
   play(() => {
     id = went_ahead(joined("dee"))

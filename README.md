@@ -42,7 +42,7 @@ For dropping out:
 When you add a query, give it its own claims about drafts, hidden interest checks and the winning run, since those are proved one query at a time. A test fails if it's left out of the privacy proof, in src/privacy.stet. The rules on who may change what hold for every mutation and job, including new ones.
 
 ## What the compiler checks
-These cover all of the server's code, including what's added later, apart from the small modules that hold the data: src/state.stet with its parts src/answer_rows.stet and src/pledge_rows.stet, and src/results.stet. So review any change to those with care.
+These cover all of the server's code, including what's added later, apart from the small modules that hold the data: src/state.stet with its parts src/answer_rows.stet, src/pledge_rows.stet and src/rules.stet, and src/results.stet. So review any change to those with care.
 - A query or a mutation can reach only its caller's answer. Everyone's are counted only by the code that closes an interest check, and who gave them is looked up only to mail them. A new mutation could still run that code on a copy of the data, to see the totals early, which only the tests would catch.
 - The same goes for pledges, and for who has dropped out, apart from the lookup for the designer's buyer list.
 - Only the lookups for the designer's report and shortfalls can read each break's total, and only the first can read how many answered.

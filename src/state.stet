@@ -3,6 +3,7 @@
 part answer_rows
 part pledge_rows
 part pledge_sums
+part rules
 
 import calls
 import time
@@ -20,7 +21,6 @@ import ../share/tally { Answer, BreakTotal }
 import ./quotas
 import ./results { Response, Results }
 import ./roles { Role }
-import ./rules
 
 // A form shows the message that follows each `where`.
 pub type UserName = Text
@@ -206,168 +206,97 @@ pub State is saved_state.Stored {
   staff_role = Role.staff.rank()  // The lowest rank for an export that takes `Staff`.
 
   // This runs after every change, whichever mutation, job or sign-up made it. If a rule is broken,
-  // nothing is saved. state.tests breaks each one on purpose.
+  // nothing is saved. rules.stet has each one's test, and state.tests breaks each on purpose.
+  //
+  // `keeps_rule` checks a rule as the server runs. The `proved require` under it never runs, but
+  // has `stet prove` show that no route or job can break that rule, even one that's added later.
   fn rules(before: State, after: State, edit tx: saved_state.Tx) {
-    // A new table won't compile until it's listed here. Give it a rule, or write `name: _`. If a
-    // member can add any number of rows to it, give it a quota too.
-    State { names, surveys, answers, pledges, posts } = after
-    is_staff = tx.role >= Role.staff.rank()
+    // A new table won't compile until it's listed here. Give it its rules, and a quota too if a
+    // member can add any number of rows to it.
+    State { names: _, surveys: _, answers: _, pledges: _, posts: _ } = after
 
-    only_own_name = names.all_changes(before.names, (member_id, _, _) => member_id == tx.user_id)
-    tx.guard_rule("only staff can set someone else's name", only_own_name or is_staff)
+    // ## Names
 
-    has_designer = surveys.all_changes(before.surveys, (_, was, next) => {
-      rules.keeps_designer(was, next, tx.user_id)
-    })
+    // This is the one rule that isn't proved too.
+    is_fair_naming = only_staff_name_others(before, after, tx)
+    tx.guard_rule("only staff can set someone else's name", is_fair_naming)
 
+    // ## Surveys
+
+    has_designer = surveys_keep_their_designer(before, after, tx)
     kept_designer = tx.keeps_rule("a survey starts as its designer's own draft", has_designer)
     proved require kept_designer
 
-    is_fixed = surveys.all_changes(before.surveys, (_, was, next) => {
-      rules.keeps_proposal(was, next, tx.user_id)
-    })
-
+    is_fixed = only_drafts_are_edited(before, after, tx)
     kept_proposal = tx.keeps_rule("only a draft is edited or deleted, by its designer", is_fixed)
     proved require kept_proposal
 
-    is_in_order = surveys.all_changes(before.surveys, (_, was, next) => {
-      rules.moves_in_order(was, next, tx.user_id, tx.now)
-    })
-
+    is_in_order = surveys_move_in_order(before, after, tx)
     kept_order = tx.keeps_rule("only its designer or the clock moves a survey on", is_in_order)
     proved require kept_order
 
-    stays_as_shown = surveys.all_changes(before.surveys, (_, was, next) => {
-      next is none or next?.is_hidden == (was?.is_hidden else false)
-    })
-
-    kept_hiding = tx.keeps_rule("only staff hide or show a survey", stays_as_shown or is_staff)
-    proved require kept_hiding
-
-    only_own_answers = answers.all_changes(before.answers, ((survey_id, member_id), _, _) => {
-      member_id == tx.user_id
-        and rules.takes_answer(before.surveys.get(survey_id), member_id, tx.now)
-    })
-
-    kept_answers =
-      tx.keeps_rule("a member changes only their own answer, in time", only_own_answers)
-    proved require kept_answers
-
-    are_within_limit = answers.all_changes(before.answers, ((survey_id, member_id), _, next) => {
-      stored = next else return true
-      answer = stored.read(private_rows.read_as(member_id))?.answer else return false
-      surveys.get(survey_id) is some(survey) and answer.quantity <= survey.proposal.max_per_person
-    })
-
-    kept_limit = tx.keeps_rule("nobody asks for more than the limit per person", are_within_limit)
-    proved require kept_limit
-
-    are_true_counts = surveys.all_changes(before.surveys, (id, was, next) => {
-      survey = next else return true
-      :closed(_, results) = survey.stage else return true
-      was?.stage == survey.stage
-        or results == before.count_answers(id, survey.proposal.breaks, tx.members)
-    })
-
+    are_true_counts = results_count_the_answers(before, after, tx)
     kept_counts = tx.keeps_rule("the saved results are the count of the answers", are_true_counts)
     proved require kept_counts
 
-    is_buy_in_order = surveys.all_changes(before.surveys, (_, was, next) => {
-      rules.group_buy_moves_in_order(was, next, tx.user_id, tx.now)
-    })
+    is_fair_hiding = only_staff_hide_surveys(before, after, tx)
+    kept_hiding = tx.keeps_rule("only staff hide or show a survey", is_fair_hiding)
+    proved require kept_hiding
 
+    are_few_surveys = surveys_are_within_quota(before, after)
+    kept_survey_quota = tx.keeps_rule("no designer has too many surveys", are_few_surveys)
+    proved require kept_survey_quota
+
+    // ## Their group buys
+
+    is_buy_in_order = group_buys_move_in_order(before, after, tx)
     kept_buy_order =
       tx.keeps_rule("only its designer or the clock moves a group buy on", is_buy_in_order)
     proved require kept_buy_order
 
-    only_own_pledges = pledges.all_changes(before.pledges, ((survey_id, member_id), _, next) => {
-      member_id == tx.user_id
-        and (rules.takes_pledge(before.surveys.get(survey_id), member_id, tx.now, next is none)
-          or drops_out(before, after, survey_id, member_id, tx.now))
-    })
-
-    kept_pledges =
-      tx.keeps_rule("a member changes only their own pledge, in time", only_own_pledges)
-    proved require kept_pledges
-
-    are_fair_pledges = pledges.all_changes(before.pledges, ((survey_id, member_id), _, next) => {
-      stored = next else return true
-      saved = stored.read(private_rows.read_as(member_id)) else return false
-      if saved.has_dropped_out {
-        return drops_out(before, after, survey_id, member_id, tx.now)
-      }
-
-      saved.name == (names.get(member_id) else "")
-        and tx.members.get(member_id)?.name == saved.email
-        and surveys.get(survey_id) is some(survey)
-        and saved.pledge.quantity <= survey.proposal.max_per_person
-    })
-
-    kept_fair_pledges =
-      tx.keeps_rule("a pledge is in its member's name, and within the limit", are_fair_pledges)
-    proved require kept_fair_pledges
-
-    are_true_buys = surveys.all_changes(before.surveys, (id, was, next) => {
-      survey = next else return true
-      some(:closed(_, results)) = survey.group_buy else return true
-      was?.group_buy == survey.group_buy
-        or results == before.count_pledges(id, survey.proposal.breaks, tx.members)
-    })
-
+    are_true_buys = results_count_the_pledges(before, after, tx)
     kept_buys = tx.keeps_rule("a group buy's result is the count of its pledges", are_true_buys)
     proved require kept_buys
 
-    only_by_dropping_out = surveys.all_changes(before.surveys, (id, was, next) => {
-      survey = next else return true
-      survey.dropped_units == (was?.dropped_units else 0)
-        or drops_out(before, after, id, tx.user_id, tx.now)
-    })
+    // ## Answers
 
-    kept_units = tx.keeps_rule("units come off only as their buyer drops out", only_by_dropping_out)
+    are_own_answers = answers_are_own_and_in_time(before, after, tx)
+    kept_answers = tx.keeps_rule("a member changes only their own answer, in time", are_own_answers)
+    proved require kept_answers
+
+    are_within_limit = answers_are_within_limit(before, after)
+    kept_limit = tx.keeps_rule("nobody asks for more than the limit per person", are_within_limit)
+    proved require kept_limit
+
+    // ## Pledges
+
+    are_own_pledges = pledges_are_own_and_in_time(before, after, tx)
+    kept_pledges = tx.keeps_rule("a member changes only their own pledge, in time", are_own_pledges)
+    proved require kept_pledges
+
+    are_fair = pledges_are_named_and_within_limit(before, after, tx)
+    kept_fair_pledges =
+      tx.keeps_rule("a pledge is in its member's name, and within the limit", are_fair)
+    proved require kept_fair_pledges
+
+    // ## Dropping out, which edits a pledge and its survey together
+
+    are_fair_marks = only_dropping_out_marks_a_pledge(before, after, tx)
+    kept_marks = tx.keeps_rule("a pledge is marked only as its buyer drops out", are_fair_marks)
+    proved require kept_marks
+
+    are_fair_units = only_dropping_out_takes_units_off(before, after, tx)
+    kept_units = tx.keeps_rule("units come off only as their buyer drops out", are_fair_units)
     proved require kept_units
 
-    only_own_posts = posts.all_changes(before.posts, (_, was, next) => {
-      rules.keeps_author(was, next, tx.user_id, is_staff)
-    })
+    // ## Posts
 
-    kept_posts = tx.keeps_rule("a post is its author's, though staff may remove it", only_own_posts)
+    are_own_posts = posts_keep_their_author(before, after, tx)
+    kept_posts = tx.keeps_rule("a post is its author's, though staff may remove it", are_own_posts)
     proved require kept_posts
 
-    are_few_surveys = surveys.all_new_values(
-      before.surveys,
-      survey => survey.designer_id,
-      designer_id => surveys.count_by(it => it.designer, designer_id) <= quotas.max_surveys,
-    )
-
-    kept_survey_quota = tx.keeps_rule("no designer has too many surveys", are_few_surveys)
-    proved require kept_survey_quota
-
-    are_few_posts = posts.all_changes(before.posts, (_, was, next) => {
-      (none, some(added)) = (was, next) else return true
-      today = (added.author_id, time.date(tx.now))
-      added.posted_at == tx.now
-        and posts.count_by(it => it.author_and_day, today) <= quotas.max_daily_posts
-    })
-
+    are_few_posts = posts_are_within_quota(before, after, tx)
     kept_post_quota = tx.keeps_rule("nobody posts too often in a day", are_few_posts)
     proved require kept_post_quota
   }
-}
-
-// Whether this change is a fair dropping out by that member: they were in, it's in time, their
-// pledge is only marked, just its units come off, and those that are left still earn the price.
-fn drops_out(before: State, after: State, survey_id: Str, member_id: Str, now: Moment) -> Bool {
-  (some(was), some(next)) =
-    (before.surveys.get(survey_id), after.surveys.get(survey_id)) else return false
-  some(:closed(at, results)) = was.group_buy else return false
-  run = results.winner() else return false
-  saved = before.saved_pledge(survey_id, member_id) else return false
-
-  not saved.has_dropped_out
-    and not results.leaves_out(member_id)
-    and saved.pledge.limit >= run.price
-    and now < at + 48h
-    and after.saved_pledge(survey_id, member_id) == SavedPledge { ..saved, has_dropped_out: true }
-    and next.dropped_units == was.dropped_units + saved.pledge.quantity
-    and run.wanted - next.dropped_units >= run.minimum
 }

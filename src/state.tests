@@ -193,13 +193,18 @@ fn may_change_pledges(
   is_by_ann: Bool = true,
   is_hidden: Bool = false,
   day: Int = 5,
+  is_anns_design: Bool = false,
   make_edit: fn(edit State, Str),
 ) -> Bool {
   var before = sample_state(), tx = saved_state.fake_tx("", march(day))
   ann = members.add_account(edit tx, "ann@example.com", members.no_password(), database)
   saved_state.act_as(edit tx, if is_by_ann { ann.id } else { "bo" })
   before.names.put(ann.id, "Ann")
-  _ = before.surveys.update("buying", survey => { survey.is_hidden = is_hidden })
+  _ = before.surveys.update("buying", survey => {
+    survey.is_hidden = is_hidden
+    if is_anns_design { survey.designer_id = ann.id }
+  })
+
   put_pledge(edit before, "buying", ann.id, anns_pledge(1))
 
   var after = copy before
@@ -228,7 +233,13 @@ test "a member changes only their own pledge, in time, and only withdraws it whi
 test "a pledge is to someone else's open group buy" {
   id = each("open", "run", "bought", "called off", "missing")
   expect not may_change_pledges((db, ann) => put_pledge(edit db, id, ann))
-  expect not rules.takes_pledge(with_run(:open(march(10))), "dee", march(5), each(true, false))
+  expect not may_change_pledges(is_anns_design: true, (db, ann) => {
+    if each(true, false) {
+      db.pledges.remove(("buying", ann))
+    } else {
+      put_pledge(edit db, "buying", ann)
+    }
+  })
 }
 
 test "a pledge is in its member's name, and within the limit per person" {
@@ -357,6 +368,10 @@ test "only a buyer drops out of their place, and at exactly 48 hours it's too la
   survey = with_buyers().surveys.get("bought") else never
   run = some(survey.run_to_drop_out_of(now)) catch _ { none }
   expect (run is not none) == is_in_time
+}
+
+test "nobody marks another's pledge, even if no units come off" {
+  expect not may_drop("bo", "ann", 0, saved => mark(edit saved))
 }
 
 test "they have to be in, and to leave enough units for the price" {

@@ -89,8 +89,9 @@ pub fn survey_to_answer(db: State, user: User, id: Str) -> Survey {
   saved
 }
 
-pub fn was_left_out(db: State, user: User, id: Str) -> Bool {
-  db.surveys.get(id) is some(saved) and saved.left_out(user.id)
+// Whether they answered, and weren't counted when it closed.
+pub fn answer_was_left_out(db: State, user: User, id: Str) -> Bool {
+  db.surveys.get(id) is some(saved) and saved.answer_results()?.leaves_out(user.id) == true
 }
 
 // ## Pledges
@@ -104,8 +105,9 @@ pub fn survey_to_pledge_to(db: State, user: User, id: Str) -> Survey {
   saved
 }
 
+// Whether they pledged, and weren't counted when its group buy closed.
 pub fn pledge_was_left_out(db: State, user: User, id: Str) -> Bool {
-  db.surveys.get(id) is some(saved) and saved.pledge_left_out(user.id)
+  db.surveys.get(id) is some(saved) and saved.pledge_results()?.leaves_out(user.id) == true
 }
 
 // The pledge that has the user in a group buy that went ahead at `price`.

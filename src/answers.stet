@@ -16,7 +16,7 @@ export query all_mine(user: User, db: State) -> List<Answered> {
       item.listing.is_true_to(db)
         and access.may_see(db, user, item.listing.id)
         and db.own_answer(user, item.listing.id) == item.answer
-        and item.was_left_out == results_leave_out(db, item.listing.id, user.id)
+        and item.was_left_out == count_leaves_out_answer(db, item.listing.id, user.id)
     }
   }
 
@@ -29,7 +29,7 @@ fn answered(db: State, user: User, id: Str) -> Answered? {
   Answered {
     listing: surveys.listing(db, user, id, try access.visible_survey(db, user, id)),
     answer,
-    was_left_out: access.was_left_out(db, user, id),
+    was_left_out: access.answer_was_left_out(db, user, id),
   }
 }
 
@@ -39,12 +39,12 @@ export query mine(user: User?, db: State, id: Text) -> Answer? by anyone {
 
 // Whether the user's answer wasn't counted, because their account was disabled at the time.
 export query was_left_out(user: User?, db: State, id: Text) -> Bool by anyone {
-  claim succeeds and result == (user is some(asker) and results_leave_out(db, id, asker.id))
+  claim succeeds and result == (user is some(asker) and count_leaves_out_answer(db, id, asker.id))
 
-  user is some(member) and access.was_left_out(db, member, id)
+  user is some(member) and access.answer_was_left_out(db, member, id)
 }
 
-spec fn results_leave_out(db: State, id: Str, member_id: Str) -> Bool {
+spec fn count_leaves_out_answer(db: State, id: Str, member_id: Str) -> Bool {
   db.surveys.row(id)?.stage is some(:closed(_, counted)) and counted.leaves_out(member_id)
 }
 

@@ -55,5 +55,5 @@ fn close_if_due(edit db: State, edit tx: Tx, id: Str) {
 fn close(edit db: State, edit tx: Tx, id: Str, saved: Survey, at: Moment) {
   results = db.count_answers(id, saved.proposal.breaks, tx.members)
   db.surveys.put(id, Survey { ..saved, stage: :closed(at, results) })
-  survey_mail.queue(db, edit tx, id, saved.designer_id, :ended)
+  survey_mail.queue(db, edit tx, id, saved.designer_id, :interest_check_ended)
 }

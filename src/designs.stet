@@ -111,5 +111,5 @@ export mutation cancel(user: User, edit db: State, edit tx: Tx, id: Text) {
   saved = access.own_survey(db, user, id)
   saved.check_open(tx.now)
   db.surveys.put(id, Survey { ..saved, stage: :canceled })
-  survey_mail.queue(db, edit tx, id, saved.designer_id, :ended)
+  survey_mail.queue(db, edit tx, id, saved.designer_id, :interest_check_ended)
 }

@@ -50,7 +50,7 @@ claim never uses state.State.pledgers except [survey_mail.queue_batch]
 // Whether someone was left out is only looked up for them, to keep them off the buyer list and
 // from dropping out, and to spare them the mail.
 claim never uses results.Results.leaves_out except [
-  access.was_left_out,
+  access.answer_was_left_out,
   access.pledge_was_left_out,
   state.State.buyers,
   state.State.rules,

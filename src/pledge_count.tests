@@ -5,7 +5,9 @@ import ./account { joined, signed_in }
 import ./answers
 import ./closing
 import ./group_buys
-import ./helpers/actions { changes_to, disable, enabled, pledge_all, pledging, set_hidden, withdraw_pledge }
+import ./helpers/actions {
+  changes_to, disable, enabled, pledge_all, pledging, set_hidden, withdraw_pledge,
+}
 import ./helpers/queries { buy_phase, open_group_buys, run_of }
 import ./helpers/samples { march, three_pledges }
 import ./helpers/stages { taking_pledges }

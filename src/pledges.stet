@@ -18,7 +18,7 @@ export query all_mine(user: User, db: State) -> List<Pledged> {
       item.listing.is_true_to(db)
         and access.may_see(db, user, item.listing.id)
         and db.own_pledge(user, item.listing.id) == item.pledge
-        and item.was_left_out == result_leaves_out(db, item.listing.id, user.id)
+        and item.was_left_out == count_leaves_out_pledge(db, item.listing.id, user.id)
         and item.has_dropped_out == db.has_dropped_out(user, item.listing.id)
     }
   }
@@ -43,7 +43,7 @@ export query mine(user: User?, db: State, id: Text) -> Answer? by anyone {
 
 // Whether the user's pledge wasn't counted, because their account was disabled at the time.
 export query was_left_out(user: User?, db: State, id: Text) -> Bool by anyone {
-  claim succeeds and result == (user is some(asker) and result_leaves_out(db, id, asker.id))
+  claim succeeds and result == (user is some(asker) and count_leaves_out_pledge(db, id, asker.id))
 
   user is some(member) and access.pledge_was_left_out(db, member, id)
 }
@@ -52,7 +52,7 @@ export query has_dropped_out(user: User?, db: State, id: Text) -> Bool by anyone
   user is some(member) and db.has_dropped_out(member, id)
 }
 
-spec fn result_leaves_out(db: State, id: Str, member_id: Str) -> Bool {
+spec fn count_leaves_out_pledge(db: State, id: Str, member_id: Str) -> Bool {
   db.surveys.row(id)?.group_buy is some(:closed(_, counted)) and counted.leaves_out(member_id)
 }
 

@@ -103,16 +103,18 @@ pub fn Survey.check_quantity(self, quantity: Int) {
   }
 }
 
-// Whether they answered, and weren't counted when it closed.
-pub fn Survey.left_out(self, member_id: Str) -> Bool {
-  @stage is :closed(_, results) and results.leaves_out(member_id)
+// The count of its answers, once it has closed.
+pub fn Survey.answer_results(self) -> read Results? {
+  if @stage is :closed(_, results) { results } else { none }
 }
 
-// Whether they pledged, and weren't counted when its group buy closed.
-pub fn Survey.pledge_left_out(self, member_id: Str) -> Bool {
-  @group_buy is some(:closed(_, results)) and results.leaves_out(member_id)
+// The count of its pledges, once its group buy has closed.
+pub fn Survey.pledge_results(self) -> read Results? {
+  if @group_buy is some(:closed(_, results)) { results } else { none }
 }
 
+// This is only a label, which tells `pledges_due` from `due`. The store needs each such index in a
+// record to have a type of its own, to check that the server runs a job for each.
 pub data Deadline {}
 
 pub data SurveyIndexes {

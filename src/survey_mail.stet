@@ -13,11 +13,12 @@ import server/saved_state
 import ./mail_settings
 import ./state { database, State, Survey }
 
-pub type News = ended | group_buy_opened(deadline: Moment) | group_buy_ended
+pub type News = interest_check_ended | group_buy_opened(deadline: Moment) | group_buy_ended
 
-News is Json
+// Queued mail is saved, and has had this name since before there were group buys.
+News is Json { interest_check_ended as "ended" }
 
-data Notice { survey_id: Text, member_id: Text, news: News = :ended }
+data Notice { survey_id: Text, member_id: Text, news: News = :interest_check_ended }
 
 Notice is Json { is_saved = true }
 
@@ -32,11 +33,11 @@ Notices is jobs.Queue {
 }
 
 // One change can only save so much, and others wait for it. So notices are queued in batches, each
-// of which leaves a job for the next. Answers and pledges don't change after their ending, so
-// none is missed.
+// of which leaves a job for the next. The answers or pledges that it goes through can't be added
+// or withdrawn by then, so none is missed.
 const batch_size = 1_000
 
-data Batch { survey_id: Text, after_member_id: Text, news: News = :ended }
+data Batch { survey_id: Text, after_member_id: Text, news: News = :interest_check_ended }
 
 Batch is Json { is_saved = true }
 
@@ -58,23 +59,17 @@ pub fn queue(db: State, edit tx: Tx, survey_id: Str, designer_id: Str, news: New
 
 fn queue_batch(db: State, edit tx: Tx, batch: Batch) {
   Batch { survey_id, after_member_id, news } = batch
-  ended = db.surveys.get(survey_id) else panic("an ended survey is never deleted")
-  is_for_pledgers = news is :group_buy_ended
-  member_ids = if is_for_pledgers {
-    db.pledgers(survey_id, after_member_id, batch_size)
-  } else {
-    db.respondents(survey_id, after_member_id, batch_size)
+  survey = db.surveys.get(survey_id) else panic("only a draft is ever deleted")
+  (member_ids, count) = match news {
+    :interest_check_ended | :group_buy_opened(_) =>
+      (db.respondents(survey_id, after_member_id, batch_size), survey.answer_results())
+    :group_buy_ended =>
+      (db.pledgers(survey_id, after_member_id, batch_size), survey.pledge_results())
   }
 
   for member_id in member_ids {
     // The run has no place for them, even if they're enabled before the mail goes.
-    was_left_out = if is_for_pledgers {
-      ended.pledge_left_out(member_id)
-    } else {
-      ended.left_out(member_id)
-    }
-
-    if was_left_out { continue }
+    if count is some(results) and results.leaves_out(member_id) { continue }
     Notices {}.add(edit tx, survey_id, Notice { survey_id, member_id, news })
   }
 
@@ -96,17 +91,17 @@ pub fn send_queued() { Notices {}.run_calls(database, :one_peer, job => send(job
 fn send(job: jobs.Job<Notice>) {
   claim before mail.try_send_smtp(_, _, sent) {
     any saved_state.Database<State>.state(_) returned db {
-      db.surveys.row(job.value.survey_id) is some(ended) and match job.value.news {
-        :ended => sent.text.starts_with(summary(ended))
-        :group_buy_opened(_) => ended.group_buy is some(:open(deadline))
+      db.surveys.row(job.value.survey_id) is some(saved) and match job.value.news {
+        :interest_check_ended => sent.text.starts_with(interest_check_summary(saved))
+        :group_buy_opened(_) => saved.group_buy is some(:open(deadline))
           and any Clock.now() returned now { now < deadline }
-        :group_buy_ended => sent.text.starts_with(group_buy_summary(ended))
+        :group_buy_ended => sent.text.starts_with(group_buy_summary(saved))
       }
     }
   }
 
   Notice { survey_id, member_id, news } = job.value
-  survey = database.state().surveys.get(survey_id) else panic("an ended survey is never deleted")
+  survey = database.state().surveys.get(survey_id) else panic("only a draft is ever deleted")
   member = database.members().get(member_id) else return
   if member.disabled { return }
   if news is :group_buy_opened(_) and not survey.is_group_buy_open(Clock.now()) { return }
@@ -130,9 +125,9 @@ fn send(job: jobs.Job<Notice>) {
 fn words_for(news: News, survey: Survey, link: Href) -> (Text, Text) {
   name = survey.proposal.name
   match news {
-    :ended => (
+    :interest_check_ended => (
       "The interest check for {name} has ended",
-      "{summary(survey)}\n\nSee what that means for you:\n{link}\n",
+      "{interest_check_summary(survey)}\n\nSee what that means for you:\n{link}\n",
     )
     :group_buy_opened(deadline) => (
       "A group buy for {name} has opened",
@@ -150,7 +145,7 @@ fn in_utc(at: Moment) -> Text {
   with Intl = messages.English {} { "{locale.date_time(at, zone: "UTC")} (UTC)" }
 }
 
-fn summary(survey: Survey) -> Text {
+fn interest_check_summary(survey: Survey) -> Text {
   claim if survey.stage is :closed(_, counted) {
     (name, code) = (survey.proposal.name, survey.proposal.currency.code)
     totals = counted.in_full().totals

@@ -3,7 +3,9 @@ import ./account { joined, signed_in }
 import ./closing
 import ./designs
 import ./group_buys
-import ./helpers/actions { answering, disable, drop_out, enabled, pledge_all, pledging, restart, set_hidden, withdraw_pledge }
+import ./helpers/actions {
+  answering, disable, drop_out, enabled, pledge_all, pledging, restart, set_hidden, withdraw_pledge,
+}
 import ./helpers/mailbox { after_earlier_mail, hold_up_mail, last_mail_to, mails_to, release_mail }
 import ./helpers/samples { board, march, three_pledges }
 import ./helpers/stages { answered_by_three, found_run, opened, pledged_by_five, taking_pledges }
@@ -272,6 +274,15 @@ test "a pledge's limit reaches no mail and no log, and a buyer's address only th
 }
 
 test "mail that was queued before there were group buys is about the interest check" {
-  expect json.decode_saved<Notice>(`{"survey_id":"a","member_id":"b"}`).news is :ended
-  expect json.decode_saved<Batch>(`{"survey_id":"a","after_member_id":"b"}`).news is :ended
+  expect json.decode_saved<Notice>(`{"survey_id":"a","member_id":"b"}`).news
+    is :interest_check_ended
+  expect json.decode_saved<Batch>(`{"survey_id":"a","after_member_id":"b"}`).news
+    is :interest_check_ended
+}
+
+test "queued mail keeps the names that it's saved under" {
+  expect json.encode(News.interest_check_ended) == `"ended"`
+  expect json.encode(News.group_buy_ended) == `"group_buy_ended"`
+  saved = `{"survey_id":"a","member_id":"b","news":"ended"}`
+  expect json.decode_saved<Notice>(saved).news is :interest_check_ended
 }

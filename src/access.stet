@@ -4,7 +4,7 @@ import calls
 import server/backend { Staff, User }
 import ../share/pricing { Currency, Price }
 import ../share/tally { Answer, BreakTotal }
-import ./results { FullResults }
+import ./results { Report }
 import ./roles { Role }
 import ./state { Buyer, Post, State, Survey }
 
@@ -122,7 +122,7 @@ pub fn own_place(db: State, user: User, id: Str, price: Price) -> Answer {
 
 // ## Totals
 
-pub fn full_results(db: State, user: User?, id: Str) -> FullResults? {
+pub fn report(db: State, user: User?, id: Str) -> Report? {
   claim (result is not none)
     == (db.surveys.get(id) is some(row)
       and row.stage is :closed(_, _)

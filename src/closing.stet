@@ -1,13 +1,10 @@
 // Closing an interest check, which is the one time that its answers are counted.
 import server/backend { Tx, User }
 import server/jobs
-import ../share/tally { BreakTotal }
 import ./access
+import ./results { Report }
 import ./state { database, State, Survey }
 import ./survey_mail
-
-// What the designer learns, and nobody else does.
-pub data Report { answer_count: Int, totals: List<BreakTotal> }
 
 // This is none until it has closed, and for anyone but its designer.
 export query report(user: User?, db: State, id: Text) -> Report? by anyone {
@@ -22,8 +19,7 @@ export query report(user: User?, db: State, id: Text) -> Report? by anyone {
     succeeds and result is none
   }
 
-  results = try access.full_results(db, user, id)
-  Report { answer_count: results.answer_count, totals: results.totals }
+  access.report(db, user, id)
 }
 
 export mutation close_early(user: User, edit db: State, edit tx: Tx, id: Text) {

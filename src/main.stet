@@ -59,7 +59,7 @@ claim never uses results.Results.leaves_out except [
 
 // Whatever else is sent, logged or mailed can only have the winning run in it. Nor can other code
 // make up Results, to compare with the saved ones.
-claim never uses results.Results.in_full except [access.full_results]
+claim never uses results.Results.in_full except [access.report]
 claim never uses results.Results.totals_if_short except [access.shortfalls]
 claim never uses results.Results.new except [state.State.count_answers, state.State.count_pledges]
 

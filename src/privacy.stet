@@ -10,13 +10,13 @@ import ./account { Me }
 import ./answers { Answered }
 import ./buyers
 import ./catalog { CatalogPage, Search, Shelf }
-import ./closing { Report }
+import ./closing
 import ./designs
 import ./discussion { PostText, Thread }
 import ./group_buys
 import ./moderation
 import ./pledges { Pledged }
-import ./results { Results }
+import ./results { Report, Results }
 import ./state { SavedPledge, State, Survey }
 import ./surveys { Listing }
 

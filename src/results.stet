@@ -45,11 +45,9 @@ pub fn Results.winner(self) -> BreakTotal? { tally.winner(@totals) }
 pub fn Results.leaves_out(self, member_id: Str) -> Bool { @left_out.has(member_id) }
 
 // What the designer learns, and nobody else does.
-pub data FullResults { answer_count: Size, totals: List<BreakTotal> }
+pub data Report { answer_count: Size, totals: List<BreakTotal> }
 
-pub fn Results.in_full(self) -> FullResults {
-  FullResults { answer_count: @answer_count, totals: @totals }
-}
+pub fn Results.in_full(self) -> Report { Report { answer_count: @answer_count, totals: @totals } }
 
 // All that a group buy's designer learns beyond the winner. It's none if a break won, since they
 // then get names, and beside those the totals would give limits away.

@@ -25,5 +25,5 @@ test "earlier results stay as they were, with nobody left out" {
   var saved = List<u8>()
   bytes.write_row(EarlierResults { answer_count: 3, totals }, edit saved)
   loaded = bytes.read_row<Results>(saved) else never
-  expect loaded.in_full() == FullResults { answer_count: 3, totals } and loaded.left_out.is_empty()
+  expect loaded.in_full() == Report { answer_count: 3, totals } and loaded.left_out.is_empty()
 }

@@ -5,7 +5,7 @@ import locale
 import extra/data_table
 import ../../share/pricing { Currency, Money }
 import ../../share/tally { BreakTotal }
-import ../../src/closing { Report }
+import ../../src/results { Report }
 import ./wording { money, units }
 
 data Row { price: Money, minimum: Int, wanted: Int, shortfall: Int, is_winner: Bool }

@@ -3,11 +3,12 @@ import avatar { Avatar }
 import ../../share/tally { Answer }
 import ../../src/account
 import ../../src/answers
-import ../../src/closing { Report }
+import ../../src/closing
 import ../../src/discussion
 import ../../src/group_buys
 import ../../src/moderation
 import ../../src/pledges
+import ../../src/results { Report }
 import ../../src/surveys { BuyPhase, Listing, Phase }
 import ./answer_panel { AnswerPanel, InvitationToAnswer }
 import ./buyer_list { Buyers, BuyersWithheld }

@@ -79,16 +79,3 @@ pub proof fn nobody_is_counted_above_their_limit(offer: PriceBreak, answers: [An
   claim count([offer], answers)[0].wanted
     == count([offer], answers[..who])[0].wanted + count([offer], answers[who + 1..])[0].wanted
 }
-
-// A designer is never sent to the factory with too small an order. The people who are told that
-// they're in want exactly the run's units between them, and that's enough to earn its price.
-pub proof fn those_who_are_in_fill_the_run(breaks: [PriceBreak], answers: [Answer]) {
-  claim if winner(count(breaks, answers)) is some(run) {
-    ordered = answers.sum(answer => {
-      if standing(answer, false, run.price) == :included { Int(answer.quantity) } else { 0 }
-    })
-
-    ordered == run.wanted
-      and any offer in breaks { offer.price == run.price and offer.minimum <= ordered }
-  }
-}

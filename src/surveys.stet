@@ -102,8 +102,9 @@ export query one(user: User?, db: State, id: Text) -> Listing by anyone {
 
 // ## The harm that must never happen
 
-// Nobody is quoted a price that the factory wouldn't give to those who are in, or misses out on a
-// price that it would. Those who are in want exactly the run's units, whoever was left out.
+// A designer is never sent to the factory with too small an order. Those who are told that they're
+// in want exactly the run's units, whoever was left out, and that's enough to earn its price. Nor
+// does anyone miss out on a lower price that the factory would give.
 pub proof fn the_run_that_is_sent_is_the_best_deal(
   breaks: [PriceBreak],
   responses: [Response],

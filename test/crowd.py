@@ -24,13 +24,29 @@ def joined(name):
     return client
 
 
+def tomorrow():
+    return (datetime.datetime.now(datetime.timezone.utc) + datetime.timedelta(days=1)).isoformat()
+
+
 def propose(designer, opens):
     id = designer.send("designs/add", proposal=LARGEST)
     if opens:
-        tomorrow = datetime.datetime.now(datetime.timezone.utc) + datetime.timedelta(days=1)
-        designer.send(
-            "designs/open", id=id, seen={"proposal": LARGEST}, closes_at=tomorrow.isoformat()
-        )
+        designer.send("designs/open", id=id, seen={"proposal": LARGEST}, closes_at=tomorrow())
+    return id
+
+
+def answered(designer, member):
+    id = propose(designer, opens=True)
+    member.send("answers/give", id=id, change={"now": {"quantity": 3, "limit": 400}})
+    return id
+
+
+def went_ahead(designer, member):
+    id = answered(designer, member)
+    designer.send("closing/close_early", id=id)
+    designer.send("group_buys/open", id=id, closes_at=tomorrow())
+    member.send("pledges/give", id=id, change={"now": {"quantity": 3, "limit": 400}})
+    designer.send("group_buys/close_early", id=id)
     return id
 
 
@@ -46,20 +62,22 @@ def add_crowd():
 
 
 # What each query in the privacy proof replies. A test there fails if one is left out.
-def replies_to(client, id):
+def replies_to(client, ids):
     arguments = {
         "catalog/browse": {"shelf": "open", "search": "heron", "cursor": ""},
-        "discussion/thread": {"id": id, "cursor": ""},
+        "discussion/thread": {"cursor": ""},
     }
-    by_id = "surveys/one designs/draft answers/mine answers/was_left_out closing/report"
-    by_id += " pledges/mine pledges/was_left_out group_buys/shortfalls buyers/list"
-    for route in by_id.split():
-        arguments[route] = {"id": id}
+    without_id = "catalog/browse moderation/hidden designs/mine answers/all_mine pledges/all_mine"
+    without_id += " account/me account/is_admin"
 
     proof = (pathlib.Path(__file__).parent / "../src/privacy.stet").read_text()
     routes = re.findall(r'\| "(\w+/\w+)"', proof)
     assert routes
-    return {route: client.post(route, **arguments.get(route, {})) for route in routes}
+    replies = {}
+    for route in routes:
+        choices = [{}] if route in without_id.split() else [{"id": id} for id in ids]
+        replies[route] = [client.post(route, **arguments.get(route, {}), **it) for it in choices]
+    return replies
 
 
 # The best of several, so that a busy machine doesn't matter.
@@ -75,15 +93,21 @@ def seconds_to_search(search):
 def check():
     admin, dee, ann = Client(), joined("dee"), joined("ann")
     admin.send("account/sign_in", email="admin@example.com", password=PASSWORD)
-    id = propose(dee, opens=True)
-    ann.send("answers/give", id=id, change={"now": {"quantity": 3, "limit": 400}})
+    id = answered(dee, ann)
     admin.send("moderation/set_hidden", id=id, is_hidden=True)
 
     everyone = [admin, dee, ann, Client()]
-    when_quiet = [replies_to(client, id) for client in everyone]
+    ids = [id, propose(dee, opens=False), went_ahead(dee, ann)]
+    when_quiet = [replies_to(client, ids) for client in everyone]
+
+    # If a query were always refused, as for a missing argument, comparing it would show nothing.
+    for route in when_quiet[0]:
+        statuses = [status for replies in when_quiet for status, _ in replies[route]]
+        assert 200 in statuses, (route, statuses)
+
     add_crowd()
     for client, expected in zip(everyone, when_quiet):
-        for route, reply in replies_to(client, id).items():
+        for route, reply in replies_to(client, ids).items():
             assert reply == expected[route], (route, reply)
 
     assert [listing["id"] for listing in admin.send("moderation/hidden")] == [id]

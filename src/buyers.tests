@@ -2,7 +2,9 @@ import server/scenarios { anonymous, checkpoint, wait }
 import ../share/pricing { Price, Quantity }
 import ./account { joined, mailed_code, signed_in }
 import ./group_buys
-import ./helpers/actions { disable, enabled, pledge_all, pledging, restart, set_hidden, withdraw_pledge }
+import ./helpers/actions {
+  disable, enabled, pledge_all, pledging, restart, set_hidden, withdraw_pledge,
+}
 import ./helpers/queries { buyer_lines, downloaded, list_is_refused }
 import ./helpers/samples { march, three_pledges }
 import ./helpers/stages { another_run, found_run, taking_pledges }

@@ -6,7 +6,9 @@ import ./buyers
 import ./catalog
 import ./closing
 import ./group_buys
-import ./helpers/actions { disable, drop_out, enabled, pledging, restart, set_hidden, withdraw_pledge }
+import ./helpers/actions {
+  disable, drop_out, enabled, pledging, restart, set_hidden, withdraw_pledge,
+}
 import ./helpers/mailbox { after_earlier_mail }
 import ./helpers/queries { buy_phase, buyer_lines, downloaded, run_of }
 import ./helpers/samples { march }

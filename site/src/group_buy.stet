@@ -2,7 +2,7 @@
 import ../../share/tally { Answer }
 import ../../src/account { Me }
 import ../../src/surveys { BuyPhase, Listing }
-import ./designer_panel { GroupBuyControls }
+import ./group_buy_controls { GroupBuyControls }
 import ./outcome { BuyVerdict, PledgeStanding }
 import ./pledge_panel { InvitationToPledge, PledgePanel }
 import ./price_ladder { PriceLadder }

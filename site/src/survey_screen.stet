@@ -12,10 +12,11 @@ import ../../src/results { Report }
 import ../../src/surveys { BuyPhase, Listing, Phase }
 import ./answer_panel { AnswerPanel, InvitationToAnswer }
 import ./buyer_list { Buyers, BuyersWithheld }
-import ./designer_panel { DesignerPanel, GroupBuyOffer }
+import ./designer_panel { DesignerPanel }
 import ./discussion_panel { Discussion }
 import ./gallery { Gallery }
 import ./group_buy { GroupBuy }
+import ./group_buy_controls { GroupBuyOffer }
 import ./layout { Layout }
 import ./outcome { Outcome }
 import ./price_ladder { PriceLadder }

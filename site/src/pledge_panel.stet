@@ -1,22 +1,15 @@
 // Where a member pledges to an open group buy.
 import calls
-import editing { Draft }
 import widgets/dialog
-import widgets/toasts
 import ../../share/tally { Answer }
 import ../../src/pledges
 import ../../src/surveys { Listing }
-import ./answer_panel { AnswerFields, AnswerSummary, PrivacyNote }
-import ./sign_in { SignInButton }
+import ./request_form { Invitation, PrivacyNote, RequestForm, RequestSummary }
 
 const privacy_note = "If this goes ahead within your limit, the designer gets your name, email address and quantity, but never your limit. You pay nothing here."
 
 pub view InvitationToPledge() {
-  <section class="card stack">
-    <h2>"Want to be in?"</h2>
-    <SignInButton class="primary">"Sign in to pledge"</SignInButton>
-    <PrivacyNote text={privacy_note}/>
-  </section>
+  <Invitation heading="Want to be in?" label="Sign in to pledge" privacy_note={privacy_note}/>
 }
 
 // `answer` is what they said in the interest check, if anything.
@@ -37,12 +30,19 @@ pub view PledgePanel(listing: Listing, pledge: Answer?, answer: Answer?, is_staf
     } else if listing.is_hidden {
       <p>"Nobody can pledge while this is hidden."</p>
     } else {
-      <PledgeForm
+      <RequestForm
         listing={listing}
-        pledge={pledge}
-        answer={answer}
+        saved={pledge}
+        suggested={answer}
+        save_label="Save my pledge"
+        saved_notice="Pledged. We'll email you when it closes."
+        on.save={await Server.pledges.give(listing.id, value)}
         on.close={@is_changing = false}
-      />
+      >
+        if pledge is none and answer is not none {
+          <p>"You haven't pledged yet. This starts from your answer, which doesn't count here."</p>
+        }
+      </RequestForm>
     }
     <PrivacyNote text={privacy_note}/>
   </section>
@@ -51,7 +51,7 @@ pub view PledgePanel(listing: Listing, pledge: Answer?, answer: Answer?, is_staf
 view GivenPledge(listing: Listing, pledge: Answer, would_still_see: Bool, on.revise) {
   live decision = calls.deciding_on(pledge)
 
-  <AnswerSummary board={listing.proposal} answer={pledge}/>
+  <RequestSummary board={listing.proposal} answer={pledge}/>
   <div class="row">
     if not listing.is_hidden { <button on.click={on.revise()}>"Change my pledge"</button> }
     <button
@@ -72,35 +72,4 @@ table withdrawal_warning(is_hidden: Bool, would_still_see: Bool) -> Str {
   false | _     => "You won't be counted, unless you pledge again before the deadline."
   true  | true  => "You won't be counted. While this is hidden, you won't be able to pledge again."
   true  | false => "You won't be counted. While this is hidden, you won't be able to see it or pledge again."
-}
-
-view PledgeForm(listing: Listing, pledge: Answer?, answer: Answer?, on.close) {
-  var draft = Draft.of(pledge).preset((edit new) => if pledge is none {
-    new.quantity.set(answer?.quantity else 1)
-    if answer is some(given) { new.limit.set(given.limit) }
-  })
-
-  // The device may be shared, so a limit is never stored on it.
-  <form
-    edits={edit @draft}
-    key={listing.id}
-    data-never-store=""
-    autocomplete="off"
-    on.submit={
-      await Server.pledges.give(listing.id, form)
-      toasts.show("Pledged. We'll email you when it closes.", kind: :success)
-      on.close()
-    }
-  >
-    if pledge is none and answer is not none {
-      <p>"You haven't pledged yet. This starts from your answer, which doesn't count here."</p>
-    }
-    <AnswerFields board={listing.proposal} draft={edit @draft}/>
-    <div class="row">
-      <button class="primary">"Save my pledge"</button>
-      if pledge is not none {
-        <button type="button" class="ghost" on.click={on.close()}>"Cancel"</button>
-      }
-    </div>
-  </form>
 }

@@ -1,21 +1,16 @@
 // An interest check's group buy: how it stands, and what the viewer can do about it.
 import ../../share/tally { Answer }
 import ../../src/account { Me }
+import ../../src/pledges { Pledged }
 import ../../src/surveys { BuyPhase, Listing }
 import ./group_buy_controls { GroupBuyControls }
-import ./outcome { BuyVerdict, PledgeStanding }
+import ./group_buy_outcome { BuyVerdict, PledgeStanding }
 import ./pledge_panel { InvitationToPledge, PledgePanel }
 import ./price_ladder { PriceLadder }
 
-pub view GroupBuy(
-  listing: Listing,
-  phase: BuyPhase,
-  me: Me?,
-  answer: Answer?,
-  pledge: Answer?,
-  was_left_out: Bool,
-  has_dropped_out: Bool,
-) {
+pub view GroupBuy(listing: Listing, phase: BuyPhase, me: Me?, answer: Answer?, pledged: Pledged?) {
+  pledge = pledged?.pledge
+
   <h2>"The group buy"</h2>
   <div class="group-buy">
     <div class="public">
@@ -30,16 +25,8 @@ pub view GroupBuy(
       } else {
         <InvitationToPledge/>
       }
-    } else if pledge is some(mine) {
-      <PledgeStanding
-        id={listing.id}
-        phase={phase}
-        pledge={mine}
-        was_left_out={was_left_out}
-        has_dropped_out={has_dropped_out}
-        is_hidden={listing.is_hidden}
-        currency={listing.proposal.currency}
-      />
+    } else if pledged is some(mine) {
+      <PledgeStanding phase={phase} pledged={mine}/>
     }
   </div>
 }

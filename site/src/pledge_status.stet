@@ -1,5 +1,6 @@
 // How a pledge turned out, in the words that both its group buy and My answers use.
-import ../../share/tally { Answer }
+import ../../share/tally
+import ../../src/pledges { Pledged }
 import ../../src/surveys { BuyPhase }
 
 pub table PledgeStatus | label: Str         | tone: Literal {
@@ -12,29 +13,24 @@ pub table PledgeStatus | label: Str         | tone: Literal {
   called_off           | "Called off"       | ""
 }
 
-pub fn status_of(
-  phase: BuyPhase,
-  pledge: Answer,
-  was_left_out: Bool,
-  has_dropped_out: Bool,
-) -> PledgeStatus {
+pub fn status_of(phase: BuyPhase, pledged: Pledged) -> PledgeStatus {
   claim (result == :included)
-    == (not was_left_out
-      and not has_dropped_out
+    == (not pledged.was_left_out
+      and not pledged.has_dropped_out
       and phase is :closed(_, some(won))
-      and won.price <= pledge.limit)
+      and won.price <= pledged.pledge.limit)
   claim (result == :dropped_out)
-    == (not was_left_out
-      and has_dropped_out
+    == (not pledged.was_left_out
+      and pledged.has_dropped_out
       and phase is :closed(_, some(won))
-      and won.price <= pledge.limit)
-  claim (result == :left_out) == (was_left_out and phase is :closed(_, _))
+      and won.price <= pledged.pledge.limit)
+  claim (result == :left_out) == (pledged.was_left_out and phase is :closed(_, _))
 
   match phase {
     :open(_) => :waiting
     :called_off => :called_off
-    :closed(_, run) => match tally.standing(pledge, was_left_out, run?.price) {
-      :included => if has_dropped_out { :dropped_out } else { :included }
+    :closed(_, run) => match tally.standing(pledged.pledge, pledged.was_left_out, run?.price) {
+      :included => if pledged.has_dropped_out { :dropped_out } else { :included }
       :priced_out => :priced_out
       :no_run => :fell_short
       :left_out => :left_out

@@ -56,10 +56,10 @@ pub view WhatDesignersHave(pledged: List<Pledged>) {
 }
 
 fn row_for(pledged: Pledged) -> Row {
-  Pledged { listing, pledge, was_left_out, has_dropped_out } = pledged
+  Pledged { listing, pledge, .. } = pledged
   currency = listing.proposal.currency
   phase = listing.group_buy else panic("a pledge is to a group buy")
-  status = pledge_status.status_of(phase, pledge, was_left_out, has_dropped_out)
+  status = pledge_status.status_of(phase, pledged)
   price = if phase is :closed(_, some(run)) { some(run.price) } else { none }
   Row {
     id: listing.id,

@@ -7,7 +7,7 @@ import ../../src/closing
 import ../../src/discussion
 import ../../src/group_buys
 import ../../src/moderation
-import ../../src/pledges
+import ../../src/pledges { Pledged }
 import ../../src/results { Report }
 import ../../src/surveys { BuyPhase, Listing, Phase }
 import ./answer_panel { AnswerPanel, InvitationToAnswer }
@@ -27,7 +27,7 @@ import ./wording { time_with_zone }
 view SurveyScreen(id: Text, edit posts_before: Text = "") at "/ic/{id}" in Layout {
   live listing = await Server.surveys.one(id)
   live answer = await Server.answers.mine(id)
-  live was_left_out = await Server.answers.was_left_out(id)
+  live answer_left_out = await Server.answers.was_left_out(id)
   live report = await Server.closing.report(id)
   live pledge = await Server.pledges.mine(id)
   live pledge_left_out = await Server.pledges.was_left_out(id)
@@ -35,6 +35,13 @@ view SurveyScreen(id: Text, edit posts_before: Text = "") at "/ic/{id}" in Layou
   live shortfalls = await Server.group_buys.shortfalls(id)
   live thread = await Server.discussion.thread(id, @posts_before)
   live me = await Server.account.me()
+  live pledged = @pledge.map(mine => Pledged {
+    listing: @listing,
+    pledge: mine,
+    was_left_out: @pledge_left_out,
+    has_dropped_out: @has_dropped_out,
+  })
+
   live board = @listing.proposal
   live is_taking_pledges = @listing.group_buy is some(:open(_))
 
@@ -62,15 +69,7 @@ view SurveyScreen(id: Text, edit posts_before: Text = "") at "/ic/{id}" in Layou
     </p>
   }
   if @listing.group_buy is some(buy) {
-    <GroupBuy
-      listing={@listing}
-      phase={buy}
-      me={@me}
-      answer={@answer}
-      pledge={@pledge}
-      was_left_out={@pledge_left_out}
-      has_dropped_out={@has_dropped_out}
-    />
+    <GroupBuy listing={@listing} phase={buy} me={@me} answer={@answer} pledged={@pledged}/>
     if @listing.is_mine and buy is :closed(at, some(run)) {
       if @listing.is_hidden {
         <BuyersWithheld/>
@@ -81,7 +80,7 @@ view SurveyScreen(id: Text, edit posts_before: Text = "") at "/ic/{id}" in Layou
     if @shortfalls is some(totals) { <Shortfalls totals={totals} currency={@board.currency}/> }
   }
   if not @is_taking_pledges {
-    <Results listing={@listing} answer={@answer} was_left_out={@was_left_out} report={@report}/>
+    <Results listing={@listing} answer={@answer} was_left_out={@answer_left_out} report={@report}/>
   }
   <div class="survey">
     <div class="stack showcase">
@@ -108,7 +107,12 @@ view SurveyScreen(id: Text, edit posts_before: Text = "") at "/ic/{id}" in Layou
 
       // Someone who is deciding whether to pledge wants to see the keyboard before these.
       if @is_taking_pledges {
-        <Results listing={@listing} answer={@answer} was_left_out={@was_left_out} report={@report}/>
+        <Results
+          listing={@listing}
+          answer={@answer}
+          was_left_out={@answer_left_out}
+          report={@report}
+        />
       }
       if @listing.phase is not :draft {
         <Discussion

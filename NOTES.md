@@ -72,8 +72,8 @@ The rules for answers hold for pledges too, with the group buy's deadline as the
 - The winning run shows its price and all the units wanted at that price, which may be more than its minimum.
 - Someone who was left out, and is enabled later, sees what they asked for, "Not counted" and why, whether or not a run won. The People screen tells staff that disabling does this.
 - Anyone else who pledged sees "You're in" with their amount, "Dropped out" with none, "Above your limit", "Fell short" or "Called off". My answers has each outcome too.
-- Once there's a group buy, the interest check's results have their own heading, and say that an answer isn't a pledge. While it's open, the keyboard's picture and details come between the two. The price ladder marks each result's price, and goes by the member's pledge.
-- During the 48 hours, a buyer who could leave has a "Drop out" button, which asks first, and is told when that ends. Any other is told that their leaving would take the run below its minimum, and to tell the designer if they can't pay, even while it's hidden. If the room goes while a buyer is being asked, the question goes, and the page says why they're still in.
+- Once there's a group buy, the interest check's results have their own heading, and say that an answer isn't a pledge. While the group buy is open, it comes first, then the keyboard's picture and details, and then those results. The price ladder marks each result's price, and goes by the member's pledge.
+- During the 48 hours, a buyer who could leave has a "Drop out" button, which asks first, and is told when that ends. Any other is told that their leaving would take the run below its minimum, and to tell the designer if they can't pay, even while it's hidden. An open page follows as others leave. If the room goes while a buyer is being asked, the question goes, and the page says why they're still in.
 
 ### The buyer list
 - It has each buyer's name and email address as they were when they last saved their pledge, and their units and amount, with totals. It's sorted by name ignoring case, and then by address. It says when it becomes final, and then that it is.
